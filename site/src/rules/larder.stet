@@ -11,6 +11,7 @@ pub fn divide(size: Size, sharers: Size) -> List<Size> {
   var shares = List<Size>()
   for place in 0..sharers {
     invariant shares.sum() == place * (size / sharers) + min(place, size % sharers)
+
     shares.push(size / sharers + (if place < size % sharers { 1 } else { 0 }))
   }
 

@@ -1,0 +1,43 @@
+// A hunter's one decision: to run, or to hold still and listen. It's given a Feeling and nothing
+// else, so it can't know where the prey is.
+import ./senses { Clue, Feeling, Place }
+
+// A hunter won't make for a knot that already has this many spiders.
+pub const elbow_room = 5
+
+// How much fainter a clue seems for each spider that's already following it.
+const crowd_penalty = 35
+
+// A hunter that has stopped waits for a signal that's this many times as loud as the footsteps.
+pub type Caution = Int where 2 <= it <= 6
+pub type Stride = Int where 1 <= it <= 100
+
+// Each spider has its own temper, so a crowd doesn't start and stop on just the same tick.
+pub data Temper { caution: Caution, stride: Stride }
+
+// Returns where one stride takes the hunter, or none if it holds still.
+pub fn rush(feeling: Feeling, temper: Temper, is_running: Bool) -> Place? {
+  // It stops whenever footsteps mask the signal.
+  claim if every clue in feeling.clues { clue.loudness <= feeling.din } { result is none }
+
+  // It only ever goes along a strand that gave it a clue.
+  claim result is none or any clue in feeling.clues { result == clue.way.advanced(temper.stride) }
+
+  // It does run when a clue is clear and there's room to follow it.
+  claim every clue in feeling.clues {
+    if clue.loudness > feeling.din * temper.caution and clue.crowd < elbow_room {
+      result is not none
+    }
+  }
+
+  needed = if is_running { feeling.din } else { feeling.din * temper.caution }
+  if feeling.signal() <= needed { return none }
+  clue = try best_clue(feeling.clues)
+  clue.way.advanced(temper.stride)
+}
+
+fn best_clue(clues: [Clue]) -> Clue? {
+  clues
+    .filter(clue => clue.crowd < elbow_room)
+    .max_by(clue => clue.loudness - clue.crowd * crowd_penalty)
+}

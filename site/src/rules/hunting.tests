@@ -1,0 +1,34 @@
+import ./silk { Link }
+
+const temper = Temper { caution: 3, stride: 20 }
+
+fn clue(to: Size, loudness: u16, crowd: Size = 0) -> Clue {
+  way = Place { link: Link { strand: to, from: 0, to, length: 200 }, along: 0 }
+  Clue { way, loudness, crowd }
+}
+
+fn heading(clues: List<Clue>, din: u16, is_running: Bool = false) -> Size? {
+  rush(Feeling { clues, din }, temper, is_running)?.link.to
+}
+
+test "a hunter takes one stride along the loudest strand" {
+  feeling = Feeling { clues: [clue(1, 800), clue(2, 900), clue(3, 700)], din: 0 }
+  expect rush(feeling, temper, false) == Place { ..clue(2, 900).way, along: 20 }
+}
+
+test "a running hunter stops as soon as footsteps are as loud as the signal" {
+  expect heading([clue(1, 900)], 899, is_running: true) == 1
+  expect heading([clue(1, 900)], 900, is_running: true) is none
+}
+
+test "a listening hunter waits until the signal is clear" {
+  expect heading([clue(1, 900)], 300) is none
+  expect heading([clue(1, 900)], 299) == 1
+}
+
+test "a hunter goes round a crowd, and waits if it can't" {
+  expect heading([clue(1, 900, crowd: 3), clue(2, 850)], 0) == 2
+  expect heading([clue(1, 900, crowd: elbow_room)], 0) is none
+}
+
+test "silence is no reason to run" { expect heading([], 0, is_running: true) is none }
