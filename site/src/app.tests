@@ -1,0 +1,52 @@
+import test_tabs { BrowserTab, TestColor, css, open_blank_tab, open_tab, wait }
+
+with test_tabs
+
+// Drawing in software is slow, so the tab only draws when a test is about to look.
+fn open_page() -> BrowserTab {
+  tab = open_blank_tab()
+  tab.add_gpu()
+  tab.resize(640, 400)
+  tab.set_gpu_drawing(false)
+  tab.visit("/")
+  wait(100ms)
+  tab
+}
+
+fn draw_frame(tab: BrowserTab) {
+  tab.set_gpu_drawing(true)
+  wait(34ms)
+  tab.set_gpu_drawing(false)
+}
+
+// How many pixels of a 7 by 7 sample pass a test. The samples are `gap` pixels apart.
+fn count_near(tab: BrowserTab, x: F64, y: F64, gap: F64, matches: fn(TestColor) -> Bool) -> Int {
+  var count = 0
+  for k in 0..49 {
+    color = tab.color_at(css("canvas"), x + F64(k % 7 - 3) * gap, y + F64(k / 7 - 3) * gap)
+    if matches(color) { count += 1 }
+  }
+
+  count
+}
+
+fn is_signal(color: TestColor) -> Bool {
+  color.g > 130 and color.b > 130 and color.g > color.r + 30
+}
+
+test "a tickle lights up the silk around the finger, and not yet across the sheet" {
+  set_time_limit(120s)
+  tab = open_page()
+  tab.point_at(css("canvas"), 200.0, 200.0)
+  tab.pointer_down()
+  wait(50ms)
+  draw_frame(tab)
+  expect count_near(tab, 200.0, 200.0, 7.0, is_signal) > 5
+  expect count_near(tab, 440.0, 200.0, 7.0, is_signal) == 0
+}
+
+test "a browser without a GPU is told why there's no picture" {
+  tab = open_tab("/")
+  wait(100ms)
+  expect tab.is_visible("This page needs WebGPU.")
+}

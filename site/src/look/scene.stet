@@ -1,0 +1,53 @@
+// Draws the world from back to front, and then lets its bright parts glow.
+import browser
+import graphics { Frame, Texture }
+import shading { Camera2d, Rgb, Vec2, black, direction, exp, rgb, transparent, vec2 }
+import ../world { World, ticks_per_second }
+import ./lens { Lens }
+import ./threads
+
+// Shaders count time in F32s, which would grow coarse if it didn't start again now and then.
+const ticks_per_hour = ticks_per_second * 3600
+
+pub fn draw(world: World, camera: Camera2d, canvas: HTMLCanvasElement) {
+  var frame = Frame(canvas)
+  time = F32(world.ticks % ticks_per_hour) / ticks_per_second
+  lens = Lens { camera, pixel: camera.size.y / F32(frame.height), time }
+
+  scene = frame.render_to_texture(
+    frame.width,
+    frame.height,
+    rgb(0.002, 0.005, 0.01).opaque(),
+    (edit pass) => {
+      pass.camera = camera
+      threads.draw(edit pass, world.sheet, lens)
+    },
+  )
+
+  near_glow = blur(edit frame, blur(edit frame, scene, 2), 4)
+  far_glow = blur(edit frame, blur(edit frame, near_glow, 8), 16)
+  frame.render_to_screen(black, (edit pass) => pass.fill(pixel => {
+    glow = pixel.sample(near_glow, pixel.uv) * 0.2 + pixel.sample(far_glow, pixel.uv) * 0.3
+    develop((pixel.sample(scene, pixel.uv) + glow).rgb())
+  }))
+}
+
+// A soft copy of a picture, which is `shrink` times smaller than the frame.
+fn blur(edit frame: Frame, picture: Texture, shrink: Size) -> Texture {
+  (width, height) = (max(frame.width / shrink, 1), max(frame.height / shrink, 1))
+  texel = vec2(1 / F32(width), 1 / F32(height))
+  frame.render_to_texture(width, height, transparent, (edit pass) => pass.fill(pixel => {
+    var sum = black
+    for k in 0..6 {
+      sum += pixel.sample(picture, pixel.uv + direction(F32(k) * 1.047 + 0.3) * texel).rgb()
+    }
+
+    sum / 6
+  }))
+}
+
+// Lets very bright light spill into the other channels and fade to white, as it does on film.
+fn develop(light: Rgb) -> Rgb {
+  spill = (light.r + light.g + light.b).powi(2) * 0.012
+  light.map(amount => 1 - exp((amount + spill) * -1.25))
+}

@@ -1,0 +1,39 @@
+// The sheet of silk: its web, how that's shaking, and where its knots hang.
+import random { Rng }
+import shading { Vec2 }
+import ./rules/silk { KnotId, Web }
+import ./rules/vibration { Loudness, Vibration }
+import ./weaving
+
+pub type Sheet {
+  pub readonly size: Vec2,
+  pub readonly web: Web,
+  pub readonly vibration: Vibration,
+  pub readonly spots: List<Vec2>,
+  pub readonly anchors: List<KnotId>,
+}
+
+pub fn Sheet.new(size: Vec2, edit rng: Rng) -> Sheet {
+  weaving.Weave { web, spots, anchors } = weaving.weave(size, edit rng)
+  Sheet { size, web, vibration: Vibration(web), spots, anchors }
+}
+
+pub fn Sheet.step(edit self) { @vibration = @vibration.spread(@web) }
+
+pub fn Sheet.pluck(edit self, knot: KnotId, strength: Loudness) { @vibration.pluck(knot, strength) }
+
+// Whether any whole strand holds this knot up.
+pub fn Sheet.is_tied(self, knot: KnotId) -> Bool {
+  @web.links[knot].any(link => @web.is_whole(link))
+}
+
+// The nearest knot to a place, or none if there's no silk within `reach` of it.
+pub fn Sheet.knot_near(self, at: Vec2, reach: F32) -> KnotId? {
+  var nearest: KnotId? = none, least = reach
+  for knot, spot in @spots {
+    distance = (spot - at).length()
+    if distance < least and @is_tied(knot) { (nearest, least) = (knot, distance) }
+  }
+
+  nearest
+}
