@@ -19,11 +19,11 @@ fn draw_frame(tab: BrowserTab) {
   tab.set_gpu_drawing(false)
 }
 
-// How many pixels of a 7 by 7 sample pass a test. The samples are `gap` pixels apart.
+// How many pixels of a 15 by 15 sample pass a test. The samples are `gap` pixels apart.
 fn count_near(tab: BrowserTab, x: F64, y: F64, gap: F64, matches: fn(TestColor) -> Bool) -> Int {
   var count = 0
-  for k in 0..49 {
-    color = tab.color_at(css("canvas"), x + F64(k % 7 - 3) * gap, y + F64(k / 7 - 3) * gap)
+  for k in 0..225 {
+    color = tab.color_at(css("canvas"), x + F64(k % 15 - 7) * gap, y + F64(k / 15 - 7) * gap)
     if matches(color) { count += 1 }
   }
 
@@ -41,8 +41,30 @@ test "a tickle lights up the silk around the finger, and not yet across the shee
   tab.pointer_down()
   wait(50ms)
   draw_frame(tab)
-  expect count_near(tab, 200.0, 200.0, 7.0, is_signal) > 5
-  expect count_near(tab, 440.0, 200.0, 7.0, is_signal) == 0
+  expect count_near(tab, 200.0, 200.0, 3.0, is_signal) > 5
+  expect count_near(tab, 440.0, 200.0, 3.0, is_signal) == 0
+}
+
+fn is_spider(color: TestColor) -> Bool { color.r > 60 and color.r > color.b * 3 / 2 }
+
+fn is_rushing(color: TestColor) -> Bool { color.r > 220 and color.r > color.b + 60 }
+
+fn is_footsteps(color: TestColor) -> Bool { color.r > color.g + 15 and color.b > color.g + 15 }
+
+test "spiders flare as they rush, their footsteps show on the silk, and then they hold still" {
+  set_time_limit(120s)
+  tab = open_page()
+  tab.point_at(css("canvas"), 200.0, 200.0)
+  tab.pointer_down()
+  wait(250ms)
+  draw_frame(tab)
+  expect count_near(tab, 200.0, 200.0, 5.0, is_rushing) > 0
+  expect count_near(tab, 200.0, 200.0, 5.0, is_footsteps) > 3
+
+  wait(900ms)
+  draw_frame(tab)
+  expect count_near(tab, 200.0, 200.0, 5.0, is_rushing) == 0
+  expect count_near(tab, 200.0, 200.0, 5.0, is_spider) > 0
 }
 
 test "a browser without a GPU is told why there's no picture" {

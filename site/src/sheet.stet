@@ -1,6 +1,7 @@
 // The sheet of silk: its web, how that's shaking, and where its knots hang.
 import random { Rng }
 import shading { Vec2 }
+import ./rules/senses { Place }
 import ./rules/silk { KnotId, Web }
 import ./rules/vibration { Loudness, Vibration }
 import ./weaving
@@ -36,4 +37,14 @@ pub fn Sheet.knot_near(self, at: Vec2, reach: F32) -> KnotId? {
   }
 
   nearest
+}
+
+pub fn Sheet.tread(edit self, knot: KnotId, weight: Loudness) { @vibration.tread(knot, weight) }
+
+pub fn Sheet.spot_of(self, place: Place) -> Vec2 {
+  @spots[place.link.from].mix(@spots[place.link.to], F32(place.along) / F32(place.link.length))
+}
+
+pub fn Sheet.heading_of(self, place: Place) -> Vec2 {
+  (@spots[place.link.to] - @spots[place.link.from]).normalize_or_zero()
 }

@@ -1,12 +1,15 @@
 // Everything that's on the web, and what the viewer can do to it. None of it needs a GPU.
 import random { Rng }
 import shading { Vec2, sqrt, vec2 }
+import ./colony { Colony }
 import ./sheet { Sheet }
 
 pub const ticks_per_second = 60
 
 // The sheet has this many square centimeters around it, whatever its shape.
 const usual_area: F32 = 16_000
+
+const area_per_spider: F32 = 8
 
 const tickle_strength = 9000
 const tickle_ticks = 80
@@ -17,6 +20,7 @@ pub data Tickle { at: Vec2, ticks: Size = 0 }
 
 pub type World {
   pub readonly sheet: Sheet,
+  pub readonly colony: Colony,
   pub readonly tickle: Tickle? = none,
   pub readonly ticks: Size = 0,
   rng: Rng,
@@ -27,7 +31,8 @@ pub fn World.new(seed: Int, aspect: F32, area: F32 = usual_area) -> World {
   var rng = random.new(seed)
   height = sqrt(area / aspect)
   sheet = Sheet(vec2(height * aspect, height), edit rng)
-  World { sheet, rng }
+  colony = Colony((area / area_per_spider).to_int_clamped(0, 100_000), sheet, edit rng)
+  World { sheet, colony, rng }
 }
 
 // Starts to tickle the silk at a place, or moves the finger that's already doing so.
@@ -47,6 +52,7 @@ pub fn World.step(edit self) {
   @ticks += 1
   @keep_tickling()
   @sheet.step()
+  @colony.step(edit @sheet, edit @rng)
 }
 
 fn World.keep_tickling(edit self) {

@@ -1,9 +1,10 @@
 // Draws the world from back to front, and then lets its bright parts glow.
 import browser
 import graphics { Frame, Texture }
-import shading { Camera2d, Rgb, Vec2, black, direction, exp, rgb, transparent, vec2 }
+import shading { Camera2d, Rgb, Vec2, black, direction, exp, rgb, saturate, transparent, vec2 }
 import ../world { World, ticks_per_second }
 import ./lens { Lens }
+import ./spiders
 import ./threads
 
 // Shaders count time in F32s, which would grow coarse if it didn't start again now and then.
@@ -21,10 +22,11 @@ pub fn draw(world: World, camera: Camera2d, canvas: HTMLCanvasElement) {
     (edit pass) => {
       pass.camera = camera
       threads.draw(edit pass, world.sheet, lens)
+      spiders.draw(edit pass, world.colony, lens)
     },
   )
 
-  near_glow = blur(edit frame, blur(edit frame, scene, 2), 4)
+  near_glow = blur(edit frame, blur(edit frame, scene, 2, floor: 0.45), 4)
   far_glow = blur(edit frame, blur(edit frame, near_glow, 8), 16)
   frame.render_to_screen(black, (edit pass) => pass.fill(pixel => {
     glow = pixel.sample(near_glow, pixel.uv) * 0.2 + pixel.sample(far_glow, pixel.uv) * 0.3
@@ -32,14 +34,16 @@ pub fn draw(world: World, camera: Camera2d, canvas: HTMLCanvasElement) {
   }))
 }
 
-// A soft copy of a picture, which is `shrink` times smaller than the frame.
-fn blur(edit frame: Frame, picture: Texture, shrink: Size) -> Texture {
+// A soft copy of a picture, which is `shrink` times smaller than the frame. Light that's dimmer
+// than `floor` is left out.
+fn blur(edit frame: Frame, picture: Texture, shrink: Size, floor: F32 = 0) -> Texture {
   (width, height) = (max(frame.width / shrink, 1), max(frame.height / shrink, 1))
   texel = vec2(1 / F32(width), 1 / F32(height))
   frame.render_to_texture(width, height, transparent, (edit pass) => pass.fill(pixel => {
     var sum = black
     for k in 0..6 {
-      sum += pixel.sample(picture, pixel.uv + direction(F32(k) * 1.047 + 0.3) * texel).rgb()
+      light = pixel.sample(picture, pixel.uv + direction(F32(k) * 1.047 + 0.3) * texel).rgb()
+      sum += light * saturate(1 - floor / (light.r + light.g + light.b + 0.0001))
     }
 
     sum / 6

@@ -7,7 +7,7 @@ import ../sheet { Sheet }
 import ../weaving { lengths_per_cm }
 import ./lens { Lens, share_along }
 
-const moonlight = rgb(0.3, 0.4, 0.52)
+const moonlight = rgb(0.2, 0.36, 0.58)
 pub const signal_light = rgb(0.16, 0.95, 1)
 const footstep_light = rgb(0.85, 0.08, 0.5)
 
@@ -72,7 +72,7 @@ fn Thread.color_at(self, at: Vec2, lens: Lens) -> Rgba {
   share = share_along(at, @start.at, @end.at)
   heading = (@end.at - @start.at).normalize_or_zero()
   pulse = max(@start.pulse_at(share * @length), @end.pulse_at((1 - share) * @length))
-  din = saturate(mix(@start.din, @end.din, share) / 70)
+  din = saturate(mix(@start.din, @end.din, share) / 85)
 
   // A shaken strand bows from side to side between its knots.
   shiver = sin(lens.time * 47 + @gloss * 40 + @length * 9) * (din * 0.1 + pulse * 0.08)

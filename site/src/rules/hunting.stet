@@ -3,10 +3,10 @@
 import ./senses { Clue, Feeling, Place }
 
 // A hunter won't make for a knot that already has this many spiders.
-pub const elbow_room = 5
+pub const elbow_room = 4
 
 // How much fainter a clue seems for each spider that's already following it.
-const crowd_penalty = 35
+const crowd_penalty = 60
 
 // A hunter that has stopped waits for a signal that's this many times as loud as the footsteps.
 pub type Caution = Int where 2 <= it <= 6

@@ -1,0 +1,58 @@
+import shading { Vec2, vec2 }
+import ./world { World, run, small_world }
+
+fn count_within(world: World, at: Vec2, radius: F32) -> Int {
+  world.colony.spiders.count(spider => (world.sheet.spot_of(spider.place) - at).length() < radius)
+}
+
+// The number of spiders that are rushing, at each tick.
+fn watch(edit world: World, ticks: Int) -> List<Int> {
+  var counts = List<Int>()
+  for _ in 0..ticks {
+    world.step()
+    counts.push(world.colony.count(:rushing))
+  }
+
+  counts
+}
+
+test "the crowd advances in rushes, and between them everybody holds still" {
+  var world = small_world(each(1..=3))
+  world.tickle_at(vec2(0, 0))
+  spells = watch(edit world, 320).chunks_by(count => count > 0)
+  rushes = spells.filter(spell => spell[0] > 0 and (spell.max() else 0) > 100)
+  pauses = spells.filter(spell => spell[0] == 0 and spell.size >= 15)
+  expect rushes.size == 4 and pauses.size == 4
+}
+
+test "it's their footsteps that stop them, since the signal is still there" {
+  var world = small_world()
+  world.tickle_at(vec2(0, 0))
+  _ = watch(edit world, 40)
+  no_crowds = List<Size>.filled(world.sheet.web.knot_count(), 0)
+  masked = world.colony.spiders.count(spider => {
+    feeling = senses.feel(world.sheet.web, world.sheet.vibration, no_crowds, spider.place)
+    spider.mood == :listening and feeling.signal() > 1000 and feeling.din * 3 > feeling.signal()
+  })
+
+  expect masked > 250
+}
+
+test "hunters close in on a tickle, and go home once it has stopped" {
+  var world = small_world()
+  at = vec2(-10, 0)
+  usual = count_within(world, at, 12)
+  world.tickle_at(at)
+  run(edit world, 600)
+  expect count_within(world, at, 12) > usual * 3
+
+  world.stop_tickling()
+  run(edit world, 1200)
+  expect count_within(world, at, 12) < usual * 3 / 2
+}
+
+test "with nothing to feel, nobody hunts" {
+  var world = small_world()
+  expect watch(edit world, 300).all(count => count == 0)
+  expect world.colony.count(:strolling) > 0 and world.colony.count(:listening) == 0
+}

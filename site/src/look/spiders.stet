@@ -1,0 +1,67 @@
+// The spiders, which flare like embers as they run and turn amber as they listen.
+import gpu
+import graphics { RenderPass }
+import shading {
+  Quad, Rgb, Rgba, Vec2, black, direction, mix, rgb, saturate, sin, smoothstep, vec2,
+}
+import ../colony { Colony }
+import ../pose { Pose }
+import ./lens { Lens, distance_to_line, seen_facing }
+
+const resting_color = rgb(0.3, 0.045, 0.02)
+const listening_color = rgb(0.62, 0.27, 0.08)
+const rushing_color = rgb(4, 0.6, 0.04)
+
+// From here on, a spider faces along x, and 1 is about the length of its body.
+const reach: F32 = 1.35
+
+pub fn draw(edit pass: RenderPass, colony: Colony, lens: Lens) {
+  pass.draw_quads(
+    gpu.Buffer.of(colony.poses),
+    :alpha,
+    pose => Quad.square(pose.at, pose.size * reach + lens.pixel),
+    (pixel, pose) => color_at(pixel.position_2d(), pose, lens),
+  )
+}
+
+fn color_at(at: Vec2, pose: Pose, lens: Lens) -> Rgba? {
+  point = seen_facing(at - pose.at, pose.heading) / pose.size
+  if point.length() > reach + lens.pixel { return none }
+
+  abdomen = ((point - vec2(-0.3, 0)) * vec2(0.82, 1)).length() - 0.27
+  thorax = ((point - vec2(0.15, 0)) * vec2(0.85, 1)).length() - 0.17
+  body = lens.cover(min(abdomen, thorax) * pose.size)
+  legs = lens.cover_line(distance_to_legs(point, pose) * pose.size, 0.036 - point.length() * 0.017)
+
+  color = resting_color.mix(listening_color, pose.poise).mix(rushing_color, pose.haste)
+  (color * 0.55).mix(shade_body(color, point, min(abdomen, thorax)), body)
+    .with_alpha(max(body, legs))
+}
+
+// The body is lighter where it bulges, and has a dark, notched stripe down its back.
+fn shade_body(color: Rgb, point: Vec2, distance: F32) -> Rgb {
+  stripe = smoothstep(0.03, 0, point.y.abs() - 0.03 - sin(point.x * 48) * 0.025)
+    * smoothstep(0, -0.1, point.x)
+  color * ((0.55 + saturate(distance * -5) * 1.1) * (1 - stripe * 0.6))
+}
+
+// The two sides mirror each other, but step in turn. To listen, the front legs reach forward.
+fn distance_to_legs(point: Vec2, pose: Pose) -> F32 {
+  (mirrored, hip) = (vec2(point.x, point.y.abs()), vec2(0.14, 0.04))
+  side: F32 = if point.y < 0 { 3.14 } else { 0 }
+  var nearest: F32 = 9
+  for k in 0..4 {
+    leg = F32(k)
+    swing = sin(pose.gait + side + leg * 3.14) * mix(0.1, 0.3, pose.haste)
+    angle = 0.72 + leg * 0.53 + swing - pose.poise * saturate(1 - leg * 0.6) * 0.3
+    length = 0.36 + (leg - 1.7).abs() * 0.1 + pose.poise * 0.04
+    knee = hip + direction(angle) * length
+    foot = knee + direction(angle + (leg - 1.5) * mix(0.42, 0.22, pose.poise)) * length
+    nearest = min(
+      nearest,
+      min(distance_to_line(mirrored, hip, knee), distance_to_line(mirrored, knee, foot)),
+    )
+  }
+
+  nearest
+}

@@ -1,0 +1,48 @@
+// How a spider holds itself. A pose follows what its spider does, and has no say in it.
+import math
+import random { Rng }
+import shading { Vec2, mix }
+import ./sheet { Sheet }
+import ./spider { Spider }
+import ./weaving { between }
+
+// `gait` is the angle that the legs have reached in their cycle. `haste` and `poise` run from 0 to
+// 1, as it breaks into a run or stretches out its legs to listen. `lean` is how far it hangs to one
+// side of its strand, so that two on the same one can both be seen.
+pub data Pose {
+  at: Vec2,
+  heading: Vec2,
+  size: F32,
+  lean: Vec2,
+  gait: F32 = 0,
+  haste: F32 = 0,
+  poise: F32 = 0,
+}
+
+pub fn Pose.new(spider: Spider, sheet: Sheet, edit rng: Rng) -> Pose {
+  size = between(edit rng, 0.78, 1.12)
+  lean = shading.direction(between(edit rng, 0, 7)) * between(edit rng, 0.15, 0.8)
+  Pose {
+    at: sheet.spot_of(spider.place) + lean,
+    heading: sheet.heading_of(spider.place),
+    size,
+    lean,
+  }
+}
+
+pub fn Pose.follow(edit self, spider: Spider, sheet: Sheet) {
+  moved = (sheet.spot_of(spider.place) + @lean - @at) * 0.6
+  @at += moved
+  if spider.mood is :rushing | :strolling {
+    @gait = (@gait + moved.length().sqrt() * 1.5).floor_mod(math.tau)
+    @turn_toward(sheet.heading_of(spider.place))
+  }
+
+  @haste = mix(@haste, if spider.mood == :rushing { 1 } else { 0 }, 0.25)
+  @poise = mix(@poise, if spider.mood == :listening { 1 } else { 0 }, 0.2)
+}
+
+fn Pose.turn_toward(edit self, heading: Vec2) {
+  angle = @heading.cross(heading).atan2(@heading.dot(heading))
+  @heading = @heading.rotate(shading.direction(angle * 0.3)).normalize_or_zero()
+}
