@@ -3,19 +3,14 @@ import browser
 import gpu
 import graphics
 import shading { Vec2, vec2 }
-import ./look/lens
+import widgets/tooltips
+import ./controls
+import ./hand { Hand }
 import ./look/scene
 import ./world { World, ticks_per_second }
 
 var screen: HTMLCanvasElement? = none
 var has_gpu: Bool? = none
-
-// Where the pointer is held down, from (0, 0) to (1, 1) across the window.
-var finger: Vec2? = none
-
-fn press(event: PointerEvent) {
-  @finger = vec2(F32(event.x / max(event.width, 1.0)), F32(event.y / max(event.height, 1.0)))
-}
 
 // A browser may take its GPU away, as after a long sleep, and then have none for a while.
 task find_gpu {
@@ -36,17 +31,13 @@ task play {
 
   var last_frame = await Window.next_frame(), unspent = 0.25
   shape = measure(canvas)
-  var world = World(1, (shape.x / shape.y).clamp(0.4, 2.5))
+  var world = World(1, (shape.x / shape.y).clamp(0.4, 2.5)), hand = Hand()
+  controls.show_sheet(world.sheet.size)
   loop {
     now = await Window.next_frame()
     elapsed = (now - replace(edit last_frame, now)) / 1000.0
+    for gesture in controls.take_gestures() { hand.make(gesture, edit world) }
     if @has_gpu != true { continue }
-
-    camera = lens.fit(world.sheet.size, measure(canvas))
-    match @finger {
-      some(at) => world.tickle_at(camera.top_left + at * camera.size)
-      none => world.stop_tickling()
-    }
 
     // Ticks are all the same length. A hidden tab gets no frames, so the gap is limited.
     unspent = min(unspent + elapsed * ticks_per_second, 6.25)
@@ -55,7 +46,7 @@ task play {
       unspent -= 1.0
     }
 
-    scene.draw(world, camera, canvas)
+    scene.draw(world, controls.camera(measure(canvas)), canvas)
   }
 }
 
@@ -66,16 +57,21 @@ fn measure(canvas: HTMLCanvasElement) -> Vec2 {
 }
 
 view Page() {
-  <main>
+  <main class="dark" on.keydown={controls.press_key(event)}>
     <canvas
       role="img"
-      aria-label="A sheet of spider silk at night"
+      aria-label="Thousands of spiders on a sheet of silk at night"
       on.mount={@screen = element}
-      on.pointerdown={press(event)}
-      on.pointermove={if @finger is not none { press(event) }}
-      on.pointerup={@finger = none}
-      on.pointercancel={@finger = none}
+      on.pointerdown={controls.press(event)}
+      on.pointermove={controls.move(event)}
+      on.pointerup={controls.lift()}
+      on.pointercancel={controls.lift()}
     ></canvas>
-    if @has_gpu == false { <p>"This page needs WebGPU."</p> }
+    if @has_gpu == false {
+      <p class="notice">"This page needs WebGPU."</p>
+    } else {
+      <controls.Toolbar/>
+    }
+    <tooltips.Tooltips/>
   </main>
 }

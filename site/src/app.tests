@@ -19,6 +19,12 @@ fn draw_frame(tab: BrowserTab) {
   tab.set_gpu_drawing(false)
 }
 
+fn press_with(tab: BrowserTab, tool: Str, x: F64, y: F64) {
+  tab.click(tool)
+  tab.point_at(css("canvas"), x, y)
+  tab.pointer_down()
+}
+
 // How many pixels of a 15 by 15 sample pass a test. The samples are `gap` pixels apart.
 fn count_near(tab: BrowserTab, x: F64, y: F64, gap: F64, matches: fn(TestColor) -> Bool) -> Int {
   var count = 0
@@ -37,8 +43,7 @@ fn is_signal(color: TestColor) -> Bool {
 test "a tickle lights up the silk around the finger, and not yet across the sheet" {
   set_time_limit(120s)
   tab = open_page()
-  tab.point_at(css("canvas"), 200.0, 200.0)
-  tab.pointer_down()
+  press_with(tab, "Tickle", 200.0, 200.0)
   wait(50ms)
   draw_frame(tab)
   expect count_near(tab, 200.0, 200.0, 3.0, is_signal) > 5
@@ -54,8 +59,7 @@ fn is_footsteps(color: TestColor) -> Bool { color.r > color.g + 15 and color.b >
 test "spiders flare as they rush, their footsteps show on the silk, and then they hold still" {
   set_time_limit(120s)
   tab = open_page()
-  tab.point_at(css("canvas"), 200.0, 200.0)
-  tab.pointer_down()
+  press_with(tab, "Tickle", 200.0, 200.0)
   wait(250ms)
   draw_frame(tab)
   expect count_near(tab, 200.0, 200.0, 5.0, is_rushing) > 0
@@ -65,6 +69,40 @@ test "spiders flare as they rush, their footsteps show on the silk, and then the
   draw_frame(tab)
   expect count_near(tab, 200.0, 200.0, 5.0, is_rushing) == 0
   expect count_near(tab, 200.0, 200.0, 5.0, is_spider) > 0
+}
+
+fn is_moth(color: TestColor) -> Bool {
+  color.g > 140 and color.g > color.b + 20 and color.g > color.r
+}
+
+fn is_blue_body(color: TestColor) -> Bool {
+  color.b > 150 and color.b > color.g + 30 and color.g > color.r + 30
+}
+
+test "each insect is drawn where it's dropped" {
+  set_time_limit(120s)
+  tab = open_page()
+  for (tool, x) in [("Fly", 160.0), ("Moth", 320.0), ("Dragonfly", 480.0)] {
+    press_with(tab, tool, x, 150.0)
+    tab.pointer_up()
+  }
+
+  wait(1300ms)
+  draw_frame(tab)
+  expect count_near(tab, 160.0, 150.0, 2.0, is_blue_body) > 0
+  expect count_near(tab, 320.0, 150.0, 3.0, is_moth) > 25
+  expect count_near(tab, 480.0, 150.0, 3.0, is_blue_body) > 0
+  expect count_near(tab, 480.0, 150.0, 3.0, is_moth) < 10
+}
+
+test "a tool is chosen by its button or its key, and says how it's used" {
+  tab = open_page()
+  expect tab.texts(css("button[aria-pressed=true]")) == ["Moth"]
+  expect tab.is_visible("Tap the silk to drop a moth.")
+
+  tab.press("4")
+  expect tab.texts(css("button[aria-pressed=true]")) == ["Tickle"]
+  expect tab.has_text(css(".hint"), "Hold a strand")
 }
 
 test "a browser without a GPU is told why there's no picture" {

@@ -2,6 +2,7 @@
 import random { Rng }
 import shading { Vec2, sqrt, vec2 }
 import ./colony { Colony }
+import ./insect { Insect, Kind }
 import ./sheet { Sheet }
 
 pub const ticks_per_second = 60
@@ -21,6 +22,7 @@ pub data Tickle { at: Vec2, ticks: Size = 0 }
 pub type World {
   pub readonly sheet: Sheet,
   pub readonly colony: Colony,
+  pub readonly insects: List<Insect> = [],
   pub readonly tickle: Tickle? = none,
   pub readonly ticks: Size = 0,
   rng: Rng,
@@ -34,6 +36,8 @@ pub fn World.new(seed: Int, aspect: F32, area: F32 = usual_area) -> World {
   colony = Colony((area / area_per_spider).to_int_clamped(0, 100_000), sheet, edit rng)
   World { sheet, colony, rng }
 }
+
+pub fn World.drop(edit self, kind: Kind, at: Vec2) { @insects.push(Insect(kind, at, edit @rng)) }
 
 // Starts to tickle the silk at a place, or moves the finger that's already doing so.
 pub fn World.tickle_at(edit self, at: Vec2) {
@@ -51,6 +55,8 @@ fn World.pluck(edit self, at: Vec2) {
 pub fn World.step(edit self) {
   @ticks += 1
   @keep_tickling()
+  for edit insect in @insects { insect.step(edit @sheet, edit @rng) }
+  @insects.retain(insect => not insect.is_gone())
   @sheet.step()
   @colony.step(edit @sheet, edit @rng)
 }

@@ -3,6 +3,7 @@ import browser
 import graphics { Frame, Texture }
 import shading { Camera2d, Rgb, Vec2, black, direction, exp, rgb, saturate, transparent, vec2 }
 import ../world { World, ticks_per_second }
+import ./insects
 import ./lens { Lens }
 import ./spiders
 import ./threads
@@ -22,6 +23,7 @@ pub fn draw(world: World, camera: Camera2d, canvas: HTMLCanvasElement) {
     (edit pass) => {
       pass.camera = camera
       threads.draw(edit pass, world.sheet, lens)
+      insects.draw(edit pass, world.insects, lens)
       spiders.draw(edit pass, world.colony, lens)
     },
   )

@@ -1,0 +1,41 @@
+// Turns the viewer's presses and drags into things that happen on the web.
+import shading { Vec2 }
+import ./world { World }
+
+pub table Tool | label: Str {
+  fly          | "Fly"
+  moth         | "Moth"
+  dragonfly    | "Dragonfly"
+  tickle       | "Tickle"
+}
+
+// Places are in the world's centimeters.
+pub type Gesture = press(Tool, Vec2) | drag(Vec2) | lift
+
+// `held` is the tool that's being pressed to the web.
+pub type Hand { held: Tool? = none }
+
+pub fn Hand.new() -> Hand { Hand {} }
+
+pub fn Hand.make(edit self, gesture: Gesture, edit world: World) {
+  match gesture {
+    :press(tool, at) => {
+      @held = tool
+      press(tool, at, edit world)
+    }
+    :drag(at) => if @held == :tickle { world.tickle_at(at) }
+    :lift => {
+      @held = none
+      world.stop_tickling()
+    }
+  }
+}
+
+fn press(tool: Tool, at: Vec2, edit world: World) {
+  match tool {
+    :fly => world.drop(:fly, at)
+    :moth => world.drop(:moth, at)
+    :dragonfly => world.drop(:dragonfly, at)
+    :tickle => world.tickle_at(at)
+  }
+}
