@@ -2,34 +2,43 @@
 import math { tau }
 import random { Rng }
 import shading { Vec2 }
+import ./colony { Colony }
+import ./grip { Grip }
 import ./rules/silk { KnotId }
 import ./rules/vibration { Loudness }
 import ./sheet { Sheet }
-import ./weaving { between }
+import ./weaving { between, lengths_per_cm }
 
-// An insect kicks about once in `kick_ticks`, and tears free after `stamina` ticks. `radius` is in
-// centimeters.
-pub table Kind | radius: F32 | kick: Loudness | kick_ticks: Size | stamina: Size {
-  fly          | 3.6         | 6000           | 66               | 1500
-  moth         | 7.5         | 9500           | 82               | 2100
-  dragonfly    | 11          | 13_000         | 104              | 2700
+// An insect kicks about once in `kick_ticks`. It tears free after `stamina` ticks, unless
+// `holders` spiders have hold of it by then. `radius` is in centimeters.
+pub table Kind | radius: F32 | portions: Size | holders: Size | kick: Loudness | kick_ticks: Size
+    | stamina: Size {
+  fly       | 3.6 | 150  | 70  | 6000   | 66  | 1200
+  moth      | 7.5 | 800  | 300 | 9500   | 82  | 1800
+  dragonfly | 11  | 2200 | 780 | 13_000 | 104 | 2400
 }
 
-pub type Stage = falling | struggling | fleeing
+pub type Stage = falling | struggling | wrapped | eaten | fleeing
 
 const falling_ticks = 24
+const wrapping_ticks = 110
+const eating_ticks = 170
 const fleeing_ticks = 70
 
 // It sticks to the nearest knot, if there's one within this many centimeters.
 const sticking_reach: F32 = 4
 
 // `ticks` counts from the start of its stage. `thrash` is 1 at each kick, and then fades.
+// While it's being eaten, `shares` has the portions that each of its holders got.
 pub type Insect {
   pub readonly kind: Kind,
+  pub readonly portions: Size,
   pub readonly at: Vec2,
   pub readonly angle: F32,
   pub readonly stage: Stage = :falling,
   pub readonly thrash: F32 = 1,
+  pub readonly grip: Grip = Grip(),
+  pub readonly shares: List<Size> = [],
   knot: KnotId = 0,
   ticks: Size = 0,
   next_kick: Size = 0,
@@ -37,13 +46,16 @@ pub type Insect {
 }
 
 pub fn Insect.new(kind: Kind, at: Vec2, edit rng: Rng) -> Insect {
-  Insect { kind, at, angle: between(edit rng, 0, tau) }
+  portions = kind.portions * (85 + rng.below(31)) / 100
+  Insect { kind, portions, at, angle: between(edit rng, 0, tau) }
 }
 
 fn Insect.stage_ticks(self) -> Size {
   match @stage {
     :falling => falling_ticks
     :struggling => @kind.stamina
+    :wrapped => wrapping_ticks
+    :eaten => eating_ticks
     :fleeing => fleeing_ticks
   }
 }
@@ -53,15 +65,18 @@ pub fn Insect.progress(self) -> F32 { F32(@ticks) / F32(@stage_ticks()) }
 
 fn Insect.is_stage_over(self) -> Bool { @ticks >= @stage_ticks() }
 
-pub fn Insect.is_gone(self) -> Bool { @stage == :fleeing and @is_stage_over() }
+pub fn Insect.is_gone(self) -> Bool { @stage is :eaten | :fleeing and @is_stage_over() }
 
 fn Insect.begin(edit self, stage: Stage) { (@stage, @ticks) = (stage, 0) }
 
-pub fn Insect.step(edit self, edit sheet: Sheet, edit rng: Rng) {
+pub fn Insect.step(edit self, edit sheet: Sheet, edit colony: Colony, edit rng: Rng) {
   @ticks += 1
+  @thrash *= 0.93
   match @stage {
     :falling => if @is_stage_over() { @land(sheet) }
-    :struggling => @struggle(edit sheet, edit rng)
+    :struggling => @struggle(edit sheet, edit colony, edit rng)
+    :wrapped => if @is_stage_over() { @be_shared(edit colony) }
+    :eaten => if @is_stage_over() { @grip.release(edit colony) }
     :fleeing => @flee()
   }
 }
@@ -71,12 +86,27 @@ fn Insect.land(edit self, sheet: Sheet) {
   @begin(:struggling)
 }
 
-fn Insect.struggle(edit self, edit sheet: Sheet, edit rng: Rng) {
+fn Insect.struggle(edit self, edit sheet: Sheet, edit colony: Colony, edit rng: Rng) {
   @at = @at.mix(sheet.spots[@knot], 0.3)
-  @thrash *= 0.93
   @angle += @twist * @thrash
   if @ticks >= @next_kick { @kick(edit sheet, edit rng) }
-  if @is_stage_over() { @begin(:fleeing) }
+
+  body = (@kind.radius * 0.42 * lengths_per_cm).to_int_clamped(0, 1000)
+  @grip.gather(sheet.web, @knot, @at, body, edit colony)
+  if @grip.holders.size >= @kind.holders {
+    @begin(:wrapped)
+  } else if @is_stage_over() {
+    @grip.release(edit colony)
+    @begin(:fleeing)
+  }
+}
+
+fn Insect.be_shared(edit self, edit colony: Colony) {
+  claim @shares.size == @grip.holders.size and @shares.sum() == @portions
+  claim colony.larder.bellies.sum() == old colony.larder.bellies.sum() + @portions
+
+  @shares = colony.feed(@portions, @grip.holders)
+  @begin(:eaten)
 }
 
 fn Insect.kick(edit self, edit sheet: Sheet, edit rng: Rng) {

@@ -1,5 +1,5 @@
 import shading { vec2 }
-import ./world { run, small_world }
+import ./world { World, run, small_world }
 
 test "an insect sticks where it's dropped, and its kicks set off the hunt" {
   var world = small_world()
@@ -18,4 +18,47 @@ test "an insect that misses the silk flies off unnoticed" {
 
   run(edit world, fleeing_ticks)
   expect world.insects.is_empty() and world.colony.count(:listening) == 0
+}
+
+// Runs until the first insect reaches a stage, and fails if it's gone before that.
+pub fn run_until(edit world: World, stage: Stage) {
+  while world.insects[0].stage != stage { world.step() }
+}
+
+test "a catch is shared among those who held it, and they get all of it" {
+  var world = small_world(each(1..=3))
+  world.drop(:fly, vec2(10, 5))
+  run_until(edit world, :eaten)
+  (fly, bellies) = (copy world.insects[0], copy world.colony.larder.bellies)
+  expect fly.grip.holders.size >= Kind.fly.holders
+  expect Set.of(fly.grip.holders).size == fly.grip.holders.size
+  expect fly.shares.sum() == fly.portions and world.colony.larder.caught == fly.portions
+  for id, belly in bellies { expect (belly > 0) == fly.grip.holders.has(id) }
+
+  run(edit world, eating_ticks)
+  expect world.insects.is_empty() and world.colony.count(:holding) == 0
+  expect world.colony.larder.caught == fly.portions
+}
+
+test "an insect that's too strong for the colony gets away, and feeds nobody" {
+  var world = small_world()
+  expect world.colony.spiders.size < Kind.dragonfly.holders
+  world.drop(:dragonfly, vec2(0, 0))
+  run_until(edit world, :fleeing)
+  expect world.colony.count(:holding) == 0 and world.colony.larder.caught == 0
+}
+
+test "spiders that have eaten sit out the next hunt, until they're hungry again" {
+  var world = small_world()
+  world.drop(:fly, vec2(0, 0))
+  run_until(edit world, :eaten)
+  sharers = copy world.insects[0].grip.holders
+  run(edit world, eating_ticks)
+  world.tickle_at(vec2(0, 0))
+  run(edit world, 20)
+  fed = sharers.filter(id => world.colony.larder.bellies[id] > 0)
+  expect fed.size > 30 and fed.all(id => not world.colony.spiders[id].mood.is_hunting)
+
+  run(edit world, 3600)
+  expect world.colony.larder.bellies.sum() == 0
 }

@@ -3,12 +3,13 @@ import math
 import random { Rng }
 import shading { Vec2, mix }
 import ./sheet { Sheet }
-import ./spider { Spider }
+import ./spider { Mood, Spider }
 import ./weaving { between }
 
 // `gait` is the angle that the legs have reached in their cycle. `haste` and `poise` run from 0 to
 // 1, as it breaks into a run or stretches out its legs to listen. `lean` is how far it hangs to one
-// side of its strand, so that two on the same one can both be seen.
+// side of its strand, so that two on the same one can both be seen. `focus` is the prey that it
+// holds.
 pub data Pose {
   at: Vec2,
   heading: Vec2,
@@ -17,6 +18,8 @@ pub data Pose {
   gait: F32 = 0,
   haste: F32 = 0,
   poise: F32 = 0,
+  fullness: F32 = 0,
+  focus: Vec2 = Vec2.zero(),
 }
 
 pub fn Pose.new(spider: Spider, sheet: Sheet, edit rng: Rng) -> Pose {
@@ -30,16 +33,26 @@ pub fn Pose.new(spider: Spider, sheet: Sheet, edit rng: Rng) -> Pose {
   }
 }
 
-pub fn Pose.follow(edit self, spider: Spider, sheet: Sheet) {
+pub fn Pose.follow(edit self, spider: Spider, belly: Size, sheet: Sheet) {
   moved = (sheet.spot_of(spider.place) + @lean - @at) * 0.6
   @at += moved
   if spider.mood is :rushing | :strolling {
     @gait = (@gait + moved.length().sqrt() * 1.5).floor_mod(math.tau)
     @turn_toward(sheet.heading_of(spider.place))
+  } else if spider.mood == :holding {
+    @gait = (@gait + 0.15).floor_mod(math.tau)
+    @turn_toward(@focus - @at)
   }
 
-  @haste = mix(@haste, if spider.mood == :rushing { 1 } else { 0 }, 0.25)
+  @haste = mix(@haste, haste_of(spider.mood), 0.25)
   @poise = mix(@poise, if spider.mood == :listening { 1 } else { 0 }, 0.2)
+  @fullness = mix(@fullness, (F32(belly) / 3).sqrt(), 0.02)
+}
+
+table haste_of(mood: Mood) -> F32 {
+  :rushing => 1
+  :holding => 0.3
+  else     => 0
 }
 
 fn Pose.turn_toward(edit self, heading: Vec2) {

@@ -8,14 +8,16 @@ import ./sheet { Sheet }
 
 // A spider stays on the alert for this many ticks after the last tremor that it felt.
 const patience = 130
-const strolling_stride = 9
+const strolling_stride = 12
+const covering_din = 700
 
 // `footfall` is the din that a spider adds in each tick.
-pub table Mood | footfall: Loudness {
-  resting      | 0
-  strolling    | 25
-  listening    | 0
-  rushing      | 900
+pub table Mood | footfall: Loudness | is_hunting: Bool {
+  resting      | 0                  | false
+  strolling    | 25                 | false
+  listening    | 0                  | true
+  rushing      | 900                | true
+  holding      | 0                  | false
 }
 
 pub type Spider {
@@ -32,19 +34,37 @@ pub fn Spider.new(place: Place, edit rng: Rng) -> Spider {
   Spider { place, temper, home: place.link.to }
 }
 
-// Takes in a feeling, and returns whether the spider still believes that there's prey about.
-pub fn Spider.notice(edit self, feeling: Feeling) -> Bool {
-  claim @place == old @place
-  claim if feeling.signal() > 0 { result }
+// A hungry spider hunts for as long as it believes that there's prey about. One that has eaten
+// keeps out of it, and only creeps home while the hunters' footsteps cover its own.
+pub fn Spider.act(edit self, feeling: Feeling, is_hungry: Bool, sheet: Sheet, edit rng: Rng) {
+  claim if old @mood != :holding and is_hungry and feeling.signal() > 0 { @mood.is_hunting }
 
+  // A hunter whose signal is masked is listening, and hasn't moved.
+  claim if @mood.is_hunting and feeling.signal() <= feeling.din {
+    @mood == :listening and @place == old @place
+  }
+
+  // A hunter that has moved has followed one of its clues.
+  claim if @mood.is_hunting and @place != old @place {
+    any clue in feeling.clues { @place.link == clue.way.link }
+  }
+
+  if @mood == :holding { return }
   @alert_ticks = if feeling.signal() > 0 { patience } else { max(@alert_ticks - 1, 0) }
-  @alert_ticks > 0
+  if @alert_ticks > 0 and is_hungry {
+    @hunt(feeling)
+  } else if @alert_ticks > 0 and feeling.din < covering_din {
+    @mood = :resting
+  } else {
+    @potter(sheet, edit rng)
+  }
 }
 
-pub fn Spider.hunt(edit self, feeling: Feeling) {
-  claim if feeling.signal() <= feeling.din { @mood == :listening and @place == old @place }
-  claim @place == old @place or any clue in feeling.clues { @place.link == clue.way.link }
+pub fn Spider.take_hold(edit self) { @mood = :holding }
 
+pub fn Spider.let_go(edit self) { (@mood, @alert_ticks) = (:resting, 0) }
+
+fn Spider.hunt(edit self, feeling: Feeling) {
   match hunting.rush(feeling, @temper, @mood == :rushing) {
     some(place) => (@place, @mood) = (place, :rushing)
     none => @mood = :listening
@@ -52,10 +72,10 @@ pub fn Spider.hunt(edit self, feeling: Feeling) {
 }
 
 // With nothing to hunt, a spider makes its way home, and now and then takes a turn around it.
-pub fn Spider.potter(edit self, sheet: Sheet, edit rng: Rng) {
+fn Spider.potter(edit self, sheet: Sheet, edit rng: Rng) {
   if @mood != :strolling {
     is_far = (sheet.spots[@place.link.to] - sheet.spots[@home]).length() > 6
-    @mood = if rng.below(if is_far { 40 } else { 900 }) == 0 { :strolling } else { :resting }
+    @mood = if rng.below(if is_far { 15 } else { 900 }) == 0 { :strolling } else { :resting }
     return
   }
 

@@ -55,7 +55,7 @@ fn World.pluck(edit self, at: Vec2) {
 pub fn World.step(edit self) {
   @ticks += 1
   @keep_tickling()
-  for edit insect in @insects { insect.step(edit @sheet, edit @rng) }
+  for edit insect in @insects { insect.step(edit @sheet, edit @colony, edit @rng) }
   @insects.retain(insect => not insect.is_gone())
   @sheet.step()
   @colony.step(edit @sheet, edit @rng)

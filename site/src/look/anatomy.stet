@@ -3,7 +3,7 @@
 import shading { Rgb, Rgba, Vec2, direction, noise, rgb, saturate, sin, smoothstep, vec2 }
 import ./lens { distance_to_line, seen_facing }
 
-// The point that's being painted. Insects are symmetrical, so its y is never negative.
+// The point that's being painted. Insects are symmetrical, so `at` folds one side onto the other.
 pub data Brush { point: Vec2, pixel: F32, flap: F32 }
 
 pub fn Brush.at(point: Vec2, pixel: F32, flap: F32) -> Brush {
@@ -74,8 +74,8 @@ pub fn moth(brush: Brush) -> Rgba {
   tail = brush.wing(vec2(-0.2, 0.1), 2.85, 0.8, 0.055)
   var color =
     brush.paint(rgb(0.45, 0.75, 0.35).mix(rgb(0.9, 0.6, 0.4), saturate(tail.along)), tail.edge)
-  color = over(moth_wing(brush, brush.wing(vec2(0.1, 0), 2.3, 0.78, 0.22), 0.7), color)
-  color = over(moth_wing(brush, brush.wing(vec2(0.14, 0), 1.38, 1, 0.24), 1), color)
+  color = over(moth_wing(brush, brush.wing(vec2(0.1, 0), 2.3, 0.78, 0.25), 0.7), color)
+  color = over(moth_wing(brush, brush.wing(vec2(0.14, 0), 1.42, 1, 0.29), 1), color)
 
   feeler = brush.wing(vec2(0.3, 0.01), 0.55, 0.3, 0.035)
   color =
@@ -104,4 +104,15 @@ pub fn dragonfly(brush: Brush) -> Rgba {
   color = over(brush.bulge(segments, vec2(-0.36, 0), vec2(0.68, 0.045)), color)
   color = over(brush.bulge(rgb(0.2, 1, 0.45), vec2(0.31, 0), vec2(0.16, 0.08)), color)
   over(brush.bulge(rgb(0.15, 0.8, 1.4), vec2(0.51, 0.045), vec2(0.06, 0.055)), color)
+}
+
+// The silk that a catch is bound in, which is wound on turn by turn as `wrapping` goes to 1.
+pub fn bundle(brush: Brush, wrapping: F32) -> Rgba {
+  turns = max(
+    noise(vec2(brush.point.dot(vec2(46, 17)), 3)),
+    noise(vec2(brush.point.dot(vec2(41, -22)), 9)),
+  )
+  silk = rgb(0.8, 0.95, 1.15) * (0.35 + turns)
+  brush.bulge(silk, vec2(0, 0), vec2(0.62, 0.26 + turns * 0.02))
+    * smoothstep(1, 1.15, turns + wrapping * 1.15)
 }

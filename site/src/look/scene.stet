@@ -5,6 +5,7 @@ import shading { Camera2d, Rgb, Vec2, black, direction, exp, rgb, saturate, tran
 import ../world { World, ticks_per_second }
 import ./insects
 import ./lens { Lens }
+import ./portions
 import ./spiders
 import ./threads
 
@@ -25,6 +26,7 @@ pub fn draw(world: World, camera: Camera2d, canvas: HTMLCanvasElement) {
       threads.draw(edit pass, world.sheet, lens)
       insects.draw(edit pass, world.insects, lens)
       spiders.draw(edit pass, world.colony, lens)
+      portions.draw(edit pass, world, lens)
     },
   )
 

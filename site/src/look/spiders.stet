@@ -1,4 +1,5 @@
-// The spiders, which flare like embers as they run and turn amber as they listen.
+// The spiders, which flare like embers as they run and turn amber as they listen. One that
+// has eaten glows green.
 import gpu
 import graphics { RenderPass }
 import shading {
@@ -7,6 +8,7 @@ import shading {
 import ../colony { Colony }
 import ../pose { Pose }
 import ./lens { Lens, distance_to_line, seen_facing }
+import ./portions { food_light }
 
 const resting_color = rgb(0.3, 0.045, 0.02)
 const listening_color = rgb(0.62, 0.27, 0.08)
@@ -28,13 +30,20 @@ fn color_at(at: Vec2, pose: Pose, lens: Lens) -> Rgba? {
   point = seen_facing(at - pose.at, pose.heading) / pose.size
   if point.length() > reach + lens.pixel { return none }
 
-  abdomen = ((point - vec2(-0.3, 0)) * vec2(0.82, 1)).length() - 0.27
+  swelling = pose.fullness * 0.09
+  abdomen = ((point - vec2(-0.3 - swelling, 0)) * vec2(0.82, 1)).length() - 0.27 - swelling
   thorax = ((point - vec2(0.15, 0)) * vec2(0.85, 1)).length() - 0.17
   body = lens.cover(min(abdomen, thorax) * pose.size)
   legs = lens.cover_line(distance_to_legs(point, pose) * pose.size, 0.036 - point.length() * 0.017)
 
   color = resting_color.mix(listening_color, pose.poise).mix(rushing_color, pose.haste)
-  (color * 0.55).mix(shade_body(color, point, min(abdomen, thorax)), body)
+  body_color = if abdomen < thorax {
+    color.mix(food_light * 0.8, saturate(pose.fullness * 1.2))
+  } else {
+    color
+  }
+
+  (color * 0.55).mix(shade_body(body_color, point, min(abdomen, thorax)), body)
     .with_alpha(max(body, legs))
 }
 
