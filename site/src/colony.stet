@@ -51,7 +51,7 @@ pub fn Colony.feed(edit self, portions: Size, sharers: [SpiderId]) -> List<Size>
 pub fn Colony.step(edit self, edit sheet: Sheet, edit rng: Rng) {
   @move(sheet, edit rng)
   for id, spider in @spiders {
-    sheet.tread(spider.place.nearest_knot(), spider.mood.footfall)
+    sheet.tread(spider.place.nearest_knot(), spider.footfall())
     @poses[id].follow(spider, @larder.bellies[id], sheet)
     if @larder.bellies[id] > 0 and rng.below(ticks_per_portion) == 0 { @larder.digest(id) }
   }

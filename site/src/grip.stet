@@ -6,7 +6,7 @@ import ./rules/senses { Place }
 import ./rules/silk { KnotId, Web }
 
 // No huddle is wider than this, along the silk.
-const widest_huddle = 1500
+const widest_huddle = 1900
 
 // `holders` are in the order in which they arrived.
 pub type Grip { pub readonly holders: List<SpiderId> }
@@ -33,7 +33,7 @@ pub fn Grip.gather(
   }
 
   reach =
-    min(body + (F32(@holders.size).sqrt() * 38).to_int_clamped(0, widest_huddle), widest_huddle)
+    min(body + (F32(@holders.size).sqrt() * 50).to_int_clamped(0, widest_huddle), widest_huddle)
   for id in 0..colony.spiders.size {
     if not colony.spiders[id].mood.is_hunting { continue }
     distance = distance_to(colony.spiders[id].place, distances) else continue

@@ -34,7 +34,8 @@ pub fn Pose.new(spider: Spider, sheet: Sheet, edit rng: Rng) -> Pose {
 }
 
 pub fn Pose.follow(edit self, spider: Spider, belly: Size, sheet: Sheet) {
-  moved = (sheet.spot_of(spider.place) + @lean - @at) * 0.6
+  spread: F32 = if spider.mood == :holding { 1.9 } else { 1 }
+  moved = (sheet.spot_of(spider.place) + @lean * spread - @at) * 0.6
   @at += moved
   if spider.mood is :rushing | :strolling {
     @gait = (@gait + moved.length().sqrt() * 1.5).floor_mod(math.tau)
@@ -51,7 +52,7 @@ pub fn Pose.follow(edit self, spider: Spider, belly: Size, sheet: Sheet) {
 
 table haste_of(mood: Mood) -> F32 {
   :rushing => 1
-  :holding => 0.3
+  :holding => 0.12
   else     => 0
 }
 

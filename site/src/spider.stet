@@ -1,6 +1,6 @@
 // One spider, and what it does with each tick.
 import random { Rng }
-import ./rules/hunting { Temper }
+import ./rules/hunting { Stride, Temper }
 import ./rules/senses { Feeling, Place }
 import ./rules/silk { KnotId }
 import ./rules/vibration { Loudness }
@@ -11,13 +11,12 @@ const patience = 130
 const strolling_stride = 12
 const covering_din = 700
 
-// `footfall` is the din that a spider adds in each tick.
-pub table Mood | footfall: Loudness | is_hunting: Bool {
-  resting      | 0                  | false
-  strolling    | 25                 | false
-  listening    | 0                  | true
-  rushing      | 900                | true
-  holding      | 0                  | false
+pub table Mood | is_hunting: Bool {
+  resting      | false
+  strolling    | false
+  listening    | true
+  rushing      | true
+  holding      | false
 }
 
 pub type Spider {
@@ -26,6 +25,7 @@ pub type Spider {
   temper: Temper,
   home: KnotId,
   alert_ticks: Size = 0,
+  excitement: Loudness = 0,
 }
 
 // A spider's home is the knot that it starts out toward.
@@ -60,16 +60,30 @@ pub fn Spider.act(edit self, feeling: Feeling, is_hungry: Bool, sheet: Sheet, ed
   }
 }
 
+// The din that the spider adds in each tick. A louder signal makes for a heavier tread, so a rush
+// lasts about as long far from the prey as near it, and the stragglers catch up into a ring.
+pub fn Spider.footfall(self) -> Loudness {
+  match @mood {
+    :rushing => 20 + @excitement / 10
+    :strolling => 25
+    else => 0
+  }
+}
+
 pub fn Spider.take_hold(edit self) { @mood = :holding }
 
 pub fn Spider.let_go(edit self) { (@mood, @alert_ticks) = (:resting, 0) }
 
 fn Spider.hunt(edit self, feeling: Feeling) {
-  match hunting.rush(feeling, @temper, @mood == :rushing) {
+  if @mood != :rushing { @excitement = feeling.signal() }
+  match hunting.rush(feeling, Temper { ..@temper, stride: @stride() }, @mood == :rushing) {
     some(place) => (@place, @mood) = (place, :rushing)
     none => @mood = :listening
   }
 }
+
+// It sprints after a faint signal, and comes up warily on a loud one.
+fn Spider.stride(self) -> Stride { (@temper.stride * (9500 - @excitement) / 4000).clamp(22, 62) }
 
 // With nothing to hunt, a spider makes its way home, and now and then takes a turn around it.
 fn Spider.potter(edit self, sheet: Sheet, edit rng: Rng) {

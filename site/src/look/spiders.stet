@@ -43,7 +43,7 @@ fn color_at(at: Vec2, pose: Pose, lens: Lens) -> Rgba? {
     color
   }
 
-  (color * 0.55).mix(shade_body(body_color, point, min(abdomen, thorax)), body)
+  (color * 0.45).mix(shade_body(body_color, point, min(abdomen, thorax)), body)
     .with_alpha(max(body, legs))
 }
 
@@ -51,7 +51,7 @@ fn color_at(at: Vec2, pose: Pose, lens: Lens) -> Rgba? {
 fn shade_body(color: Rgb, point: Vec2, distance: F32) -> Rgb {
   stripe = smoothstep(0.03, 0, point.y.abs() - 0.03 - sin(point.x * 48) * 0.025)
     * smoothstep(0, -0.1, point.x)
-  color * ((0.55 + saturate(distance * -5) * 1.1) * (1 - stripe * 0.6))
+  color * ((0.25 + saturate(distance * -6) * 1.3) * (1 - stripe * 0.6))
 }
 
 // The two sides mirror each other, but step in turn. To listen, the front legs reach forward.
