@@ -87,7 +87,7 @@ fn Insect.land(edit self, sheet: Sheet) {
 }
 
 fn Insect.struggle(edit self, edit sheet: Sheet, edit colony: Colony, edit rng: Rng) {
-  @at = @at.mix(sheet.spots[@knot], 0.3)
+  @at = @at.mix(sheet.drape.spots[@knot], 0.3)
   @angle += @twist * @thrash
   if @ticks >= @next_kick { @kick(edit sheet, edit rng) }
 
@@ -110,7 +110,7 @@ fn Insect.be_shared(edit self, edit colony: Colony) {
 }
 
 fn Insect.kick(edit self, edit sheet: Sheet, edit rng: Rng) {
-  sheet.pluck(@knot, @kind.kick)
+  sheet.pluck(@knot, @kind.kick, between(edit rng, 0, tau))
   @next_kick = @ticks + @kind.kick_ticks + rng.below(17) - 8
   (@thrash, @twist) = (1, between(edit rng, -0.04, 0.04))
 }

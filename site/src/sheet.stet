@@ -1,6 +1,7 @@
 // The sheet of silk: its web, how that's shaking, and where its knots hang.
 import random { Rng }
-import shading { Vec2 }
+import shading { Vec2, direction }
+import ./drape { Drape }
 import ./rules/senses { Place }
 import ./rules/silk { KnotId, Web }
 import ./rules/vibration { Loudness, Vibration }
@@ -10,18 +11,28 @@ pub type Sheet {
   pub readonly size: Vec2,
   pub readonly web: Web,
   pub readonly vibration: Vibration,
-  pub readonly spots: List<Vec2>,
-  pub readonly anchors: List<KnotId>,
+  pub readonly drape: Drape,
 }
 
 pub fn Sheet.new(size: Vec2, edit rng: Rng) -> Sheet {
   weaving.Weave { web, spots, anchors } = weaving.weave(size, edit rng)
-  Sheet { size, web, vibration: Vibration(web), spots, anchors }
+  Sheet { size, web, vibration: Vibration(web), drape: Drape(spots, anchors) }
 }
 
-pub fn Sheet.step(edit self) { @vibration = @vibration.spread(@web) }
+pub fn Sheet.step(edit self) {
+  @vibration = @vibration.spread(@web)
+  @drape.step(@web)
+}
 
-pub fn Sheet.pluck(edit self, knot: KnotId, strength: Loudness) { @vibration.pluck(knot, strength) }
+// Starts a pulse from a knot, and jerks the silk there toward an angle.
+pub fn Sheet.pluck(edit self, knot: KnotId, strength: Loudness, angle: F32) {
+  @vibration.pluck(knot, strength)
+  jerk = direction(angle) * (F32(strength) / 18_000)
+  @drape.tug(knot, jerk)
+  for link in @web.links[knot] {
+    if @web.is_whole(link) { @drape.tug(link.to, jerk) }
+  }
+}
 
 // Whether any whole strand holds this knot up.
 pub fn Sheet.is_tied(self, knot: KnotId) -> Bool {
@@ -31,7 +42,7 @@ pub fn Sheet.is_tied(self, knot: KnotId) -> Bool {
 // The nearest knot to a place, or none if there's no silk within `reach` of it.
 pub fn Sheet.knot_near(self, at: Vec2, reach: F32) -> KnotId? {
   var nearest: KnotId? = none, least = reach
-  for knot, spot in @spots {
+  for knot, spot in @drape.spots {
     distance = (spot - at).length()
     if distance < least and @is_tied(knot) { (nearest, least) = (knot, distance) }
   }
@@ -42,9 +53,12 @@ pub fn Sheet.knot_near(self, at: Vec2, reach: F32) -> KnotId? {
 pub fn Sheet.tread(edit self, knot: KnotId, weight: Loudness) { @vibration.tread(knot, weight) }
 
 pub fn Sheet.spot_of(self, place: Place) -> Vec2 {
-  @spots[place.link.from].mix(@spots[place.link.to], F32(place.along) / F32(place.link.length))
+  @drape.spots[place.link.from].mix(
+    @drape.spots[place.link.to],
+    F32(place.along) / F32(place.link.length),
+  )
 }
 
 pub fn Sheet.heading_of(self, place: Place) -> Vec2 {
-  (@spots[place.link.to] - @spots[place.link.from]).normalize_or_zero()
+  (@drape.spots[place.link.to] - @drape.spots[place.link.from]).normalize_or_zero()
 }

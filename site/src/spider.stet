@@ -88,7 +88,7 @@ fn Spider.stride(self) -> Stride { (@temper.stride * (9500 - @excitement) / 4000
 // With nothing to hunt, a spider makes its way home, and now and then takes a turn around it.
 fn Spider.potter(edit self, sheet: Sheet, edit rng: Rng) {
   if @mood != :strolling {
-    is_far = (sheet.spots[@place.link.to] - sheet.spots[@home]).length() > 6
+    is_far = (sheet.drape.spots[@place.link.to] - sheet.drape.spots[@home]).length() > 6
     @mood = if rng.below(if is_far { 15 } else { 900 }) == 0 { :strolling } else { :resting }
     return
   }
@@ -108,6 +108,7 @@ fn Spider.potter(edit self, sheet: Sheet, edit rng: Rng) {
 // Its sense of direction is rough, which gets it round small holes.
 fn Spider.way_home(self, sheet: Sheet, edit rng: Rng) -> Place? {
   senses.ways_from(sheet.web, @place).min_by(
-    way => (sheet.spots[way.link.to] - sheet.spots[@home]).length() + F32(rng.below(30)) * 0.1
+    way => (sheet.drape.spots[way.link.to] - sheet.drape.spots[@home]).length()
+      + F32(rng.below(30)) * 0.1
   )
 }

@@ -49,7 +49,9 @@ pub fn World.tickle_at(edit self, at: Vec2) {
 pub fn World.stop_tickling(edit self) { @tickle = none }
 
 fn World.pluck(edit self, at: Vec2) {
-  if @sheet.knot_near(at, finger_reach) is some(knot) { @sheet.pluck(knot, tickle_strength) }
+  if @sheet.knot_near(at, finger_reach) is some(knot) {
+    @sheet.pluck(knot, tickle_strength, F32(@rng.below(7)))
+  }
 }
 
 pub fn World.step(edit self) {

@@ -41,7 +41,7 @@ pub fn draw(edit pass: RenderPass, sheet: Sheet, lens: Lens) {
 fn end_at(sheet: Sheet, knot: KnotId) -> End {
   motion = sheet.vibration.knots[knot]
   End {
-    at: sheet.spots[knot],
+    at: sheet.drape.spots[knot],
     strength: F32(motion.tremor.strength) / lengths_per_cm,
     lead: F32(motion.tremor.lead) / lengths_per_cm,
     din: F32(motion.din) / lengths_per_cm,

@@ -1,0 +1,50 @@
+// How the sheet hangs. It's a net of springs under tension, so it sways, jerks when it's kicked
+// and gapes where it's cut. The spiders feel none of this, since they go by the Vibration.
+import shading { Vec2, vec2 }
+import ./rules/silk { KnotId, Web }
+
+const stiffness: F32 = 0.07
+const tension: F32 = 0.035
+const settling: F32 = 0.004
+const damping: F32 = 0.91
+
+// `spots` has the place of each knot now, and `rest` the place where it was tied.
+pub type Drape {
+  pub readonly spots: List<Vec2>,
+  pub readonly rest: List<Vec2>,
+  pub readonly anchors: List<KnotId>,
+  speeds: List<Vec2>,
+  time: F64 = 0.0,
+}
+
+pub fn Drape.new(spots: List<Vec2>, anchors: List<KnotId>) -> Drape {
+  Drape { spots, rest: spots, anchors, speeds: List.filled(spots.size, Vec2.zero()) }
+}
+
+pub fn Drape.tug(edit self, knot: KnotId, speed: Vec2) { @speeds[knot] += speed }
+
+pub fn Drape.step(edit self, web: Web) {
+  @time += 1.0
+  for strand in web.strands {
+    span = @rest[strand.end] - @rest[strand.start]
+
+    // At rest the pulls on a knot cancel out, so a missing one acts as a push.
+    pull = if strand.is_whole {
+      (@spots[strand.end] - @spots[strand.start] - span) * stiffness
+    } else {
+      span.normalize_or_zero() * -tension
+    }
+
+    @speeds[strand.start] += pull
+    @speeds[strand.end] -= pull
+  }
+
+  for anchor in @anchors { @speeds[anchor] = Vec2.zero() }
+  breeze = vec2(F32((@time * 0.011).sin()), F32((@time * 0.017).sin())) * 0.0022
+  for knot, rest in @rest {
+    offset = @spots[knot] - rest
+    @spots[knot] += @speeds[knot]
+    @speeds[knot] =
+      @speeds[knot] * damping + breeze - offset * (settling * (1 + offset.length_squared() * 0.25))
+  }
+}
