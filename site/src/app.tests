@@ -95,6 +95,20 @@ test "each insect is drawn where it's dropped" {
   expect count_near(tab, 480.0, 150.0, 3.0, is_moth) < 10
 }
 
+test "a cut opens a dark gap, and the light stops at it" {
+  set_time_limit(120s)
+  tab = open_page()
+  press_with(tab, "Cut", 250.0, 2.0)
+  tab.point_at(css("canvas"), 250.0, 398.0)
+  tab.pointer_up()
+  wait(1s)
+  press_with(tab, "Tickle", 225.0, 200.0)
+  wait(130ms)
+  draw_frame(tab)
+  expect count_near(tab, 175.0, 200.0, 2.0, is_signal) > 10
+  expect count_near(tab, 275.0, 200.0, 2.0, is_signal) == 0
+}
+
 test "a tool is chosen by its button or its key, and says how it's used" {
   tab = open_page()
   expect tab.texts(css("button[aria-pressed=true]")) == ["Moth"]

@@ -60,7 +60,8 @@ pub fn Colony.step(edit self, edit sheet: Sheet, edit rng: Rng) {
 // Every spider feels the same moment, since nobody's footsteps land until they've all moved.
 fn Colony.move(edit self, sheet: Sheet, edit rng: Rng) {
   var crowds = List<Size>.filled(sheet.web.knot_count(), 0)
-  for spider in @spiders {
+  for edit spider in @spiders {
+    spider.keep_footing(sheet.web)
     if spider.mood.is_hunting { crowds[spider.place.link.to] += 1 }
   }
 

@@ -56,3 +56,46 @@ test "with nothing to feel, nobody hunts" {
   expect watch(edit world, 300).all(count => count == 0)
   expect world.colony.count(:strolling) > 0 and world.colony.count(:listening) == 0
 }
+
+test "nobody beyond a cut right across the sheet feels the hunt, or joins it" {
+  var world = small_world(each(1..=3))
+  world.cut(vec2(0, -40), vec2(0, 40))
+  world.drop(:dragonfly, vec2(-5, 0))
+  for _ in 0..400 {
+    world.step()
+    for spider in world.colony.spiders {
+      expect spider.place.is_at_knot() or world.sheet.web.is_whole(spider.place.link)
+      if world.sheet.drape.rest[spider.place.link.to].x > 0 {
+        expect spider.mood is :resting | :strolling
+      }
+    }
+  }
+
+  expect world.colony.count(:holding) > 30
+}
+
+// How far the spiders that start east of the middle go, on average, after a tickle that's due west.
+fn journey(take world: World) -> Vec2 {
+  before = copy world.colony.poses
+  world.tickle_at(vec2(-8, -12))
+  run(edit world, 240)
+
+  var total = vec2(0, 0), count: F32 = 0
+  for id, pose in before {
+    if (pose.at - vec2(8, -12)).length() > 6 { continue }
+    total += world.colony.poses[id].at - pose.at
+    count += 1
+  }
+
+  total / count
+}
+
+test "a cut turns hunters aside, and they make for its end" {
+  var world = small_world()
+  direct = journey(world)
+  expect direct.x < -5 and direct.y.abs() < 2
+
+  world.cut(vec2(0, -40), vec2(0, 12))
+  detour = journey(world)
+  expect detour.y > 5 and detour.y > detour.x.abs() * 2
+}

@@ -15,6 +15,7 @@ const commands = [
   shortcuts.Command { id: Tool.moth, label: "Drop moths", keys: "2" },
   shortcuts.Command { id: Tool.dragonfly, label: "Drop dragonflies", keys: "3" },
   shortcuts.Command { id: Tool.tickle, label: "Tickle the silk", keys: "4" },
+  shortcuts.Command { id: Tool.cut, label: "Cut strands", keys: "5" },
 ]
 
 pub fn show_sheet(size: Vec2) { @sheet_size = size }
@@ -47,6 +48,7 @@ table hint(chosen: Tool) -> Str {
   :moth      => "Tap the silk to drop a moth."
   :dragonfly => "Tap the silk to drop a dragonfly. It takes hundreds to hold one."
   :tickle    => "Hold a strand to imitate prey, and lead the hunters where you like."
+  :cut       => "Drag across the silk to cut it. The clues will have to go round."
 }
 
 view ToolIcon(of: Tool) {
@@ -55,6 +57,7 @@ view ToolIcon(of: Tool) {
     :moth => <Icon name={icons.origami}/>
     :dragonfly => <Icon name={icons.fan}/>
     :tickle => <Icon name={icons.feather}/>
+    :cut => <Icon name={icons.scissors}/>
   }
 }
 

@@ -7,23 +7,28 @@ pub table Tool | label: Str {
   moth         | "Moth"
   dragonfly    | "Dragonfly"
   tickle       | "Tickle"
+  cut          | "Cut"
 }
 
 // Places are in the world's centimeters.
 pub type Gesture = press(Tool, Vec2) | drag(Vec2) | lift
 
-// `held` is the tool that's being pressed to the web.
-pub type Hand { held: Tool? = none }
+// `held` is the tool that's being pressed to the web, and `at` is where it was last.
+pub type Hand { held: Tool? = none, at: Vec2 = Vec2.zero() }
 
 pub fn Hand.new() -> Hand { Hand {} }
 
 pub fn Hand.make(edit self, gesture: Gesture, edit world: World) {
   match gesture {
     :press(tool, at) => {
-      @held = tool
+      (@held, @at) = (tool, at)
       press(tool, at, edit world)
     }
-    :drag(at) => if @held == :tickle { world.tickle_at(at) }
+    :drag(at) => {
+      if @held == :tickle { world.tickle_at(at) }
+      if @held == :cut { world.cut(@at, at) }
+      @at = at
+    }
     :lift => {
       @held = none
       world.stop_tickling()
@@ -37,5 +42,6 @@ fn press(tool: Tool, at: Vec2, edit world: World) {
     :moth => world.drop(:moth, at)
     :dragonfly => world.drop(:dragonfly, at)
     :tickle => world.tickle_at(at)
+    :cut => world.cut(at, at)
   }
 }

@@ -9,8 +9,8 @@ import ./rules/vibration { Loudness }
 import ./sheet { Sheet }
 import ./weaving { between, lengths_per_cm }
 
-// An insect kicks about once in `kick_ticks`. It tears free after `stamina` ticks, unless
-// `holders` spiders have hold of it by then. `radius` is in centimeters.
+// An insect kicks about once in `kick_ticks`. It tears a hole and leaves after `stamina` ticks,
+// unless `holders` spiders have hold of it by then. `radius` is in centimeters.
 pub table Kind | radius: F32 | portions: Size | holders: Size | kick: Loudness | kick_ticks: Size
     | stamina: Size {
   fly       | 3.6 | 150  | 70  | 6000   | 66  | 1200
@@ -95,7 +95,8 @@ fn Insect.struggle(edit self, edit sheet: Sheet, edit colony: Colony, edit rng: 
   @grip.gather(sheet.web, @knot, @at, body, edit colony)
   if @grip.holders.size >= @kind.holders {
     @begin(:wrapped)
-  } else if @is_stage_over() {
+  } else if @is_stage_over() or not sheet.is_tied(@knot) {
+    sheet.cut(@at, @at, @kind.radius * 0.4)
     @grip.release(edit colony)
     @begin(:fleeing)
   }

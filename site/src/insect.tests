@@ -46,6 +46,19 @@ test "an insect that's too strong for the colony gets away, and feeds nobody" {
   world.drop(:dragonfly, vec2(0, 0))
   run_until(edit world, :fleeing)
   expect world.colony.count(:holding) == 0 and world.colony.larder.caught == 0
+  expect world.sheet.gaps.size > 3
+}
+
+test "an insect that's cut loose flies off, and its holders let go" {
+  var world = small_world()
+  world.drop(:moth, vec2(0, 0))
+  run(edit world, 200)
+  expect world.colony.count(:holding) > 0
+
+  spot = world.sheet.drape.spots[world.insects[0].knot]
+  world.cut(spot, spot)
+  world.step()
+  expect world.insects[0].stage == :fleeing and world.colony.count(:holding) == 0
 }
 
 test "spiders that have eaten sit out the next hunt, until they're hungry again" {

@@ -2,16 +2,21 @@
 import random { Rng }
 import shading { Vec2, direction }
 import ./drape { Drape }
+import ./geometry { distance_to_line, lines_cross }
 import ./rules/senses { Place }
-import ./rules/silk { KnotId, Web }
+import ./rules/silk { KnotId, StrandId, Web }
 import ./rules/vibration { Loudness, Vibration }
 import ./weaving
+
+// A strand that has been cut, and how many ticks ago.
+pub data Gap { strand: StrandId, ticks: Size = 0 }
 
 pub type Sheet {
   pub readonly size: Vec2,
   pub readonly web: Web,
   pub readonly vibration: Vibration,
   pub readonly drape: Drape,
+  pub readonly gaps: List<Gap> = [],
 }
 
 pub fn Sheet.new(size: Vec2, edit rng: Rng) -> Sheet {
@@ -22,6 +27,7 @@ pub fn Sheet.new(size: Vec2, edit rng: Rng) -> Sheet {
 pub fn Sheet.step(edit self) {
   @vibration = @vibration.spread(@web)
   @drape.step(@web)
+  for edit gap in @gaps { gap.ticks += 1 }
 }
 
 // Starts a pulse from a knot, and jerks the silk there toward an angle.
@@ -61,4 +67,16 @@ pub fn Sheet.spot_of(self, place: Place) -> Vec2 {
 
 pub fn Sheet.heading_of(self, place: Place) -> Vec2 {
   (@drape.spots[place.link.to] - @drape.spots[place.link.from]).normalize_or_zero()
+}
+
+// Cuts each strand that a stroke crosses, or that's within `radius` of where the stroke ends.
+pub fn Sheet.cut(edit self, from: Vec2, to: Vec2, radius: F32) {
+  for id in 0..@web.strands.size {
+    if not @web.strands[id].is_whole { continue }
+    (start, end) = (@drape.spots[@web.strands[id].start], @drape.spots[@web.strands[id].end])
+    if lines_cross(from, to, start, end) or distance_to_line(to, start, end) < radius {
+      @web.set_whole(id, false)
+      @gaps.push(Gap { strand: id })
+    }
+  }
 }

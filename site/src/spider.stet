@@ -2,7 +2,7 @@
 import random { Rng }
 import ./rules/hunting { Stride, Temper }
 import ./rules/senses { Feeling, Place }
-import ./rules/silk { KnotId }
+import ./rules/silk { KnotId, Web }
 import ./rules/vibration { Loudness }
 import ./sheet { Sheet }
 
@@ -68,6 +68,17 @@ pub fn Spider.footfall(self) -> Loudness {
     :strolling => 25
     else => 0
   }
+}
+
+// If its strand has been cut from under it, a spider scrambles onto the nearer knot.
+pub fn Spider.keep_footing(edit self, web: Web) {
+  claim @place.is_at_knot() or web.is_whole(@place.link)
+  claim if old web.is_whole(@place.link) { @place == old @place }
+  claim @place.nearest_knot() == old @place.nearest_knot()
+
+  if web.is_whole(@place.link) { return }
+  facing = if @place.nearest_knot() == @place.link.to { @place } else { @place.turned() }
+  @place = facing.advanced(facing.link.length)
 }
 
 pub fn Spider.take_hold(edit self) { @mood = :holding }

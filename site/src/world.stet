@@ -15,6 +15,7 @@ const area_per_spider: F32 = 8
 const tickle_strength = 9000
 const tickle_ticks = 80
 const finger_reach: F32 = 5
+const blade_radius: F32 = 0.7
 
 // A finger that's plucking the silk, and how long it has been at it.
 pub data Tickle { at: Vec2, ticks: Size = 0 }
@@ -39,6 +40,8 @@ pub fn World.new(seed: Int, aspect: F32, area: F32 = usual_area) -> World {
 
 pub fn World.drop(edit self, kind: Kind, at: Vec2) { @insects.push(Insect(kind, at, edit @rng)) }
 
+pub fn World.cut(edit self, from: Vec2, to: Vec2) { @sheet.cut(from, to, blade_radius) }
+
 // Starts to tickle the silk at a place, or moves the finger that's already doing so.
 pub fn World.tickle_at(edit self, at: Vec2) {
   is_new = @tickle is none
@@ -57,10 +60,10 @@ fn World.pluck(edit self, at: Vec2) {
 pub fn World.step(edit self) {
   @ticks += 1
   @keep_tickling()
-  for edit insect in @insects { insect.step(edit @sheet, edit @colony, edit @rng) }
-  @insects.retain(insect => not insect.is_gone())
   @sheet.step()
   @colony.step(edit @sheet, edit @rng)
+  for edit insect in @insects { insect.step(edit @sheet, edit @colony, edit @rng) }
+  @insects.retain(insect => not insect.is_gone())
 }
 
 fn World.keep_tickling(edit self) {

@@ -1,7 +1,7 @@
 // The shapes and markings of the insects. Each faces along x, and fits in a circle of radius 1.
 // Its parts are painted from the bottom up, in colors that are premultiplied by their alpha.
 import shading { Rgb, Rgba, Vec2, direction, noise, rgb, saturate, sin, smoothstep, vec2 }
-import ./lens { distance_to_line, seen_facing }
+import ../geometry { distance_to_line, seen_facing }
 
 // The point that's being painted. Insects are symmetrical, so `at` folds one side onto the other.
 pub data Brush { point: Vec2, pixel: F32, flap: F32 }

@@ -2,9 +2,10 @@
 import gpu
 import graphics { RenderPass }
 import shading { Quad, Rgba, Vec2, direction, sin, smoothstep }
+import ../geometry { seen_facing }
 import ../insect { Insect, Kind }
 import ./anatomy { Brush }
-import ./lens { Lens, seen_facing }
+import ./lens { Lens }
 
 // `flap` runs from 0, with the wings spread flat, to 1 with them raised. `wrapping` runs
 // from 0 to 1 too, as the spiders bind it.

@@ -1,5 +1,5 @@
-// What the window shows of the world, and the few shapes that all the shaders share.
-import shading { Camera2d, Vec2, saturate, vec2 }
+// What the window shows of the world, and how finely.
+import shading { Camera2d, Vec2, saturate }
 
 // The room that's left around the sheet, as a share of its size.
 const margin: F32 = 1.04
@@ -20,18 +20,4 @@ pub fn Lens.cover(self, distance: F32) -> F32 { saturate(0.5 - distance / @pixel
 pub fn Lens.cover_line(self, distance: F32, radius: F32) -> F32 {
   drawn = max(radius, @pixel * 0.5)
   @cover(distance - drawn) * radius / drawn
-}
-
-// How far along a line its nearest point to `at` is, from 0 to 1.
-pub fn share_along(at: Vec2, start: Vec2, end: Vec2) -> F32 {
-  saturate((at - start).dot(end - start) / max((end - start).length_squared(), 0.000001))
-}
-
-pub fn distance_to_line(at: Vec2, start: Vec2, end: Vec2) -> F32 {
-  (at - start.mix(end, share_along(at, start, end))).length()
-}
-
-// A point as it's seen by something at the origin that's facing along x.
-pub fn seen_facing(point: Vec2, heading: Vec2) -> Vec2 {
-  vec2(point.dot(heading), heading.cross(point))
 }

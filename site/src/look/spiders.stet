@@ -6,8 +6,9 @@ import shading {
   Quad, Rgb, Rgba, Vec2, black, direction, mix, rgb, saturate, sin, smoothstep, vec2,
 }
 import ../colony { Colony }
+import ../geometry { distance_to_line, seen_facing }
 import ../pose { Pose }
-import ./lens { Lens, distance_to_line, seen_facing }
+import ./lens { Lens }
 import ./portions { food_light }
 
 const resting_color = rgb(0.3, 0.045, 0.02)

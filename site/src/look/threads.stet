@@ -1,11 +1,15 @@
 // The strands, which shine with whatever is shaking them.
 import gpu
 import graphics { RenderPass }
-import shading { Quad, Rgb, Rgba, Vec2, cos, exp, mix, rgb, saturate, sin, smoothstep, sqrt, vec2 }
+import shading {
+  Quad, Rgb, Rgba, Vec2, cos, direction, exp, gray, mix, random, rgb, saturate, sin, smoothstep,
+  sqrt, vec2,
+}
+import ../geometry { share_along }
 import ../rules/silk { KnotId }
-import ../sheet { Sheet }
+import ../sheet { Gap, Sheet }
 import ../weaving { lengths_per_cm }
-import ./lens { Lens, share_along }
+import ./lens { Lens }
 
 const moonlight = rgb(0.2, 0.36, 0.58)
 pub const signal_light = rgb(0.16, 0.95, 1)
@@ -16,7 +20,9 @@ const glow_radius: F32 = 0.4
 
 // One end of a strand, with its knot's tremor in centimeters.
 data End { at: Vec2, strength: F32, lead: F32, din: F32 }
-data Thread { start: End, end: End, length: F32, gloss: F32 }
+
+// `glint` lights up silk that has just been cut.
+data Thread { start: End, end: End, length: F32, gloss: F32, glint: F32 = 0 }
 
 pub fn draw(edit pass: RenderPass, sheet: Sheet, lens: Lens) {
   var threads = List<Thread>()
@@ -30,12 +36,32 @@ pub fn draw(edit pass: RenderPass, sheet: Sheet, lens: Lens) {
     })
   }
 
+  for gap in sheet.gaps { add_loose_ends(edit threads, sheet, gap, lens.time) }
+
   pass.draw_quads(
     gpu.Buffer.of(threads),
     :add,
     thread => thread.quad(lens),
     (pixel, thread) => thread.color_at(pixel.position_2d(), lens),
   )
+}
+
+// The two halves of a cut strand spring back, curl up and wave in the air.
+fn add_loose_ends(edit threads: List<Thread>, sheet: Sheet, gap: Gap, time: F32) {
+  strand = sheet.web.strands[gap.strand]
+  taut = exp(F32(gap.ticks) / -14)
+  for (from, to) in [(strand.start, strand.end), (strand.end, strand.start)] {
+    curl =
+      direction((random(from + gap.strand) * 2 - 1 + sin(time * 2 + F32(to)) * 0.2) * (1 - taut))
+    var start = end_at(sheet, from)
+    var piece = (sheet.drape.rest[to] - sheet.drape.rest[from]) * mix(0.1, 0.17, taut)
+    for _ in 0..3 {
+      piece = piece.rotate(curl)
+      end = End { ..start, at: start.at + piece }
+      threads.push(Thread { start, end, length: piece.length(), gloss: 1, glint: 0.1 + taut * 5 })
+      start = end
+    }
+  }
 }
 
 fn end_at(sheet: Sheet, knot: KnotId) -> End {
@@ -79,8 +105,8 @@ fn Thread.color_at(self, at: Vec2, lens: Lens) -> Rgba {
   distance = (heading.cross(at - @start.at) - shiver * 4 * share * (1 - share)).abs()
 
   shaking = signal_light * (pulse * 9) + footstep_light * (din * din * 2.2)
-  silk =
-    (sheen(at, heading) * (0.5 + @gloss * 0.7) + shaking) * lens.cover_line(distance, silk_radius)
+  silk = (sheen(at, heading) * (0.5 + @gloss * 0.7) + gray(@glint) + shaking)
+    * lens.cover_line(distance, silk_radius)
   (silk + shaking * (smoothstep(glow_radius, 0, distance).powi(2) * 0.06)).opaque()
 }
 

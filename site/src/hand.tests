@@ -1,0 +1,32 @@
+import shading { vec2 }
+import ./world { small_world }
+
+fn stroke(edit world: World, tool: Tool, points: [Vec2]) {
+  var hand = Hand()
+  hand.make(:press(tool, points[0]), edit world)
+  for point in points[1..] { hand.make(:drag(point), edit world) }
+  hand.make(:lift, edit world)
+
+  // A pointer that's only passing over does nothing.
+  hand.make(:drag(vec2(-30, 0)), edit world)
+}
+
+test "a drag cuts along its path and nowhere else" {
+  var world = small_world()
+  stroke(edit world, :cut, [vec2(10, -10), vec2(10, 0), vec2(10, 10)])
+  expect world.sheet.gaps.size > 10
+  for gap in world.sheet.gaps {
+    strand = world.sheet.web.strands[gap.strand]
+    (start, end) = (world.sheet.drape.spots[strand.start], world.sheet.drape.spots[strand.end])
+    expect not strand.is_whole and min(start.x, end.x) < 11 and max(start.x, end.x) > 9
+  }
+}
+
+test "the other tools cut nothing, and a drag drops only one insect" {
+  var world = small_world()
+  tool = each(Tool.fly, Tool.moth, Tool.dragonfly, Tool.tickle)
+  stroke(edit world, tool, [vec2(10, -10), vec2(10, 10)])
+  expect world.sheet.gaps.is_empty() and world.tickle is none
+  expect world.insects.map(insect => insect.kind.name)
+    == if tool == :tickle { [] } else { [tool.name] }
+}
