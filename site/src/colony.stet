@@ -19,7 +19,7 @@ pub type Colony {
 
 pub fn Colony.new(count: Size, sheet: Sheet, edit rng: Rng) -> Colony {
   spiders = List.filled_by(count, id => {
-    tied = sheet.web.links[id % sheet.web.knot_count()]
+    tied = sheet.web.links[id * sheet.web.knot_count() / count]
     link = tied[rng.below(tied.size)].reversed()
     Spider(Place { link, along: link.length - rng.below(link.length) / 2 }, edit rng)
   })
@@ -50,11 +50,27 @@ pub fn Colony.feed(edit self, portions: Size, sharers: [SpiderId]) -> List<Size>
 
 pub fn Colony.step(edit self, edit sheet: Sheet, edit rng: Rng) {
   @move(sheet, edit rng)
+  if not sheet.gaps.is_empty() { sheet.mend(@spare_spiders(sheet)) }
   for id, spider in @spiders {
     sheet.tread(spider.place.nearest_knot(), spider.footfall())
     @poses[id].follow(spider, @larder.bellies[id], sheet)
     if @larder.bellies[id] > 0 and rng.below(ticks_per_portion) == 0 { @larder.digest(id) }
   }
+}
+
+// For each knot, whether there's a spider within a strand of it that has nothing better to do.
+fn Colony.spare_spiders(self, sheet: Sheet) -> List<Bool> {
+  var has_one = List.filled(sheet.web.knot_count(), false)
+  for spider in @spiders {
+    if spider.mood is not :resting | :strolling { continue }
+    knot = spider.place.nearest_knot()
+    has_one[knot] = true
+    for link in sheet.web.links[knot] {
+      if sheet.web.is_whole(link) { has_one[link.to] = true }
+    }
+  }
+
+  has_one
 }
 
 // Every spider feels the same moment, since nobody's footsteps land until they've all moved.

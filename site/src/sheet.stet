@@ -8,8 +8,15 @@ import ./rules/silk { KnotId, StrandId, Web }
 import ./rules/vibration { Loudness, Vibration }
 import ./weaving
 
-// A strand that has been cut, and how many ticks ago.
-pub data Gap { strand: StrandId, ticks: Size = 0 }
+// Cuts are left alone for a while, so that the viewer can see what they do to a hunt.
+const mending_delay = 1200
+const spinning_ticks = 100
+
+// A strand that was cut `ticks` ago. `spun` counts the ticks of work on a new one.
+pub data Gap { strand: StrandId, ticks: Size = 0, spun: Size = 0 }
+
+// How far across the new thread has come, from 0 to 1.
+pub fn Gap.progress(self) -> F32 { F32(@spun) / spinning_ticks }
 
 pub type Sheet {
   pub readonly size: Vec2,
@@ -43,6 +50,11 @@ pub fn Sheet.pluck(edit self, knot: KnotId, strength: Loudness, angle: F32) {
 // Whether any whole strand holds this knot up.
 pub fn Sheet.is_tied(self, knot: KnotId) -> Bool {
   @web.links[knot].any(link => @web.is_whole(link))
+}
+
+// Whether any of this knot's strands is cut.
+pub fn Sheet.is_frayed(self, knot: KnotId) -> Bool {
+  @web.links[knot].any(link => not @web.is_whole(link))
 }
 
 // The nearest knot to a place, or none if there's no silk within `reach` of it.
@@ -79,4 +91,19 @@ pub fn Sheet.cut(edit self, from: Vec2, to: Vec2, radius: F32) {
       @gaps.push(Gap { strand: id })
     }
   }
+}
+
+// Spins a little more thread across each old gap that has a spare spider by either end. It carries
+// nothing until it's finished.
+pub fn Sheet.mend(edit self, has_spare_spider: [Bool]) {
+  for edit gap in @gaps {
+    strand = @web.strands[gap.strand]
+    is_tended = has_spare_spider[strand.start] or has_spare_spider[strand.end]
+
+    // The work is staggered, so that a long cut is stitched up a strand at a time.
+    if is_tended and gap.ticks > mending_delay + gap.strand * 131 % 900 { gap.spun += 1 }
+    if gap.spun == spinning_ticks { @web.set_whole(gap.strand, true) }
+  }
+
+  @gaps.retain(gap => gap.spun < spinning_ticks)
 }

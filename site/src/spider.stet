@@ -97,7 +97,13 @@ fn Spider.hunt(edit self, feeling: Feeling) {
 fn Spider.stride(self) -> Stride { (@temper.stride * (9500 - @excitement) / 4000).clamp(22, 62) }
 
 // With nothing to hunt, a spider makes its way home, and now and then takes a turn around it.
+// If it comes upon a cut strand, it stays until that's mended.
 fn Spider.potter(edit self, sheet: Sheet, edit rng: Rng) {
+  if @place.is_at_knot() and sheet.is_frayed(@place.link.to) {
+    @mood = :resting
+    return
+  }
+
   if @mood != :strolling {
     is_far = (sheet.drape.spots[@place.link.to] - sheet.drape.spots[@home]).length() > 6
     @mood = if rng.below(if is_far { 15 } else { 900 }) == 0 { :strolling } else { :resting }

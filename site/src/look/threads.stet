@@ -19,9 +19,9 @@ const silk_radius: F32 = 0.022
 const glow_radius: F32 = 0.4
 
 // One end of a strand, with its knot's tremor in centimeters.
-data End { at: Vec2, strength: F32, lead: F32, din: F32 }
+data End { at: Vec2, strength: F32 = 0, lead: F32 = 0, din: F32 = 0 }
 
-// `glint` lights up silk that has just been cut.
+// `glint` lights up silk that has just been cut or spun.
 data Thread { start: End, end: End, length: F32, gloss: F32, glint: F32 = 0 }
 
 pub fn draw(edit pass: RenderPass, sheet: Sheet, lens: Lens) {
@@ -36,7 +36,10 @@ pub fn draw(edit pass: RenderPass, sheet: Sheet, lens: Lens) {
     })
   }
 
-  for gap in sheet.gaps { add_loose_ends(edit threads, sheet, gap, lens.time) }
+  for gap in sheet.gaps {
+    add_loose_ends(edit threads, sheet, gap, lens.time)
+    if gap.spun > 0 { threads.push(new_thread(sheet, gap)) }
+  }
 
   pass.draw_quads(
     gpu.Buffer.of(threads),
@@ -62,6 +65,13 @@ fn add_loose_ends(edit threads: List<Thread>, sheet: Sheet, gap: Gap, time: F32)
       start = end
     }
   }
+}
+
+fn new_thread(sheet: Sheet, gap: Gap) -> Thread {
+  strand = sheet.web.strands[gap.strand]
+  (from, to) = (sheet.drape.spots[strand.start], sheet.drape.spots[strand.end])
+  (start, end) = (End { at: from }, End { at: from.mix(to, gap.progress()) })
+  Thread { start, end, length: 0, gloss: 1, glint: (1 - gap.progress().powi(4)) * 1.5 }
 }
 
 fn end_at(sheet: Sheet, knot: KnotId) -> End {
