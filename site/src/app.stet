@@ -28,10 +28,10 @@ task find_gpu {
 // The world lives on the CPU, so it only pauses while there's no GPU to draw it.
 task play {
   run while @screen is some(canvas)
+  restart on controls.web_number
 
   var last_frame = await Window.next_frame(), unspent = 0.25
-  shape = measure(canvas)
-  var world = World(1, (shape.x / shape.y).clamp(0.4, 2.5)), hand = Hand()
+  var world = spin_world(controls.web_number, measure(canvas)), hand = Hand()
   controls.show_sheet(world.sheet.size)
   loop {
     now = await Window.next_frame()
@@ -48,6 +48,12 @@ task play {
 
     scene.draw(world, controls.camera(measure(canvas)), canvas)
   }
+}
+
+// The sheet is spun to the shape of the window. Only the first one comes with prey.
+fn spin_world(number: Int, window: Vec2) -> World {
+  aspect = (window.x / window.y).clamp(0.45, 2.4)
+  if number == 1 { World.mid_hunt(number, aspect) } else { World(number, aspect) }
 }
 
 // Gives the canvas a pixel for each of the screen's, and returns its size.

@@ -13,6 +13,13 @@ fn open_page() -> BrowserTab {
   tab
 }
 
+fn open_quiet_web() -> BrowserTab {
+  tab = open_page()
+  tab.click("New web")
+  wait(100ms)
+  tab
+}
+
 fn draw_frame(tab: BrowserTab) {
   tab.set_gpu_drawing(true)
   wait(34ms)
@@ -42,7 +49,7 @@ fn is_signal(color: TestColor) -> Bool {
 
 test "a tickle lights up the silk around the finger, and not yet across the sheet" {
   set_time_limit(120s)
-  tab = open_page()
+  tab = open_quiet_web()
   press_with(tab, "Tickle", 200.0, 200.0)
   wait(50ms)
   draw_frame(tab)
@@ -58,7 +65,7 @@ fn is_footsteps(color: TestColor) -> Bool { color.r > color.g + 15 and color.b >
 
 test "spiders flare as they rush, their footsteps show on the silk, and then they hold still" {
   set_time_limit(120s)
-  tab = open_page()
+  tab = open_quiet_web()
   press_with(tab, "Tickle", 200.0, 200.0)
   wait(250ms)
   draw_frame(tab)
@@ -79,9 +86,21 @@ fn is_blue_body(color: TestColor) -> Bool {
   color.b > 150 and color.b > color.g + 30 and color.g > color.r + 30
 }
 
-test "each insect is drawn where it's dropped" {
+test "the page opens on a hunt, and a new web is empty" {
   set_time_limit(120s)
   tab = open_page()
+  draw_frame(tab)
+  expect count_near(tab, 380.0, 190.0, 3.0, is_moth) > 20
+
+  tab.click("New web")
+  wait(100ms)
+  draw_frame(tab)
+  expect count_near(tab, 380.0, 190.0, 3.0, is_moth) == 0
+}
+
+test "each insect is drawn where it's dropped" {
+  set_time_limit(120s)
+  tab = open_quiet_web()
   for (tool, x) in [("Fly", 160.0), ("Moth", 320.0), ("Dragonfly", 480.0)] {
     press_with(tab, tool, x, 150.0)
     tab.pointer_up()
@@ -97,7 +116,7 @@ test "each insect is drawn where it's dropped" {
 
 test "a cut opens a dark gap, and the light stops at it" {
   set_time_limit(120s)
-  tab = open_page()
+  tab = open_quiet_web()
   press_with(tab, "Cut", 250.0, 2.0)
   tab.point_at(css("canvas"), 250.0, 398.0)
   tab.pointer_up()
@@ -110,7 +129,7 @@ test "a cut opens a dark gap, and the light stops at it" {
 }
 
 test "a tool is chosen by its button or its key, and says how it's used" {
-  tab = open_page()
+  tab = open_quiet_web()
   expect tab.texts(css("button[aria-pressed=true]")) == ["Moth"]
   expect tab.is_visible("Tap the silk to drop a moth.")
 

@@ -5,6 +5,9 @@ import widgets/shortcuts
 import ./hand { Gesture, Tool }
 import ./look/lens
 
+// It goes up by one each time that the viewer asks for a new web.
+pub var web_number = 1
+
 var tool = Tool.moth
 var sheet_size = vec2(1, 1)
 var gestures: List<Gesture> = []
@@ -77,6 +80,14 @@ pub view Toolbar() {
           {command.id.label}
         </button>
       }
+      <button
+        class="ghost icon"
+        aria-label="New web"
+        data-tip="Spin a new web"
+        on.click={@web_number += 1}
+      >
+        <Icon name={icons.refresh_cw}/>
+      </button>
     </div>
   </footer>
 }

@@ -65,6 +65,8 @@ pub fn Insect.progress(self) -> F32 { F32(@ticks) / F32(@stage_ticks()) }
 
 fn Insect.is_stage_over(self) -> Bool { @ticks >= @stage_ticks() }
 
+pub fn Insect.is_fighting(self) -> Bool { @stage is :falling | :struggling }
+
 pub fn Insect.is_gone(self) -> Bool { @stage is :eaten | :fleeing and @is_stage_over() }
 
 fn Insect.begin(edit self, stage: Stage) { (@stage, @ticks) = (stage, 0) }
@@ -96,10 +98,14 @@ fn Insect.struggle(edit self, edit sheet: Sheet, edit colony: Colony, edit rng: 
   if @grip.holders.size >= @kind.holders {
     @begin(:wrapped)
   } else if @is_stage_over() or not sheet.is_tied(@knot) {
-    sheet.cut(@at, @at, @kind.radius * 0.4)
-    @grip.release(edit colony)
-    @begin(:fleeing)
+    @tear_free(edit sheet, edit colony)
   }
+}
+
+pub fn Insect.tear_free(edit self, edit sheet: Sheet, edit colony: Colony) {
+  if @stage == :struggling { sheet.cut(@at, @at, @kind.radius * 0.4) }
+  @grip.release(edit colony)
+  @begin(:fleeing)
 }
 
 fn Insect.be_shared(edit self, edit colony: Colony) {

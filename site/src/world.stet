@@ -4,6 +4,7 @@ import shading { Vec2, sqrt, vec2 }
 import ./colony { Colony }
 import ./insect { Insect, Kind }
 import ./sheet { Sheet }
+import ./weaving { between }
 
 pub const ticks_per_second = 60
 
@@ -11,6 +12,11 @@ pub const ticks_per_second = 60
 const usual_area: F32 = 16_000
 
 const area_per_spider: F32 = 8
+
+// An insect blunders in by itself once the web has been empty for this long.
+const quiet_spell = 420
+const visitors: [Kind; _] = [:fly, :fly, :moth, :moth, :moth, :dragonfly]
+const most_struggling = 8
 
 const tickle_strength = 9000
 const tickle_ticks = 80
@@ -26,6 +32,7 @@ pub type World {
   pub readonly insects: List<Insect> = [],
   pub readonly tickle: Tickle? = none,
   pub readonly ticks: Size = 0,
+  quiet_ticks: Size = 0,
   rng: Rng,
 }
 
@@ -38,7 +45,24 @@ pub fn World.new(seed: Int, aspect: F32, area: F32 = usual_area) -> World {
   World { sheet, colony, rng }
 }
 
-pub fn World.drop(edit self, kind: Kind, at: Vec2) { @insects.push(Insect(kind, at, edit @rng)) }
+// The world that the page opens on, where a hunt is already under way.
+pub fn World.mid_hunt(seed: Int, aspect: F32) -> World {
+  var world = World(seed, aspect)
+  world.drop(:moth, world.sheet.size * vec2(0.1, -0.03))
+  for _ in 0..195 { world.step() }
+  world
+}
+
+// If the sheet already holds all that it can, the insect that has been there longest tears free.
+pub fn World.drop(edit self, kind: Kind, at: Vec2) {
+  if @insects.count(insect => insect.is_fighting()) >= most_struggling {
+    if edit @insects.first_where(insect => insect.is_fighting()) is some(oldest) {
+      oldest.tear_free(edit @sheet, edit @colony)
+    }
+  }
+
+  @insects.push(Insect(kind, at, edit @rng))
+}
 
 pub fn World.cut(edit self, from: Vec2, to: Vec2) { @sheet.cut(from, to, blade_radius) }
 
@@ -60,6 +84,7 @@ fn World.pluck(edit self, at: Vec2) {
 pub fn World.step(edit self) {
   @ticks += 1
   @keep_tickling()
+  @await_visitor()
   @sheet.step()
   @colony.step(edit @sheet, edit @rng)
   for edit insect in @insects { insect.step(edit @sheet, edit @colony, edit @rng) }
@@ -70,4 +95,11 @@ fn World.keep_tickling(edit self) {
   Tickle { at, ticks } = @tickle else return
   @tickle = Tickle { at, ticks: ticks + 1 }
   if (ticks + 1) % tickle_ticks == 0 { @pluck(at) }
+}
+
+fn World.await_visitor(edit self) {
+  @quiet_ticks = if @insects.is_empty() and @tickle is none { @quiet_ticks + 1 } else { 0 }
+  if @quiet_ticks < quiet_spell { return }
+  at = vec2(between(edit @rng, -0.33, 0.33), between(edit @rng, -0.28, 0.28)) * @sheet.size
+  @drop(visitors[@rng.below(visitors.size)], at)
 }

@@ -1,8 +1,12 @@
 // A quarter of the usual sheet, 80 by 50 centimeters.
 pub fn small_world(seed: Int = 1) -> World { World(seed, 1.6, area: 4000) }
 
+// No insect comes by itself meanwhile.
 pub fn run(edit world: World, ticks: Int) {
-  for _ in 0..ticks { world.step() }
+  for _ in 0..ticks {
+    world.quiet_ticks = 0
+    world.step()
+  }
 }
 
 fn loudness_at(world: World, at: Vec2) -> Int {
@@ -29,4 +33,27 @@ test "tickling the air beside the sheet does nothing" {
   world.tickle_at(vec2(60, 0))
   run(edit world, 5)
   expect world.sheet.vibration.knots.all(motion => motion.tremor.loudness() == 0)
+}
+
+test "left to itself, the colony goes on catching insects" {
+  set_time_limit(120s)
+  var world = World.mid_hunt(1, 1.6), catches = Set<Int>()
+  for _ in 0..120 * ticks_per_second {
+    world.step()
+    catches.add(world.colony.larder.caught)
+  }
+
+  expect catches.size > 4
+}
+
+test "however many insects are dropped, only so many are held" {
+  var world = small_world()
+  for k in 0..30 {
+    world.drop(:moth, vec2(F32(k) * 2 - 30, 0))
+    run(edit world, 4)
+  }
+
+  run(edit world, 100)
+  expect world.insects.size == most_struggling
+  expect world.colony.count(:holding) == world.insects.sum(insect => insect.grip.holders.size)
 }
