@@ -98,6 +98,20 @@ test "the page opens on a hunt, and a new web is empty" {
   expect count_near(tab, 380.0, 190.0, 3.0, is_moth) == 0
 }
 
+fn is_leaf(color: TestColor) -> Bool { color.g > 25 and color.g >= color.b - 6 and color.r < 25 }
+
+fn is_silk(color: TestColor) -> Bool { color.b > 70 and color.b > color.r + 15 }
+
+test "the sheet hangs between leaves, in front of a moonlit forest" {
+  set_time_limit(120s)
+  tab = open_page()
+  draw_frame(tab)
+  expect count_near(tab, 150.0, 250.0, 3.0, is_silk) > 10
+  expect count_near(tab, 40.0, 320.0, 4.0, is_leaf) == 0
+  expect count_near(tab, 600.0, 330.0, 4.0, is_leaf) > 10
+  expect tab.color_at(css("canvas"), 140.0, 8.0).b > tab.color_at(css("canvas"), 20.0, 392.0).b + 20
+}
+
 test "each insect is drawn where it's dropped" {
   set_time_limit(120s)
   tab = open_quiet_web()

@@ -1,16 +1,17 @@
 // What the window shows of the world, and how finely.
-import shading { Camera2d, Vec2, saturate }
+import shading { Camera2d, Vec2, saturate, vec2 }
 
 // The room that's left around the sheet, as a share of its size.
-const margin: F32 = 1.04
+const margin: F32 = 1.12
 
 // `pixel` is the size of one pixel in centimeters, and `time` is in seconds.
 pub data Lens { camera: Camera2d, pixel: F32, time: F32 }
 
-// The smallest view of a window's shape that has the whole sheet in it.
+// The smallest view of a window's shape that has the whole sheet in it. The sheet hangs a little
+// high, to leave room for the tools.
 pub fn fit(sheet_size: Vec2, window: Vec2) -> Camera2d {
   size = window * (max(sheet_size.x / window.x, sheet_size.y / window.y) * margin)
-  Camera2d { top_left: size * -0.5, size }
+  Camera2d { top_left: size * vec2(-0.5, -0.48), size }
 }
 
 // How much of a pixel a shape covers, given the distance to its edge, which is negative inside.

@@ -1,13 +1,16 @@
 // Draws the world from back to front, and then lets its bright parts glow.
 import browser
 import graphics { Frame, Texture }
-import shading { Camera2d, Rgb, Vec2, black, direction, exp, rgb, saturate, transparent, vec2 }
+import shading { Camera2d, Rgb, black, direction, exp, saturate, transparent, vec2 }
 import ../world { World, ticks_per_second }
+import ./dew
+import ./forest
 import ./insects
 import ./lens { Lens }
 import ./portions
 import ./spiders
 import ./threads
+import ./twigs
 
 // Shaders count time in F32s, which would grow coarse if it didn't start again now and then.
 const ticks_per_hour = ticks_per_second * 3600
@@ -17,18 +20,23 @@ pub fn draw(world: World, camera: Camera2d, canvas: HTMLCanvasElement) {
   time = F32(world.ticks % ticks_per_hour) / ticks_per_second
   lens = Lens { camera, pixel: camera.size.y / F32(frame.height), time }
 
-  scene = frame.render_to_texture(
-    frame.width,
-    frame.height,
-    rgb(0.002, 0.005, 0.01).opaque(),
-    (edit pass) => {
-      pass.camera = camera
-      threads.draw(edit pass, world.sheet, lens)
-      insects.draw(edit pass, world.insects, lens)
-      spiders.draw(edit pass, world.colony, lens)
-      portions.draw(edit pass, world, lens)
-    },
+  backdrop = frame.render_to_texture(
+    max(frame.width / 4, 1),
+    max(frame.height / 4, 1),
+    transparent,
+    (edit pass) => forest.draw(edit pass, camera.size, time),
   )
+
+  scene = frame.render_to_texture(frame.width, frame.height, transparent, (edit pass) => {
+    pass.camera = camera
+    pass.fill(pixel => pixel.sample(backdrop, pixel.uv).rgb())
+    twigs.draw(edit pass, world.sheet.drape, lens)
+    threads.draw(edit pass, world.sheet, lens)
+    dew.draw(edit pass, world.sheet, lens)
+    insects.draw(edit pass, world.insects, lens)
+    spiders.draw(edit pass, world.colony, lens)
+    portions.draw(edit pass, world, lens)
+  })
 
   near_glow = blur(edit frame, blur(edit frame, scene, 2, floor: 0.45), 4)
   far_glow = blur(edit frame, blur(edit frame, near_glow, 8), 16)

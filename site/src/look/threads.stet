@@ -123,5 +123,5 @@ fn Thread.color_at(self, at: Vec2, lens: Lens) -> Rgba {
 // Silk glints where it lies across the direction of the moon, so arcs of it stand out.
 fn sheen(at: Vec2, heading: Vec2) -> Rgb {
   across = heading.cross((at - vec2(-45, -70)).normalize_or_zero()).abs()
-  moonlight * (0.3 + across.powi(14) * 0.8)
+  moonlight * (0.42 + across.powi(14) * 0.8)
 }
