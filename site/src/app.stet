@@ -7,6 +7,7 @@ import widgets/tooltips
 import ./controls
 import ./hand { Hand }
 import ./look/scene
+import ./panel
 import ./world { World, ticks_per_second }
 
 var screen: HTMLCanvasElement? = none
@@ -32,6 +33,7 @@ task play {
 
   var last_frame = await Window.next_frame(), unspent = 0.25
   var world = spin_world(controls.web_number, measure(canvas)), hand = Hand()
+  panel.clear()
   controls.show_sheet(world.sheet.size)
   loop {
     now = await Window.next_frame()
@@ -43,6 +45,7 @@ task play {
     unspent = min(unspent + elapsed * ticks_per_second, 6.25)
     while unspent >= 1.0 {
       world.step()
+      panel.observe(world)
       unspent -= 1.0
     }
 
@@ -76,6 +79,7 @@ view Page() {
     if @has_gpu == false {
       <p class="notice">"This page needs WebGPU."</p>
     } else {
+      <panel.Panel/>
       <controls.Toolbar/>
     }
     <tooltips.Tooltips/>

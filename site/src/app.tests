@@ -1,4 +1,4 @@
-import test_tabs { BrowserTab, TestColor, css, open_blank_tab, open_tab, wait }
+import test_tabs { BrowserTab, TestColor, becomes_true, css, open_blank_tab, open_tab, wait }
 
 with test_tabs
 
@@ -22,7 +22,7 @@ fn open_quiet_web() -> BrowserTab {
 
 fn draw_frame(tab: BrowserTab) {
   tab.set_gpu_drawing(true)
-  wait(34ms)
+  wait(50ms)
   tab.set_gpu_drawing(false)
 }
 
@@ -140,6 +140,68 @@ test "a cut opens a dark gap, and the light stops at it" {
   draw_frame(tab)
   expect count_near(tab, 175.0, 200.0, 2.0, is_signal) > 10
   expect count_near(tab, 275.0, 200.0, 2.0, is_signal) == 0
+}
+
+fn figures(tab: BrowserTab) -> List<Int> {
+  tab.texts(css(".census li"))
+    .map(text => text.cut(' ').0.replace(",", "").to_int() else panic("{text}"))
+}
+
+test "the panel tells a calm web from a rush, and a rush from the stillness after it" {
+  set_time_limit(120s)
+  tab = open_quiet_web()
+  expect tab.is_visible("All is calm")
+  expect tab.texts(css(".census li")) == ["0 running", "0 listening", "0 fed"]
+  flat_trace = tab.attribute(css("polygon"), "points")
+
+  press_with(tab, "Tickle", 320.0, 200.0)
+  wait(300ms)
+  expect tab.is_visible("Rush!") and figures(tab)[0] > 200
+  expect tab.attribute(css("polygon"), "points") != flat_trace
+
+  wait(950ms)
+  expect tab.is_visible("Everybody holds still")
+  expect figures(tab)[0] == 0 and figures(tab)[1] > 1500
+}
+
+fn is_bundle(color: TestColor) -> Bool { color.r > 150 and color.g > 150 and color.b > color.r }
+
+fn is_food(color: TestColor) -> Bool {
+  color.g > 150 and color.g > color.r and color.g > color.b + 50
+}
+
+fn is_spark(color: TestColor) -> Bool { color.g > 200 and color.g > color.b + 15 }
+
+test "a catch is wrapped, and flies as sparks to its sharers, who glow with it" {
+  set_time_limit(240s)
+  tab = open_page()
+  tab.set_frame_rate(20)
+  expect becomes_true(30s, () => tab.has_text(css(".news"), "wrapping the moth"))
+  wait(1600ms)
+  draw_frame(tab)
+  expect count_near(tab, 376.0, 183.0, 1.0, is_bundle) > 20
+  expect count_near(tab, 376.0, 183.0, 6.0, is_food) == 0
+
+  // No spider stands on the middle of the bundle, so only sparks can make that green.
+  wait(800ms)
+  draw_frame(tab)
+  expect count_near(tab, 376.0, 183.0, 1.0, is_spark) > 10
+
+  // "The moth made 1,300 portions: 260 spiders × 3 + 260 spiders × 2."
+  numbers = tab.texts(css(".news"))[0]
+    .replace(".", "")
+    .replace(",", "")
+    .words()
+    .list()
+    .filter_map(word => word.to_int())
+  [portions, early, more, late, fewer] = numbers else panic("{numbers.size} numbers")
+  expect early * more + late * fewer == portions and more == fewer + 1
+  expect early + late >= 520 and figures(tab)[2] == early + late
+
+  wait(4s)
+  draw_frame(tab)
+  expect count_near(tab, 376.0, 183.0, 1.0, is_bundle) < 10
+  expect count_near(tab, 376.0, 183.0, 6.0, is_food) > 10
 }
 
 test "a tool is chosen by its button or its key, and says how it's used" {

@@ -54,7 +54,8 @@ pub fn Colony.step(edit self, edit sheet: Sheet, edit rng: Rng) {
   for id, spider in @spiders {
     sheet.tread(spider.place.nearest_knot(), spider.footfall())
     @poses[id].follow(spider, @larder.bellies[id], sheet)
-    if @larder.bellies[id] > 0 and rng.below(ticks_per_portion) == 0 { @larder.digest(id) }
+    is_digesting = @larder.bellies[id] > 0 and spider.mood != :holding
+    if is_digesting and rng.below(ticks_per_portion) == 0 { @larder.digest(id) }
   }
 }
 

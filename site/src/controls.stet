@@ -49,7 +49,7 @@ fn place_of(event: PointerEvent) -> Vec2 {
 table hint(chosen: Tool) -> Str {
   :fly       => "Tap the silk to drop a fly. Only its neighbors will feel it."
   :moth      => "Tap the silk to drop a moth."
-  :dragonfly => "Tap the silk to drop a dragonfly. It takes hundreds to hold one."
+  :dragonfly => "Tap the silk to drop a dragonfly. It takes half the colony to hold one."
   :tickle    => "Hold a strand to imitate prey, and lead the hunters where you like."
   :cut       => "Drag across the silk to cut it. The clues will have to go round."
 }

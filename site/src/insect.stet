@@ -13,9 +13,9 @@ import ./weaving { between, lengths_per_cm }
 // unless `holders` spiders have hold of it by then. `radius` is in centimeters.
 pub table Kind | radius: F32 | portions: Size | holders: Size | kick: Loudness | kick_ticks: Size
     | stamina: Size {
-  fly       | 3.6 | 150  | 70  | 6000   | 66  | 1200
-  moth      | 7.5 | 800  | 300 | 9500   | 82  | 1800
-  dragonfly | 11  | 2200 | 780 | 13_000 | 104 | 2400
+  fly       | 3.6 | 330  | 140  | 6000   | 66  | 1200
+  moth      | 7.5 | 1300 | 520  | 9500   | 82  | 1800
+  dragonfly | 11  | 3400 | 1000 | 13_000 | 104 | 2400
 }
 
 pub type Stage = falling | struggling | wrapped | eaten | fleeing

@@ -30,7 +30,7 @@ pub type Spider {
 
 // A spider's home is the knot that it starts out toward.
 pub fn Spider.new(place: Place, edit rng: Rng) -> Spider {
-  temper = Temper { caution: 4 + rng.below(3), stride: 30 + rng.below(12) }
+  temper = Temper { caution: 4 + rng.below(3), stride: 26 + rng.below(11) }
   Spider { place, temper, home: place.link.to }
 }
 
@@ -94,7 +94,7 @@ fn Spider.hunt(edit self, feeling: Feeling) {
 }
 
 // It sprints after a faint signal, and comes up warily on a loud one.
-fn Spider.stride(self) -> Stride { (@temper.stride * (9500 - @excitement) / 4000).clamp(22, 62) }
+fn Spider.stride(self) -> Stride { (@temper.stride * (9500 - @excitement) / 4000).clamp(19, 54) }
 
 // With nothing to hunt, a spider makes its way home, and now and then takes a turn around it.
 // If it comes upon a cut strand, it stays until that's mended.

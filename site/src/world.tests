@@ -49,7 +49,8 @@ test "left to itself, the colony goes on catching insects" {
 test "however many insects are dropped, only so many are held" {
   var world = small_world()
   for k in 0..30 {
-    world.drop(:moth, vec2(F32(k) * 2 - 30, 0))
+    // They're far enough apart that the hole which one tears doesn't free another.
+    world.drop(:moth, vec2(F32(k / 3) * 6 - 27, F32(k % 3) * 10 - 10))
     run(edit world, 4)
   }
 

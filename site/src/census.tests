@@ -1,0 +1,31 @@
+import shading { vec2 }
+import ./insect { run_until }
+import ./world { run, small_world }
+
+test "shares are written as a sum" {
+  expect sum_of([3, 3, 3, 2]) == "3 spiders × 3 + 1 spider × 2"
+  expect sum_of([2, 2]) == "2 spiders × 2"
+}
+
+test "everybody is said to hold still only when nobody runs and somebody listens" {
+  expect Census { rushing: 1, listening: 900 }.phase() == :rush
+  expect Census { listening: 900 }.phase() == :still
+  expect Census { fed: 900 }.phase() == :calm
+}
+
+test "the news follows a fly from its fall to the feast" {
+  var world = small_world()
+  expect news(world.insects) is none
+
+  world.drop(:fly, vec2(0, 0))
+  expect news(world.insects) == "A fly is falling."
+
+  run(edit world, 100)
+  expect news(world.insects)
+    == "The fly is held by {world.colony.count(:holding)} of the 140 that it takes."
+
+  run_until(edit world, :eaten)
+  (census, shares) = (Census.of(world), sum_of(world.insects[0].shares))
+  expect news(world.insects) == "The fly made {census.portions} portions: {shares}."
+  expect census.fed == world.colony.count(:holding)
+}
