@@ -6,6 +6,7 @@ with test_tabs
 fn open_page() -> BrowserTab {
   tab = open_blank_tab()
   tab.add_gpu()
+  tab.add_touch_screen()
   tab.resize(640, 400)
   tab.set_gpu_drawing(false)
   tab.visit("/")
@@ -204,10 +205,40 @@ test "a catch is wrapped, and flies as sparks to its sharers, who glow with it" 
   expect count_near(tab, 376.0, 183.0, 6.0, is_food) > 10
 }
 
+test "the wheel zooms in, and an insect still lands under the pointer" {
+  set_time_limit(120s)
+  tab = open_quiet_web()
+  tab.point_at(css("canvas"), 320.0, 200.0)
+  for _ in 0..3 { tab.scroll_by(css("canvas"), 0.0, -500.0) }
+  press_with(tab, "Moth", 200.0, 220.0)
+  tab.pointer_up()
+  wait(1300ms)
+  draw_frame(tab)
+
+  // At its usual size, it would cover a sixth of these samples at most.
+  expect count_near(tab, 200.0, 220.0, 7.0, is_moth) > 45
+}
+
+test "a pinch drops nothing" {
+  tab = open_quiet_web()
+  tab.finger_down(css("canvas"), 300.0, 200.0)
+  tab.finger_down(css("canvas"), 340.0, 200.0, finger: 2)
+  tab.finger_move(css("canvas"), 400.0, 200.0, finger: 2)
+  tab.finger_up(finger: 2)
+  tab.finger_up()
+  wait(200ms)
+  expect not tab.is_visible("A moth is falling.")
+
+  tab.finger_down(css("canvas"), 300.0, 200.0)
+  tab.finger_up()
+  wait(200ms)
+  expect tab.is_visible("A moth is falling.")
+}
+
 test "a tool is chosen by its button or its key, and says how it's used" {
   tab = open_quiet_web()
   expect tab.texts(css("button[aria-pressed=true]")) == ["Moth"]
-  expect tab.is_visible("Tap the silk to drop a moth.")
+  expect tab.is_visible("Tap the silk to drop a moth. Scroll or pinch to look closer.")
 
   tab.press("4")
   expect tab.texts(css("button[aria-pressed=true]")) == ["Tickle"]

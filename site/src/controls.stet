@@ -1,16 +1,21 @@
 // The viewer's side of the page: the tool that's chosen, and what the pointer has done with it.
 import icons { Icon }
 import shading { Camera2d, Vec2, vec2 }
+import extra/gestures
 import widgets/shortcuts
 import ./hand { Gesture, Tool }
 import ./look/lens
+import ./zoom { Zoom }
 
 // It goes up by one each time that the viewer asks for a new web.
 pub var web_number = 1
 
 var tool = Tool.moth
 var sheet_size = vec2(1, 1)
-var gestures: List<Gesture> = []
+var zoom = Zoom()
+var pointers = gestures.Pointers.new()
+var is_using_tool = false
+var pending: List<Gesture> = []
 var keys = shortcuts.Listener()
 
 const commands = [
@@ -21,23 +26,50 @@ const commands = [
   shortcuts.Command { id: Tool.cut, label: "Cut strands", keys: "5" },
 ]
 
-pub fn show_sheet(size: Vec2) { @sheet_size = size }
+pub fn show_sheet(size: Vec2) { (@sheet_size, @zoom) = (size, Zoom()) }
 
-pub fn camera(window: Vec2) -> Camera2d { lens.fit(@sheet_size, window) }
+pub fn camera(window: Vec2) -> Camera2d { @zoom.crop(lens.fit(@sheet_size, window)) }
 
 // Returns what has been done since the last call.
 pub fn take_gestures() -> List<Gesture> {
-  if @gestures.is_empty() { [] } else { replace(edit @gestures, []) }
+  if @pending.is_empty() { [] } else { replace(edit @pending, []) }
 }
 
-pub fn press(event: PointerEvent) { @gestures.push(:press(@tool, place_of(event))) }
+// A second finger turns whatever the first was doing into a pinch.
+pub fn press(event: PointerEvent) {
+  @pointers.press(event)
+  @is_using_tool = @pointers.count() == 1 and event.button == 0
+  @pending.push(if @is_using_tool { :press(@tool, place_of(event)) } else { :lift })
+}
 
-pub fn move(event: PointerEvent) { @gestures.push(:drag(place_of(event))) }
+// A drag moves the view, unless the tool has a use for it.
+pub fn move(event: PointerEvent) {
+  motion = @pointers.move(event) else return
+  if @is_using_tool and @tool is :tickle | :cut {
+    @pending.push(:drag(place_of(event)))
+  } else {
+    @zoom.follow(motion, event.width, event.height)
+  }
+}
 
-pub fn lift() { @gestures.push(:lift) }
+pub fn lift(event: PointerEvent) {
+  if @pointers.lift(event) and @is_using_tool { @pending.push(:tap(@tool, place_of(event))) }
+  @pending.push(:lift)
+}
+
+pub fn cancel(event: PointerEvent) {
+  @pointers.cancel(event)
+  @pending.push(:lift)
+}
+
+pub fn turn_wheel(event: PointerEvent) {
+  event.prevent_default()
+  @zoom.follow(gestures.wheel(event, always_zooms: true), event.width, event.height)
+}
 
 pub fn press_key(event: KeyEvent) {
   if @keys.press(event, commands) is some(chosen) { @tool = chosen }
+  if gestures.key(event, 1.0, 1.0) is some(motion) { @zoom.follow(motion, 1.0, 1.0) }
 }
 
 fn place_of(event: PointerEvent) -> Vec2 {
@@ -48,7 +80,7 @@ fn place_of(event: PointerEvent) -> Vec2 {
 
 table hint(chosen: Tool) -> Str {
   :fly       => "Tap the silk to drop a fly. Only its neighbors will feel it."
-  :moth      => "Tap the silk to drop a moth."
+  :moth      => "Tap the silk to drop a moth. Scroll or pinch to look closer."
   :dragonfly => "Tap the silk to drop a dragonfly. It takes half the colony to hold one."
   :tickle    => "Hold a strand to imitate prey, and lead the hunters where you like."
   :cut       => "Drag across the silk to cut it. The clues will have to go round."

@@ -10,8 +10,9 @@ pub table Tool | label: Str {
   cut          | "Cut"
 }
 
-// Places are in the world's centimeters.
-pub type Gesture = press(Tool, Vec2) | drag(Vec2) | lift
+// Places are in the world's centimeters. A `tap` comes just before the `lift` of a press that
+// went nowhere, so only then is it known not to be the start of a drag or a pinch.
+pub type Gesture = press(Tool, Vec2) | drag(Vec2) | tap(Tool, Vec2) | lift
 
 // `held` is the tool that's being pressed to the web, and `at` is where it was last.
 pub type Hand { held: Tool? = none, at: Vec2 = Vec2.zero() }
@@ -22,13 +23,14 @@ pub fn Hand.make(edit self, gesture: Gesture, edit world: World) {
   match gesture {
     :press(tool, at) => {
       (@held, @at) = (tool, at)
-      press(tool, at, edit world)
+      if tool == :tickle { world.tickle_at(at) }
     }
     :drag(at) => {
       if @held == :tickle { world.tickle_at(at) }
       if @held == :cut { world.cut(@at, at) }
       @at = at
     }
+    :tap(tool, at) => tap(tool, at, edit world)
     :lift => {
       @held = none
       world.stop_tickling()
@@ -36,12 +38,12 @@ pub fn Hand.make(edit self, gesture: Gesture, edit world: World) {
   }
 }
 
-fn press(tool: Tool, at: Vec2, edit world: World) {
+fn tap(tool: Tool, at: Vec2, edit world: World) {
   match tool {
     :fly => world.drop(:fly, at)
     :moth => world.drop(:moth, at)
     :dragonfly => world.drop(:dragonfly, at)
-    :tickle => world.tickle_at(at)
+    :tickle => {}
     :cut => world.cut(at, at)
   }
 }

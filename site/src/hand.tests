@@ -5,6 +5,7 @@ fn stroke(edit world: World, tool: Tool, points: [Vec2]) {
   var hand = Hand()
   hand.make(:press(tool, points[0]), edit world)
   for point in points[1..] { hand.make(:drag(point), edit world) }
+  if points.size == 1 { hand.make(:tap(tool, points[0]), edit world) }
   hand.make(:lift, edit world)
 
   // A pointer that's only passing over does nothing.
@@ -22,10 +23,11 @@ test "a drag cuts along its path and nowhere else" {
   }
 }
 
-test "the other tools cut nothing, and a drag drops only one insect" {
+test "the other tools cut nothing, and a tap drops one insect" {
   var world = small_world()
   tool = each(Tool.fly, Tool.moth, Tool.dragonfly, Tool.tickle)
   stroke(edit world, tool, [vec2(10, -10), vec2(10, 10)])
+  stroke(edit world, tool, [vec2(10, 0)])
   expect world.sheet.gaps.is_empty() and world.tickle is none
   expect world.insects.map(insect => insect.kind.name)
     == if tool == :tickle { [] } else { [tool.name] }
