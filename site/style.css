@@ -27,7 +27,7 @@ h1 { margin: 0; font: italic 400 1.6rem/1.2 Georgia, "Times New Roman", serif; l
 .fed { color: #cfe86a; }
 
 footer { inset: auto 0.5rem 0.75rem; display: grid; gap: 0.4rem; justify-items: center; }
-.hint { margin: 0; text-align: center; font-size: 0.85rem; }
+.hint { margin: 0; padding: 0.1rem 0.7rem; border-radius: 0.8rem; background: #050b1399; text-align: center; font-size: 0.8rem; }
 .notice { inset: 45% 1rem auto; text-align: center; }
 
 .tools {
@@ -36,7 +36,7 @@ footer { inset: auto 0.5rem 0.75rem; display: grid; gap: 0.4rem; justify-items: 
   padding: 4px;
   border: 1px solid #ffffff1c;
   border-radius: 14px;
-  background: #050b13d9;
+  background: #050b13f0;
   pointer-events: auto;
   text-shadow: none;
 }

@@ -24,7 +24,7 @@ pub data Pose {
 
 pub fn Pose.new(spider: Spider, sheet: Sheet, edit rng: Rng) -> Pose {
   size = between(edit rng, 0.78, 1.12)
-  lean = shading.direction(between(edit rng, 0, 7)) * between(edit rng, 0.15, 0.8)
+  lean = shading.direction(between(edit rng, 0, 7)) * between(edit rng, 0.1, 0.7)
   Pose {
     at: sheet.spot_of(spider.place) + lean,
     heading: sheet.heading_of(spider.place),
@@ -34,7 +34,7 @@ pub fn Pose.new(spider: Spider, sheet: Sheet, edit rng: Rng) -> Pose {
 }
 
 pub fn Pose.follow(edit self, spider: Spider, belly: Size, sheet: Sheet) {
-  spread: F32 = if spider.mood == :holding { 1.9 } else { 1 }
+  spread: F32 = if spider.mood == :holding { 1.35 } else { 1 }
   moved = (sheet.spot_of(spider.place) + @lean * spread - @at) * 0.6
   @at += moved
   if spider.mood is :rushing | :strolling {

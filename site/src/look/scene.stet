@@ -39,7 +39,8 @@ pub fn draw(world: World, camera: Camera2d, canvas: HTMLCanvasElement) {
   })
 
   near_glow = blur(edit frame, blur(edit frame, scene, 2, floor: 0.45), 4)
-  far_glow = blur(edit frame, blur(edit frame, near_glow, 8), 16)
+  var far_glow = near_glow
+  for shrink in [8, 16, 8] { far_glow = blur(edit frame, far_glow, shrink) }
   frame.render_to_screen(black, (edit pass) => pass.fill(pixel => {
     glow = pixel.sample(near_glow, pixel.uv) * 0.2 + pixel.sample(far_glow, pixel.uv) * 0.3
     develop((pixel.sample(scene, pixel.uv) + glow).rgb())

@@ -2,9 +2,7 @@
 // has eaten glows green.
 import gpu
 import graphics { RenderPass }
-import shading {
-  Quad, Rgb, Rgba, Vec2, black, direction, mix, rgb, saturate, sin, smoothstep, vec2,
-}
+import shading { Quad, Rgb, Rgba, Vec2, direction, mix, rgb, saturate, sin, smoothstep, vec2 }
 import ../colony { Colony }
 import ../geometry { distance_to_line, seen_facing }
 import ../pose { Pose }
@@ -12,7 +10,7 @@ import ./lens { Lens }
 import ./portions { food_light }
 
 const resting_color = rgb(0.3, 0.045, 0.02)
-const listening_color = rgb(0.62, 0.27, 0.08)
+const listening_color = rgb(0.48, 0.23, 0.07)
 const rushing_color = rgb(4, 0.6, 0.04)
 
 // From here on, a spider faces along x, and 1 is about the length of its body.
@@ -21,7 +19,7 @@ const reach: F32 = 1.35
 pub fn draw(edit pass: RenderPass, colony: Colony, lens: Lens) {
   pass.draw_quads(
     gpu.Buffer.of(colony.poses),
-    :alpha,
+    :premultiplied,
     pose => Quad.square(pose.at, pose.size * reach + lens.pixel),
     (pixel, pose) => color_at(pixel.position_2d(), pose, lens),
   )
@@ -37,15 +35,21 @@ fn color_at(at: Vec2, pose: Pose, lens: Lens) -> Rgba? {
   body = lens.cover(min(abdomen, thorax) * pose.size)
   legs = lens.cover_line(distance_to_legs(point, pose) * pose.size, 0.036 - point.length() * 0.017)
 
-  color = resting_color.mix(listening_color, pose.poise).mix(rushing_color, pose.haste)
-  body_color = if abdomen < thorax {
-    color.mix(food_light * 0.8, saturate(pose.fullness * 1.2))
-  } else {
-    color
-  }
+  color = color_of(pose)
+  belly = if abdomen < thorax { saturate(pose.fullness * 1.2) } else { 0 }
+  body_color = shade_body(color.mix(food_light * 0.8, belly), point, min(abdomen, thorax))
+  leg_color = color * (0.4 + sin(point.length() * 21) * 0.2)
 
-  (color * 0.45).mix(shade_body(body_color, point, min(abdomen, thorax)), body)
-    .with_alpha(max(body, legs))
+  // Its shadow sets it apart from the others in a huddle.
+  shadow = smoothstep(0.16, 0, min(abdomen, thorax)) * 0.6
+  cover = max(body, legs)
+  (leg_color.mix(body_color, body) * cover).with_alpha(max(cover, shadow))
+}
+
+// The small ones are younger, and paler.
+fn color_of(pose: Pose) -> Rgb {
+  age = rgb(1.2, 1.35, 1.5).mix(rgb(0.8, 0.65, 0.6), smoothstep(0.75, 1.15, pose.size))
+  resting_color.mix(listening_color, pose.poise).mix(rushing_color, pose.haste) * age
 }
 
 // The body is lighter where it bulges, and has a dark, notched stripe down its back.
