@@ -32,6 +32,16 @@ pub spec fn touches(web: Web, place: Place, link: Link) -> Bool {
 // The ways in which a spider could set off from a place.
 pub fn ways_from(web: Web, place: Place) -> List<Place> {
   claim every way in result { web.is_whole(way.link) and touches(web, place, way.link) }
+  claim if place.is_at_knot() {
+    every link in web.links[place.link.to] {
+      if web.is_whole(link) { result.has(Place { link, along: 0 }) }
+    }
+  }
+
+  // A spider sets off from where it stands.
+  claim every way in result {
+    if place.is_at_knot() { way.along == 0 } else { way == place or way == place.turned() }
+  }
 
   if not place.is_at_knot() {
     return if web.is_whole(place.link) { [place, place.turned()] } else { [] }
@@ -57,6 +67,12 @@ pub fn Feeling.signal(self) -> Loudness {
 // `crowds` has the number of spiders that are on each knot, or on their way to it.
 pub fn feel(web: Web, vibration: Vibration, crowds: [Size], place: Place) -> Feeling {
   claim result.din == vibration.knots[place.nearest_knot()].din
+  claim every way in ways_from(web, place) {
+    if coming_along(vibration, way.link) > 0 {
+      any clue in result.clues { clue.way == way }
+    }
+  }
+
   claim every clue in result.clues {
     web.is_whole(clue.way.link)
       and touches(web, place, clue.way.link)

@@ -28,6 +28,7 @@ fn Tremor.a_tick_later(self) -> Tremor {
 // What's felt of this tremor at the far end of a strand, which is nothing until it gets there.
 pub fn Tremor.carried(self, length: Length) -> Tremor {
   claim result.loudness() <= @loudness()
+  claim if @lead >= length and @strength > length { result.strength == @strength - length }
 
   if @lead < length or @strength <= length { return Tremor {} }
   Tremor { strength: @strength - length, lead: @lead - length }
@@ -64,6 +65,29 @@ pub fn Vibration.tread(edit self, knot: KnotId, weight: Loudness) {
 pub fn Vibration.spread(self, web: Web) -> Vibration {
   require @knots.size == web.knot_count()
   claim result.knots.size == @knots.size
+
+  // A knot's tremor is either its own, or one that a whole strand has brought.
+  claim every knot, motion in @knots {
+    result.knots[knot].tremor == motion.tremor.a_tick_later() or any link in web.links[knot] {
+      web.is_whole(link) and result.knots[knot].tremor == @arriving(link)
+    }
+  }
+
+  // A whole strand always delivers.
+  claim every knot, tied in web.links {
+    every link in tied {
+      if web.is_whole(link) {
+        result.knots[knot].tremor.loudness() >= @arriving(link).loudness()
+      }
+    }
+  }
+
+  // Footsteps get no louder at a knot, unless a whole strand joins it to one where they're louder.
+  claim every knot, motion in @knots {
+    result.knots[knot].din <= motion.din or any link in web.links[knot] {
+      web.is_whole(link) and result.knots[knot].din <= @knots[link.to].din
+    }
+  }
 
   // A still knot stays still, unless a whole strand joins it to one that's moving.
   claim every knot, motion in @knots {
@@ -106,12 +130,16 @@ fn Vibration.arriving(self, link: Link) -> Tremor {
 // Footsteps have no front. They even out between the knots that whole strands join, and fade.
 fn Vibration.next_din(self, web: Web, knot: KnotId) -> Loudness {
   require knot < @knots.size == web.knot_count()
-  claim result == 0
-    or @knots[knot].din > 0
-    or any link in web.links[knot] { web.is_whole(link) and @knots[link.to].din > 0 }
+  claim result <= @knots[knot].din
+    or any link in web.links[knot] { web.is_whole(link) and result <= @knots[link.to].din }
 
   var total: Int = @knots[knot].din, count = 1
   for link in web.links[knot] {
+    invariant count >= 1 and total >= 0
+    invariant total <= count * @knots[knot].din or any other in web.links[knot] {
+      web.is_whole(other) and total <= count * @knots[other.to].din
+    }
+
     if not web.is_whole(link) { continue }
     total += @knots[link.to].din
     count += 1
