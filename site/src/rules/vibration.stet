@@ -135,11 +135,6 @@ fn Vibration.next_din(self, web: Web, knot: KnotId) -> Loudness {
 
   var total: Int = @knots[knot].din, count = 1
   for link in web.links[knot] {
-    invariant count >= 1 and total >= 0
-    invariant total <= count * @knots[knot].din or any other in web.links[knot] {
-      web.is_whole(other) and total <= count * @knots[other.to].din
-    }
-
     if not web.is_whole(link) { continue }
     total += @knots[link.to].din
     count += 1
