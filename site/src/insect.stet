@@ -15,7 +15,7 @@ pub table Kind | radius: F32 | portions: Size | holders: Size | kick: Loudness |
     | stamina: Size {
   fly       | 3.6 | 330  | 140  | 6000   | 66  | 1200
   moth      | 7.5 | 1300 | 520  | 9500   | 82  | 1800
-  dragonfly | 11  | 3400 | 1000 | 13_000 | 104 | 2400
+  dragonfly | 11  | 3400 | 1000 | 13_000 | 128 | 3200
 }
 
 pub type Stage = falling | struggling | wrapped | eaten | fleeing

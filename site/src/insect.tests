@@ -75,3 +75,18 @@ test "spiders that have eaten sit out the next hunt, until they're hungry again"
   run(edit world, 3600)
   expect world.colony.larder.bellies.sum() == 0
 }
+
+test "on the full sheet, all two thousand stop between one kick and the next" {
+  var world = World(1, 1.6), still_ticks = 0, kicks = 0
+  world.drop(each(Kind.all), vec2(-20, 5))
+  run(edit world, falling_ticks + 1)
+  while kicks < 3 {
+    world.step()
+    if world.colony.count(:rushing) == 0 { still_ticks += 1 }
+    if world.insects[0].thrash < 1 { continue }
+    expect still_ticks >= 12
+    (still_ticks, kicks) = (0, kicks + 1)
+  }
+
+  expect world.colony.spiders.size == 2000
+}
