@@ -1,4 +1,5 @@
 import test_tabs { BrowserTab, TestColor, becomes_true, css, open_blank_tab, open_tab, wait }
+import ./look/lens
 
 with test_tabs
 
@@ -42,6 +43,11 @@ fn count_near(tab: BrowserTab, x: F64, y: F64, gap: F64, matches: fn(TestColor) 
   }
 
   count
+}
+
+// The same for a column of pixels, down the middle of the sheet.
+fn count_down(tab: BrowserTab, x: F64, matches: fn(TestColor) -> Bool) -> Int {
+  List.filled_by(200, k => tab.color_at(css("canvas"), x, F64(100 + k))).count(matches)
 }
 
 fn is_signal(color: TestColor) -> Bool {
@@ -233,6 +239,78 @@ test "a pinch drops nothing" {
   tab.finger_up()
   wait(200ms)
   expect tab.is_visible("A moth is falling.")
+}
+
+// Looks at the pixel that shows a place in the world, in a window of 1280 by 800.
+fn color_of(tab: BrowserTab, twin: World, at: Vec2) -> TestColor {
+  camera = lens.fit(twin.sheet.size, vec2(1280, 800))
+  pixel = (at - camera.top_left) / camera.size * vec2(1280, 800)
+  tab.color_at(css("canvas"), F64(pixel.x.floor()), F64(pixel.y.floor()))
+}
+
+fn is_in_clear_view(at: Vec2) -> Bool { at.x.abs() < 60 and at.y.abs() < 33 }
+
+// The second web is spun from the seed 2, so the test can spin its twin and ask where things are.
+test "spiders, strands and dew are drawn just where the world has them" {
+  set_time_limit(240s)
+  tab = open_quiet_web()
+  tab.resize(1280, 800)
+  draw_frame(tab)
+  var twin = World(2, 1.6)
+  for _ in 0..8 { twin.step() }
+
+  backs = twin.colony.poses.map(pose => pose.at - pose.heading * 0.3).filter(is_in_clear_view)
+  expect backs[..60].count(at => is_spider(color_of(tab, twin, at))) > 50
+
+  spots = twin.sheet.drape.spots
+  middles = twin.sheet.web.strands.map(strand => spots[strand.start].mix(spots[strand.end], 0.5))
+  expect middles.filter(is_in_clear_view)[..60].count(at => is_silk(color_of(tab, twin, at))) > 30
+
+  // Every third knot has a bead.
+  beads = List.filled_by(spots.size / 3, k => spots[k * 3]).filter(is_in_clear_view)
+  expect beads[..60].count(at => color_of(tab, twin, at).b > 170) > 15
+}
+
+fn is_glint(color: TestColor) -> Bool { color.r > 130 and color.g > 130 and color.b > 130 }
+
+test "a cut's loose ends flash, and later the threads that mend it do" {
+  set_time_limit(240s)
+  tab = open_quiet_web()
+  press_with(tab, "Cut", 250.0, 2.0)
+  tab.point_at(css("canvas"), 250.0, 398.0)
+  tab.pointer_up()
+  draw_frame(tab)
+  expect count_near(tab, 250.0, 200.0, 1.0, is_glint) > 5
+
+  // A finger in the air keeps visitors away, without disturbing anyone.
+  press_with(tab, "Tickle", 2.0, 398.0)
+  tab.set_frame_rate(20)
+  wait(15s)
+  draw_frame(tab)
+  expect count_down(tab, 250.0, is_silk) == 0
+
+  wait(12s)
+  draw_frame(tab)
+  expect count_down(tab, 250.0, is_glint) > 0
+
+  wait(15s)
+  draw_frame(tab)
+
+  // About two dozen strands cross the column, and the spiders that mended them hide some.
+  expect count_down(tab, 250.0, is_silk) > 8
+}
+
+test "the hunt goes on after the GPU has been lost and found" {
+  set_time_limit(120s)
+  tab = open_page()
+  tab.set_frame_rate(20)
+  wait(2s)
+  before = tab.texts(css(".news"))[0]
+  tab.lose_gpu(missing_for: 1s)
+  wait(5s)
+  draw_frame(tab)
+  expect count_near(tab, 380.0, 190.0, 3.0, is_moth) > 10
+  expect tab.has_text(css(".news"), "The moth is held by") and not tab.is_visible(before)
 }
 
 test "a tool is chosen by its button or its key, and says how it's used" {
