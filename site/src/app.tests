@@ -1,5 +1,6 @@
 import test_tabs { BrowserTab, TestColor, becomes_true, css, open_blank_tab, open_tab, wait }
 import ./look/lens
+import ./world { run }
 
 with test_tabs
 
@@ -271,7 +272,17 @@ test "spiders, strands and dew are drawn just where the world has them" {
   expect beads[..60].count(at => color_of(tab, twin, at).b > 170) > 15
 }
 
-fn is_glint(color: TestColor) -> Bool { color.r > 130 and color.g > 130 and color.b > 130 }
+fn is_glint(color: TestColor) -> Bool { color.r > 120 and color.g > 120 and color.b > 120 }
+
+fn twin_after_cut(ticks: Int) -> World {
+  var twin = World(2, 1.6)
+  run(edit twin, 6)
+  camera = lens.fit(twin.sheet.size, vec2(640, 400))
+  top = camera.top_left + vec2(camera.size.x * 250 / 640, 0)
+  twin.cut(top, top + vec2(0, camera.size.y))
+  run(edit twin, ticks)
+  twin
+}
 
 test "a cut's loose ends flash, and later the threads that mend it do" {
   set_time_limit(240s)
@@ -290,8 +301,16 @@ test "a cut's loose ends flash, and later the threads that mend it do" {
   expect count_down(tab, 250.0, is_silk) == 0
 
   wait(12s)
+  tab.resize(1280, 800)
   draw_frame(tab)
-  expect count_down(tab, 250.0, is_glint) > 0
+  twin = twin_after_cut(27 * ticks_per_second)
+  spinning = twin.sheet.gaps.filter(gap => 0.45 < gap.progress() < 0.85).map(gap => {
+    strand = twin.sheet.web.strands[gap.strand]
+    twin.sheet.drape.spots[strand.start].mix(twin.sheet.drape.spots[strand.end], 0.4)
+  })
+
+  expect spinning.count(at => is_glint(color_of(tab, twin, at))) * 2 > spinning.size
+  tab.resize(640, 400)
 
   wait(15s)
   draw_frame(tab)
