@@ -32,3 +32,26 @@ test "the other tools cut nothing, and a tap drops one insect" {
   expect world.insects.map(insect => insect.kind.name)
     == if tool == :tickle { [] } else { [tool.name] }
 }
+
+// Each move is a tool, where it's pressed, where it's dragged to, and the ticks that then pass.
+test "whatever the viewer does, every holder has an insect and every portion is counted" (
+  moves: List<(Tool, i8, i8, i8, i8, u8)>,
+) {
+  set_time_limit(120s)
+  var world = World(1, 1.6, area: 1500), shared = 0
+  for (tool, x, y, to_x, to_y, ticks) in moves.first_items(12) {
+    (from, to) = (vec2(F32(x), F32(y)) / 5, vec2(F32(to_x), F32(to_y)) / 5)
+    stroke(edit world, tool, if tool == :cut { [from, to] } else { [from] })
+    for _ in 0..ticks {
+      world.step()
+      shared += world.insects
+        .filter(it => it.stage == :eaten and it.progress() == 0)
+        .sum(it => it.portions)
+    }
+
+    holders = world.insects.flat_map(insect => insect.grip.holders)
+    expect Set.of(holders).size == holders.size == world.colony.count(:holding)
+    expect world.colony.larder.caught == shared
+    expect world.sheet.gaps.size == world.sheet.web.strands.count(strand => not strand.is_whole)
+  }
+}

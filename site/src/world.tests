@@ -58,3 +58,9 @@ test "however many insects are dropped, only so many are held" {
   expect world.insects.size == most_struggling
   expect world.colony.count(:holding) == world.insects.sum(insect => insect.grip.holders.size)
 }
+
+test "a web of any shape has a place for every spider" {
+  world = World(each(0..12), each(0.45, 1, 2.4))
+  expect world.colony.spiders.size == 2000
+  expect world.sheet.web.links.all(tied => not tied.is_empty())
+}
