@@ -26,7 +26,7 @@ const eating_ticks = 170
 const fleeing_ticks = 70
 
 // It sticks to the nearest knot, if there's one within this many centimeters.
-const sticking_reach: F32 = 4
+const sticking_reach: F32 = 6
 
 // `ticks` counts from the start of its stage. `thrash` is 1 at each kick, and then fades.
 // While it's being eaten, `shares` has the portions that each of its holders got.

@@ -9,6 +9,8 @@ import ./sheet { Sheet }
 // A spider stays on the alert for this many ticks after the last tremor that it felt.
 const patience = 130
 const strolling_stride = 12
+
+// Footsteps that are this loud will hide those of a spider that's strolling.
 const covering_din = 700
 
 pub table Mood | is_hunting: Bool {
@@ -19,6 +21,7 @@ pub table Mood | is_hunting: Bool {
   holding      | false
 }
 
+// `excitement` is how loud the signal was when it last broke into a run.
 pub type Spider {
   pub readonly place: Place,
   pub readonly mood: Mood = :resting,
@@ -106,16 +109,14 @@ fn Spider.potter(edit self, sheet: Sheet, edit rng: Rng) {
 
   if @mood != :strolling {
     is_far = (sheet.drape.spots[@place.link.to] - sheet.drape.spots[@home]).length() > 6
-    @mood = if rng.below(if is_far { 15 } else { 900 }) == 0 { :strolling } else { :resting }
+    restlessness = if is_far { 0.07 } else { 0.001 }
+    @mood = if rng.chance(restlessness) { :strolling } else { :resting }
     return
   }
 
   if @place.is_at_knot() {
     way = @way_home(sheet, edit rng)
-    if way is none or rng.below(if @place.link.to == @home { 1 } else { 9 }) == 0 {
-      @mood = :resting
-    }
-
+    if way is none or @place.link.to == @home or rng.chance(0.1) { @mood = :resting }
     @place = way else @place
   }
 
