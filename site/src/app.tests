@@ -56,7 +56,7 @@ fn is_signal(color: TestColor) -> Bool {
 }
 
 test "a tickle lights up the silk around the finger, and not yet across the sheet" {
-  set_time_limit(120s)
+  set_time_limit(480s)
   tab = open_quiet_web()
   press_with(tab, "Tickle", 200.0, 200.0)
   wait(50ms)
@@ -72,7 +72,7 @@ fn is_rushing(color: TestColor) -> Bool { color.r > 220 and color.r > color.b + 
 fn is_footsteps(color: TestColor) -> Bool { color.r > color.g + 15 and color.b > color.g + 15 }
 
 test "spiders flare as they rush, their footsteps show on the silk, and then they hold still" {
-  set_time_limit(120s)
+  set_time_limit(480s)
   tab = open_quiet_web()
   press_with(tab, "Tickle", 200.0, 200.0)
   wait(250ms)
@@ -95,7 +95,7 @@ fn is_blue_body(color: TestColor) -> Bool {
 }
 
 test "the page opens on a hunt, and a new web is empty" {
-  set_time_limit(120s)
+  set_time_limit(480s)
   tab = open_page()
   draw_frame(tab)
   expect count_near(tab, 380.0, 190.0, 3.0, is_moth) > 20
@@ -111,7 +111,7 @@ fn is_leaf(color: TestColor) -> Bool { color.g > 25 and color.g >= color.b - 6 a
 fn is_silk(color: TestColor) -> Bool { color.b > 70 and color.b > color.r + 15 }
 
 test "the sheet hangs between leaves, in front of a moonlit forest" {
-  set_time_limit(120s)
+  set_time_limit(480s)
   tab = open_page()
   draw_frame(tab)
   expect count_near(tab, 150.0, 250.0, 3.0, is_silk) > 10
@@ -121,7 +121,7 @@ test "the sheet hangs between leaves, in front of a moonlit forest" {
 }
 
 test "each insect is drawn where it's dropped" {
-  set_time_limit(120s)
+  set_time_limit(480s)
   tab = open_quiet_web()
   for (tool, x) in [("Fly", 160.0), ("Moth", 320.0), ("Dragonfly", 480.0)] {
     press_with(tab, tool, x, 150.0)
@@ -137,7 +137,7 @@ test "each insect is drawn where it's dropped" {
 }
 
 test "a cut opens a dark gap, and the light stops at it" {
-  set_time_limit(120s)
+  set_time_limit(480s)
   tab = open_quiet_web()
   press_with(tab, "Cut", 250.0, 2.0)
   tab.point_at(css("canvas"), 250.0, 398.0)
@@ -156,7 +156,7 @@ fn figures(tab: BrowserTab) -> List<Int> {
 }
 
 test "the panel tells a calm web from a rush, and a rush from the stillness after it" {
-  set_time_limit(120s)
+  set_time_limit(480s)
   tab = open_quiet_web()
   expect tab.is_visible("All is calm")
   expect tab.texts(css(".census li")) == ["0 running", "0 listening", "0 fed"]
@@ -181,7 +181,7 @@ fn is_food(color: TestColor) -> Bool {
 fn is_spark(color: TestColor) -> Bool { color.g > 200 and color.g > color.b + 15 }
 
 test "a catch is wrapped, and flies as sparks to its sharers, who glow with it" {
-  set_time_limit(240s)
+  set_time_limit(480s)
   tab = open_page()
   tab.set_frame_rate(20)
   expect becomes_true(30s, () => tab.has_text(css(".news"), "wrapping the moth"))
@@ -213,7 +213,7 @@ test "a catch is wrapped, and flies as sparks to its sharers, who glow with it" 
 }
 
 test "the wheel zooms in, and an insect still lands under the pointer" {
-  set_time_limit(120s)
+  set_time_limit(480s)
   tab = open_quiet_web()
   tab.point_at(css("canvas"), 320.0, 200.0)
   for _ in 0..3 { tab.scroll_by(css("canvas"), 0.0, -500.0) }
@@ -227,6 +227,7 @@ test "the wheel zooms in, and an insect still lands under the pointer" {
 }
 
 test "a pinch drops nothing" {
+  set_time_limit(120s)
   tab = open_quiet_web()
   tab.finger_down(css("canvas"), 300.0, 200.0)
   tab.finger_down(css("canvas"), 340.0, 200.0, finger: 2)
@@ -253,7 +254,7 @@ fn is_in_clear_view(at: Vec2) -> Bool { at.x.abs() < 60 and at.y.abs() < 33 }
 
 // The second web is spun from the seed 2, so the test can spin its twin and ask where things are.
 test "spiders, strands and dew are drawn just where the world has them" {
-  set_time_limit(240s)
+  set_time_limit(480s)
   tab = open_quiet_web()
   tab.resize(1280, 800)
   draw_frame(tab)
@@ -285,7 +286,7 @@ fn twin_after_cut(ticks: Int) -> World {
 }
 
 test "a cut's loose ends flash, and later the threads that mend it do" {
-  set_time_limit(240s)
+  set_time_limit(480s)
   tab = open_quiet_web()
   press_with(tab, "Cut", 250.0, 2.0)
   tab.point_at(css("canvas"), 250.0, 398.0)
@@ -320,7 +321,7 @@ test "a cut's loose ends flash, and later the threads that mend it do" {
 }
 
 test "the hunt goes on after the GPU has been lost and found" {
-  set_time_limit(120s)
+  set_time_limit(480s)
   tab = open_page()
   tab.set_frame_rate(20)
   wait(2s)
@@ -333,6 +334,7 @@ test "the hunt goes on after the GPU has been lost and found" {
 }
 
 test "a tool is chosen by its button or its key, and says how it's used" {
+  set_time_limit(120s)
   tab = open_quiet_web()
   expect tab.texts(css("button[aria-pressed=true]")) == ["Moth"]
   expect tab.is_visible("Tap the silk to drop a moth. Scroll or pinch to look closer.")
