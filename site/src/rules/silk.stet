@@ -10,7 +10,11 @@ pub data Strand { start: KnotId, end: KnotId, length: Length, is_whole: Bool = t
 // A strand as it's seen from one of its ends.
 pub data Link { strand: StrandId, from: KnotId, to: KnotId, length: Length }
 
-pub fn Link.reversed(self) -> Link { Link { ..self, from: @to, to: @from } }
+pub fn Link.reversed(self) -> Link {
+  claim result == Link { strand: @strand, from: @to, to: @from, length: @length }
+
+  Link { ..self, from: @to, to: @from }
+}
 
 // `links` has a list for each knot, of the strands that are tied to it, whole or not.
 pub type Web { pub readonly strands: List<Strand>, pub readonly links: List<List<Link>> }
@@ -19,10 +23,20 @@ pub type Web { pub readonly strands: List<Strand>, pub readonly links: List<List
       link.from == knot and link.to < @links.size and follows(link, @strands)
     }
   }
+  // No strand is left out at either end, so what's claimed of every link holds for all the silk.
+  claim every id, strand in @strands {
+    link = Link { strand: id, from: strand.start, to: strand.end, length: strand.length }
+    is_listed(link, @links) and is_listed(link.reversed(), @links)
+  }
+
+pub spec fn is_listed(link: Link, links: [List<Link>]) -> Bool {
+  link.from < links.size and links[link.from].has(link)
+}
 
 // Whether a link runs from one end of its strand to the other.
 pub spec fn follows(link: Link, strands: [Strand]) -> Bool {
   strand = strands.get(link.strand) else return false
+  if link.length != strand.length { return false }
   (link.from == strand.start and link.to == strand.end)
     or (link.from == strand.end and link.to == strand.start)
 }
@@ -43,14 +57,24 @@ pub fn Web.tie(edit self, start: KnotId, end: KnotId, length: Length) {
   @links[end].push(link.reversed())
 }
 
-pub fn Web.is_whole(self, link: Link) -> Bool { @strands[link.strand].is_whole }
+pub fn Web.is_whole(self, link: Link) -> Bool {
+  claim link.strand < @strands.size and result == @strands[link.strand].is_whole
+
+  @strands[link.strand].is_whole
+}
 
 // Cuts or mends one strand.
 pub fn Web.set_whole(edit self, strand: StrandId, is_whole: Bool) {
   require strand < @strands.size
   claim @strands[strand] == Strand { ..(old @strands)[strand], is_whole }
   claim every other, was in old @strands { other == strand or @strands[other] == was }
-  claim @links == old @links
+  claim @links == old @links and @strands.size == old @strands.size
 
   @strands[strand].is_whole = is_whole
+}
+
+// A link that follows a strand can be found at both of its ends.
+pub proof fn is_tied_at_both_ends(web: Web, link: Link) {
+  require follows(link, web.strands)
+  claim is_listed(link, web.links) and is_listed(link.reversed(), web.links)
 }
