@@ -13,10 +13,17 @@ pub data Tremor { strength: Loudness = 0, lead: Size = 0 }
 
 // A tremor dies away behind its front. It does so more slowly than it weakens with distance, so an
 // echo is always fainter than what it echoes, and a pulse never turns back on itself.
-pub fn Tremor.loudness(self) -> Loudness { max(@strength - @lead * 2 / 3, 0) }
+pub fn Tremor.loudness(self) -> Loudness {
+  claim @strength - @lead <= result <= @strength
+
+  max(@strength - @lead * 2 / 3, 0)
+}
 
 fn Tremor.a_tick_later(self) -> Tremor {
   claim result.loudness() < @loudness() or result == Tremor {}
+  claim if @loudness() > tremor_speed {
+    result.strength == @strength and result.lead == @lead + tremor_speed
+  }
 
   if @loudness() <= tremor_speed {
     Tremor {}
@@ -28,7 +35,11 @@ fn Tremor.a_tick_later(self) -> Tremor {
 // What's felt of this tremor at the far end of a strand, which is nothing until it gets there.
 pub fn Tremor.carried(self, length: Length) -> Tremor {
   claim result.loudness() <= @loudness()
-  claim if @lead >= length and @strength > length { result.strength == @strength - length }
+  claim if @lead >= length and @strength > length {
+    result.strength == @strength - length and result.lead == @lead - length
+  } else {
+    result == Tremor {}
+  }
 
   if @lead < length or @strength <= length { return Tremor {} }
   Tremor { strength: @strength - length, lead: @lead - length }
@@ -42,21 +53,31 @@ pub spec fn is_still(motion: Motion) -> Bool { motion.tremor.loudness() == 0 and
 pub type Vibration { pub readonly knots: List<Motion> }
 
 pub fn Vibration.new(web: Web) -> Vibration {
+  claim result.knots.size == web.knot_count() and every motion in result.knots { is_still(motion) }
+
   Vibration { knots: List.filled(web.knot_count(), Motion {}) }
 }
 
 // Starts a pulse, unless the knot is already shaking harder than that.
 pub fn Vibration.pluck(edit self, knot: KnotId, strength: Loudness) {
   require knot < @knots.size
-  claim @knots[knot].tremor.loudness() >= strength
-  claim every other, was in old @knots { other == knot or @knots[other] == was }
+  spec before = (old @knots)[knot]
+  claim @knots[knot].tremor.loudness() == max(strength, before.tremor.loudness())
+  claim @knots[knot].tremor == before.tremor or @knots[knot].tremor == Tremor { strength }
+
+  // It makes no footsteps, hushes none, and moves no other knot.
+  claim @knots == (old @knots).with_item_at(knot, Motion { ..@knots[knot], din: before.din })
 
   if strength > @knots[knot].tremor.loudness() { @knots[knot].tremor = Tremor { strength } }
 }
 
 pub fn Vibration.tread(edit self, knot: KnotId, weight: Loudness) {
   require knot < @knots.size
-  claim every other, was in old @knots { other == knot or @knots[other] == was }
+  spec before = (old @knots)[knot]
+  claim @knots[knot].din == min(before.din + weight, 1_000_000)
+
+  // A footstep never starts a signal or changes one, and moves no other knot.
+  claim @knots == (old @knots).with_item_at(knot, Motion { ..@knots[knot], tremor: before.tremor })
 
   @knots[knot].din = min(@knots[knot].din + weight, 1_000_000)
 }
@@ -86,6 +107,18 @@ pub fn Vibration.spread(self, web: Web) -> Vibration {
   claim every knot, motion in @knots {
     result.knots[knot].din <= motion.din or any link in web.links[knot] {
       web.is_whole(link) and result.knots[knot].din <= @knots[link.to].din
+    }
+  }
+
+  // Footsteps do spread: a knot's din is the average over itself and the far ends of its whole
+  // strands, less a sixteenth.
+  claim every knot, motion in result.knots { motion.din == @average_din(web, knot) * 15 / 16 }
+
+  // Footsteps never start a signal, and a signal never grows as it travels.
+  claim every knot, motion in @knots {
+    loudness = result.knots[knot].tremor.loudness()
+    loudness == 0 or loudness < motion.tremor.loudness() or any link in web.links[knot] {
+      web.is_whole(link) and loudness < @knots[link.to].tremor.loudness()
     }
   }
 
@@ -123,13 +156,30 @@ fn Vibration.next_tremor(self, web: Web, knot: KnotId) -> Tremor {
   loudest
 }
 
+// What a strand would bring from its far end, if it were whole.
 fn Vibration.arriving(self, link: Link) -> Tremor {
+  spec far = @knots[link.to].tremor
+  claim result == Tremor {}
+    or (result.strength == far.strength - link.length
+      and result.lead == far.lead + tremor_speed - link.length)
+
+  // A pulse gets here once its front has had time to cross, unless it's too faint to.
+  claim if far.loudness() > tremor_speed and far.lead + tremor_speed >= link.length {
+    result.strength == max(far.strength - link.length, 0)
+  }
+
   @knots[link.to].tremor.a_tick_later().carried(link.length)
+}
+
+spec fn Vibration.average_din(self, web: Web, knot: KnotId) -> Int {
+  whole = web.links[knot].filter(link => web.strands[link.strand].is_whole)
+  (@knots[knot].din + whole.sum(link => @knots[link.to].din)) / (1 + whole.size)
 }
 
 // Footsteps have no front. They even out between the knots that whole strands join, and fade.
 fn Vibration.next_din(self, web: Web, knot: KnotId) -> Loudness {
   require knot < @knots.size == web.knot_count()
+  claim result == @average_din(web, knot) * 15 / 16
   claim result <= @knots[knot].din
     or any link in web.links[knot] { web.is_whole(link) and result <= @knots[link.to].din }
 

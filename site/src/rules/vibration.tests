@@ -47,3 +47,25 @@ test "any web falls still when it's left alone" (ties: List<(u8, u8, u8)>, stren
   vibration.tread(1, strength)
   expect after(200, web, vibration).knots.all(motion => motion == Motion {})
 }
+
+test "footsteps even out along whole strands and fade, and are never felt as a signal" {
+  var web = silk.row(4)
+  web.tie(1, 3, 200)
+  web.set_whole(3, false)
+  var vibration = Vibration(web)
+  vibration.tread(1, 900)
+  vibration.tread(1, 60)
+  expect vibration.knots.map(motion => motion.din) == [0, 960, 0, 0]
+  expect after(1, web, vibration).knots.map(motion => motion.din) == [450, 300, 300, 0]
+  expect strengths(after(each(0..5), web, vibration)) == [0, 0, 0, 0]
+}
+
+test "a pluck leaves footsteps as they were, and gives way to a louder pulse" {
+  var vibration = plucked(silk.row(2), 0, 5000)
+  vibration.tread(0, 70)
+  vibration.pluck(0, 4000)
+  expect vibration.knots[0] == Motion { tremor: Tremor { strength: 5000 }, din: 70 }
+
+  vibration.pluck(0, 6000)
+  expect vibration.knots[0] == Motion { tremor: Tremor { strength: 6000 }, din: 70 }
+}
