@@ -20,24 +20,30 @@ pub fn rush(feeling: Feeling, temper: Temper, is_running: Bool) -> Place? {
   // It stops whenever footsteps mask the signal.
   claim if every clue in feeling.clues { clue.loudness <= feeling.din } { result is none }
 
-  // It only ever goes along a strand that gave it a clue.
-  claim result is none or any clue in feeling.clues { result == clue.way.advanced(temper.stride) }
+  // It only ever goes along a strand that gave it a clue, which it could feel over the footsteps.
+  claim result is none or any clue in feeling.clues {
+    result == clue.way.advanced(temper.stride)
+      and clue.loudness > feeling.din
+      and clue.crowd < elbow_room
+  }
+
+  // Once it has stopped, it stays so until the signal is clear.
+  claim if not is_running and feeling.signal() <= feeling.din * temper.caution { result is none }
 
   // It does run when a clue is clear and there's room to follow it.
   claim every clue in feeling.clues {
-    if clue.loudness > feeling.din * temper.caution and clue.crowd < elbow_room {
-      result is not none
-    }
+    is_clear = clue.loudness > feeling.din * if is_running { 1 } else { temper.caution }
+    if is_clear and clue.crowd < elbow_room { result is not none }
   }
 
   needed = if is_running { feeling.din } else { feeling.din * temper.caution }
   if feeling.signal() <= needed { return none }
-  clue = try best_clue(feeling.clues)
+  clue = try best_clue(feeling)
   clue.way.advanced(temper.stride)
 }
 
-fn best_clue(clues: [Clue]) -> Clue? {
-  clues
-    .filter(clue => clue.crowd < elbow_room)
+fn best_clue(feeling: Feeling) -> Clue? {
+  feeling.clues
+    .filter(clue => clue.loudness > feeling.din and clue.crowd < elbow_room)
     .max_by(clue => clue.loudness - clue.crowd * crowd_penalty)
 }

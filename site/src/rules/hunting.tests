@@ -31,4 +31,11 @@ test "a hunter goes round a crowd, and waits if it can't" {
   expect heading([clue(1, 900, crowd: elbow_room)], 0) is none
 }
 
+test "a hunter doesn't go round a crowd by a clue that footsteps mask" {
+  blocked = clue(1, 900, crowd: elbow_room)
+  expect heading([blocked, clue(2, 500)], 500, is_running: true) is none
+  expect heading([blocked, clue(2, 501)], 500, is_running: true) == 2
+  expect heading([clue(1, 900, crowd: 3), clue(2, 850)], 850, is_running: true) == 1
+}
+
 test "silence is no reason to run" { expect heading([], 0, is_running: true) is none }
