@@ -1,5 +1,6 @@
 // One spider, and what it does with each tick.
 import random { Rng }
+import ./conduct { Turn }
 import ./rules/hunting { Stride, Temper }
 import ./rules/senses { Feeling, Place }
 import ./rules/silk { KnotId, Web }
@@ -40,6 +41,21 @@ pub fn Spider.new(place: Place, edit rng: Rng) -> Spider {
 // A hungry spider hunts for as long as it believes that there's prey about. One that has eaten
 // keeps out of it, and only creeps home while the hunters' footsteps cover its own.
 pub fn Spider.act(edit self, feeling: Feeling, is_hungry: Bool, sheet: Sheet, edit rng: Rng) {
+  proved require feeling.is_true_at(@place, sheet.web, sheet.vibration)
+  proved require @place.is_at_knot() or sheet.web.is_unbroken(@place.link)
+  spec turn = Turn {
+    place: old @place,
+    mood: old @mood,
+    is_hungry,
+    web: sheet.web,
+    vibration: sheet.vibration,
+  }
+
+  claim turn.is_fair(self)
+  claim every clue in feeling.clues {
+    if turn.has_to_run(clue.way.link, clue.crowd) { @mood == :rushing }
+  }
+
   claim if old @mood != :holding and is_hungry and feeling.signal() > 0 { @mood.is_hunting }
 
   // A hunter whose signal is masked is listening, and hasn't moved.
@@ -66,6 +82,8 @@ pub fn Spider.act(edit self, feeling: Feeling, is_hungry: Bool, sheet: Sheet, ed
 // The din that the spider adds in each tick. A louder signal makes for a heavier tread, so a rush
 // lasts about as long far from the prey as near it, and the stragglers catch up into a ring.
 pub fn Spider.footfall(self) -> Loudness {
+  claim (result > 0) == (@mood is :rushing | :strolling)
+
   match @mood {
     :rushing => 20 + @excitement / 10
     :strolling => 25
@@ -78,6 +96,7 @@ pub fn Spider.keep_footing(edit self, web: Web) {
   claim @place.is_at_knot() or web.is_whole(@place.link)
   claim if old web.is_whole(@place.link) { @place == old @place }
   claim @place.nearest_knot() == old @place.nearest_knot()
+  claim identical(self, Spider { ..old self, place: conduct.footing(web, old @place) })
 
   if web.is_whole(@place.link) { return }
   facing = if @place.nearest_knot() == @place.link.to { @place } else { @place.turned() }

@@ -43,12 +43,12 @@ pub spec fn touches(web: Web, place: Place, link: Link) -> Bool {
 // stands.
 pub spec fn leads_from(web: Web, place: Place, link: Link) -> Bool {
   is_underfoot = if place.is_at_knot() {
-    web.links[place.link.to].has(link)
+    link.from == place.link.to and silk.is_listed(link, web.links)
   } else {
     link == place.link or link == place.link.reversed()
   }
 
-  is_underfoot and web.is_whole(link)
+  is_underfoot and web.is_unbroken(link)
 }
 
 // How far along such a link the spider already is.
@@ -113,6 +113,7 @@ pub spec fn Feeling.is_true_at(self, place: Place, web: Web, vibration: Vibratio
     leads_from(web, place, clue.way.link)
       and clue.way.along == start_along(place, clue.way.link)
       and clue.loudness == signal_along(vibration, clue.way.link)
+      and (place.is_at_knot() or clue.crowd == 0)
   }
 
   is_none_missed = every link: Link {
@@ -121,14 +122,14 @@ pub spec fn Feeling.is_true_at(self, place: Place, web: Web, vibration: Vibratio
     }
   }
 
-  are_clues_real and is_none_missed and @din == vibration.knots[place.nearest_knot()].din
+  are_clues_real and is_none_missed and @din == vibration.knots.get(place.nearest_knot())?.din
 }
 
 // `crowds` has the number of spiders that are on each knot, or on their way to it.
 pub fn feel(web: Web, vibration: Vibration, crowds: [Size], place: Place) -> Feeling {
   claim result.is_true_at(place, web, vibration)
   claim every clue in result.clues {
-    if place.is_at_knot() { crowds.get(clue.way.link.to) == clue.crowd } else { clue.crowd == 0 }
+    if place.is_at_knot() { crowds.get(clue.way.link.to) == clue.crowd }
   }
 
   claim every clue in result.clues {

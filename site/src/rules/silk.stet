@@ -57,8 +57,12 @@ pub fn Web.tie(edit self, start: KnotId, end: KnotId, length: Length) {
   @links[end].push(link.reversed())
 }
 
+pub spec fn Web.is_unbroken(self, link: Link) -> Bool {
+  link.strand < @strands.size and @strands[link.strand].is_whole
+}
+
 pub fn Web.is_whole(self, link: Link) -> Bool {
-  claim link.strand < @strands.size and result == @strands[link.strand].is_whole
+  claim result == @is_unbroken(link)
 
   @strands[link.strand].is_whole
 }
