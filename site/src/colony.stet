@@ -1,9 +1,11 @@
 // All the spiders. They never signal to each other, and keep time only by what they feel.
 import random { Rng }
 import shading { Vec2 }
+import ./conduct { Turn, footing }
 import ./pose { Pose }
 import ./rules/larder { Larder, SpiderId }
 import ./rules/senses { Place }
+import ./rules/silk { KnotId, Link, Web }
 import ./sheet { Sheet }
 import ./spider { Mood, Spider }
 
@@ -16,6 +18,7 @@ pub type Colony {
   pub readonly poses: List<Pose>,
   pub readonly larder: Larder,
 }
+  claim @spiders.size == @poses.size == @larder.bellies.size
 
 pub fn Colony.new(count: Size, sheet: Sheet, edit rng: Rng) -> Colony {
   spiders = List.filled_by(count, id => {
@@ -48,7 +51,50 @@ pub fn Colony.feed(edit self, portions: Size, sharers: [SpiderId]) -> List<Size>
   @larder.share(portions, sharers)
 }
 
+// Whether a spider has had a fair turn, and has run if it had to. They go in order, so each finds a
+// crowd that's made of those who have `moved` and those who are yet to.
+spec fn Colony.had_its_turn(self, moved: [Spider], after: Spider, sheet: Sheet) -> Bool {
+  id = moved.size
+  spider = @spiders.get(id) else return false
+  turn = Turn {
+    place: footing(sheet.web, spider.place),
+    mood: spider.mood,
+    is_hungry: @larder.bellies.get(id) == 0,
+    web: sheet.web,
+    vibration: sheet.vibration,
+  }
+
+  turn.is_fair(after) and every link: Link {
+    crowd = bound_for(link.to, moved) + about_to_be_bound_for(link.to, @spiders[id..], sheet.web)
+    if turn.has_to_run(link, crowd) { after.mood == :rushing }
+  }
+}
+
+spec fn bound_for(knot: KnotId, spiders: [Spider]) -> Int {
+  spiders.count(spider => spider.mood.is_hunting and spider.place.link.to == knot)
+}
+
+spec fn about_to_be_bound_for(knot: KnotId, spiders: [Spider], web: Web) -> Int {
+  spiders.count(spider => spider.mood.is_hunting and footing(web, spider.place).link.to == knot)
+}
+
 pub fn Colony.step(edit self, edit sheet: Sheet, edit rng: Rng) {
+  claim @spiders.size == old @spiders.size
+  claim every id, spider in @spiders { (old self).had_its_turn(@spiders[..id], spider, old sheet) }
+
+  // Every footstep lands, at the knot that's nearest to its spider, and none of them is a signal.
+  claim sheet.vibration.knots.size == (old sheet).vibration.knots.size
+  claim every knot, motion in (old sheet).vibration.knots {
+    steps = @spiders.sum(spider => if spider.place.nearest_knot() == knot {
+      spider.footfall()
+    } else {
+      0
+    })
+
+    sheet.vibration.knots[knot].din == min(motion.din + steps, 1_000_000)
+      and sheet.vibration.knots[knot].tremor == motion.tremor
+  }
+
   @move(sheet, edit rng)
   if not sheet.gaps.is_empty() { sheet.mend(@spare_spiders(sheet)) }
   for id, spider in @spiders {
@@ -76,13 +122,42 @@ fn Colony.spare_spiders(self, sheet: Sheet) -> List<Bool> {
 
 // Every spider feels the same moment, since nobody's footsteps land until they've all moved.
 fn Colony.move(edit self, sheet: Sheet, edit rng: Rng) {
+  claim @spiders.size == old @spiders.size
+  claim every id, spider in @spiders { (old self).had_its_turn(@spiders[..id], spider, sheet) }
+  claim identical(@larder, old @larder)
+
   var crowds = List<Size>.filled(sheet.web.knot_count(), 0)
-  for edit spider in @spiders {
+  spec before = old @spiders
+  for id, edit spider in @spiders {
+    invariant every other, was in before {
+      @spiders[other].mood == was.mood
+        and @spiders[other].place
+          == if other < id { footing(sheet.web, was.place) } else { was.place }
+    }
+
+    invariant every knot, crowd in crowds {
+      crowd == about_to_be_bound_for(knot, before[..id], sheet.web)
+    }
+
     spider.keep_footing(sheet.web)
     if spider.mood.is_hunting { crowds[spider.place.link.to] += 1 }
   }
 
   for id, edit spider in @spiders {
+    invariant every other in id..before.size {
+      @spiders[other].mood == before[other].mood
+        and @spiders[other].place == footing(sheet.web, before[other].place)
+    }
+
+    invariant every knot, crowd in crowds {
+      crowd
+        == bound_for(knot, @spiders[..id]) + about_to_be_bound_for(knot, before[id..], sheet.web)
+    }
+
+    invariant every other in 0..id {
+      (old self).had_its_turn(@spiders[..other], @spiders[other], sheet)
+    }
+
     feeling = senses.feel(sheet.web, sheet.vibration, crowds, spider.place)
     if spider.mood.is_hunting { crowds[spider.place.link.to] -= 1 }
     spider.act(feeling, @larder.bellies[id] == 0, sheet, edit rng)
