@@ -25,7 +25,7 @@ pub fn Grip.gather(
 ) {
   distances = distances_from(web, knot)
   for id in @holders.take() {
-    if distance_to(colony.spiders[id].place, distances) is none {
+    if distance_to(colony.spiders[id].place, web, distances) is none {
       colony.let_go(id)
     } else {
       @holders.push(id)
@@ -36,7 +36,7 @@ pub fn Grip.gather(
     min(body + (F32(@holders.size).sqrt() * 50).to_int_clamped(0, widest_huddle), widest_huddle)
   for id in 0..colony.spiders.size {
     if not colony.spiders[id].mood.is_hunting { continue }
-    distance = distance_to(colony.spiders[id].place, distances) else continue
+    distance = distance_to(colony.spiders[id].place, web, distances) else continue
     if distance > reach { continue }
     colony.take_hold(id, prey_at)
     @holders.push(id)
@@ -62,10 +62,16 @@ fn distances_from(web: Web, start: KnotId) -> List<Size?> {
   distances
 }
 
-// A spider that's on a knot may have come by a strand that has since been cut.
-fn distance_to(place: Place, distances: [Size?]) -> Size? {
+// A spider that's on a knot may have come by a strand that has since been cut. One that's on a
+// strand may have had it torn from under it in this very tick, and is left with the nearer end.
+fn distance_to(place: Place, web: Web, distances: [Size?]) -> Size? {
   ahead = distances[place.link.to].map(distance => distance + place.link.length - place.along)
   if place.is_at_knot() { return ahead }
-  behind = distances[place.link.from].map(distance => distance + place.along) else return ahead
-  min(behind, ahead else behind)
+  behind = distances[place.link.from].map(distance => distance + place.along)
+  if not web.is_whole(place.link) {
+    return if place.nearest_knot() == place.link.to { ahead } else { behind }
+  }
+
+  back = behind else return ahead
+  min(back, ahead else back)
 }
