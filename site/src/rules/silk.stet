@@ -67,6 +67,16 @@ pub fn Web.is_whole(self, link: Link) -> Bool {
   @strands[link.strand].is_whole
 }
 
+// Whether whole strands lead from a knot to the goal, in no more than this distance.
+pub spec fn Web.joins(self, knot: KnotId, goal: KnotId, distance: Int) -> Bool {
+  decreases max(distance + 1, 0)
+
+  if distance < 0 or knot >= @links.size { return false }
+  knot == goal or any link in @links[knot] {
+    @is_unbroken(link) and @joins(link.to, goal, distance - link.length)
+  }
+}
+
 // Cuts or mends one strand.
 pub fn Web.set_whole(edit self, strand: StrandId, is_whole: Bool) {
   require strand < @strands.size
@@ -81,4 +91,24 @@ pub fn Web.set_whole(edit self, strand: StrandId, is_whole: Bool) {
 pub proof fn is_tied_at_both_ends(web: Web, link: Link) {
   require follows(link, web.strands)
   claim is_listed(link, web.links) and is_listed(link.reversed(), web.links)
+}
+
+pub proof fn joins_with_room_to_spare(
+  web: Web,
+  knot: KnotId,
+  goal: KnotId,
+  distance: Int,
+  more: Int,
+) {
+  require web.joins(knot, goal, distance) and distance <= more
+  claim web.joins(knot, goal, more)
+  decreases max(distance + 1, 0)
+
+  prove every link in web.links[knot] {
+    if web.joins(link.to, goal, distance - link.length) {
+      web.joins(link.to, goal, more - link.length)
+    }
+  } by {
+    joins_with_room_to_spare(web, link.to, goal, distance - link.length, more - link.length)
+  }
 }
