@@ -21,6 +21,8 @@ pub type Colony {
   claim @spiders.size == @poses.size == @larder.bellies.size
 
 pub fn Colony.new(count: Size, sheet: Sheet, edit rng: Rng) -> Colony {
+  claim every spider in result.spiders { spider.mood == :resting }
+
   spiders = List.filled_by(count, id => {
     tied = sheet.web.links[id * sheet.web.knot_count() / count]
     link = tied[rng.below(tied.size)].reversed()
@@ -35,6 +37,8 @@ pub fn Colony.new(count: Size, sheet: Sheet, edit rng: Rng) -> Colony {
 }
 
 pub fn Colony.count(self, mood: Mood) -> Size { @spiders.count(spider => spider.mood == mood) }
+
+pub spec fn Colony.is_holding(self, id: SpiderId) -> Bool { @spiders.get(id)?.mood == :holding }
 
 pub fn Colony.take_hold(edit self, id: SpiderId, prey_at: Vec2) {
   @spiders[id].take_hold()

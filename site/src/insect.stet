@@ -71,7 +71,37 @@ pub fn Insect.is_gone(self) -> Bool { @stage is :eaten | :fleeing and @is_stage_
 
 fn Insect.begin(edit self, stage: Stage) { (@stage, @ticks) = (stage, 0) }
 
+// Whether its holders really are holding, and there are as many as its stage calls for.
+pub spec fn Insect.is_in_step_with(self, colony: Colony) -> Bool {
+  @grip.is_held_in(colony) and match @stage {
+    :falling | :fleeing => @grip.holders.is_empty()
+    :struggling => @grip.holders.size < @kind.holders
+    :wrapped => @grip.holders.size >= @kind.holders
+    :eaten => true
+  }
+}
+
+// An insect never goes back a stage, and only one that has been overcome is eaten.
+spec fn can_become(from: Stage, to: Stage) -> Bool {
+  match from {
+    :falling => to is :falling | :struggling | :fleeing
+    :struggling => to is :struggling | :wrapped | :fleeing
+    :wrapped => to is :wrapped | :eaten
+    :eaten | :fleeing => to == from
+  }
+}
+
 pub fn Insect.step(edit self, edit sheet: Sheet, edit colony: Colony, edit rng: Rng) {
+  proved require @is_in_step_with(colony)
+  claim @is_in_step_with(colony) and @grip.accounts_for(old @grip, colony, old colony)
+  claim can_become(old @stage, @stage) and @kind == old @kind and @portions == old @portions
+  claim if @is_gone() { @grip.holders.is_empty() }
+
+  // Only those that whole silk joins to it count toward the catch, which nobody then joins or
+  // leaves.
+  claim if old @stage == :struggling { @grip.is_joined_to(@knot, old sheet.web, colony) }
+  claim if old @stage == :wrapped { @grip.holders == old @grip.holders }
+
   @ticks += 1
   @thrash *= 0.93
   match @stage {
@@ -89,6 +119,8 @@ fn Insect.land(edit self, sheet: Sheet) {
 }
 
 fn Insect.struggle(edit self, edit sheet: Sheet, edit colony: Colony, edit rng: Rng) {
+  proved require @stage == :struggling and @grip.is_held_in(colony)
+
   @at = @at.mix(sheet.drape.spots[@knot], 0.3)
   @angle += @twist * @thrash
   if @ticks >= @next_kick { @kick(edit sheet, edit rng) }
@@ -103,6 +135,11 @@ fn Insect.struggle(edit self, edit sheet: Sheet, edit colony: Colony, edit rng: 
 }
 
 pub fn Insect.tear_free(edit self, edit sheet: Sheet, edit colony: Colony) {
+  proved require @is_fighting()
+  claim @stage == :fleeing and @grip.holders.is_empty()
+  claim @grip.accounts_for(old @grip, colony, old colony)
+    and identical(colony.larder, old colony.larder)
+
   if @stage == :struggling { sheet.cut(@at, @at, @kind.radius * 0.4) }
   @grip.release(edit colony)
   @begin(:fleeing)

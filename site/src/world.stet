@@ -35,6 +35,15 @@ pub type World {
   quiet_ticks: Size = 0,
   rng: Rng,
 }
+  claim every insect in @insects { insect.is_in_step_with(@colony) }
+  claim is_every_hold_counted(@insects, @colony)
+
+// A spider that's holding is in just one insect's grip, and any other spider is in none.
+spec fn is_every_hold_counted(insects: [Insect], colony: Colony) -> Bool {
+  every id, spider in colony.spiders {
+    insects.count(insect => insect.grip.holders.has(id)) == Int(spider.mood == :holding)
+  }
+}
 
 // `aspect` is the sheet's width over its height.
 pub fn World.new(seed: Int, aspect: F32, area: F32 = usual_area) -> World {

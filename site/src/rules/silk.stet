@@ -100,8 +100,12 @@ pub proof fn joins_with_room_to_spare(
   distance: Int,
   more: Int,
 ) {
+  about web.joins(knot, goal, distance), web.joins(knot, goal, more)
+
   require web.joins(knot, goal, distance) and distance <= more
+
   claim web.joins(knot, goal, more)
+
   decreases max(distance + 1, 0)
 
   prove every link in web.links[knot] {
