@@ -49,8 +49,9 @@ pub fn Colony.let_go(edit self, id: SpiderId) { @spiders[id].let_go() }
 
 // Returns the number of portions that each sharer got.
 pub fn Colony.feed(edit self, portions: Size, sharers: [SpiderId]) -> List<Size> {
+  proved require sharers.all_distinct(id => id)
   claim result.size == sharers.size and result.sum() == portions
-  claim @larder.bellies.sum() == old @larder.bellies.sum() + portions
+  claim @larder.has_fed(sharers, portions, old @larder)
 
   @larder.share(portions, sharers)
 }
@@ -85,6 +86,10 @@ spec fn about_to_be_bound_for(knot: KnotId, spiders: [Spider], web: Web) -> Int 
 pub fn Colony.step(edit self, edit sheet: Sheet, edit rng: Rng) {
   claim @spiders.size == old @spiders.size
   claim every id, spider in @spiders { (old self).had_its_turn(@spiders[..id], spider, old sheet) }
+
+  // Nobody is fed by this, and nobody digests more than a portion.
+  claim @larder.caught == old @larder.caught
+  claim every id, belly in old @larder.bellies { belly - 1 <= @larder.bellies[id] <= belly }
 
   // Every footstep lands, at the knot that's nearest to its spider, and none of them is a signal.
   claim sheet.vibration.knots.size == (old sheet).vibration.knots.size

@@ -81,6 +81,10 @@ pub spec fn Insect.is_in_step_with(self, colony: Colony) -> Bool {
   }
 }
 
+pub spec fn Insect.is_about_to_be_shared(self) -> Bool {
+  @stage == :wrapped and @ticks + 1 >= wrapping_ticks
+}
+
 // An insect never goes back a stage, and only one that has been overcome is eaten.
 spec fn can_become(from: Stage, to: Stage) -> Bool {
   match from {
@@ -101,6 +105,14 @@ pub fn Insect.step(edit self, edit sheet: Sheet, edit colony: Colony, edit rng: 
   // leaves.
   claim if old @stage == :struggling { @grip.is_joined_to(@knot, old sheet.web, colony) }
   claim if old @stage == :wrapped { @grip.holders == old @grip.holders }
+
+  // Its holders are fed as it goes from wrapped to eaten, which it can do only once.
+  claim (old @stage == :wrapped and @stage == :eaten) == (old self).is_about_to_be_shared()
+  claim if (old self).is_about_to_be_shared() {
+    colony.larder.has_fed(@grip.holders, @portions, old colony.larder)
+  } else {
+    identical(colony.larder, old colony.larder)
+  }
 
   @ticks += 1
   @thrash *= 0.93
@@ -147,7 +159,12 @@ pub fn Insect.tear_free(edit self, edit sheet: Sheet, edit colony: Colony) {
 
 fn Insect.be_shared(edit self, edit colony: Colony) {
   claim @shares.size == @grip.holders.size and @shares.sum() == @portions
-  claim colony.larder.bellies.sum() == old colony.larder.bellies.sum() + @portions
+  claim colony.larder.has_fed(@grip.holders, @portions, old colony.larder)
+
+  // The panel and the sparks show `shares`, so they have to be what each holder got.
+  claim every place, id in @grip.holders {
+    colony.larder.bellies[id] == (old colony.larder.bellies)[id] + @shares[place]
+  }
 
   @shares = colony.feed(@portions, @grip.holders)
   @begin(:eaten)

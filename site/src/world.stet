@@ -91,12 +91,33 @@ fn World.pluck(edit self, at: Vec2) {
 }
 
 pub fn World.step(edit self) {
+  // Food comes only from insects whose wrapping is done, and goes only to those who hold them.
+  spec catches = (old @insects).filter(insect => insect.is_about_to_be_shared())
+  claim @colony.larder.caught == old @colony.larder.caught + catches.sum(insect => insect.portions)
+  claim every id, belly in old @colony.larder.bellies {
+    @colony.larder.bellies[id] <= belly or any insect in catches { insect.grip.holders.has(id) }
+  }
+
   @ticks += 1
   @keep_tickling()
   @await_visitor()
   @sheet.step()
   @colony.step(edit @sheet, edit @rng)
-  for edit insect in @insects { insect.step(edit @sheet, edit @colony, edit @rng) }
+  spec before = @insects
+  prove identical(before.filter(insect => insect.is_about_to_be_shared()), catches)
+  for done, edit insect in @insects {
+    invariant @colony.larder.caught
+      == old @colony.larder.caught
+        + before[..done]
+          .filter(earlier => earlier.is_about_to_be_shared())
+          .sum(earlier => earlier.portions)
+    invariant every id, belly in old @colony.larder.bellies {
+      @colony.larder.bellies[id] <= belly or any caught in catches { caught.grip.holders.has(id) }
+    }
+
+    insect.step(edit @sheet, edit @colony, edit @rng)
+  }
+
   @insects.retain(insect => not insect.is_gone())
 }
 

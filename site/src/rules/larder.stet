@@ -7,6 +7,7 @@ pub fn divide(size: Size, sharers: Size) -> List<Size> {
   require sharers > 0
   claim result.size == sharers and result.sum() == size
   claim every share in result { size / sharers <= share <= size / sharers + 1 }
+  claim every place in 1..sharers { result[place] <= result[place - 1] }
 
   var shares = List<Size>()
   for place in 0..sharers {
@@ -28,17 +29,28 @@ pub type Larder {
 
 pub fn Larder.new(spider_count: Size) -> Larder { Larder { bellies: List.filled(spider_count, 0) } }
 
+// Whether one catch has gone into the bellies since `before`: all of it, only to its sharers, and
+// with none of them getting more than a portion over any other.
+pub spec fn Larder.has_fed(self, sharers: [SpiderId], size: Int, before: Larder) -> Bool {
+  if sharers.is_empty() or @bellies.size != before.bellies.size { return false }
+  is_even = every spider, belly in @bellies {
+    gain = belly - before.bellies[spider]
+    if sharers.has(spider) { 0 <= gain - size / sharers.size <= 1 } else { gain == 0 }
+  }
+
+  is_even and @bellies.sum() == before.bellies.sum() + size and @caught == before.caught + size
+}
+
 // Feeds a catch to those who made it, and returns what each of them got.
 pub fn Larder.share(edit self, size: Size, sharers: [SpiderId]) -> List<Size> {
   require sharers.size > 0 and sharers.all(spider => spider < @bellies.size)
+  proved require sharers.all_distinct(spider => spider)
   claim result == divide(size, sharers.size)
-  claim @caught == old @caught + size and @bellies.sum() == old @bellies.sum() + size
-  claim every spider, belly in old @bellies {
-    if sharers.has(spider) {
-      @bellies[spider] >= belly + size / sharers.size
-    } else {
-      @bellies[spider] == belly
-    }
+  claim @has_fed(sharers, size, old self)
+
+  // What's returned is what each of them really got.
+  claim every place, spider in sharers {
+    @bellies[spider] == (old @bellies)[spider] + result[place]
   }
 
   shares = divide(size, sharers.size)
@@ -51,6 +63,7 @@ pub fn Larder.share(edit self, size: Size, sharers: [SpiderId]) -> List<Size> {
 pub fn Larder.digest(edit self, spider: SpiderId) {
   require spider < @bellies.size
   claim @bellies[spider] == max((old @bellies)[spider] - 1, 0) and @caught == old @caught
+  claim @bellies == (old @bellies).with_item_at(spider, @bellies[spider])
 
   if @bellies[spider] == 0 { return }
   @bellies[spider] -= 1
