@@ -9,6 +9,20 @@ import ./hand { Hand }
 import ./look/scene
 import ./panel
 import ./world { World, ticks_per_second }
+import ./rules/vibration
+import ./insect
+import ./colony
+import ./spider
+import ./grip
+import ./rules/larder
+
+// Each rule's claims are on the way in that's listed here, and nothing on the page goes round it.
+claim never uses vibration.Vibration.pluck except [World.pluck, insect.Insect.kick]
+claim never uses vibration.Vibration.tread except [colony.Colony.step]
+claim never uses spider.Spider.act except [colony.Colony.move]
+claim never uses spider.Spider.take_hold except [grip.Grip.gather]
+claim never uses larder.Larder.share except [insect.Insect.be_shared]
+claim never uses insect.Insect.be_shared except [insect.Insect.step]
 
 var screen: HTMLCanvasElement? = none
 var has_gpu: Bool? = none

@@ -22,6 +22,7 @@ pub type Colony {
 
 pub fn Colony.new(count: Size, sheet: Sheet, edit rng: Rng) -> Colony {
   claim every spider in result.spiders { spider.mood == :resting }
+  claim result.is_on(sheet.web)
 
   spiders = List.filled_by(count, id => {
     tied = sheet.web.links[id * sheet.web.knot_count() / count]
@@ -37,6 +38,11 @@ pub fn Colony.new(count: Size, sheet: Sheet, edit rng: Rng) -> Colony {
 }
 
 pub fn Colony.count(self, mood: Mood) -> Size { @spiders.count(spider => spider.mood == mood) }
+
+// Whether each spider's place is on one of this web's strands.
+pub spec fn Colony.is_on(self, web: Web) -> Bool {
+  every spider in @spiders { silk.follows(spider.place.link, web.strands) }
+}
 
 pub spec fn Colony.is_holding(self, id: SpiderId) -> Bool { @spiders.get(id)?.mood == :holding }
 
@@ -86,6 +92,8 @@ spec fn about_to_be_bound_for(knot: KnotId, spiders: [Spider], web: Web) -> Int 
 pub fn Colony.step(edit self, edit sheet: Sheet, edit rng: Rng) {
   claim @spiders.size == old @spiders.size
   claim every id, spider in @spiders { (old self).had_its_turn(@spiders[..id], spider, old sheet) }
+
+  claim sheet.web.is_tied_like(old sheet.web) and if old @is_on(sheet.web) { @is_on(sheet.web) }
 
   // Nobody is fed by this, and nobody digests more than a portion.
   claim @larder.caught == old @larder.caught

@@ -100,6 +100,7 @@ pub fn Insect.step(edit self, edit sheet: Sheet, edit colony: Colony, edit rng: 
   claim @is_in_step_with(colony) and @grip.accounts_for(old @grip, colony, old colony)
   claim can_become(old @stage, @stage) and @kind == old @kind and @portions == old @portions
   claim if @is_gone() { @grip.holders.is_empty() }
+  claim sheet.web.is_tied_like(old sheet.web)
 
   // Only those that whole silk joins to it count toward the catch, which nobody then joins or
   // leaves.
@@ -148,7 +149,7 @@ fn Insect.struggle(edit self, edit sheet: Sheet, edit colony: Colony, edit rng: 
 
 pub fn Insect.tear_free(edit self, edit sheet: Sheet, edit colony: Colony) {
   proved require @is_fighting()
-  claim @stage == :fleeing and @grip.holders.is_empty()
+  claim @stage == :fleeing and @grip.holders.is_empty() and sheet.web.is_tied_like(old sheet.web)
   claim @grip.accounts_for(old @grip, colony, old colony)
     and identical(colony.larder, old colony.larder)
 

@@ -32,6 +32,8 @@ pub fn Sheet.new(size: Vec2, edit rng: Rng) -> Sheet {
 }
 
 pub fn Sheet.step(edit self) {
+  claim @web == old @web and @vibration == (old @vibration).spread(@web)
+
   @vibration = @vibration.spread(@web)
   @drape.step(@web)
   for edit gap in @gaps { gap.ticks += 1 }
@@ -39,6 +41,17 @@ pub fn Sheet.step(edit self) {
 
 // Starts a pulse from a knot, and jerks the silk there toward an angle.
 pub fn Sheet.pluck(edit self, knot: KnotId, strength: Loudness, angle: F32) {
+  // The jerk is only for show. The pulse starts at this knot alone, and makes no footsteps.
+  claim @web == old @web and @vibration.knots.size == old @vibration.knots.size
+  claim every other, was in old @vibration.knots {
+    now = @vibration.knots[other]
+    if other == knot {
+      now.tremor.loudness() >= strength and now.din == was.din
+    } else {
+      now == was
+    }
+  }
+
   @vibration.pluck(knot, strength)
   jerk = direction(angle) * (F32(strength) / 18_000)
   @drape.tug(knot, jerk)
@@ -83,6 +96,9 @@ pub fn Sheet.heading_of(self, place: Place) -> Vec2 {
 
 // Cuts each strand that a stroke crosses, or that's within `radius` of where the stroke ends.
 pub fn Sheet.cut(edit self, from: Vec2, to: Vec2, radius: F32) {
+  claim @web.is_tied_like(old @web) and @vibration == old @vibration
+  claim every id, strand in old @web.strands { strand.is_whole or not @web.strands[id].is_whole }
+
   for id in 0..@web.strands.size {
     if not @web.strands[id].is_whole { continue }
     (start, end) = (@drape.spots[@web.strands[id].start], @drape.spots[@web.strands[id].end])
@@ -96,6 +112,18 @@ pub fn Sheet.cut(edit self, from: Vec2, to: Vec2, radius: F32) {
 // Spins a little more thread across each old gap that has a spare spider by either end. It carries
 // nothing until it's finished.
 pub fn Sheet.mend(edit self, has_spare_spider: [Bool]) {
+  claim @web.is_tied_like(old @web) and @vibration == old @vibration
+
+  // It cuts nothing, and no strand is whole again before the last tick of its spinning.
+  claim every id, strand in old @web.strands {
+    if strand.is_whole {
+      @web.strands[id].is_whole
+    } else {
+      not @web.strands[id].is_whole
+        or any gap in old @gaps { gap.strand == id and gap.spun + 1 >= spinning_ticks }
+    }
+  }
+
   for edit gap in @gaps {
     strand = @web.strands[gap.strand]
     is_tended = has_spare_spider[strand.start] or has_spare_spider[strand.end]

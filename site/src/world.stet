@@ -3,6 +3,7 @@ import random { Rng }
 import shading { Vec2, sqrt, vec2 }
 import ./colony { Colony }
 import ./insect { Insect, Kind }
+import ./rules/larder { Larder }
 import ./sheet { Sheet }
 import ./weaving { between }
 
@@ -37,6 +38,8 @@ pub type World {
 }
   claim every insect in @insects { insect.is_in_step_with(@colony) }
   claim is_every_hold_counted(@insects, @colony)
+  claim @colony.is_on(@sheet.web)
+  claim @insects.count(insect => insect.is_fighting()) <= most_struggling
 
 // A spider that's holding is in just one insect's grip, and any other spider is in none.
 spec fn is_every_hold_counted(insects: [Insect], colony: Colony) -> Bool {
@@ -91,29 +94,40 @@ fn World.pluck(edit self, at: Vec2) {
 }
 
 pub fn World.step(edit self) {
-  // Food comes only from insects whose wrapping is done, and goes only to those who hold them.
-  spec catches = (old @insects).filter(insect => insect.is_about_to_be_shared())
-  claim @colony.larder.caught == old @colony.larder.caught + catches.sum(insect => insect.portions)
-  claim every id, belly in old @colony.larder.bellies {
-    @colony.larder.bellies[id] <= belly or any insect in catches { insect.grip.holders.has(id) }
+  // The vibration spreads once, and then the colony takes one turn, which is all that moves a
+  // spider.
+  claim Sheet.step.calls.size == 1 and Colony.step.calls.size == 1
+  claim before Colony.step(colony, _, _) { Sheet.step called and identical(colony, old @colony) }
+  claim every Colony.step(colony, _, _) returned _ {
+    every id, spider in colony.spiders { @colony.spiders.get(id)?.place == spider.place }
   }
+
+  claim is_fed_only_by(old @insects, @colony.larder, old @colony.larder)
 
   @ticks += 1
   @keep_tickling()
   @await_visitor()
   @sheet.step()
   @colony.step(edit @sheet, edit @rng)
-  spec before = @insects
-  prove identical(before.filter(insect => insect.is_about_to_be_shared()), catches)
-  for done, edit insect in @insects {
-    invariant @colony.larder.caught
-      == old @colony.larder.caught
-        + before[..done]
-          .filter(earlier => earlier.is_about_to_be_shared())
-          .sum(earlier => earlier.portions)
-    invariant every id, belly in old @colony.larder.bellies {
-      @colony.larder.bellies[id] <= belly or any caught in catches { caught.grip.holders.has(id) }
+  @step_insects()
+}
+
+// Food comes only from insects whose wrapping is done, and goes only to those who hold them.
+spec fn is_fed_only_by(insects: [Insect], larder: Larder, before: Larder) -> Bool {
+  catches = insects.filter(insect => insect.is_about_to_be_shared())
+  larder.caught == before.caught + catches.sum(insect => insect.portions)
+    and larder.bellies.size == before.bellies.size
+    and every id, belly in larder.bellies {
+      belly <= before.bellies[id] or any insect in catches { insect.grip.holders.has(id) }
     }
+}
+
+fn World.step_insects(edit self) {
+  claim is_fed_only_by(old @insects, @colony.larder, old @colony.larder)
+  claim every id, was in old @colony.spiders { @colony.spiders.get(id)?.place == was.place }
+
+  for done, edit insect in @insects {
+    invariant is_fed_only_by((old @insects)[..done], @colony.larder, old @colony.larder)
 
     insect.step(edit @sheet, edit @colony, edit @rng)
   }
@@ -122,12 +136,18 @@ pub fn World.step(edit self) {
 }
 
 fn World.keep_tickling(edit self) {
+  claim identical(@colony, old @colony) and identical(@insects, old @insects)
+
   Tickle { at, ticks } = @tickle else return
   @tickle = Tickle { at, ticks: ticks + 1 }
   if (ticks + 1) % tickle_ticks == 0 { @pluck(at) }
 }
 
 fn World.await_visitor(edit self) {
+  claim identical(@colony, old @colony)
+  claim identical(@insects, old @insects)
+    or (old @insects.is_empty() and @insects.size == 1 and @insects[0].stage == :falling)
+
   @quiet_ticks = if @insects.is_empty() and @tickle is none { @quiet_ticks + 1 } else { 0 }
   if @quiet_ticks < quiet_spell { return }
   at = vec2(between(edit @rng, -0.33, 0.33), between(edit @rng, -0.28, 0.28)) * @sheet.size

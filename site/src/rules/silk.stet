@@ -77,6 +77,13 @@ pub spec fn Web.joins(self, knot: KnotId, goal: KnotId, distance: Int) -> Bool {
   }
 }
 
+// Whether two webs differ only in which strands are whole.
+pub spec fn Web.is_tied_like(self, other: Web) -> Bool {
+  @links == other.links and @strands.size == other.strands.size and every id, strand in @strands {
+    other.strands[id] == Strand { ..strand, is_whole: other.strands[id].is_whole }
+  }
+}
+
 // Cuts or mends one strand.
 pub fn Web.set_whole(edit self, strand: StrandId, is_whole: Bool) {
   require strand < @strands.size
