@@ -20,6 +20,13 @@ test "an insect that misses the silk flies off unnoticed" {
   expect world.insects.is_empty() and world.colony.count(:listening) == 0
 }
 
+pub fn knot_of(insect: Insect) -> KnotId { insect.knot }
+
+// Whether the next tick is its last.
+pub fn is_leaving(insect: Insect) -> Bool {
+  insect.stage is :eaten | :fleeing and insect.ticks + 1 >= insect.stage_ticks()
+}
+
 // Runs until the first insect reaches a stage, and fails if it's gone before that.
 pub fn run_until(edit world: World, stage: Stage) {
   while world.insects[0].stage != stage { world.step() }

@@ -1,0 +1,258 @@
+// Sets whole ticks of the world beside the rules, knot by knot and spider by spider. It works
+// everything out again from the list of strands, and calls none of the rules' own helpers.
+import shading { Vec2, direction, vec2 }
+import ./insect { Insect, Kind, is_leaving, knot_of }
+import ./rules/senses { Place }
+import ./rules/silk { KnotId, Link, Strand }
+import ./rules/vibration { Motion, Tremor }
+import ./spider { Spider }
+import ./world { World, small_world }
+
+// What has been seen, so that a test can tell that its play reached each rule.
+data Referee {
+  rushes: Int = 0,
+  masked: Int = 0,
+  crowded: Int = 0,
+  strolls: Int = 0,
+  scrambles: Int = 0,
+}
+
+fn Referee.watch(edit self, edit world: World, ticks: Int) {
+  for _ in 0..ticks {
+    before = copy world
+    world.step()
+    links = whole_links(before.sheet.web.strands, before.sheet.web.links.size)
+    felt = spread(tickled(before), links)
+    walkers = @check_spiders(before, world, links, felt)
+    check_knots(before, world, felt, walkers)
+  }
+}
+
+// For each knot, the whole strands that lead away from it.
+fn whole_links(strands: [Strand], knot_count: Size) -> List<List<Link>> {
+  var links = List.filled(knot_count, List<Link>())
+  for strand, Strand { start, end, length, is_whole } in strands {
+    if not is_whole { continue }
+    links[start].push(Link { strand, from: start, to: end, length })
+    links[end].push(Link { strand, from: end, to: start, length })
+  }
+
+  links
+}
+
+fn loudness(tremor: Tremor) -> Int { max(tremor.strength - tremor.lead * 2 / 3, 0) }
+
+fn louder(one: Tremor, other: Tremor) -> Tremor {
+  if loudness(other) > loudness(one) { other } else { one }
+}
+
+fn across(tremor: Tremor, length: Int) -> Tremor {
+  if tremor.lead < length or tremor.strength <= length { return Tremor {} }
+  Tremor { strength: tremor.strength - length, lead: tremor.lead - length }
+}
+
+// A finger plucks again on every eightieth tick.
+fn tickled(world: World) -> List<Motion> {
+  var knots = copy world.sheet.vibration.knots
+  if world.tickle is some(tickle) and tickle.ticks % 80 == 79 {
+    knot = world.sheet.knot_near(tickle.at, 5) else return knots
+    knots[knot].tremor = louder(knots[knot].tremor, Tremor { strength: 9000 })
+  }
+
+  knots
+}
+
+fn spread(knots: [Motion], links: [List<Link>]) -> List<Motion> {
+  aged = knots.map(motion => {
+    tremor = motion.tremor
+    if loudness(tremor) > 170 { Tremor { ..tremor, lead: tremor.lead + 170 } } else { Tremor {} }
+  })
+
+  List.filled_by(knots.size, knot => {
+    var tremor = aged[knot], din: Int = knots[knot].din
+    for link in links[knot] {
+      tremor = louder(tremor, across(aged[link.to], link.length))
+      din += knots[link.to].din
+    }
+
+    Motion { tremor, din: din / (links[knot].size + 1) * 15 / 16 }
+  })
+}
+
+fn nearer_end(place: Place) -> KnotId {
+  if place.along * 2 < place.link.length { place.link.from } else { place.link.to }
+}
+
+fn about_face(place: Place) -> Place {
+  link = Link { ..place.link, from: place.link.to, to: place.link.from }
+  Place { link, along: link.length - place.along }
+}
+
+fn footing(place: Place, strands: [Strand]) -> Place {
+  if strands[place.link.strand].is_whole { return place }
+  link = if nearer_end(place) == place.link.to { place.link } else { about_face(place).link }
+  Place { link, along: link.length }
+}
+
+fn signal(link: Link, felt: [Motion]) -> Int {
+  (near, far) = (felt[link.from].tremor, felt[link.to].tremor)
+  if far.strength > near.strength { loudness(across(far, link.length)) } else { 0 }
+}
+
+// Returns the number of spiders whose footsteps should be heard at each knot.
+fn Referee.check_spiders(
+  edit self,
+  before: World,
+  after: World,
+  links: [List<Link>],
+  felt: [Motion],
+) -> List<Int> {
+  starts = before.colony.spiders.map(spider => footing(spider.place, before.sheet.web.strands))
+  var walkers = List.filled(links.size, 0), crowds = List.filled(links.size, 0)
+
+  // A hunter can take hold of an insect in the very tick that it tears free, and be left resting.
+  is_anyone_shaken_off = insect_pairs(before, after)
+    .any(((was, now)) => was.stage == :struggling and now.stage == :fleeing)
+
+  // This counts every hunter that's bound for a knot at either end of the tick, so it's never low.
+  for id, start in starts {
+    (was, now) = (before.colony.spiders[id], after.colony.spiders[id])
+    if was.mood.is_hunting { crowds[start.link.to] += 1 }
+    is_newcomer = not was.mood.is_hunting or now.place.link.to != start.link.to
+    has_hunted = now.mood.is_hunting or now.mood == :holding or is_anyone_shaken_off
+    if is_newcomer and has_hunted and was.mood != :holding { crowds[now.place.link.to] += 1 }
+  }
+
+  for id, start in starts {
+    (was, now) = (before.colony.spiders[id], after.colony.spiders[id])
+    if start != was.place { @scrambles += 1 }
+    if was.mood == :holding {
+      expect now.place == start and now.mood is :holding | :resting
+      continue
+    }
+
+    is_at_knot = start.along == start.link.length
+    ways: List<Place> = if is_at_knot {
+      links[start.link.to].map(link => Place { link, along: 0 })
+    } else {
+      [start, about_face(start)]
+    }
+
+    din = felt[nearer_end(start)].din
+    loudest = ways.map(way => signal(way.link, felt)).max() else 0
+    is_hungry = before.colony.larder.bellies[id] == 0
+    is_on_the_trail = is_hungry and loudest > 0
+    has_moved = now.place != start
+    expect is_hungry or now.mood is :resting | :strolling
+    if is_on_the_trail {
+      expect now.mood.is_hunting or now.mood == :holding or is_anyone_shaken_off
+    }
+
+    if now.mood.is_hunting { expect (now.mood == :rushing) == has_moved }
+    if now.mood == :strolling or (is_on_the_trail and has_moved) {
+      walkers[nearer_end(now.place)] += 1
+    }
+
+    if has_moved {
+      way = ways.first_where(way => way.link == now.place.link) else panic("spider {id} jumped")
+      (distance, room) = (now.place.along - way.along, way.link.length - way.along)
+      if is_on_the_trail {
+        expect signal(way.link, felt) > din and min(19, room) <= distance <= 54
+        expect was.mood == :rushing or loudest > din * 4
+        @rushes += 1
+      } else {
+        expect distance == min(12, room) and now.mood is :resting | :strolling
+        @strolls += 1
+      }
+    } else if is_on_the_trail {
+      if loudest <= din { @masked += 1 }
+      for way in ways {
+        if signal(way.link, felt) <= din * if was.mood == :rushing { 1 } else { 6 } { continue }
+        expect is_at_knot and crowds[way.link.to] >= 4
+        @crowded += 1
+      }
+    }
+  }
+
+  walkers
+}
+
+// Each insect that's there at both ends of a tick, as it was and as it is.
+fn insect_pairs(before: World, after: World) -> List<(Insect, Insect)> {
+  staying = before.insects.filter(insect => not is_leaving(insect))
+  List.filled_by(staying.size, k => (staying[k], after.insects[k]))
+}
+
+// Once the spiders have felt it, only their footsteps and the insects' kicks add to the vibration.
+fn check_knots(before: World, after: World, felt: [Motion], walkers: [Int]) {
+  var tremors = felt.map(motion => motion.tremor)
+  for (was, now) in insect_pairs(before, after) {
+    if was.stage != :struggling or now.thrash < 1 { continue }
+    tremors[knot_of(now)] = louder(tremors[knot_of(now)], Tremor { strength: now.kind.kick })
+  }
+
+  for knot, motion in after.sheet.vibration.knots {
+    added = motion.din - felt[knot].din
+    expect motion.tremor == tremors[knot]
+    expect if walkers[knot] == 0 { added == 0 } else { added >= 20 * walkers[knot] }
+  }
+}
+
+// Cuts the sides of a hexagon, all six for an island and fewer for a headland.
+fn cut_round(edit world: World, middle: Vec2, radius: F32, sides: Int) {
+  corners = List.filled_by(7, k => middle + direction(F32(k) * 1.0472) * radius)
+  for k in 0..sides { world.cut(corners[k], corners[k + 1]) }
+}
+
+test "each tick keeps the rules, through a long game with cuts and several insects" {
+  set_time_limit(240s)
+  var world = small_world(each(1, 2)), referee = Referee {}
+  referee.watch(edit world, 30)
+  world.cut(vec2(-12, -40), vec2(-12, 8))
+  world.drop(:fly, vec2(14, 0))
+  world.drop(:moth, vec2(-22, -4))
+  referee.watch(edit world, 200)
+
+  // These go through two huddles, and under spiders that are running.
+  cut_round(edit world, vec2(-22, -4), 4, 6)
+  cut_round(edit world, vec2(14, 0), 5, 4)
+  world.drop(:dragonfly, vec2(-2, 14))
+  world.tickle_at(vec2(20, -10))
+  referee.watch(edit world, 300)
+
+  world.stop_tickling()
+  cut_round(edit world, vec2(-2, 14), 2, 6)
+  referee.watch(edit world, 1700)
+  expect referee.rushes > 10_000 and referee.masked > 1000 and referee.crowded > 100
+  expect referee.strolls > 100 and referee.scrambles > 10
+}
+
+type Move =
+  | drop(Kind, i8, i8)
+  | tickle(i8, i8)
+  | lift
+  | cut(i8, i8, i8, i8)
+  | cut_round_prey(u8, u8)
+
+fn spot(x: i8, y: i8) -> Vec2 { vec2(F32(x) / 5, F32(y) / 8) }
+
+test "each tick keeps the rules, whatever the viewer does" (seed: u8, moves: List<(Move, u8)>) {
+  set_time_limit(240s)
+  var world = World(seed, 1.6, area: 1500), referee = Referee {}
+  world.drop(:fly, vec2(0, 0))
+  referee.watch(edit world, 40)
+  for (move, ticks) in moves.first_items(10) {
+    match move {
+      :drop(kind, x, y) => world.drop(kind, spot(x, y))
+      :tickle(x, y) => world.tickle_at(spot(x, y))
+      :lift => world.stop_tickling()
+      :cut(x, y, to_x, to_y) => world.cut(spot(x, y), spot(to_x, to_y))
+      :cut_round_prey(radius, gaps) => {
+        middle = world.insects.first()?.at else vec2(0, 0)
+        cut_round(edit world, middle, F32(radius % 8) + 2, 6 - Int(gaps % 3))
+      }
+    }
+
+    referee.watch(edit world, 1 + Int(ticks) / 2)
+  }
+}
