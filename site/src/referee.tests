@@ -15,6 +15,9 @@ data Referee {
   crowded: Int = 0,
   strolls: Int = 0,
   scrambles: Int = 0,
+  partings: Int = 0,
+  catches: Int = 0,
+  escapes: Int = 0,
 }
 
 fn Referee.watch(edit self, edit world: World, ticks: Int) {
@@ -25,6 +28,8 @@ fn Referee.watch(edit self, edit world: World, ticks: Int) {
     felt = spread(tickled(before), links)
     walkers = @check_spiders(before, world, links, felt)
     check_knots(before, world, felt, walkers)
+    @check_grips(before, world)
+    @check_bellies(before, world)
   }
 }
 
@@ -198,6 +203,84 @@ fn check_knots(before: World, after: World, felt: [Motion], walkers: [Int]) {
   }
 }
 
+// The knots that can be reached from one, by a way that's shorter than `limit`.
+fn joined_to(start: KnotId, links: [List<Link>], limit: Int) -> Map<KnotId, Int> {
+  var found = Map<KnotId, Int>(), waiting = Heap<(Int, KnotId)>()
+  waiting.push((0, start), (a, b) => a < b)
+  while waiting.pop((a, b) => a < b) is some((distance, knot)) {
+    if found.has(knot) or distance >= limit { continue }
+    found[knot] = distance
+    for link in links[knot] {
+      waiting.push((distance + link.length, link.to), (a, b) => a < b)
+    }
+  }
+
+  found
+}
+
+fn is_among(place: Place, knots: Map<KnotId, Int>, strands: [Strand]) -> Bool {
+  is_between = place.along < place.link.length and strands[place.link.strand].is_whole
+  knots.has(nearer_end(place))
+    or (is_between and (knots.has(place.link.from) or knots.has(place.link.to)))
+}
+
+fn Referee.check_grips(edit self, before: World, after: World) {
+  holders = after.insects.flat_map(insect => insect.grip.holders)
+  expect Set.of(holders).size == holders.size == after.colony.count(:holding)
+  expect holders.all(id => after.colony.spiders[id].mood == :holding)
+
+  // A hole may have been torn before an insect's turn or after it, so a holder needs the silk that
+  // was there at the most, and can be sure only of what's left.
+  least = copy after.sheet.web.strands
+  var most = copy least
+  for gap in after.sheet.gaps {
+    if gap.ticks == 0 { most[gap.strand].is_whole = true }
+  }
+
+  for (was, now) in insect_pairs(before, after) {
+    if was.stage is :wrapped | :eaten { expect now.grip.holders == was.grip.holders }
+    if was.stage != :struggling { continue }
+    expect (now.stage == :wrapped) == (now.grip.holders.size >= now.kind.holders)
+    if now.stage == :fleeing {
+      expect now.grip.holders.is_empty()
+      @escapes += 1
+      continue
+    }
+
+    knot_count = after.sheet.web.links.size
+    huddle = joined_to(knot_of(now), whole_links(most, knot_count), 1900)
+    for id in now.grip.holders {
+      expect is_among(after.colony.spiders[id].place, huddle, most)
+    }
+
+    holding = Set.of(now.grip.holders)
+    for id in was.grip.holders.filter(id => not holding.has(id)) {
+      sure = joined_to(knot_of(now), whole_links(least, knot_count), 1900)
+      expect not is_among(after.colony.spiders[id].place, sure, least)
+      @partings += 1
+    }
+  }
+}
+
+// A catch is dealt out like cards, a portion at a time, to its holders in the order that they came.
+fn Referee.check_bellies(edit self, before: World, after: World) {
+  var dealt = copy before.colony.larder.bellies, caught = before.colony.larder.caught
+  for (was, now) in insect_pairs(before, after) {
+    if was.stage != :wrapped or now.stage != :eaten { continue }
+    sharers = was.grip.holders
+    for portion in 0..was.portions { dealt[sharers[portion % sharers.size]] += 1 }
+    expect now.shares == sharers.map(id => dealt[id] - before.colony.larder.bellies[id])
+    caught += was.portions
+    @catches += 1
+  }
+
+  expect after.colony.larder.caught == caught
+  for id, belly in after.colony.larder.bellies {
+    may_digest = before.colony.spiders[id].mood != :holding
+    expect belly == dealt[id] or (may_digest and belly == dealt[id] - 1)
+  }
+}
+
 // Cuts the sides of a hexagon, all six for an island and fewer for a headland.
 fn cut_round(edit world: World, middle: Vec2, radius: F32, sides: Int) {
   corners = List.filled_by(7, k => middle + direction(F32(k) * 1.0472) * radius)
@@ -225,6 +308,19 @@ test "each tick keeps the rules, through a long game with cuts and several insec
   referee.watch(edit world, 1700)
   expect referee.rushes > 10_000 and referee.masked > 1000 and referee.crowded > 100
   expect referee.strolls > 100 and referee.scrambles > 10
+  expect referee.partings > 5 and referee.catches > 0 and referee.escapes > 0
+}
+
+test "each tick keeps the rules on the full sheet, with three insects to hunt" {
+  set_time_limit(240s)
+  var world = World.mid_hunt(1, 1.6), referee = Referee {}
+  world.drop(:fly, vec2(-50, 20))
+  world.drop(:fly, vec2(-40, -25))
+  referee.watch(edit world, 150)
+
+  cut_round(edit world, world.insects[0].at, 5, 5)
+  referee.watch(edit world, 1100)
+  expect referee.partings > 0 and referee.catches >= 2
 }
 
 type Move =
