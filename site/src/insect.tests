@@ -68,6 +68,16 @@ test "an insect that's cut loose flies off, and its holders let go" {
   expect world.insects[0].stage == :fleeing and world.colony.count(:holding) == 0
 }
 
+test "once an insect is overcome, a cut neither frees it nor changes who shares it" {
+  var world = small_world()
+  world.drop(:fly, vec2(0, 0))
+  run_until(edit world, :wrapped)
+  sharers = copy world.insects[0].grip.holders
+  for x in -10..=10 { world.cut(vec2(F32(x), -20), vec2(F32(x), 20)) }
+  run_until(edit world, :eaten)
+  for id, belly in world.colony.larder.bellies { expect (belly > 0) == sharers.has(id) }
+}
+
 test "spiders that have eaten sit out the next hunt, until they're hungry again" {
   var world = small_world()
   world.drop(:fly, vec2(0, 0))

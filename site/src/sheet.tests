@@ -1,14 +1,18 @@
-import shading { vec2 }
-import ./world { run, small_world }
+import shading { Vec2, vec2 }
+import ./world { run, ticks_per_second, small_world }
 
 test "the spiders leave a cut for a while, and then mend all of it" {
   var world = small_world(each(1..=3))
   world.cut(vec2(0, -40), vec2(0, 40))
   cuts = world.sheet.gaps.size
-  run(edit world, mending_delay)
+  run(edit world, 20 * ticks_per_second)
   expect world.sheet.web.strands.count(strand => not strand.is_whole) == cuts
+  expect world.sheet.gaps.all(gap => gap.spun == 0)
 
-  run(edit world, 4000)
+  run(edit world, 3 * ticks_per_second)
+  expect world.sheet.gaps.any(gap => gap.spun > 0)
+
+  run(edit world, 4000 - 3 * ticks_per_second)
   expect world.sheet.gaps.is_empty() and world.sheet.web.strands.all(strand => strand.is_whole)
 }
 
@@ -35,4 +39,39 @@ test "a sheet that's cut to shreds holds its shape, and is spun again" {
 
   run(edit world, 6000)
   expect world.sheet.gaps.size < world.sheet.web.strands.size / 50
+}
+
+// How far along each of two lines they would meet, as shares of their lengths.
+fn meeting(from: Vec2, to: Vec2, start: Vec2, end: Vec2) -> (F32, F32)? {
+  (stroke, strand, apart) = (to - from, end - start, start - from)
+  slant = stroke.x * strand.y - stroke.y * strand.x
+  if slant.abs() < 0.01 { return none }
+  (
+    (apart.x * strand.y - apart.y * strand.x) / slant,
+    (apart.x * stroke.y - apart.y * stroke.x) / slant,
+  )
+}
+
+// Each strand is judged by 21 points along it, and a near thing may go either way.
+test "a stroke cuts the strands that it crosses or ends on, and no others" (
+  x: i8,
+  y: i8,
+  to_x: i8,
+  to_y: i8,
+) {
+  var rng = random.new(1)
+  var sheet = Sheet(vec2(40, 25), edit rng)
+  (from, to) = (vec2(F32(x), F32(y)) / 6, vec2(F32(to_x), F32(to_y)) / 6)
+  sheet.cut(from, to, 0.7)
+  for strand in sheet.web.strands {
+    (start, end) = (sheet.drape.spots[strand.start], sheet.drape.spots[strand.end])
+    nearest = List.filled_by(21, k => (start.mix(end, F32(k) / 20) - to).length()).min() else 0
+    is_missed = nearest > 0.71 + (end - start).length() / 40
+    if nearest < 0.69 { expect not strand.is_whole }
+    if from == to and is_missed { expect strand.is_whole }
+
+    (early, late) = meeting(from, to, start, end) else continue
+    if 0.01 < early < 0.99 and 0.01 < late < 0.99 { expect not strand.is_whole }
+    if is_missed and not (-0.01 < early < 1.01 and -0.01 < late < 1.01) { expect strand.is_whole }
+  }
 }

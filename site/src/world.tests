@@ -59,6 +59,18 @@ test "however many insects are dropped, only so many are held" {
   expect world.colony.count(:holding) == world.insects.sum(insect => insect.grip.holders.size)
 }
 
+test "a ninth insect makes the oldest tear free, and only that one" {
+  var world = small_world()
+  for k in 0..9 {
+    expect world.insects.all(insect => insect.stage == :struggling)
+    world.drop(:dragonfly, vec2(F32(k / 3) * 20 - 20, F32(k % 3) * 12 - 12))
+    run(edit world, 30)
+  }
+
+  expect world.insects[0].stage == :fleeing
+  expect world.insects[1..].count(insect => insect.stage == :struggling) == 8
+}
+
 test "a web of any shape has a place for every spider" {
   world = World(each(0..12), each(0.45, 1, 2.4))
   expect world.colony.spiders.size == 2000
