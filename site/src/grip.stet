@@ -85,7 +85,6 @@ pub fn Grip.gather(
   distances = distances_from(web, knot)
   spec earlier = @holders
   for done, id in @holders.take() {
-    invariant @holders.all_distinct(holder => holder)
     invariant every holder in @holders { earlier[..done].has(holder) }
     invariant every holder in earlier[..done] {
       @holders.has(holder)
@@ -111,14 +110,6 @@ pub fn Grip.gather(
   for id in 0..colony.spiders.size {
     invariant @holders.all_distinct(holder => holder)
     invariant @accounts_for(old self, colony, old colony) and @is_joined_to(knot, web, colony)
-    invariant every other, was in old colony.spiders {
-      is_holder = earlier.has(other) and reaches(web, was.place, knot, widest_huddle - 1)
-      is_upon_it = other < id
-        and was.mood.is_hunting
-        and reaches(web, was.place, knot, min(body, widest_huddle - 1))
-      is_untouched = other < id or earlier.has(other) or colony.spiders[other].mood == was.mood
-      is_untouched and if is_holder or is_upon_it { @holders.has(other) }
-    }
 
     if not colony.spiders[id].mood.is_hunting { continue }
     distance = distance_to(colony.spiders[id].place, web, distances) else continue
@@ -243,7 +234,6 @@ proof fn every_way_is_found(
     }
   } by {
     every_way_is_found(distances, web, link.to, start, distance - link.length)
-    silk.is_tied_at_both_ends(web, link)
   }
 }
 
