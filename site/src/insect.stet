@@ -102,6 +102,11 @@ pub fn Insect.step(edit self, edit sheet: Sheet, edit colony: Colony, edit rng: 
   claim if @is_gone() { @grip.holders.is_empty() }
   claim sheet.web.is_tied_like(old sheet.web)
 
+  // It shakes only the knot that it's stuck to, and only while it struggles.
+  claim every knot, was in old sheet.vibration.knots {
+    sheet.vibration.knots.get(knot) == was or (knot == @knot and old @stage == :struggling)
+  }
+
   // Only those that whole silk joins to it count toward the catch, which nobody then joins or
   // leaves.
   claim if old @stage == :struggling { @grip.is_joined_to(@knot, old sheet.web, colony) }
@@ -148,7 +153,7 @@ fn Insect.struggle(edit self, edit sheet: Sheet, edit colony: Colony, edit rng: 
 }
 
 pub fn Insect.tear_free(edit self, edit sheet: Sheet, edit colony: Colony) {
-  proved require @is_fighting()
+  proved require @stage is :falling | :struggling
   claim @stage == :fleeing and @grip.holders.is_empty() and sheet.web.is_tied_like(old sheet.web)
   claim @grip.accounts_for(old @grip, colony, old colony)
     and identical(colony.larder, old colony.larder)

@@ -39,7 +39,7 @@ pub type World {
   claim every insect in @insects { insect.is_in_step_with(@colony) }
   claim is_every_hold_counted(@insects, @colony)
   claim @colony.is_on(@sheet.web)
-  claim @insects.count(insect => insect.is_fighting()) <= most_struggling
+  claim @insects.count(insect => insect.stage is :falling | :struggling) <= 8
 
 // A spider that's holding is in just one insect's grip, and any other spider is in none.
 spec fn is_every_hold_counted(insects: [Insect], colony: Colony) -> Bool {
