@@ -11,38 +11,64 @@ in pink, soon drown it out, so they all stop and listen for the next. Nobody kee
 - **Tickle** the silk, by holding a finger on it, and lead the crowd about.
 - **Cut** strands, and the light and the hunters have to go round. Idle spiders begin to mend a cut
   after twenty seconds.
-- **Look closer** with the wheel, a pinch, or `+`, `-`, `0` and the arrows. `1` to `5` choose a tool.
+- **Look closer** with the wheel, a pinch, or `+`, `-`, `0` and the arrows. `1` to `5` choose a
+  tool.
 
 If you leave it alone, insects blunder in by themselves.
 
 ## The rules
 
 They're kept in whole numbers, in site/src/rules, where nothing knows where on the screen a knot is.
+site/src/conduct.stet says what one turn may do to a spider. The proofs hold for any web.
 
-**Vibration travels only along unbroken silk.** This is proved of each tick's spreading, for any web:
+**Vibration travels only along unbroken silk.** It's proved that:
 - A knot's tremor is either its own or one that a whole strand has brought, and it's never fainter
-  than what a whole strand brings.
-- Footsteps get no louder at a knot, unless a whole strand joins it to one where they're as loud.
+  than what a whole strand brings. It never grows as it travels.
+- Footsteps even out along whole strands and no others, and fade. They never start a signal.
 - A still part of the web stays still if no whole strand leads out of it.
+- A pluck shakes one knot, and an insect shakes only the knot that it's stuck to.
+- A strand that's being mended carries nothing until it's finished.
 
-That the viewer's stroke cuts the strands that it crosses, and that footsteps are heard at all, are
+Which knot a finger or an insect finds, that they do pluck it, which strands a stroke or an escape
+cuts, and that cuts do get mended, are only tested.
+
+**A hunting spider stops to listen whenever footsteps mask the signal.** On each tick the vibration
+spreads once, and then the colony takes one turn. It's proved of every spider in that turn, by
+what's really on the silk where it stands, that:
+- If it's hungry and feels a signal, it hunts, unless it's already holding prey.
+- If no signal that it feels is louder than the footsteps, a hunter listens and doesn't move.
+- It runs if a signal is over six times as loud as the footsteps, or just louder when it's already
+  running. It may wait at a knot, though, if four hunters are bound for the next one.
+- If it's rushing or strolling, its footsteps land on the nearest knot. Otherwise it makes none.
+
+Just how clear a signal each spider waits for, and how heavy a footstep is, are only tested.
+
+**It takes its direction only from strands that it touches.** It's proved that a spider moves only
+along one whole strand that it's standing on or that's tied to its knot, starting from where it
+stands. A hunter goes at most 0.54 cm in a tick, toward the end where a pulse is stronger, and only
+if that pulse is louder than the footsteps. A stroller goes at most 0.12 cm, and a holder stays put.
+The one exception is that a spider whose strand is cut first scrambles onto the nearer knot.
+
+Which of several clues a hunter picks, and that clues lead all the way back to a pulse's source, are
 only tested.
 
-**A hunting spider stops to listen whenever footsteps mask the signal.** It's proved that a hungry
-spider that feels a signal hunts, unless it's already holding prey, and that a hunter whose signal is
-no louder than the footsteps listens and doesn't move. It's also proved that the decision is to run
-whenever a clue is clear and there's room to follow it. That each spider is handed its own feeling
-on each tick, and acts on a decision to run, is only tested.
+**A catch is shared in whole portions that add up to its size.** It's proved that:
+- What the sharers' bellies gain adds up to the catch, and differs by at most one portion.
+- The sharers are the insect's holders at the moment when there were first enough of them. Whole
+  silk joined each of them to it then, and no spider holds two insects.
+- A catch is shared once, when its wrapping is done, and nothing else feeds a spider.
+- Every portion that was shared is in a belly or has been digested.
 
-**It takes its direction only from strands that it touches.** It's proved that every clue is a whole
-strand that the spider is standing on or that's tied to its knot, and that a hunter moves only along
-a clue. The one exception is that a spider whose strand is cut scrambles onto the nearer knot. That
-a clue points back toward the source of a pulse is only tested.
+That a hunt ever ends in a catch is only tested.
 
-**A catch is shared in whole portions that add up to its size.** It's proved that the shares add up,
-differ by at most one, and go to nobody but the sharers, and that every portion that was shared is
-in a belly or has been digested. That the sharers are the spiders who overcame the insect, and that
-it's shared just once, are only tested.
+**Where the proofs stop.** They cover the world's state, for calls that return. About a hundred
+indexes, sums and preconditions are checked at run time instead, and would panic if they failed.
+That the page steps the world, passes on the viewer's gestures and shows the right figures is only
+tested.
+
+**Whole ticks are tested too.** site/src/referee.tests works the rules out again from the list of
+strands, and sets every knot, spider, grip and belly beside them on each tick. It watches scripted
+games with cuts and several insects, one of them on the full sheet, and generated ones.
 
 **Also only tested:** that the whole colony falls still between one insect's kicks, that hunters
 close in and go round cuts, escapes, mending and zooming. site/src/app.tests opens the page on a
@@ -54,6 +80,9 @@ insects, portions and cuts. Nothing that's drawn is proved, and it hasn't been r
 ## Choices that the brief left open
 
 - A piece of silk that's cut right out stays where it is, so that you can maroon an insect on it.
+- A hunter goes round a crowd only by a clue that it can feel over the footsteps, or else waits.
+- Only hunters have to go by the silk alone. An idle spider has a rough sense of where its home is.
+- A cut makes a holder let go only if it leaves no way round to the insect of about 19 cm or less.
 - Once an insect has been overcome, a cut no longer frees it or changes who shares it.
 - The sheet holds eight struggling insects. A ninth makes the oldest tear free.
 - With several insects, the pulses overlap, and the colony may never be still all at once.
