@@ -1,4 +1,5 @@
 import shading { Vec2, vec2 }
+import ./sheet { sheet_of }
 import ./world { World, run, small_world }
 
 fn count_within(world: World, at: Vec2, radius: F32) -> Int {
@@ -98,4 +99,36 @@ test "a cut turns hunters aside, and they make for its end" {
   world.cut(vec2(0, -40), vec2(0, 12))
   detour = journey(world)
   expect detour.y > 5 and detour.y > detour.x.abs() * 2
+}
+
+// A pulse from knot 0 reaches a hunter on knot 3 by way of knot 1, and a little more faintly by way
+// of knot 2. Returns the knot that it makes for, once four others have set off from a place.
+fn choice_behind(from: KnotId, to: KnotId, along: Size) -> KnotId {
+  var sheet = sheet_of(
+    [vec2(0, 0), vec2(4, 0), vec2(4, 2), vec2(8, 0), vec2(4, -4)],
+    [(0, 1), (0, 2), (1, 3), (2, 3), (1, 4)],
+  )
+
+  sheet.pluck(0, 9000, 0)
+  for _ in 0..8 { sheet.step() }
+
+  var rng = random.new(1)
+  link = sheet.web.links[from].first_where(link => link.to == to) else panic("no such strand")
+  last = sheet.web.links[3][0].reversed()
+  places = List.filled(4, Place { link, along }) + [Place { link: last, along: last.length }]
+  spiders = places.map(place => Spider(place, edit rng))
+  poses = spiders.map(spider => Pose(spider, sheet, edit rng))
+  var colony = Colony { spiders, poses, larder: Larder(5) }
+  colony.step(edit sheet, edit rng)
+  expect colony.count(:rushing) == 5
+  colony.spiders[4].place.link.to
+}
+
+test "a hunter isn't turned aside by a crowd on a strand that it doesn't touch" {
+  expect choice_behind(4, 1, 100) == 1
+}
+
+test "a hunter goes round a crowd that's on the strand ahead, or on the knot at its end" {
+  expect choice_behind(3, 1, 100) == 2
+  expect choice_behind(4, 1, 399) == 2
 }

@@ -1,6 +1,16 @@
 import shading { Vec2, vec2 }
 import ./world { run, ticks_per_second, small_world }
 
+// A sheet that's tied by hand, whose strands are as long as the spots are apart.
+pub fn sheet_of(spots: List<Vec2>, pairs: [(KnotId, KnotId)]) -> Sheet {
+  var web = Web(spots.size)
+  for (start, end) in pairs {
+    web.tie(start, end, ((spots[end] - spots[start]).length() * 100).to_int_clamped(1, 10_000))
+  }
+
+  Sheet { size: vec2(40, 25), web, vibration: Vibration(web), drape: Drape(spots, []) }
+}
+
 test "the spiders leave a cut for a while, and then mend all of it" {
   var world = small_world(each(1..=3))
   world.cut(vec2(0, -40), vec2(0, 40))
