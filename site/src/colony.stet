@@ -4,8 +4,8 @@ import shading { Vec2 }
 import ./conduct { Turn, footing }
 import ./pose { Pose }
 import ./rules/larder { Larder, SpiderId }
-import ./rules/senses { Place }
-import ./rules/silk { KnotId, Link, Web }
+import ./rules/senses { Perch, Place }
+import ./rules/silk { Link, Web }
 import ./sheet { Sheet }
 import ./spider { Mood, Spider }
 
@@ -62,8 +62,8 @@ pub fn Colony.feed(edit self, portions: Size, sharers: [SpiderId]) -> List<Size>
   @larder.share(portions, sharers)
 }
 
-// Whether a spider has had a fair turn, and has run if it had to. They go in order, so each finds a
-// crowd that's made of those who have `moved` and those who are yet to.
+// Whether a spider has had a fair turn, has run if it had to, and has gone the way that drew it
+// most. `moved` are those whose turns came first.
 spec fn Colony.had_its_turn(self, moved: [Spider], after: Spider, sheet: Sheet) -> Bool {
   id = moved.size
   spider = @spiders.get(id) else return false
@@ -75,18 +75,33 @@ spec fn Colony.had_its_turn(self, moved: [Spider], after: Spider, sheet: Sheet) 
     vibration: sheet.vibration,
   }
 
+  taken = after.place.link
+  crowd_taken = crowd_along(taken, moved, @spiders[id..], sheet.web)
   turn.is_fair(after) and every link: Link {
-    crowd = bound_for(link.to, moved) + about_to_be_bound_for(link.to, @spiders[id..], sheet.web)
-    if turn.has_to_run(link, crowd) { after.mood == :rushing }
+    crowd = crowd_along(link, moved, @spiders[id..], sheet.web)
+    if after.mood == :rushing {
+      turn.is_open(taken, crowd_taken)
+        and if turn.is_open(link, crowd) {
+          turn.appeal(link, crowd) <= turn.appeal(taken, crowd_taken)
+        }
+    } else {
+      not turn.has_to_run(link, crowd)
+    }
   }
 }
 
-spec fn bound_for(knot: KnotId, spiders: [Spider]) -> Int {
-  spiders.count(spider => spider.mood.is_hunting and spider.place.link.to == knot)
+// The hunters ahead that touch a link's strand. They're the only ones that it can tell of.
+spec fn crowd_along(link: Link, moved: [Spider], waiting: [Spider], web: Web) -> Int {
+  hunters_on(:strand(link.strand), moved, waiting, web)
+    + hunters_on(:knot(link.to), moved, waiting, web)
 }
 
-spec fn about_to_be_bound_for(knot: KnotId, spiders: [Spider], web: Web) -> Int {
-  spiders.count(spider => spider.mood.is_hunting and footing(web, spider.place).link.to == knot)
+// Spiders go in order, so a crowd is made of those who have moved and those who are waiting to.
+spec fn hunters_on(perch: Perch, moved: [Spider], waiting: [Spider], web: Web) -> Int {
+  moved.count(spider => spider.mood.is_hunting and spider.place.perch() == perch)
+    + waiting.count(spider => {
+      spider.mood.is_hunting and footing(web, spider.place).perch() == perch
+    })
 }
 
 pub fn Colony.step(edit self, edit sheet: Sheet, edit rng: Rng) {
@@ -153,7 +168,7 @@ fn Colony.move(edit self, sheet: Sheet, edit rng: Rng) {
     }
 
     invariant every knot, crowd in crowds {
-      crowd == about_to_be_bound_for(knot, before[..id], sheet.web)
+      crowd == hunters_on(:knot(knot), [], before[..id], sheet.web)
     }
 
     spider.keep_footing(sheet.web)
@@ -167,8 +182,7 @@ fn Colony.move(edit self, sheet: Sheet, edit rng: Rng) {
     }
 
     invariant every knot, crowd in crowds {
-      crowd
-        == bound_for(knot, @spiders[..id]) + about_to_be_bound_for(knot, before[id..], sheet.web)
+      crowd == hunters_on(:knot(knot), @spiders[..id], before[id..], sheet.web)
     }
 
     invariant every other in 0..id {

@@ -1,4 +1,5 @@
 import shading { Vec2, vec2 }
+import ./rules/silk { KnotId }
 import ./sheet { sheet_of }
 import ./world { World, run, small_world }
 

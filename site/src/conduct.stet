@@ -45,13 +45,24 @@ spec fn Turn.follows_a_clue(self, after: Spider) -> Bool {
 }
 
 // Whether even the most cautious spider would run along this link. `crowd` is the number of hunters
-// that are bound for its far end.
+// that are on its strand or on the knot at its far end.
 pub spec fn Turn.has_to_run(self, link: Link, crowd: Int) -> Bool {
   @is_hungry
     and @mood != :holding
-    and leads_from(@web, @place, link)
-    and signal_along(@vibration, link) > (if @mood == :rushing { @din() } else { @din() * 6 })
+    and @is_open(link, crowd)
+    and (@mood == :rushing or signal_along(@vibration, link) > @din() * 6)
+}
+
+// Whether a pulse can be felt along this link over the footsteps, and there's room to follow it.
+pub spec fn Turn.is_open(self, link: Link, crowd: Int) -> Bool {
+  leads_from(@web, @place, link)
+    and signal_along(@vibration, link) > @din()
     and (crowd < elbow_room or not @place.is_at_knot())
+}
+
+// How strongly a link draws a hunter. It depends on nothing but what's on that one strand.
+pub spec fn Turn.appeal(self, link: Link, crowd: Int) -> Int {
+  signal_along(@vibration, link) - if @place.is_at_knot() { crowd * 60 } else { 0 }
 }
 
 spec fn Turn.din(self) -> Int { @vibration.knots.get(@place.nearest_knot())?.din else 0 }

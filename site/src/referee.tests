@@ -2,7 +2,7 @@
 // everything out again from the list of strands, and calls none of the rules' own helpers.
 import shading { Vec2, direction, vec2 }
 import ./insect { Insect, Kind, is_leaving, knot_of }
-import ./rules/senses { Place }
+import ./rules/senses { Perch, Place }
 import ./rules/silk { KnotId, Link, Strand }
 import ./rules/vibration { Motion, Tremor }
 import ./spider { Spider }
@@ -88,6 +88,10 @@ fn nearer_end(place: Place) -> KnotId {
   if place.along * 2 < place.link.length { place.link.from } else { place.link.to }
 }
 
+fn perch(place: Place) -> Perch {
+  if place.along < place.link.length { :strand(place.link.strand) } else { :knot(place.link.to) }
+}
+
 fn about_face(place: Place) -> Place {
   link = Link { ..place.link, from: place.link.to, to: place.link.from }
   Place { link, along: link.length - place.along }
@@ -113,19 +117,21 @@ fn Referee.check_spiders(
   felt: [Motion],
 ) -> List<Int> {
   starts = before.colony.spiders.map(spider => footing(spider.place, before.sheet.web.strands))
-  var walkers = List.filled(links.size, 0), crowds = List.filled(links.size, 0)
+  var walkers = List.filled(links.size, 0), crowds = Map<Perch, Int>()
 
   // A hunter can take hold of an insect in the very tick that it tears free, and be left resting.
   is_anyone_shaken_off = insect_pairs(before, after)
     .any(((was, now)) => was.stage == :struggling and now.stage == :fleeing)
 
-  // This counts every hunter that's bound for a knot at either end of the tick, so it's never low.
+  // This counts a hunter where it is at either end of the tick, so it's never low.
   for id, start in starts {
     (was, now) = (before.colony.spiders[id], after.colony.spiders[id])
-    if was.mood.is_hunting { crowds[start.link.to] += 1 }
-    is_newcomer = not was.mood.is_hunting or now.place.link.to != start.link.to
+    if was.mood.is_hunting { crowds.get_or_insert(perch(start), 0) += 1 }
+    is_newcomer = not was.mood.is_hunting or perch(now.place) != perch(start)
     has_hunted = now.mood.is_hunting or now.mood == :holding or is_anyone_shaken_off
-    if is_newcomer and has_hunted and was.mood != :holding { crowds[now.place.link.to] += 1 }
+    if is_newcomer and has_hunted and was.mood != :holding {
+      crowds.get_or_insert(perch(now.place), 0) += 1
+    }
   }
 
   for id, start in starts {
@@ -173,7 +179,8 @@ fn Referee.check_spiders(
       if loudest <= din { @masked += 1 }
       for way in ways {
         if signal(way.link, felt) <= din * if was.mood == :rushing { 1 } else { 6 } { continue }
-        expect is_at_knot and crowds[way.link.to] >= 4
+        ahead = [Perch.strand(way.link.strand), Perch.knot(way.link.to)]
+        expect is_at_knot and ahead.sum(it => crowds.get(it) else 0) >= 4
         @crowded += 1
       }
     }

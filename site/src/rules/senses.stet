@@ -1,6 +1,6 @@
 // Where a spider stands, and what it can feel from there. It's all that a hunter knows of the
 // world.
-import ./silk { KnotId, Link, Web }
+import ./silk { KnotId, Link, StrandId, Web }
 import ./vibration { Loudness, Vibration }
 
 // A point on a strand, facing `link.to`. A spider that has come all the way stands on that knot.
@@ -28,6 +28,15 @@ pub fn Place.advanced(self, distance: Size) -> Place {
   claim result.link == @link and result.along - @along == min(distance, @link.length - @along)
 
   Place { ..self, along: min(@along + distance, @link.length) }
+}
+
+// The one knot or strand that a spider's weight is on.
+pub type Perch = knot(KnotId) | strand(StrandId)
+
+pub fn Place.perch(self) -> Perch {
+  claim result == if @along < @link.length { :strand(@link.strand) } else { :knot(@link.to) }
+
+  if @is_at_knot() { :knot(@link.to) } else { :strand(@link.strand) }
 }
 
 // On a knot, a spider touches each strand that's tied there. Between knots, it touches only one.
