@@ -38,7 +38,7 @@ what's really on the silk where it stands, that:
 - If it's hungry and feels a signal, it hunts, unless it's already holding prey.
 - If no signal that it feels is louder than the footsteps, a hunter listens and doesn't move.
 - It runs if a signal is over six times as loud as the footsteps, or just louder when it's already
-  running. It may wait at a knot, though, if four hunters are bound for the next one.
+  running. It may wait at a knot, though, if four hunters are on the strand ahead or at its end.
 - If it's rushing or strolling, its footsteps land on the nearest knot. Otherwise it makes none.
 
 Just how clear a signal each spider waits for, and how heavy a footstep is, are only tested.
@@ -49,8 +49,11 @@ stands. A hunter goes at most 0.54 cm in a tick, toward the end where a pulse is
 if that pulse is louder than the footsteps. A stroller goes at most 0.12 cm, and a holder stays put.
 The one exception is that a spider whose strand is cut first scrambles onto the nearer knot.
 
-Which of several clues a hunter picks, and that clues lead all the way back to a pulse's source, are
-only tested.
+It's proved too that of several clues, a hunter takes the loudest that has room, counting a clue as
+a little fainter for each hunter that's on that strand or at its far end. Nothing on any other
+strand has a say, except that the claims leave a tie open.
+
+That clues lead all the way back to a pulse's source is only tested.
 
 **A catch is shared in whole portions that add up to its size.** It's proved that:
 - What the sharers' bellies gain adds up to the catch, and differs by at most one portion.

@@ -3,6 +3,7 @@ import random { Rng }
 import shading { Vec2 }
 import ./conduct { Turn, footing }
 import ./pose { Pose }
+import ./rules/crowds { Crowds }
 import ./rules/larder { Larder, SpiderId }
 import ./rules/senses { Perch, Place }
 import ./rules/silk { Link, Web }
@@ -158,7 +159,7 @@ fn Colony.move(edit self, sheet: Sheet, edit rng: Rng) {
   claim every id, spider in @spiders { (old self).had_its_turn(@spiders[..id], spider, sheet) }
   claim identical(@larder, old @larder)
 
-  var crowds = List<Size>.filled(sheet.web.knot_count(), 0)
+  var crowds = Crowds(sheet.web)
   spec before = old @spiders
   for id, edit spider in @spiders {
     invariant every other, was in before {
@@ -167,12 +168,12 @@ fn Colony.move(edit self, sheet: Sheet, edit rng: Rng) {
           == if other < id { footing(sheet.web, was.place) } else { was.place }
     }
 
-    invariant every knot, crowd in crowds {
-      crowd == hunters_on(:knot(knot), [], before[..id], sheet.web)
+    invariant every perch: Perch {
+      crowds.on(perch) is none or crowds.on(perch) == hunters_on(perch, [], before[..id], sheet.web)
     }
 
     spider.keep_footing(sheet.web)
-    if spider.mood.is_hunting { crowds[spider.place.link.to] += 1 }
+    if spider.mood.is_hunting { crowds.add(spider.place.perch(), 1) }
   }
 
   for id, edit spider in @spiders {
@@ -181,8 +182,9 @@ fn Colony.move(edit self, sheet: Sheet, edit rng: Rng) {
         and @spiders[other].place == footing(sheet.web, before[other].place)
     }
 
-    invariant every knot, crowd in crowds {
-      crowd == hunters_on(:knot(knot), @spiders[..id], before[id..], sheet.web)
+    invariant every perch: Perch {
+      crowds.on(perch) is none
+        or crowds.on(perch) == hunters_on(perch, @spiders[..id], before[id..], sheet.web)
     }
 
     invariant every other in 0..id {
@@ -190,8 +192,8 @@ fn Colony.move(edit self, sheet: Sheet, edit rng: Rng) {
     }
 
     feeling = senses.feel(sheet.web, sheet.vibration, crowds, spider.place)
-    if spider.mood.is_hunting { crowds[spider.place.link.to] -= 1 }
+    if spider.mood.is_hunting { crowds.add(spider.place.perch(), -1) }
     spider.act(feeling, @larder.bellies[id] == 0, sheet, edit rng)
-    if spider.mood.is_hunting { crowds[spider.place.link.to] += 1 }
+    if spider.mood.is_hunting { crowds.add(spider.place.perch(), 1) }
   }
 }

@@ -31,7 +31,7 @@ test "it's their footsteps that stop them, since the signal is still there" {
   var world = small_world()
   world.tickle_at(vec2(0, 0))
   _ = watch(edit world, 40)
-  no_crowds = List<Size>.filled(world.sheet.web.knot_count(), 0)
+  no_crowds = Crowds(world.sheet.web)
   masked = world.colony.spiders.count(spider => {
     feeling = senses.feel(world.sheet.web, world.sheet.vibration, no_crowds, spider.place)
     spider.mood == :listening and feeling.signal() > 1000 and feeling.din * 3 > feeling.signal()

@@ -63,9 +63,11 @@ pub fn Spider.act(edit self, feeling: Feeling, is_hungry: Bool, sheet: Sheet, ed
     @mood == :listening and @place == old @place
   }
 
-  // A hunter that has moved has followed one of its clues.
-  claim if @mood.is_hunting and @place != old @place {
-    any clue in feeling.clues { @place.link == clue.way.link }
+  // A hunter that's rushing has followed the best of its clues.
+  claim if @mood == :rushing or (@mood.is_hunting and @place != old @place) {
+    any clue in feeling.clues {
+      @place.link == clue.way.link and hunting.is_best(clue, feeling)
+    }
   }
 
   if @mood == :holding { return }

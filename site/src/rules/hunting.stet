@@ -2,7 +2,7 @@
 // else, so it can't know where the prey is.
 import ./senses { Clue, Feeling, Place }
 
-// A hunter won't make for a knot that already has this many spiders.
+// A hunter won't set off along a strand if this many others are on it or on the knot at its end.
 pub const elbow_room = 4
 
 // How much fainter a clue seems for each spider that's already following it.
@@ -22,9 +22,7 @@ pub fn rush(feeling: Feeling, temper: Temper, is_running: Bool) -> Place? {
 
   // It only ever goes along a strand that gave it a clue, which it could feel over the footsteps.
   claim result is none or any clue in feeling.clues {
-    result == clue.way.advanced(temper.stride)
-      and clue.loudness > feeling.din
-      and clue.crowd < elbow_room
+    result == clue.way.advanced(temper.stride) and is_best(clue, feeling)
   }
 
   // Once it has stopped, it stays so until the signal is clear.
@@ -40,6 +38,15 @@ pub fn rush(feeling: Feeling, temper: Temper, is_running: Bool) -> Place? {
   if feeling.signal() <= needed { return none }
   clue = try best_clue(feeling)
   clue.way.advanced(temper.stride)
+}
+
+// Whether a clue can be followed, and no other that can be seems louder.
+pub spec fn is_best(clue: Clue, feeling: Feeling) -> Bool {
+  clue.loudness > feeling.din and clue.crowd < elbow_room and every other in feeling.clues {
+    other.loudness <= feeling.din
+      or other.crowd >= elbow_room
+      or other.loudness - other.crowd * crowd_penalty <= clue.loudness - clue.crowd * crowd_penalty
+  }
 }
 
 fn best_clue(feeling: Feeling) -> Clue? {

@@ -1,5 +1,6 @@
 // Where a spider stands, and what it can feel from there. It's all that a hunter knows of the
 // world.
+import ./crowds { Crowds }
 import ./silk { KnotId, Link, StrandId, Web }
 import ./vibration { Loudness, Vibration }
 
@@ -94,7 +95,7 @@ pub fn ways_from(web: Web, place: Place) -> List<Place> {
   web.links[place.link.to].filter(link => web.is_whole(link)).map(link => Place { link, along: 0 })
 }
 
-// A way along which a tremor is coming. `crowd` is the number of spiders that would be in front.
+// A way along which a tremor is coming. `crowd` is the number of hunters that would be in front.
 pub data Clue { way: Place, loudness: Loudness, crowd: Size = 0 }
 
 pub data Feeling { clues: List<Clue>, din: Loudness }
@@ -134,11 +135,10 @@ pub spec fn Feeling.is_true_at(self, place: Place, web: Web, vibration: Vibratio
   are_clues_real and is_none_missed and @din == vibration.knots.get(place.nearest_knot())?.din
 }
 
-// `crowds` has the number of spiders that are on each knot, or on their way to it.
-pub fn feel(web: Web, vibration: Vibration, crowds: [Size], place: Place) -> Feeling {
+pub fn feel(web: Web, vibration: Vibration, crowds: Crowds, place: Place) -> Feeling {
   claim result.is_true_at(place, web, vibration)
   claim every clue in result.clues {
-    if place.is_at_knot() { crowds.get(clue.way.link.to) == clue.crowd }
+    if place.is_at_knot() { crowds.is_crowd_along(clue.way.link, clue.crowd) }
   }
 
   claim every clue in result.clues {
@@ -155,7 +155,7 @@ pub fn feel(web: Web, vibration: Vibration, crowds: [Size], place: Place) -> Fee
     }
 
     loudness = coming_along(vibration, way.link)
-    crowd = if place.is_at_knot() { crowds[way.link.to] } else { 0 }
+    crowd = if place.is_at_knot() { crowds.along(way.link) } else { 0 }
     if loudness > 0 { clues.push(Clue { way, loudness, crowd }) }
   }
 

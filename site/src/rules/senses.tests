@@ -5,7 +5,7 @@ fn felt(web: Web, plucked: KnotId, place: Place) -> List<KnotId> {
   var vibration = Vibration(web)
   vibration.pluck(plucked, 5000)
   for _ in 0..8 { vibration = vibration.spread(web) }
-  feel(web, vibration, [0; 5], place).clues.map(clue => clue.way.link.to)
+  feel(web, vibration, Crowds(web), place).clues.map(clue => clue.way.link.to)
 }
 
 test "a spider on a knot feels which strand a pulse came along" {
@@ -62,8 +62,10 @@ test "on any web, a pulse gives clues wherever whole silk leads, and they all po
 
   shortest = ways_back(web)
   for knot, tied in web.links {
-    clues =
-      feel(web, vibration, [0; 8], Place { link: tied[0].reversed(), along: tied[0].length }).clues
+    clues = feel(web, vibration, Crowds(web), Place {
+      link: tied[0].reversed(),
+      along: tied[0].length,
+    }).clues
 
     expect vibration.knots[knot].tremor.strength == 9000 - (shortest[knot] else 9000)
     expect clues.is_empty() == (knot == 0 or shortest[knot] is none)
