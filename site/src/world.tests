@@ -28,6 +28,15 @@ test "a tickle is felt nearby first, and goes on until the finger is lifted" {
   expect loudness_at(world, vec2(-20, 0)) == 0
 }
 
+// The place is on a strand that's east of the cut, but the nearest knot to it is on the west.
+test "a tickle beside a cut shakes the strand under the finger, and nothing across the cut" {
+  var world = small_world(9)
+  world.cut(vec2(12, -40), vec2(12, 40))
+  world.tickle_at(vec2(12.79, 4.61))
+  run(edit world, 20)
+  expect loudness_at(world, vec2(20, 5)) > 0 and loudness_at(world, vec2(4, 5)) == 0
+}
+
 test "tickling the air beside the sheet does nothing" {
   var world = small_world()
   world.tickle_at(vec2(60, 0))
