@@ -85,3 +85,32 @@ test "a stroke cuts the strands that it crosses or ends on, and no others" (
     if is_missed and not (-0.01 < early < 1.01 and -0.01 < late < 1.01) { expect strand.is_whole }
   }
 }
+
+// Whether a strand hangs within a hair of a place, judged by the way round by that place.
+fn passes_through(sheet: Sheet, link: silk.Link, at: Vec2) -> Bool {
+  (start, end) = (sheet.drape.spots[link.from], sheet.drape.spots[link.to])
+  (start - at).length() + (end - at).length() < (end - start).length() + 0.001
+}
+
+test "whatever touches whole silk finds an end of the strand that it touches" (
+  seed: u8,
+  strokes: List<(i8, i8, i8, i8)>,
+  share: u8,
+) {
+  set_time_limit(120s)
+  var rng = random.new(seed)
+  var sheet = Sheet(vec2(40, 25), edit rng)
+  for (x, y, to_x, to_y) in strokes.first_items(6) {
+    sheet.cut(vec2(F32(x), F32(y)) / 6, vec2(F32(to_x), F32(to_y)) / 6, 0.7)
+    sheet.step()
+  }
+
+  for strand in sheet.web.strands.filter(strand => strand.is_whole) {
+    along = F32(share ^ 128) / 255
+    at = sheet.drape.spots[strand.start].mix(sheet.drape.spots[strand.end], along)
+    knot = sheet.knot_near(at, 5) else panic("there's silk there, but none was found")
+    expect sheet.web.links[knot].any(link => {
+      sheet.web.is_whole(link) and passes_through(sheet, link, at)
+    })
+  }
+}
