@@ -25,7 +25,7 @@ const wrapping_ticks = 110
 const eating_ticks = 170
 const fleeing_ticks = 70
 
-// It sticks to the nearest knot, if there's one within this many centimeters.
+// It sticks to an end of the nearest strand, if there's one within this many centimeters.
 const sticking_reach: F32 = 6
 
 // `ticks` counts from the start of its stage. `thrash` is 1 at each kick, and then fades.

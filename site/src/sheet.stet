@@ -2,7 +2,7 @@
 import random { Rng }
 import shading { Vec2, direction }
 import ./drape { Drape }
-import ./geometry { distance_to_line, lines_cross }
+import ./geometry { distance_to_line, lines_cross, share_along }
 import ./rules/senses { Place }
 import ./rules/silk { KnotId, StrandId, Web }
 import ./rules/vibration { Loudness, Vibration }
@@ -70,12 +70,17 @@ pub fn Sheet.is_frayed(self, knot: KnotId) -> Bool {
   @web.links[knot].any(link => not @web.is_whole(link))
 }
 
-// The nearest knot to a place, or none if there's no silk within `reach` of it.
+// The nearer end of the whole strand that's nearest to a place, or none if there's no silk within
+// `reach` of it. Some other knot may be nearer still, but it could be across a cut.
 pub fn Sheet.knot_near(self, at: Vec2, reach: F32) -> KnotId? {
   var nearest: KnotId? = none, least = reach
-  for knot, spot in @drape.spots {
-    distance = (spot - at).length()
-    if distance < least and @is_tied(knot) { (nearest, least) = (knot, distance) }
+  for strand in @web.strands {
+    if not strand.is_whole { continue }
+    (start, end) = (@drape.spots[strand.start], @drape.spots[strand.end])
+    distance = distance_to_line(at, start, end)
+    if distance >= least { continue }
+    least = distance
+    nearest = if share_along(at, start, end) < 0.5 { strand.start } else { strand.end }
   }
 
   nearest
