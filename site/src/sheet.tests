@@ -26,6 +26,18 @@ test "the spiders leave a cut for a while, and then mend all of it" {
   expect world.sheet.gaps.is_empty() and world.sheet.web.strands.all(strand => strand.is_whole)
 }
 
+test "a cut that's being mended can be cut again, and then stays open" {
+  var world = small_world()
+  world.cut(vec2(0, -40), vec2(0, 40))
+  run(edit world, 28 * ticks_per_second)
+  expect world.sheet.gaps.any(gap => gap.spun > 0)
+
+  world.cut(vec2(0, -40), vec2(0, 40))
+  cuts = world.sheet.gaps.size
+  run(edit world, 20 * ticks_per_second)
+  expect world.sheet.gaps.size == cuts and world.sheet.gaps.all(gap => gap.spun == 0)
+}
+
 test "a gap with no spider by it stays open" {
   var rng = random.new(1)
   var sheet = Sheet(vec2(40, 25), edit rng)
