@@ -126,3 +126,39 @@ test "whatever touches whole silk finds an end of the strand that it touches" (
     })
   }
 }
+
+// Each stroke is followed by a wait, in tens of ticks. Spiders are to hand everywhere.
+test "a strand is whole just when it has had time to be mended since a stroke last crossed it" (
+  strokes: List<(i8, i8, u8)>,
+) {
+  set_time_limit(120s)
+  var rng = random.new(1)
+  var sheet = Sheet(vec2(20, 12), edit rng)
+  var since_crossed = List.filled(sheet.web.strands.size, 9999)
+  var since_grazed = copy since_crossed
+  everybody = List.filled(sheet.web.knot_count(), true)
+  for (top, bottom, wait) in strokes.first_items(4) {
+    (from, to) = (vec2(F32(top) / 12, -20), vec2(F32(bottom) / 12, 20))
+    sheet.cut(from, to, 0.7)
+    for id, strand in sheet.web.strands {
+      (start, end) = (sheet.drape.spots[strand.start], sheet.drape.spots[strand.end])
+      share = meeting(from, to, start, end)?.1
+      if share is some(late) and 0.01 < late < 0.99 { since_crossed[id] = 0 }
+      if -0.01 < (share else 0) < 1.01 { since_grazed[id] = 0 }
+    }
+
+    for _ in 0..=Int(wait) {
+      for _ in 0..10 {
+        sheet.step()
+        sheet.mend(everybody)
+      }
+
+      for id, strand in sheet.web.strands {
+        since_crossed[id] += 10
+        since_grazed[id] += 10
+        if since_crossed[id] <= 20 * ticks_per_second { expect not strand.is_whole }
+        if since_grazed[id] >= 37 * ticks_per_second { expect strand.is_whole }
+      }
+    }
+  }
+}
