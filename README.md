@@ -10,7 +10,7 @@ in pink, soon drown it out, so they all stop and listen for the next. Nobody kee
   otherwise it tears free. Its sharers glow green, and sit out the hunts until they're hungry again.
 - **Tickle** the silk, by holding a finger on it, and lead the crowd about.
 - **Cut** strands, and the light and the hunters have to go round. Idle spiders begin to mend a cut
-  after twenty seconds.
+  after twenty seconds, and have to start over if you cut it again.
 - **Look closer** with the wheel, a pinch, or `+`, `-`, `0` and the arrows. `1` to `5` choose a
   tool.
 

@@ -4,7 +4,7 @@ import shading { Vec2, direction }
 import ./drape { Drape }
 import ./geometry { distance_to_line, lines_cross, share_along }
 import ./rules/senses { Place }
-import ./rules/silk { KnotId, StrandId, Web }
+import ./rules/silk { KnotId, Strand, StrandId, Web }
 import ./rules/vibration { Loudness, Vibration }
 import ./weaving
 
@@ -12,8 +12,9 @@ import ./weaving
 const mending_delay = 1200
 const spinning_ticks = 100
 
-// A strand that was cut `ticks` ago. `spun` counts the ticks of work on a new one.
-pub data Gap { strand: StrandId, ticks: Size = 0, spun: Size = 0 }
+// A strand that parted `ticks` ago. `left_alone` counts the ticks since a stroke last went through
+// the gap, and `spun` the ticks of work on a new strand.
+pub data Gap { strand: StrandId, ticks: Size = 0, left_alone: Size = 0, spun: Size = 0 }
 
 // How far across the new thread has come, from 0 to 1.
 pub fn Gap.progress(self) -> F32 { F32(@spun) / spinning_ticks }
@@ -36,7 +37,10 @@ pub fn Sheet.step(edit self) {
 
   @vibration = @vibration.spread(@web)
   @drape.step(@web)
-  for edit gap in @gaps { gap.ticks += 1 }
+  for edit gap in @gaps {
+    gap.ticks += 1
+    gap.left_alone += 1
+  }
 }
 
 // Starts a pulse from a knot, and jerks the silk there toward an angle.
@@ -100,18 +104,28 @@ pub fn Sheet.heading_of(self, place: Place) -> Vec2 {
 }
 
 // Cuts each strand that a stroke crosses, or that's within `radius` of where the stroke ends.
+// If one is already cut, its mending starts over.
 pub fn Sheet.cut(edit self, from: Vec2, to: Vec2, radius: F32) {
   claim @web.is_tied_like(old @web) and @vibration == old @vibration
   claim every id, strand in old @web.strands { strand.is_whole or not @web.strands[id].is_whole }
 
+  for edit gap in @gaps {
+    if is_struck(@web.strands[gap.strand], @drape, from, to, radius) {
+      (gap.left_alone, gap.spun) = (0, 0)
+    }
+  }
+
   for id in 0..@web.strands.size {
-    if not @web.strands[id].is_whole { continue }
-    (start, end) = (@drape.spots[@web.strands[id].start], @drape.spots[@web.strands[id].end])
-    if lines_cross(from, to, start, end) or distance_to_line(to, start, end) < radius {
+    if @web.strands[id].is_whole and is_struck(@web.strands[id], @drape, from, to, radius) {
       @web.set_whole(id, false)
       @gaps.push(Gap { strand: id })
     }
   }
+}
+
+fn is_struck(strand: Strand, drape: Drape, from: Vec2, to: Vec2, radius: F32) -> Bool {
+  (start, end) = (drape.spots[strand.start], drape.spots[strand.end])
+  lines_cross(from, to, start, end) or distance_to_line(to, start, end) < radius
 }
 
 // Spins a little more thread across each old gap that has a spare spider by either end. It carries
@@ -134,7 +148,7 @@ pub fn Sheet.mend(edit self, has_spare_spider: [Bool]) {
     is_tended = has_spare_spider[strand.start] or has_spare_spider[strand.end]
 
     // The work is staggered, so that a long cut is stitched up a strand at a time.
-    if is_tended and gap.ticks > mending_delay + gap.strand * 131 % 900 { gap.spun += 1 }
+    if is_tended and gap.left_alone > mending_delay + gap.strand * 131 % 900 { gap.spun += 1 }
     if gap.spun == spinning_ticks { @web.set_whole(gap.strand, true) }
   }
 
