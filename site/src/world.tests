@@ -80,6 +80,19 @@ test "a ninth insect makes the oldest tear free, and only that one" {
   expect world.insects[1..].count(insect => insect.stage == :struggling) == 8
 }
 
+test "an insect that misses the silk takes no other's place" {
+  var world = small_world()
+  for k in 0..8 {
+    world.drop(:dragonfly, vec2(F32(k / 3) * 20 - 20, F32(k % 3) * 12 - 12))
+    run(edit world, 30)
+  }
+
+  world.drop(:fly, vec2(70, 0))
+  run(edit world, 30)
+  expect world.insects.count(insect => insect.stage == :struggling) == 8
+  expect world.insects[8].stage == :fleeing and world.sheet.gaps.is_empty()
+}
+
 test "a web of any shape has a place for every spider" {
   world = World(each(0..12), each(0.45, 1, 2.4))
   expect world.colony.spiders.size == 2000
