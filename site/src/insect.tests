@@ -27,6 +27,9 @@ pub fn is_leaving(insect: Insect) -> Bool {
   insect.stage is :eaten | :fleeing and insect.ticks + 1 >= insect.stage_ticks()
 }
 
+// Whether it has only one more tick's fight in it.
+pub fn is_tiring(insect: Insect) -> Bool { insect.ticks + 1 >= insect.kind.stamina }
+
 // Runs until the first insect reaches a stage, and fails if it's gone before that.
 pub fn run_until(edit world: World, stage: Stage) {
   while world.insects[0].stage != stage { world.step() }

@@ -1,7 +1,7 @@
 // Sets whole ticks of the world beside the rules, knot by knot and spider by spider. It works
 // everything out again from the list of strands, and calls none of the rules' own helpers.
 import shading { Vec2, direction, vec2 }
-import ./insect { Insect, Kind, is_leaving, knot_of }
+import ./insect { Insect, Kind, is_leaving, is_tiring, knot_of }
 import ./rules/senses { Perch, Place }
 import ./rules/silk { KnotId, Link, Strand }
 import ./rules/vibration { Motion, Tremor }
@@ -231,6 +231,18 @@ fn is_among(place: Place, knots: Map<KnotId, Int>, strands: [Strand]) -> Bool {
     or (is_between and (knots.has(place.link.from) or knots.has(place.link.to)))
 }
 
+// An insect gets away when its time is up, when the sheet is full, or when its knot is cut loose,
+// as it may be by another's escape.
+fn has_a_way_out(insect: Insect, before: World, after: World) -> Bool {
+  escapes = insect_pairs(before, after)
+    .count(((was, now)) => was.stage == :struggling and now.stage == :fleeing)
+  links = whole_links(before.sheet.web.strands, before.sheet.web.links.size)
+  is_tiring(insect)
+    or after.insects.count(other => other.stage == :struggling) == 8
+    or links[knot_of(insect)].is_empty()
+    or escapes > 1
+}
+
 fn Referee.check_grips(edit self, before: World, after: World) {
   holders = after.insects.flat_map(insect => insect.grip.holders)
   expect Set.of(holders).size == holders.size == after.colony.count(:holding)
@@ -249,7 +261,7 @@ fn Referee.check_grips(edit self, before: World, after: World) {
     if was.stage != :struggling { continue }
     expect (now.stage == :wrapped) == (now.grip.holders.size >= now.kind.holders)
     if now.stage == :fleeing {
-      expect now.grip.holders.is_empty()
+      expect now.grip.holders.is_empty() and has_a_way_out(was, before, after)
       @escapes += 1
       continue
     }

@@ -67,6 +67,11 @@ pub fn World.mid_hunt(seed: Int, aspect: F32) -> World {
 
 // If the sheet already holds all that it can, the insect that has been there longest tears free.
 pub fn World.drop(edit self, kind: Kind, at: Vec2) {
+  // An insect that's still in the air disturbs nothing.
+  claim identical(@sheet, old @sheet) and identical(@colony, old @colony)
+  claim @insects.size == old @insects.size + 1
+  claim identical(@insects[..old @insects.size], old @insects[..])
+
   if @insects.count(insect => insect.is_fighting()) >= most_struggling {
     if edit @insects.first_where(insect => insect.is_fighting()) is some(oldest) {
       oldest.tear_free(edit @sheet, edit @colony)
