@@ -87,7 +87,7 @@ insects, portions and cuts. Nothing that's drawn is proved, and it hasn't been r
 - Only hunters have to go by the silk alone. An idle spider has a rough sense of where its home is.
 - A cut makes a holder let go only if it leaves no way round to the insect of about 19 cm or less.
 - Once an insect has been overcome, a cut no longer frees it or changes who shares it.
-- The sheet holds eight struggling insects. A ninth makes the oldest tear free.
+- The sheet holds eight struggling insects. A ninth that sticks makes the oldest tear free.
 - With several insects, the pulses overlap, and the colony may never be still all at once.
 
 ## The code

@@ -65,8 +65,6 @@ pub fn Insect.progress(self) -> F32 { F32(@ticks) / F32(@stage_ticks()) }
 
 fn Insect.is_stage_over(self) -> Bool { @ticks >= @stage_ticks() }
 
-pub fn Insect.is_fighting(self) -> Bool { @stage is :falling | :struggling }
-
 pub fn Insect.is_gone(self) -> Bool { @stage is :eaten | :fleeing and @is_stage_over() }
 
 fn Insect.begin(edit self, stage: Stage) { (@stage, @ticks) = (stage, 0) }
@@ -153,12 +151,12 @@ fn Insect.struggle(edit self, edit sheet: Sheet, edit colony: Colony, edit rng: 
 }
 
 pub fn Insect.tear_free(edit self, edit sheet: Sheet, edit colony: Colony) {
-  proved require @stage is :falling | :struggling
+  proved require @stage == :struggling
   claim @stage == :fleeing and @grip.holders.is_empty() and sheet.web.is_tied_like(old sheet.web)
   claim @grip.accounts_for(old @grip, colony, old colony)
     and identical(colony.larder, old colony.larder)
 
-  if @stage == :struggling { sheet.cut(@at, @at, @kind.radius * 0.4) }
+  sheet.cut(@at, @at, @kind.radius * 0.4)
   @grip.release(edit colony)
   @begin(:fleeing)
 }

@@ -330,6 +330,22 @@ test "each tick keeps the rules, through a long game with cuts and several insec
   expect referee.partings > 5 and referee.catches > 0 and referee.escapes > 0
 }
 
+test "each tick keeps the rules when more insects land than the sheet can hold" {
+  set_time_limit(240s)
+  var world = small_world(), referee = Referee {}
+  for row in 0..4 {
+    for column in 0..3 {
+      world.drop(:dragonfly, vec2(F32(row) * 16 - 24, F32(column) * 12 - 12))
+    }
+
+    world.drop(:fly, vec2(70, 0))
+    referee.watch(edit world, 40)
+  }
+
+  expect referee.escapes == 4
+  expect world.insects.count(insect => insect.stage == :struggling) == 8
+}
+
 test "each tick keeps the rules on the full sheet, with three insects to hunt" {
   set_time_limit(240s)
   var world = World.mid_hunt(1, 1.6), referee = Referee {}

@@ -39,7 +39,7 @@ pub type World {
   claim every insect in @insects { insect.is_in_step_with(@colony) }
   claim is_every_hold_counted(@insects, @colony)
   claim @colony.is_on(@sheet.web)
-  claim @insects.count(insect => insect.stage is :falling | :struggling) <= 8
+  claim @insects.count(insect => insect.stage == :struggling) <= 8
 
 // A spider that's holding is in just one insect's grip, and any other spider is in none.
 spec fn is_every_hold_counted(insects: [Insect], colony: Colony) -> Bool {
@@ -65,18 +65,11 @@ pub fn World.mid_hunt(seed: Int, aspect: F32) -> World {
   world
 }
 
-// If the sheet already holds all that it can, the insect that has been there longest tears free.
 pub fn World.drop(edit self, kind: Kind, at: Vec2) {
   // An insect that's still in the air disturbs nothing.
   claim identical(@sheet, old @sheet) and identical(@colony, old @colony)
   claim @insects.size == old @insects.size + 1
   claim identical(@insects[..old @insects.size], old @insects[..])
-
-  if @insects.count(insect => insect.is_fighting()) >= most_struggling {
-    if edit @insects.first_where(insect => insect.is_fighting()) is some(oldest) {
-      oldest.tear_free(edit @sheet, edit @colony)
-    }
-  }
 
   @insects.push(Insect(kind, at, edit @rng))
 }
@@ -133,11 +126,44 @@ fn World.step_insects(edit self) {
 
   for done, edit insect in @insects {
     invariant is_fed_only_by((old @insects)[..done], @colony.larder, old @colony.larder)
+    invariant is_every_hold_counted(@insects, @colony)
+    invariant every other in @insects { other.is_in_step_with(@colony) }
 
     insect.step(edit @sheet, edit @colony, edit @rng)
   }
 
+  make_room(edit @insects, edit @sheet, edit @colony)
   @insects.retain(insect => not insect.is_gone())
+}
+
+// If more have landed than the sheet can hold, those that have been there longest tear free.
+fn make_room(edit insects: [Insect], edit sheet: Sheet, edit colony: Colony) {
+  proved require are_grips_sound(insects, colony)
+  claim are_grips_sound(insects, colony)
+  claim count_struggling(insects) == min(old count_struggling(insects), 8)
+
+  var surplus = count_struggling(insects) - most_struggling
+  for done, edit insect in insects {
+    invariant surplus == count_struggling(insects) - 8 >= min(old count_struggling(insects) - 8, 0)
+    invariant surplus <= old count_struggling(insects) - 8
+    invariant surplus <= 0 or count_struggling(insects[..done]) == 0
+
+    if surplus > 0 and insect.stage == :struggling {
+      insect.tear_free(edit sheet, edit colony)
+      surplus -= 1
+    }
+  }
+}
+
+// Whether the grips and the spiders agree, and would still do so without the insects that are gone.
+spec fn are_grips_sound(insects: [Insect], colony: Colony) -> Bool {
+  is_every_hold_counted(insects, colony) and every insect in insects {
+    insect.is_in_step_with(colony) and if insect.is_gone() { insect.grip.holders.is_empty() }
+  }
+}
+
+fn count_struggling(insects: [Insect]) -> Int {
+  insects.count(insect => insect.stage == :struggling)
 }
 
 fn World.keep_tickling(edit self) {
