@@ -344,6 +344,31 @@ test "a tool is chosen by its button or its key, and says how it's used" {
   expect tab.has_text(css(".hint"), "Hold a strand")
 }
 
+test "a press keeps the tool that it began with, though another is chosen meanwhile" {
+  set_time_limit(240s)
+  tab = open_quiet_web()
+  press_with(tab, "Tickle", 320.0, 200.0)
+  tab.press("2")
+  tab.pointer_up()
+  wait(200ms)
+  expect tab.texts(css(".news")) == [""]
+
+  // This one begins in the air, so only its drag can bring it to the silk.
+  tab.click("New web")
+  wait(100ms)
+  press_with(tab, "Tickle", 2.0, 398.0)
+  tab.press("2")
+  tab.point_at(css("canvas"), 320.0, 200.0)
+  wait(1600ms)
+  expect tab.is_visible("Rush!")
+
+  tab.pointer_up()
+  tab.pointer_down()
+  tab.pointer_up()
+  wait(200ms)
+  expect tab.is_visible("A moth is falling.")
+}
+
 test "a browser without a GPU is told why there's no picture" {
   tab = open_tab("/")
   wait(100ms)
