@@ -20,6 +20,10 @@ pub type Hand { held: Tool? = none, at: Vec2 = Vec2.zero() }
 pub fn Hand.new() -> Hand { Hand {} }
 
 pub fn Hand.make(edit self, gesture: Gesture, edit world: World) {
+  // A press does the work of the tool that it began with, and of no other.
+  claim if old @held != :cut { world.sheet.web == old world.sheet.web }
+  claim old @held is some(:fly | :moth | :dragonfly) or identical(world.insects, old world.insects)
+
   match gesture {
     :press(tool, at) => {
       (@held, @at) = (tool, at)
