@@ -14,7 +14,9 @@ var tool = Tool.moth
 var sheet_size = vec2(1, 1)
 var zoom = Zoom()
 var pointers = gestures.Pointers.new()
-var is_using_tool = false
+
+// The tool that the pointer was pressed with. Choosing another doesn't change it.
+var held: Tool? = none
 var pending: List<Gesture> = []
 var keys = shortcuts.Listener()
 
@@ -38,14 +40,14 @@ pub fn take_gestures() -> List<Gesture> {
 // A second finger turns whatever the first was doing into a pinch.
 pub fn press(event: PointerEvent) {
   @pointers.press(event)
-  @is_using_tool = @pointers.count() == 1 and event.button == 0
-  @pending.push(if @is_using_tool { :press(@tool, place_of(event)) } else { :lift })
+  @held = if @pointers.count() == 1 and event.button == 0 { @tool } else { none }
+  @pending.push(if @held is some(pressed) { :press(pressed, place_of(event)) } else { :lift })
 }
 
 // A drag moves the view, unless the tool has a use for it.
 pub fn move(event: PointerEvent) {
   motion = @pointers.move(event) else return
-  if @is_using_tool and @tool is :tickle | :cut {
+  if @held is some(:tickle | :cut) {
     @pending.push(:drag(place_of(event)))
   } else {
     @zoom.follow(motion, event.width, event.height)
@@ -53,7 +55,7 @@ pub fn move(event: PointerEvent) {
 }
 
 pub fn lift(event: PointerEvent) {
-  if @pointers.lift(event) and @is_using_tool { @pending.push(:tap(@tool, place_of(event))) }
+  if @pointers.lift(event) and @held is not none { @pending.push(:tap(place_of(event))) }
   @pending.push(:lift)
 }
 

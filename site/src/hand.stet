@@ -12,7 +12,7 @@ pub table Tool | label: Str {
 
 // Places are in the world's centimeters. A `tap` comes just before the `lift` of a press that
 // went nowhere, so only then is it known not to be the start of a drag or a pinch.
-pub type Gesture = press(Tool, Vec2) | drag(Vec2) | tap(Tool, Vec2) | lift
+pub type Gesture = press(Tool, Vec2) | drag(Vec2) | tap(Vec2) | lift
 
 // `held` is the tool that's being pressed to the web, and `at` is where it was last.
 pub type Hand { held: Tool? = none, at: Vec2 = Vec2.zero() }
@@ -34,7 +34,7 @@ pub fn Hand.make(edit self, gesture: Gesture, edit world: World) {
       if @held == :cut { world.cut(@at, at) }
       @at = at
     }
-    :tap(tool, at) => tap(tool, at, edit world)
+    :tap(at) => if @held is some(tool) { tap(tool, at, edit world) }
     :lift => {
       @held = none
       world.stop_tickling()

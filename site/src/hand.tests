@@ -5,7 +5,7 @@ fn stroke(edit world: World, tool: Tool, points: [Vec2]) {
   var hand = Hand()
   hand.make(:press(tool, points[0]), edit world)
   for point in points[1..] { hand.make(:drag(point), edit world) }
-  if points.size == 1 { hand.make(:tap(tool, points[0]), edit world) }
+  if points.size == 1 { hand.make(:tap(points[0]), edit world) }
   hand.make(:lift, edit world)
 
   // A pointer that's only passing over does nothing.
