@@ -226,6 +226,24 @@ test "the wheel zooms in, and an insect still lands under the pointer" {
   expect count_near(tab, 200.0, 220.0, 7.0, is_moth) > 45
 }
 
+// The left edge of the window has no silk, unless the view is close and away from that side.
+fn is_silk_at_the_edge(tab: BrowserTab) -> Bool {
+  press_with(tab, "Tickle", 2.0, 200.0)
+  tab.pointer_up()
+  wait(200ms)
+  tab.is_visible("Rush!")
+}
+
+test "the keys still zoom after a tool's button has been clicked" {
+  set_time_limit(240s)
+  tab = open_quiet_web()
+  expect not is_silk_at_the_edge(tab)
+
+  tab.click("Fly")
+  tab.press("+")
+  expect is_silk_at_the_edge(tab)
+}
+
 test "a pinch drops nothing" {
   set_time_limit(120s)
   tab = open_quiet_web()
