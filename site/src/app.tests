@@ -244,6 +244,28 @@ test "the keys still zoom after a tool's button has been clicked" {
   expect is_silk_at_the_edge(tab)
 }
 
+test "each key that moves the view works wherever the focus is" {
+  set_time_limit(480s)
+  tab = open_page()
+  tab.set_frame_rate(20)
+  cases: List<(List<Text>, Bool)> = [
+    (["+"], true),
+    (["+", "-"], false),
+    (["+", "+", "0"], false),
+    (["+"] + List.filled(6, Text("left")), false),
+  ]
+
+  for stop in 0..tab.count(css("button, [tabindex='0']")) {
+    for (keys, is_silk) in cases {
+      tab.click("New web")
+      wait(100ms)
+      for _ in 0..stop { tab.press("shift+tab") }
+      for key in keys { tab.press(key) }
+      expect is_silk_at_the_edge(tab) == is_silk
+    }
+  }
+}
+
 test "a pinch drops nothing" {
   set_time_limit(120s)
   tab = open_quiet_web()
