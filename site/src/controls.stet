@@ -71,7 +71,10 @@ pub fn turn_wheel(event: PointerEvent) {
 
 pub fn press_key(event: KeyEvent) {
   if @keys.press(event, commands) is some(chosen) { @tool = chosen }
-  if gestures.key(event, 1.0, 1.0) is some(motion) { @zoom.follow(motion, 1.0, 1.0) }
+
+  // extra/gestures would leave these keys to whatever has the focus, but nothing here wants them.
+  for_the_page = KeyEvent { ..event, target_is_self: true }
+  if gestures.key(for_the_page, 1.0, 1.0) is some(motion) { @zoom.follow(motion, 1.0, 1.0) }
 }
 
 fn place_of(event: PointerEvent) -> Vec2 {
