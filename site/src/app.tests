@@ -384,6 +384,14 @@ test "a tool is chosen by its button or its key, and says how it's used" {
   expect tab.has_text(css(".hint"), "Hold a strand")
 }
 
+test "an insect can be dropped with only a keyboard" {
+  set_time_limit(240s)
+  tab = open_page()
+  for key in ["1", "tab", "space"] { tab.press(key) }
+  tab.set_frame_rate(20)
+  expect becomes_true(20s, () => tab.has_text(css(".news"), "The fly made"))
+}
+
 test "a press keeps the tool that it began with, though another is chosen meanwhile" {
   set_time_limit(240s)
   tab = open_quiet_web()
