@@ -1,4 +1,5 @@
 import test_tabs { BrowserTab, TestColor, becomes_true, css, open_blank_tab, open_tab, wait }
+import ./hand
 import ./look/lens
 import ./world { run }
 
@@ -390,6 +391,55 @@ test "an insect can be dropped with only a keyboard" {
   for key in ["1", "tab", "space"] { tab.press(key) }
   tab.set_frame_rate(20)
   expect becomes_true(20s, () => tab.has_text(css(".news"), "The fly made"))
+}
+
+// The ring starts in the middle, and each key moves it by a fortieth of the window.
+fn move_ring(tab: BrowserTab, key: Str, times: Int) {
+  for _ in 0..times { tab.press(key) }
+}
+
+test "each tool does the same by the keyboard as by the pointer" {
+  set_time_limit(480s)
+  (mouse, keyboard) = (open_page(), open_page())
+  for tool in hand.Tool.all {
+    for tab in [mouse, keyboard] {
+      tab.click(tool.label)
+      tab.click("New web")
+    }
+
+    wait(100ms)
+    for _ in 0..6 { keyboard.press("shift+tab") }
+
+    // The ring is brought to the top left corner, and then along to where the pointer starts.
+    is_stroke = tool is :tickle | :cut
+    for key in ["a", "w"] { move_ring(keyboard, key, 40) }
+    move_ring(keyboard, "d", 15)
+    move_ring(keyboard, "s", if is_stroke { 0 } else { 12 })
+    mouse.point_at(css("canvas"), 240.0, if is_stroke { 0.0 } else { 120.0 })
+    mouse.pointer_down()
+    keyboard.key_down("space")
+    keyboard.key_repeat("space")
+    if is_stroke {
+      steps = if tool == :cut { 40 } else { 20 }
+      mouse.point_at(css("canvas"), 240.0, F64(steps * 10))
+      move_ring(keyboard, "s", steps)
+      wait(1500ms)
+    }
+
+    mouse.pointer_up()
+    keyboard.key_up("space")
+
+    // A cut shows in how few of the spiders a tickle beside it can rouse.
+    for tab in [mouse, keyboard] {
+      if tool != :cut { continue }
+      press_with(tab, "Tickle", 200.0, 200.0)
+      tab.pointer_up()
+    }
+
+    wait(1500ms)
+    expect keyboard.texts(css(".census")) == mouse.texts(css(".census"))
+    expect 300 < figures(mouse)[0] + figures(mouse)[1] < if tool == :cut { 900 } else { 2001 }
+  }
 }
 
 test "a press keeps the tool that it began with, though another is chosen meanwhile" {
