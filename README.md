@@ -13,6 +13,8 @@ in pink, soon drown it out, so they all stop and listen for the next. Nobody kee
   after twenty seconds, and have to start over if you cut it again.
 - **Look closer** with the wheel, a pinch, or `+`, `-`, `0` and the arrows. `1` to `5` choose a
   tool.
+- **With only a keyboard,** Tab to the picture. `W`, `A`, `S` and `D` then move a ring, and Space
+  presses there as a pointer would.
 
 If you leave it alone, insects blunder in by themselves.
 

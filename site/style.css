@@ -6,6 +6,10 @@ html, body { margin: 0; height: 100%; overflow: hidden; background: #03070d; }
 main { color: #d5e4ee; background: none; user-select: none; -webkit-user-select: none; }
 canvas { position: fixed; inset: 0; width: 100%; height: 100%; touch-action: none; cursor: crosshair; }
 
+/* The ring shows that the canvas has the focus. */
+canvas:focus-visible { outline: none; }
+.ring { position: fixed; width: 2rem; height: 2rem; translate: -50% -50%; border: 2px solid #fff; border-radius: 50%; box-shadow: 0 0 0 2px #000a; pointer-events: none; }
+
 /* Words float over the picture, and let presses through to it. */
 header, footer, .notice { position: fixed; pointer-events: none; text-shadow: 0 0 6px #000, 0 1px 2px #000; }
 

@@ -82,7 +82,8 @@ fn measure(canvas: HTMLCanvasElement) -> Vec2 {
 view Page() {
   <main class="dark" on.keydown={controls.press_key(event)}>
     <canvas
-      role="img"
+      role="application"
+      tabindex="0"
       aria-label="Thousands of spiders on a sheet of silk at night"
       on.mount={@screen = element}
       on.pointerdown={controls.press(event)}
@@ -90,6 +91,9 @@ view Page() {
       on.pointerup={controls.lift(event)}
       on.pointercancel={controls.cancel(event)}
       on.wheel={controls.turn_wheel(event)}
+      on.keydown={controls.work_ring(event)}
+      on.keyup={controls.lift_key(event)}
+      on.blur={controls.put_ring_away()}
     ></canvas>
     if @has_gpu == false {
       <p class="notice">"This page needs WebGPU."</p>

@@ -393,36 +393,38 @@ test "an insect can be dropped with only a keyboard" {
   expect becomes_true(20s, () => tab.has_text(css(".news"), "The fly made"))
 }
 
-// The ring starts in the middle, and each key moves it by a fortieth of the window.
-fn move_ring(tab: BrowserTab, key: Str, times: Int) {
-  for _ in 0..times { tab.press(key) }
+// Brings the pointer and the ring to a row by the same moves, since a blade cuts a little way round
+// the end of each. A key moves the ring by ten pixels.
+fn go_to_row(mouse: BrowserTab, keyboard: BrowserTab, edit row: Int, goal: Int) {
+  mouse.point_at(css("canvas"), 240.0, F64(row * 10))
+  while row != goal {
+    keyboard.press(if goal < row { "w" } else { "s" })
+    row += if goal < row { -1 } else { 1 }
+    mouse.point_at(css("canvas"), 240.0, F64(row * 10))
+  }
 }
 
 test "each tool does the same by the keyboard as by the pointer" {
   set_time_limit(480s)
   (mouse, keyboard) = (open_page(), open_page())
+  var row = 20
+  keyboard.press_in(css("canvas"), "d")
+  for _ in 0..6 { keyboard.press("a") }
   for tool in hand.Tool.all {
     for tab in [mouse, keyboard] {
+      tab.set_frame_rate(20)
       tab.click(tool.label)
       tab.click("New web")
     }
 
     wait(100ms)
-    for _ in 0..6 { keyboard.press("shift+tab") }
-
-    // The ring is brought to the top left corner, and then along to where the pointer starts.
-    is_stroke = tool is :tickle | :cut
-    for key in ["a", "w"] { move_ring(keyboard, key, 40) }
-    move_ring(keyboard, "d", 15)
-    move_ring(keyboard, "s", if is_stroke { 0 } else { 12 })
-    mouse.point_at(css("canvas"), 240.0, if is_stroke { 0.0 } else { 120.0 })
+    keyboard.focus(css("canvas"))
+    go_to_row(mouse, keyboard, edit row, if tool == :cut { 0 } else { 16 })
     mouse.pointer_down()
     keyboard.key_down("space")
     keyboard.key_repeat("space")
-    if is_stroke {
-      steps = if tool == :cut { 40 } else { 20 }
-      mouse.point_at(css("canvas"), 240.0, F64(steps * 10))
-      move_ring(keyboard, "s", steps)
+    if tool is :tickle | :cut {
+      go_to_row(mouse, keyboard, edit row, if tool == :cut { 39 } else { 12 })
       wait(1500ms)
     }
 
@@ -440,6 +442,27 @@ test "each tool does the same by the keyboard as by the pointer" {
     expect keyboard.texts(css(".census")) == mouse.texts(css(".census"))
     expect 300 < figures(mouse)[0] + figures(mouse)[1] < if tool == :cut { 900 } else { 2001 }
   }
+}
+
+test "the ring shows only for the keyboard, and lets go of the silk when it loses the focus" {
+  set_time_limit(240s)
+  tab = open_quiet_web()
+  press_with(tab, "Tickle", 2.0, 398.0)
+  tab.pointer_up()
+  expect not tab.is_visible(css(".ring"))
+
+  for key in ["tab", "shift+tab"] { tab.press(key) }
+  box = tab.bounding_box(css(".ring"))
+  expect (box.x + box.width / 2.0, box.y + box.height / 2.0) == (320.0, 200.0)
+
+  tab.key_down("space")
+  wait(200ms)
+  expect tab.is_visible("Rush!")
+
+  tab.press("tab")
+  tab.set_frame_rate(20)
+  wait(5s)
+  expect tab.is_visible("All is calm") and not tab.is_visible(css(".ring"))
 }
 
 test "a press keeps the tool that it began with, though another is chosen meanwhile" {

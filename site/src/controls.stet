@@ -1,6 +1,6 @@
-// The viewer's side of the page: the tool that's chosen, and what the pointer has done with it.
+// The viewer's side of the page: the tool that's chosen, and what has been done with it.
 import icons { Icon }
-import shading { Camera2d, Vec2, vec2 }
+import shading { Camera2d, Vec2, saturate, vec2 }
 import extra/gestures
 import widgets/shortcuts
 import ./hand { Gesture, Tool }
@@ -19,6 +19,13 @@ var pointers = gestures.Pointers.new()
 var held: Tool? = none
 var pending: List<Gesture> = []
 var keys = shortcuts.Listener()
+
+// The ring stands in for the pointer, for someone with a keyboard. Its place is in windows.
+var ring = vec2(0.5, 0.5)
+var is_ring_shown = false
+var is_ring_pressed = false
+
+const ring_step: F32 = 0.025
 
 const commands = [
   shortcuts.Command { id: Tool.fly, label: "Drop flies", keys: "1" },
@@ -39,6 +46,7 @@ pub fn take_gestures() -> List<Gesture> {
 
 // A second finger turns whatever the first was doing into a pinch.
 pub fn press(event: PointerEvent) {
+  put_ring_away()
   @pointers.press(event)
   @held = if @pointers.count() == 1 and event.button == 0 { @tool } else { none }
   @pending.push(if @held is some(pressed) { :press(pressed, place_of(event)) } else { :lift })
@@ -77,10 +85,54 @@ pub fn press_key(event: KeyEvent) {
   if gestures.key(for_the_page, 1.0, 1.0) is some(motion) { @zoom.follow(motion, 1.0, 1.0) }
 }
 
+table ring_heading(pressed: Str) -> Vec2? {
+  "w"  => vec2(0, -1)
+  "a"  => vec2(-1, 0)
+  "s"  => vec2(0, 1)
+  "d"  => vec2(1, 0)
+  else => none
+}
+
+// The canvas calls this, so Space is left to a button that has the focus.
+pub fn work_ring(event: KeyEvent) {
+  if event.ctrl or event.meta or event.alt or @pointers.count() > 0 { return }
+  if ring_heading(event.key.lower_ascii()) is some(heading) {
+    (@ring, @is_ring_shown) = ((@ring + heading * ring_step).map(saturate), true)
+    if @is_ring_pressed { @pending.push(:drag(place_of_ring())) }
+  } else if event.key == " " and not event.repeat {
+    (@is_ring_shown, @is_ring_pressed) = (true, true)
+    @pending.push(:press(@tool, place_of_ring()))
+  }
+}
+
+pub fn lift_key(event: KeyEvent) {
+  // Only a Tab that has brought the focus to the canvas is let go there.
+  if event.key == "Tab" { @is_ring_shown = true }
+  if event.key == " " and @is_ring_pressed {
+    @is_ring_pressed = false
+    @pending.extend([Gesture.tap(place_of_ring()), :lift])
+  }
+}
+
+pub fn put_ring_away() {
+  if @is_ring_pressed { @pending.push(:lift) }
+  (@is_ring_shown, @is_ring_pressed) = (false, false)
+}
+
 fn place_of(event: PointerEvent) -> Vec2 {
   window = vec2(F32(max(event.width, 1.0)), F32(max(event.height, 1.0)))
+  place_at(vec2(F32(event.x), F32(event.y)) / window, window)
+}
+
+fn place_of_ring() -> Vec2 {
+  (width, height) = Window.size()
+  place_at(@ring, vec2(F32(max(width, 1)), F32(max(height, 1))))
+}
+
+// The place in the world that's seen at a point, which is measured in windows.
+fn place_at(point: Vec2, window: Vec2) -> Vec2 {
   seen = camera(window)
-  seen.top_left + vec2(F32(event.x), F32(event.y)) / window * seen.size
+  seen.top_left + point * seen.size
 }
 
 table hint(chosen: Tool) -> Str {
@@ -102,7 +154,17 @@ view ToolIcon(of: Tool) {
 }
 
 pub view Toolbar() {
+  if @is_ring_shown {
+    <div
+      class="ring"
+      style.left="{F64(@ring.x) * 100.0}%"
+      style.top="{F64(@ring.y) * 100.0}%"
+    ></div>
+  }
   <footer>
+    if @is_ring_shown {
+      <p class="hint">"W, A, S and D move the ring. Tap or hold Space to use the tool there."</p>
+    }
     <p class="hint">{hint(@tool)}</p>
     <div class="tools" role="group" aria-label="Tools">
       for command in commands key command.id {
