@@ -15,10 +15,17 @@ import ./colony
 import ./spider
 import ./grip
 import ./rules/larder
+import ./rules/silk
+import ./sheet
 
 // Each rule's claims are on the way in that's listed here, and nothing on the page goes round it.
 claim never uses vibration.Vibration.pluck except [World.pluck, insect.Insect.kick]
 claim never uses vibration.Vibration.tread except [colony.Colony.step]
+claim never uses World.pluck except [World.tickle_at, World.keep_tickling]
+claim never uses silk.Web.set_whole except [sheet.Sheet.cut, sheet.Sheet.mend]
+claim never uses sheet.Sheet.cut except [World.cut, insect.Insect.tear_free]
+claim never uses sheet.Sheet.step except [World.step]
+claim never uses colony.Colony.step except [World.step]
 claim never uses spider.Spider.act except [colony.Colony.move]
 claim never uses spider.Spider.take_hold except [grip.Grip.gather]
 claim never uses larder.Larder.share except [insect.Insect.be_shared]

@@ -32,7 +32,9 @@ spec fn Turn.hunts_what_it_feels(self, after: Spider) -> Bool {
 
 spec fn Turn.stops_when_masked(self, after: Spider) -> Bool {
   if after.mood == :listening { return after.place == @place }
-  if after.mood != :rushing { return true }
+
+  // One that gives up the hunt doesn't walk off in the same turn.
+  if after.mood != :rushing { return not @mood.is_hunting or after.place == @place }
 
   // It takes more to start again than to keep going.
   @feels_more_than(if @mood == :rushing { @din() } else { @din() * 2 })

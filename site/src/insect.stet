@@ -100,7 +100,8 @@ pub fn Insect.step(edit self, edit sheet: Sheet, edit colony: Colony, edit rng: 
   claim if @is_gone() { @grip.holders.is_empty() }
   claim sheet.web.is_tied_like(old sheet.web)
 
-  // It shakes only the knot that it's stuck to, and only while it struggles.
+  // It stays on the knot that it stuck to, and shakes no other. It does so only while it struggles.
+  claim old @stage == :falling or @knot == old @knot
   claim every knot, was in old sheet.vibration.knots {
     sheet.vibration.knots.get(knot) == was or (knot == @knot and old @stage == :struggling)
   }

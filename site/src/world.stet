@@ -96,6 +96,13 @@ pub fn World.step(edit self) {
   // spider.
   claim Sheet.step.calls.size == 1 and Colony.step.calls.size == 1
   claim before Colony.step(colony, _, _) { Sheet.step called and identical(colony, old @colony) }
+
+  // What the colony feels is this world's silk, just as the spreading left it.
+  claim before Sheet.step(sheet) { sheet.web == old @sheet.web }
+  claim before Colony.step(_, sheet, _) {
+    every Sheet.step(stepped) returned _ { identical(sheet, stepped) }
+  }
+
   claim every Colony.step(colony, _, _) returned _ {
     every id, spider in colony.spiders { @colony.spiders.get(id)?.place == spider.place }
   }

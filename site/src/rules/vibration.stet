@@ -94,6 +94,11 @@ pub fn Vibration.spread(self, web: Web) -> Vibration {
     }
   }
 
+  // A knot's own tremor never gives way to a fainter one.
+  claim every knot, motion in @knots {
+    result.knots[knot].tremor.loudness() >= motion.tremor.a_tick_later().loudness()
+  }
+
   // A whole strand always delivers.
   claim every knot, tied in web.links {
     every link in tied {
@@ -142,6 +147,7 @@ fn Vibration.next_tremor(self, web: Web, knot: KnotId) -> Tremor {
   require knot < @knots.size == web.knot_count()
   claim result == @knots[knot].tremor.a_tick_later()
     or any link in web.links[knot] { web.is_whole(link) and result == @arriving(link) }
+  claim result.loudness() >= @knots[knot].tremor.a_tick_later().loudness()
   claim every link in web.links[knot] {
     if web.is_whole(link) { result.loudness() >= @arriving(link).loudness() }
   }
