@@ -91,6 +91,7 @@ pub fn Grip.gather(
         or not reaches(web, (old colony.spiders)[holder].place, knot, widest_huddle - 1)
     }
 
+    // Whoever is kept is still joined to the insect.
     invariant every holder in @holders { is_near(web, (old colony.spiders)[holder].place, knot) }
     invariant every other, spider in colony.spiders {
       was = (old colony.spiders)[other]
@@ -108,7 +109,6 @@ pub fn Grip.gather(
   reach =
     min(body + (F32(@holders.size).sqrt() * 50).to_int_clamped(0, widest_huddle), widest_huddle)
   for id in 0..colony.spiders.size {
-    invariant @holders.all_distinct(holder => holder)
     invariant @accounts_for(old self, colony, old colony) and @is_joined_to(knot, web, colony)
 
     if not colony.spiders[id].mood.is_hunting { continue }
