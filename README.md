@@ -18,32 +18,48 @@ in pink, soon drown it out, so they all stop and listen for the next. Nobody kee
 
 If you leave it alone, insects blunder in by themselves.
 
+## Questions for the owner
+
+1. Should the colony pause together when there are several insects? Each kicks in its own time, so
+   with two moths there may be no moment at which nobody runs, though each hunter still stops when
+   it's masked. Insects could be made to kick in step.
+2. Should the panel say "Everybody holds still" while idle spiders walk? It counts only hunters, and
+   as a hunt ends, hundreds of others can be strolling home. It could wait for those too.
+3. Should a cut free an insect that's being wrapped? Now it neither frees it nor changes who shares
+   it, so portions can fly across the cut. Those who are cut off could lose their share.
+4. Should a piece of silk that's cut right out fall? Now it stays where it is, so that you can
+   maroon an insect on it.
+5. Should idle spiders go by the silk alone, as hunters do? Now each has a rough sense of where its
+   home is, though it walks only on whole strands.
+
 ## The rules
 
 They're kept in whole numbers, in site/src/rules, where nothing knows where on the screen a knot is.
 site/src/conduct.stet says what one turn may do to a spider. The proofs hold for any web.
 
 **Vibration travels only along unbroken silk.** It's proved that:
-- A knot's tremor is either its own or one that a whole strand has brought, and it's never fainter
-  than what a whole strand brings. It never grows as it travels.
+- A knot's tremor is the loudest of its own, as that fades, and those that whole strands bring. It
+  never grows as it travels.
 - Footsteps even out along whole strands and no others, and fade. They never start a signal.
 - A still part of the web stays still if no whole strand leads out of it.
-- A pluck shakes one knot, and an insect shakes only the knot that it's stuck to.
-- A strand that's being mended carries nothing until it's finished.
+- A pluck shakes one knot, and an insect shakes only the knot that it first stuck to.
+- Only mending closes a cut, and the new strand carries nothing until it's finished.
 
 Which knot a finger or an insect finds, that they do pluck it, which strands a stroke or an escape
-cuts, and that cuts do get mended, are only tested.
+cuts, and that cuts get mended, but no sooner than they should, are only tested.
 
 **A hunting spider stops to listen whenever footsteps mask the signal.** On each tick the vibration
 spreads once, and then the colony takes one turn. It's proved of every spider in that turn, by
 what's really on the silk where it stands, that:
 - If it's hungry and feels a signal, it hunts, unless it's already holding prey.
-- If no signal that it feels is louder than the footsteps, a hunter listens and doesn't move.
+- If no signal that it feels is louder than the footsteps, a hunter doesn't move. It listens, or if
+  it feels no signal at all, it may give up the hunt.
 - It runs if a signal is over six times as loud as the footsteps, or just louder when it's already
   running. It may wait at a knot, though, if four hunters are on the strand ahead or at its end.
 - If it's rushing or strolling, its footsteps land on the nearest knot. Otherwise it makes none.
 
-Just how clear a signal each spider waits for, and how heavy a footstep is, are only tested.
+Just how clear a signal each spider waits for, how long it listens to silence, and how heavy a
+footstep is, are only tested.
 
 **It takes its direction only from strands that it touches.** It's proved that a spider moves only
 along one whole strand that it's standing on or that's tied to its knot, starting from where it
@@ -52,8 +68,8 @@ if that pulse is louder than the footsteps. A stroller goes at most 0.12 cm, and
 The one exception is that a spider whose strand is cut first scrambles onto the nearer knot.
 
 It's proved too that of several clues, a hunter takes the loudest that has room, counting a clue as
-a little fainter for each hunter that's on that strand or at its far end. Nothing on any other
-strand has a say, except that the claims leave a tie open.
+a little fainter for each hunter that's on that strand or at its far end. Spiders on other strands
+have no say in that, except by their footsteps. The claims leave a tie open.
 
 That clues lead all the way back to a pulse's source is only tested.
 
@@ -64,12 +80,13 @@ That clues lead all the way back to a pulse's source is only tested.
 - A catch is shared once, when its wrapping is done, and nothing else feeds a spider.
 - Every portion that was shared is in a belly or has been digested.
 
-That a hunt ever ends in a catch is only tested.
+That a hunt ever ends in a catch, and when an insect gets away, are only tested.
 
 **Where the proofs stop.** They cover the world's state, for calls that return. About a hundred
 indexes, sums and preconditions are checked at run time instead, and would panic if they failed.
-That the page steps the world, passes on the viewer's gestures and shows the right figures is only
-tested.
+It's proved that a gesture cuts only while Cut is held, and drops only while an insect is. That the
+page steps the world, passes on what the pointer and the keys do, and shows the right figures is
+only tested.
 
 **Whole ticks are tested too.** site/src/referee.tests works the rules out again from the list of
 strands, and sets every knot, spider, grip and belly beside them on each tick. It watches scripted
@@ -84,13 +101,12 @@ insects, portions and cuts. Nothing that's drawn is proved, and it hasn't been r
 
 ## Choices that the brief left open
 
-- A piece of silk that's cut right out stays where it is, so that you can maroon an insect on it.
 - A hunter goes round a crowd only by a clue that it can feel over the footsteps, or else waits.
-- Only hunters have to go by the silk alone. An idle spider has a rough sense of where its home is.
 - A cut makes a holder let go only if it leaves no way round to the insect of about 19 cm or less.
-- Once an insect has been overcome, a cut no longer frees it or changes who shares it.
 - The sheet holds eight struggling insects. A ninth that sticks makes the oldest tear free.
-- With several insects, the pulses overlap, and the colony may never be still all at once.
+- A finger or an insect shakes the nearer end of the nearest whole strand.
+- A signal is a pulse that's coming along a strand, so a spider on the very knot that's plucked
+  feels none.
 
 ## The code
 
