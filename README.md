@@ -2,7 +2,8 @@
 
 Two thousand spiders share one sheet of silk. When an insect kicks, the pulse spreads along the
 threads as blue light, and each spider that feels it clearly runs toward it. Their own footsteps,
-in pink, soon drown it out, so they all stop and listen for the next. Nobody keeps time for them.
+in pink, soon drown it out, so they all stop and listen for the next. Several insects keep time with
+each other, but the spiders don't, and nobody keeps time for them.
 
     stet run    # serves it at http://127.0.0.1:8080, for a browser that has WebGPU
 
@@ -17,20 +18,6 @@ in pink, soon drown it out, so they all stop and listen for the next. Nobody kee
   presses there as a pointer would.
 
 If you leave it alone, insects blunder in by themselves.
-
-## Questions for the owner
-
-1. Should the colony pause together when there are several insects? Each kicks in its own time, so
-   with two moths there may be no moment at which nobody runs, though each hunter still stops when
-   it's masked. Insects could be made to kick in step.
-2. Should the panel say "Everybody holds still" while idle spiders walk? It counts only hunters, and
-   as a hunt ends, hundreds of others can be strolling home. It could wait for those too.
-3. Should a cut free an insect that's being wrapped? Now it neither frees it nor changes who shares
-   it, so portions can fly across the cut. Those who are cut off could lose their share.
-4. Should a piece of silk that's cut right out fall? Now it stays where it is, so that you can
-   maroon an insect on it.
-5. Should idle spiders go by the silk alone, as hunters do? Now each has a rough sense of where its
-   home is, though it walks only on whole strands.
 
 ## The rules
 
@@ -82,6 +69,20 @@ That clues lead all the way back to a pulse's source is only tested.
 
 That a hunt ever ends in a catch, and when an insect gets away, are only tested.
 
+**The colony pauses together, however many insects there are.** A *pause* is a fifth of a second in
+which no hunter runs, anywhere on the sheet. A *source* is a struggling insect or a held tickle.
+- While there are two or more sources, three seconds never go by without a pause. They count afresh
+  whenever an insect sticks or a finger is put down, each of which shakes the silk at once.
+- To that end several sources keep time with each other. Each still kicks or plucks at least once
+  in three seconds, as hard as ever. A lone source keeps its own time, as does one that's left alone.
+- The spiders keep no time. They stop for their own footsteps, or for having nothing left to feel.
+- Keeping time mustn't starve the colony of two or three moths, or four flies. Eight moths may split
+  it, and get away.
+
+**The panel says only what's true.** It says "Rush!" while any hunter runs. If none does and some
+listen, it says "Everybody holds still", or "The hunters hold still" if more than 20 spiders stroll.
+Otherwise it says "All is calm".
+
 **Where the proofs stop.** They cover the world's state, for calls that return. About a hundred
 indexes, sums and preconditions are checked at run time instead, and would panic if they failed.
 It's proved that a gesture cuts only while Cut is held, and drops only while an insect is. That the
@@ -103,6 +104,9 @@ insects, portions and cuts. Nothing that's drawn is proved, and it hasn't been r
 
 - A hunter goes round a crowd only by a clue that it can feel over the footsteps, or else waits.
 - A cut makes a holder let go only if it leaves no way round to the insect of about 19 cm or less.
+- A cut neither frees an insect that's being wrapped nor changes who shares it.
+- Silk that's cut right out stays where it is, so you can maroon an insect on it.
+- An idle spider has a rough sense of where its home is, though it walks only on whole strands.
 - The sheet holds eight struggling insects. A ninth that sticks makes the oldest tear free.
 - A finger or an insect shakes the nearer end of the nearest whole strand.
 - A signal is a pulse that's coming along a strand, so a spider on the very knot that's plucked
