@@ -371,7 +371,7 @@ test "the hunt goes on after the GPU has been lost and found" {
   wait(5s)
   draw_frame(tab)
   expect count_near(tab, 380.0, 190.0, 3.0, is_moth) > 10
-  expect tab.has_text(css(".news"), "The moth is held by") and not tab.is_visible(before)
+  expect tab.has_text(css(".news"), "have hold of the moth") and not tab.is_visible(before)
 }
 
 test "a tool is chosen by its button or its key, and says how it's used" {

@@ -30,11 +30,17 @@ pub fn news(insects: [Insect]) -> Text? {
   match insect.stage {
     :falling => "A {name} is falling."
     :struggling =>
-      "The {name} is held by {holders} of the {insect.kind.holders.with_commas()} that it takes."
-    :wrapped => "{holders} spiders are wrapping the {name}."
+      "{who_has(holders)} hold of the {name}. It takes {insect.kind.holders.with_commas()}."
+    :wrapped => "{holders.with_commas()} spiders are wrapping the {name}."
     :eaten => "The {name} made {insect.portions.with_commas()} portions: {sum_of(insect.shares)}."
     :fleeing => "The {name} got away."
   }
+}
+
+table who_has(holders: Size) -> Text {
+  0    => "No spider has"
+  1    => "1 spider has"
+  else => "{holders.with_commas()} spiders have"
 }
 
 // Writes shares as a sum that the viewer can check, such as "3 spiders × 2 + 1 spider × 1".

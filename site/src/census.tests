@@ -1,16 +1,24 @@
 import shading { vec2 }
-import ./insect { run_until }
+import ./insect { held_by, run_until }
 import ./world { run, small_world }
 
 test "shares are written as a sum" {
   expect sum_of([3, 3, 3, 2]) == "3 spiders × 3 + 1 spider × 2"
   expect sum_of([2, 2]) == "2 spiders × 2"
+  expect sum_of(List.filled(1002, 3)) == "1,002 spiders × 3"
 }
 
 test "everybody is said to hold still only when nobody runs and somebody listens" {
   expect Census { rushing: 1, listening: 900 }.phase() == :rush
   expect Census { listening: 900 }.phase() == :still
   expect Census { fed: 900 }.phase() == :calm
+}
+
+test "the news says how many have hold of an insect, and how many it takes" {
+  expect news([held_by(0, :dragonfly)]) == "No spider has hold of the dragonfly. It takes 1,000."
+  expect news([held_by(1, :dragonfly)]) == "1 spider has hold of the dragonfly. It takes 1,000."
+  expect news([held_by(53, :fly)]) == "53 spiders have hold of the fly. It takes 140."
+  expect news([held_by(1002, :dragonfly)]) == "1,002 spiders are wrapping the dragonfly."
 }
 
 test "the news follows a fly from its fall to the feast" {
@@ -22,7 +30,7 @@ test "the news follows a fly from its fall to the feast" {
 
   run(edit world, 100)
   expect news(world.insects)
-    == "The fly is held by {world.colony.count(:holding)} of the 140 that it takes."
+    == "{world.colony.count(:holding)} spiders have hold of the fly. It takes 140."
 
   run_until(edit world, :eaten)
   (census, shares) = (Census.of(world), sum_of(world.insects[0].shares))

@@ -2,6 +2,8 @@ import shading { vec2 }
 import ./rules/silk
 import ./world { World, run, small_world }
 
+pub fn grip_of(count: Size) -> Grip { Grip { holders: List.filled_by(count, id => id) } }
+
 test "distances go along the silk, and stop at a cut" {
   var web = silk.row(4)
   web.tie(0, 2, 900)

@@ -1,4 +1,5 @@
 import shading { vec2 }
+import ./grip { grip_of }
 import ./world { World, run, small_world }
 
 test "an insect sticks where it's dropped, and its kicks set off the hunt" {
@@ -18,6 +19,11 @@ test "an insect that misses the silk flies off unnoticed" {
 
   run(edit world, fleeing_ticks)
   expect world.insects.is_empty() and world.colony.count(:listening) == 0
+}
+
+pub fn held_by(holders: Size, kind: Kind) -> Insect {
+  stage: Stage = if holders < kind.holders { :struggling } else { :wrapped }
+  Insect { kind, portions: kind.portions, at: vec2(0, 0), angle: 0, stage, grip: grip_of(holders) }
 }
 
 pub fn knot_of(insect: Insect) -> KnotId { insect.knot }
