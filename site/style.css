@@ -27,7 +27,7 @@ h1 { margin: 0; font: italic 400 1.6rem/1.2 Georgia, "Times New Roman", serif; l
 .census polygon { vector-effect: non-scaling-stroke; }
 .census .phase { font: italic 1rem/1.2 Georgia, "Times New Roman", serif; }
 .census .phase-rush, .running { color: #ff9a66; }
-.census .phase-still, .listening { color: #ecc27c; }
+.census .phase-still, .census .phase-hunters_still, .listening { color: #ecc27c; }
 .fed { color: #cfe86a; }
 
 footer { inset: auto 0.5rem 0.75rem; display: grid; gap: 0.4rem; justify-items: center; }

@@ -173,6 +173,21 @@ test "the panel tells a calm web from a rush, and a rush from the stillness afte
   expect figures(tab)[0] == 0 and figures(tab)[1] > 1500
 }
 
+test "on a phone, each of the panel's phrases takes the same one line" {
+  set_time_limit(480s)
+  tab = open_page()
+  tab.resize(320, 640)
+  tab.set_frame_rate(20)
+  line = tab.bounding_box(css(".phase"))
+  trace_top = tab.bounding_box(css(".census svg")).y
+  expect line.height < 25.0
+  for words in ["Rush!", "Everybody holds still", "The hunters hold still", "All is calm"] {
+    expect becomes_true(30s, () => tab.is_visible(words))
+    expect tab.bounding_box(css(".phase")) == line and not tab.overflows_horizontally(css(".phase"))
+    expect tab.bounding_box(css(".census svg")).y == trace_top
+  }
+}
+
 fn is_bundle(color: TestColor) -> Bool { color.r > 150 and color.g > 150 and color.b > color.r }
 
 fn is_food(color: TestColor) -> Bool {

@@ -2,12 +2,31 @@
 import ./insect { Insect }
 import ./world { World }
 
-pub data Census { rushing: Size = 0, listening: Size = 0, fed: Size = 0, portions: Size = 0 }
+// A few spiders are always out for a stroll, so this many don't spoil a stillness.
+const few_strollers = 20
+
+pub data Census {
+  rushing: Size = 0,
+  listening: Size = 0,
+  strolling: Size = 0,
+  fed: Size = 0,
+  portions: Size = 0,
+}
 
 pub fn Census.of(world: World) -> Census {
+  // Nobody is said to hold still while a hunter runs, nor everybody while a crowd strolls.
+  claim if result.phase() is :still | :hunters_still {
+    every spider in world.colony.spiders { spider.mood != :rushing }
+  }
+
+  claim if result.phase() == :still {
+    world.colony.spiders.count(spider => spider.mood == :strolling) <= 20
+  }
+
   Census {
     rushing: world.colony.count(:rushing),
     listening: world.colony.count(:listening),
+    strolling: world.colony.count(:strolling),
     fed: world.colony.larder.bellies.count(belly => belly > 0),
     portions: world.colony.larder.caught,
   }
@@ -16,11 +35,18 @@ pub fn Census.of(world: World) -> Census {
 pub table Phase | words: Str {
   calm          | "All is calm"
   still         | "Everybody holds still"
+  hunters_still | "The hunters hold still"
   rush          | "Rush!"
 }
 
 pub fn Census.phase(self) -> Phase {
-  if @rushing > 0 { :rush } else if @listening > 0 { :still } else { :calm }
+  claim (result == :rush) == (@rushing > 0)
+  claim (result == :calm) == (@rushing + @listening == 0)
+  claim (result == :still) == (@rushing == 0 and @listening > 0 and @strolling <= 20)
+
+  if @rushing > 0 { return :rush }
+  if @listening == 0 { return :calm }
+  if @strolling <= few_strollers { :still } else { :hunters_still }
 }
 
 // A sentence about the insect that matters most just now, or none if there isn't one.

@@ -14,6 +14,13 @@ test "everybody is said to hold still only when nobody runs and somebody listens
   expect Census { fed: 900 }.phase() == :calm
 }
 
+test "it's only the hunters who hold still if more than twenty spiders stroll" {
+  expect Census { listening: 300, strolling: 20 }.phase().words == "Everybody holds still"
+  expect Census { listening: 300, strolling: 21 }.phase().words == "The hunters hold still"
+  expect Census { rushing: 1, listening: 300, strolling: each(20, 21) }.phase().words == "Rush!"
+  expect Census { strolling: 600 }.phase().words == "All is calm"
+}
+
 test "the news says how many have hold of an insect, and how many it takes" {
   expect news([held_by(0, :dragonfly)]) == "No spider has hold of the dragonfly. It takes 1,000."
   expect news([held_by(1, :dragonfly)]) == "1 spider has hold of the dragonfly. It takes 1,000."
