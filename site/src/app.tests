@@ -173,6 +173,32 @@ test "the panel tells a calm web from a rush, and a rush from the stillness afte
   expect figures(tab)[0] == 0 and figures(tab)[1] > 1500
 }
 
+fn true_phrase(world: World) -> Str {
+  if world.colony.count(:rushing) > 0 { return "Rush!" }
+  if world.colony.count(:listening) == 0 { return "All is calm" }
+  if world.colony.count(:strolling) > 20 {
+    "The hunters hold still"
+  } else {
+    "Everybody holds still"
+  }
+}
+
+// It looks at every third tick of a hunt, so it falls between the points of the trace too.
+test "the panel's phrase is true of the very tick that's on the screen" {
+  set_time_limit(480s)
+  tab = open_page()
+  var twin = World.mid_hunt(1, 1.6), said = Set<Text>()
+  run(edit twin, 6)
+  for _ in 0..400 {
+    wait(50ms)
+    run(edit twin, 3)
+    expect tab.texts(css(".phase")) == [true_phrase(twin)]
+    said.add(true_phrase(twin))
+  }
+
+  expect said.size == 4
+}
+
 test "on a phone, each of the panel's phrases takes the same one line" {
   set_time_limit(480s)
   tab = open_page()

@@ -12,10 +12,12 @@ var trace = List<Size>.filled(trace_points, 0)
 
 live outline = @trace.map(rushing => 40 - min(F64(rushing).sqrt() * 1.3, 39))
 
-// The page calls this after each tick.
+// The page calls this after each tick. The figures can wait for the next point of the trace, but a
+// phrase that's no longer true can't.
 pub fn observe(world: World) {
-  if world.ticks % ticks_per_point != 0 { return }
-  @latest = Census.of(world)
+  (now, is_point) = (Census.of(world), world.ticks % ticks_per_point == 0)
+  if is_point or now.phase() != @latest.phase() { @latest = now }
+  if not is_point { return }
   if census.news(world.insects) is some(sentence) { @news = sentence }
   @trace.remove(0)
   @trace.push(@latest.rushing)
