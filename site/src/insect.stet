@@ -4,12 +4,13 @@ import random { Rng }
 import shading { Vec2 }
 import ./colony { Colony }
 import ./grip { Grip }
+import ./rules/beat { Cue, Source }
 import ./rules/silk { KnotId }
 import ./rules/vibration { Loudness }
 import ./sheet { Sheet }
 import ./weaving { between, lengths_per_cm }
 
-// An insect kicks about once in `kick_ticks`. It tears a hole and leaves after `stamina` ticks,
+// A lone insect kicks about once in `kick_ticks`. It tears a hole and leaves after `stamina` ticks,
 // unless `holders` spiders have hold of it by then. `radius` is in centimeters.
 pub table Kind | radius: F32 | portions: Size | holders: Size | kick: Loudness | kick_ticks: Size
     | stamina: Size {
@@ -29,6 +30,7 @@ const fleeing_ticks = 70
 const sticking_reach: F32 = 6
 
 // `ticks` counts from the start of its stage. `thrash` is 1 at each kick, and then fades.
+// `rested` counts the ticks since that kick, and by itself it would kick again after `own_rest`.
 // While it's being eaten, `shares` has the portions that each of its holders got.
 pub type Insect {
   pub readonly kind: Kind,
@@ -41,7 +43,8 @@ pub type Insect {
   pub readonly shares: List<Size> = [],
   knot: KnotId = 0,
   ticks: Size = 0,
-  next_kick: Size = 0,
+  rested: Size = 0,
+  own_rest: Size = 0,
   twist: F32 = 0,
 }
 
@@ -66,6 +69,11 @@ pub fn Insect.progress(self) -> F32 { F32(@ticks) / F32(@stage_ticks()) }
 fn Insect.is_stage_over(self) -> Bool { @ticks >= @stage_ticks() }
 
 pub fn Insect.is_gone(self) -> Bool { @stage is :eaten | :fleeing and @is_stage_over() }
+
+// Whether it has stuck to the silk in this very tick, and so has yet to kick.
+pub fn Insect.is_newcomer(self) -> Bool { @stage == :struggling and @ticks == 0 }
+
+pub fn Insect.source(self) -> Source { Source { rested: @rested, pace: @kind.kick_ticks } }
 
 fn Insect.begin(edit self, stage: Stage) { (@stage, @ticks) = (stage, 0) }
 
@@ -93,7 +101,7 @@ spec fn can_become(from: Stage, to: Stage) -> Bool {
   }
 }
 
-pub fn Insect.step(edit self, edit sheet: Sheet, edit colony: Colony, edit rng: Rng) {
+pub fn Insect.step(edit self, cue: Cue, edit sheet: Sheet, edit colony: Colony, edit rng: Rng) {
   proved require @is_in_step_with(colony)
   claim @is_in_step_with(colony) and @grip.accounts_for(old @grip, colony, old colony)
   claim can_become(old @stage, @stage) and @kind == old @kind and @portions == old @portions
@@ -123,7 +131,7 @@ pub fn Insect.step(edit self, edit sheet: Sheet, edit colony: Colony, edit rng: 
   @thrash *= 0.93
   match @stage {
     :falling => if @is_stage_over() { @land(sheet) }
-    :struggling => @struggle(edit sheet, edit colony, edit rng)
+    :struggling => @struggle(cue, edit sheet, edit colony, edit rng)
     :wrapped => if @is_stage_over() { @be_shared(edit colony) }
     :eaten => if @is_stage_over() { @grip.release(edit colony) }
     :fleeing => @flee()
@@ -135,12 +143,18 @@ fn Insect.land(edit self, sheet: Sheet) {
   @begin(:struggling)
 }
 
-fn Insect.struggle(edit self, edit sheet: Sheet, edit colony: Colony, edit rng: Rng) {
+fn Insect.struggle(edit self, cue: Cue, edit sheet: Sheet, edit colony: Colony, edit rng: Rng) {
   proved require @stage == :struggling and @grip.is_held_in(colony)
 
   @at = @at.mix(sheet.drape.spots[@knot], 0.3)
   @angle += @twist * @thrash
-  if @ticks >= @next_kick { @kick(edit sheet, edit rng) }
+
+  // Its first kick waits for nobody.
+  if @ticks == 1 or cue.calls_on(@rested, @rested + 1 >= @own_rest) {
+    @kick(edit sheet, edit rng)
+  } else {
+    @rested += 1
+  }
 
   body = (@kind.radius * 0.42 * lengths_per_cm).to_int_clamped(0, 1000)
   @grip.gather(sheet.web, @knot, @at, body, edit colony)
@@ -177,7 +191,7 @@ fn Insect.be_shared(edit self, edit colony: Colony) {
 
 fn Insect.kick(edit self, edit sheet: Sheet, edit rng: Rng) {
   sheet.pluck(@knot, @kind.kick, between(edit rng, 0, tau))
-  @next_kick = @ticks + @kind.kick_ticks + rng.below(17) - 8
+  (@rested, @own_rest) = (0, @kind.kick_ticks + rng.below(17) - 8)
   (@thrash, @twist) = (1, between(edit rng, -0.04, 0.04))
 }
 

@@ -25,7 +25,7 @@ fn Referee.watch(edit self, edit world: World, ticks: Int) {
     before = copy world
     world.step()
     links = whole_links(before.sheet.web.strands, before.sheet.web.links.size)
-    felt = spread(tickled(before), links)
+    felt = spread(tickled(before, world), links)
     walkers = @check_spiders(before, world, links, felt)
     check_knots(before, world, felt, walkers)
     @check_grips(before, world)
@@ -56,11 +56,21 @@ fn across(tremor: Tremor, length: Int) -> Tremor {
   Tremor { strength: tremor.strength - length, lead: tremor.lead - length }
 }
 
-// A finger plucks again on every eightieth tick.
-fn tickled(world: World) -> List<Motion> {
-  var knots = copy world.sheet.vibration.knots
-  if world.tickle is some(tickle) and tickle.ticks % 80 == 79 {
-    knot = world.sheet.knot_near(tickle.at, 5) else return knots
+// A lone finger plucks again on every eightieth tick. One that has company does so within 180.
+fn tickled(before: World, after: World) -> List<Motion> {
+  var knots = copy before.sheet.vibration.knots
+  tickle = before.tickle else return knots
+  has_plucked = after.tickle?.rested == 0
+  if not has_plucked {
+    expect after.tickle?.rested == tickle.rested + 1 and tickle.rested < 179
+  }
+
+  if before.insects.all(insect => insect.stage != :struggling) {
+    expect has_plucked == (tickle.rested >= 79)
+  }
+
+  if has_plucked {
+    knot = before.sheet.knot_near(tickle.at, 5) else return knots
     knots[knot].tremor = louder(knots[knot].tremor, Tremor { strength: 9000 })
   }
 

@@ -3,6 +3,7 @@ import random { Rng }
 import shading { Vec2, sqrt, vec2 }
 import ./colony { Colony }
 import ./insect { Insect, Kind }
+import ./rules/beat { Beat, Cue, Source }
 import ./rules/larder { Larder }
 import ./sheet { Sheet }
 import ./weaving { between }
@@ -24,8 +25,8 @@ const tickle_ticks = 80
 const finger_reach: F32 = 5
 const blade_radius: F32 = 0.7
 
-// A finger that's plucking the silk, and how long it has been at it.
-pub data Tickle { at: Vec2, ticks: Size = 0 }
+// A finger that's plucking the silk, and the ticks since it last did.
+pub data Tickle { at: Vec2, rested: Size = 0 }
 
 pub type World {
   pub readonly sheet: Sheet,
@@ -34,6 +35,7 @@ pub type World {
   pub readonly tickle: Tickle? = none,
   pub readonly ticks: Size = 0,
   quiet_ticks: Size = 0,
+  beat: Beat = Beat(),
   rng: Rng,
 }
   claim every insect in @insects { insect.is_in_step_with(@colony) }
@@ -79,8 +81,11 @@ pub fn World.cut(edit self, from: Vec2, to: Vec2) { @sheet.cut(from, to, blade_r
 // Starts to tickle the silk at a place, or moves the finger that's already doing so.
 pub fn World.tickle_at(edit self, at: Vec2) {
   is_new = @tickle is none
-  @tickle = Tickle { at, ticks: @tickle?.ticks else 0 }
-  if is_new { @pluck(at) }
+  @tickle = Tickle { at, rested: @tickle?.rested else 0 }
+  if is_new {
+    @pluck(at)
+    @beat = Beat()
+  }
 }
 
 pub fn World.stop_tickling(edit self) { @tickle = none }
@@ -110,11 +115,23 @@ pub fn World.step(edit self) {
   claim is_fed_only_by(old @insects, @colony.larder, old @colony.larder)
 
   @ticks += 1
-  @keep_tickling()
+  cue = @beat.cue(sources_of(@insects, @tickle))
+  @keep_tickling(cue)
   @await_visitor()
   @sheet.step()
   @colony.step(edit @sheet, edit @rng)
-  @step_insects()
+  @beat.count_tick(cue, @colony.count(:rushing) > 0)
+  @step_insects(cue)
+  if @insects.any(insect => insect.is_newcomer()) { @beat = Beat() }
+}
+
+fn sources_of(insects: [Insect], tickle: Tickle?) -> List<Source> {
+  var sources = insects.filter(insect => insect.stage == :struggling).map(insect => insect.source())
+  if tickle is some(finger) {
+    sources.push(Source { rested: finger.rested, pace: tickle_ticks })
+  }
+
+  sources
 }
 
 // Food comes only from insects whose wrapping is done, and goes only to those who hold them.
@@ -127,7 +144,7 @@ spec fn is_fed_only_by(insects: [Insect], larder: Larder, before: Larder) -> Boo
     }
 }
 
-fn World.step_insects(edit self) {
+fn World.step_insects(edit self, cue: Cue) {
   claim is_fed_only_by(old @insects, @colony.larder, old @colony.larder)
   claim every id, was in old @colony.spiders { @colony.spiders.get(id)?.place == was.place }
 
@@ -136,7 +153,7 @@ fn World.step_insects(edit self) {
     invariant is_every_hold_counted(@insects, @colony)
     invariant every other in @insects { other.is_in_step_with(@colony) }
 
-    insect.step(edit @sheet, edit @colony, edit @rng)
+    insect.step(cue, edit @sheet, edit @colony, edit @rng)
   }
 
   make_room(edit @insects, edit @sheet, edit @colony)
@@ -173,12 +190,13 @@ fn count_struggling(insects: [Insect]) -> Int {
   insects.count(insect => insect.stage == :struggling)
 }
 
-fn World.keep_tickling(edit self) {
+fn World.keep_tickling(edit self, cue: Cue) {
   claim identical(@colony, old @colony) and identical(@insects, old @insects)
 
-  Tickle { at, ticks } = @tickle else return
-  @tickle = Tickle { at, ticks: ticks + 1 }
-  if (ticks + 1) % tickle_ticks == 0 { @pluck(at) }
+  Tickle { at, rested } = @tickle else return
+  is_time = cue.calls_on(rested, rested + 1 >= tickle_ticks)
+  @tickle = Tickle { at, rested: if is_time { 0 } else { rested + 1 } }
+  if is_time { @pluck(at) }
 }
 
 fn World.await_visitor(edit self) {

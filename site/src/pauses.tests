@@ -1,0 +1,183 @@
+// Times the colony's pauses and the sources' kicks as a viewer would, by the spiders and the silk.
+// It knows nothing of how the sources keep time.
+import shading { Vec2, vec2 }
+import ./census { Census }
+import ./insect { Kind, is_leaving, knot_of }
+import ./rules/vibration { Tremor }
+import ./world { World, run, small_world }
+
+// Times are in the world's ticks. Every whole pause since the latest arrival began before
+// `unpaused_from`. `kicks` has a list for each insect that was dropped, and `ids` says which of
+// those are still in the world.
+data Viewer {
+  world: World,
+  still_ticks: Int = 0,
+  unpaused_from: Int = 0,
+  pauses: Int = 0,
+  ids: List<Int> = [],
+  kicks: List<List<Int>> = [],
+  plucks: List<Int> = [],
+  dropped_portions: Int = 0,
+}
+
+fn Viewer.count_afresh(edit self) { (@still_ticks, @unpaused_from) = (0, @world.ticks) }
+
+fn Viewer.drop(edit self, kind: Kind, at: Vec2) {
+  @world.drop(kind, at)
+  @ids.push(@kicks.size)
+  @kicks.push([])
+  @dropped_portions += @world.insects[@world.insects.size - 1].portions
+}
+
+fn Viewer.put_finger_down(edit self, at: Vec2) {
+  @world.stop_tickling()
+  @world.tickle_at(at)
+  @plucks.push(@world.ticks)
+  @count_afresh()
+}
+
+fn Viewer.struggling(self) -> Int { @world.insects.count(insect => insect.stage == :struggling) }
+
+fn Viewer.watch(edit self, ticks: Int) {
+  for _ in 0..ticks { @watch_tick() }
+}
+
+fn Viewer.watch_until_struggling(edit self, count: Int) {
+  while @struggling() > count { @watch_tick() }
+}
+
+fn Viewer.watch_tick(edit self) {
+  before = copy @world.insects
+  has_several = @struggling() + Int(@world.tickle is not none) >= 2
+  finger_knot = @world.tickle.map(tickle => @world.sheet.knot_near(tickle.at, 5)) else none
+  run(edit @world, 1)
+  now = @world.ticks
+
+  @still_ticks = if @world.colony.count(:rushing) == 0 { @still_ticks + 1 } else { 0 }
+  if @still_ticks >= 12 { @unpaused_from = now - 11 }
+  if has_several and @still_ticks == 12 { @pauses += 1 }
+  if has_several { expect now - @unpaused_from < 180 }
+
+  if @world.tickle is some(tickle) {
+    if tickle.rested == 0 {
+      @plucks.push(now)
+      if finger_knot is some(knot) { expect @tremor_at(knot).loudness() >= 9000 - 113 }
+    }
+
+    expect now - (@plucks.last() else panic("it wasn't put down")) < 180
+  }
+
+  for place, was in reverse before {
+    if is_leaving(was) { @ids.remove(place) }
+  }
+
+  for place, was in before.filter(insect => not is_leaving(insect)) {
+    insect = copy @world.insects[place]
+    if was.stage == :falling and insect.stage == :struggling { @count_afresh() }
+    if was.stage != :struggling { continue }
+    if insect.thrash == 1 {
+      expect @tremor_at(knot_of(insect)).loudness() >= insect.kind.kick
+      @kicks[@ids[place]].push(now)
+    }
+
+    expect now - (@kicks[@ids[place]].last() else panic("it didn't kick as it stuck")) < 180
+  }
+}
+
+fn Viewer.tremor_at(self, knot: Size) -> Tremor { @world.sheet.vibration.knots[knot].tremor }
+
+// Drops insects of a kind, with some ticks between them, and watches until none struggles.
+fn Viewer.watch_hunt(edit self, kind: Kind, places: [Vec2], apart: Int) {
+  for at in places {
+    @drop(kind, at)
+    @watch(apart)
+  }
+
+  @watch_until_struggling(0)
+}
+
+fn Viewer.expect_all_caught(edit self) {
+  @watch(110)
+  expect @world.colony.larder.caught == @dropped_portions
+}
+
+fn gaps(times: [Int]) -> List<Int> { List.filled_by(times.size - 1, k => times[k + 1] - times[k]) }
+
+test "two moths leave the colony its pauses, and both are caught" {
+  set_time_limit(120s)
+  var viewer = Viewer { world: World(each(1..=3), 1.6) }
+  viewer.watch_hunt(:moth, [vec2(-45, -15), vec2(-15, 15)], 36)
+  viewer.expect_all_caught()
+  expect viewer.pauses > 5
+}
+
+test "three moths that are spread over the sheet are all caught" {
+  set_time_limit(120s)
+  var viewer = Viewer { world: World(each(1..=2), 1.6) }
+  others = each([vec2(-15, 15), vec2(15, -15)], [vec2(0, 15), vec2(45, -15)])
+  viewer.watch_hunt(:moth, [vec2(-45, -15), others[0], others[1]], 36)
+  viewer.expect_all_caught()
+}
+
+test "four flies leave the colony its pauses, and all are caught" {
+  set_time_limit(120s)
+  var viewer = Viewer { world: World(each(1..=3), 1.6) }
+  viewer.watch_hunt(:fly, [vec2(-45, -15), vec2(-15, 15), vec2(15, -15), vec2(45, 15)], 24)
+  viewer.expect_all_caught()
+  expect viewer.pauses > 0
+}
+
+test "eight moths leave the colony its pauses, and each goes on kicking" {
+  set_time_limit(120s)
+  var viewer = Viewer { world: World(each(1..=2), 1.6) }
+  places = List.filled_by(8, k => vec2(F32(k % 4) * 30 - 45, F32(k / 4) * 30 - 15))
+  viewer.watch_hunt(:moth, places, 36)
+
+  // After ten rushes or so, every spider has hold of a moth, and there's nobody left to run.
+  expect viewer.pauses >= 8 and viewer.kicks.all(times => times.size > 10)
+}
+
+test "a held tickle and a dragonfly keep time with each other" {
+  set_time_limit(120s)
+  var viewer = Viewer { world: World(each(1..=2), 1.6) }
+  viewer.put_finger_down(vec2(5, -28))
+  viewer.drop(:dragonfly, vec2(-45, -15))
+  viewer.watch(24 + 1200)
+  expect viewer.struggling() == 1 and viewer.pauses >= 9
+  expect viewer.plucks.size == 10 and viewer.plucks[1..] == viewer.kicks[0][1..]
+}
+
+test "two halves of a cut sheet pause at once, and the insect that's left goes back to its own time" {
+  set_time_limit(120s)
+  var viewer = Viewer { world: World(each(1..=2), 1.6) }
+  viewer.world.cut(vec2(0, -60), vec2(0, 60))
+  viewer.drop(:fly, vec2(-30, 0))
+  viewer.watch(36)
+  viewer.drop(:dragonfly, vec2(30, 0))
+  viewer.watch(24)
+  viewer.watch_until_struggling(1)
+  expect viewer.world.insects[0].stage == :wrapped and viewer.pauses > 0
+
+  shared = viewer.kicks[1].size
+  viewer.watch(700)
+  rests = gaps(viewer.kicks[1][shared - 1..])
+  expect rests.size >= 5 and rests.all(rest => 120 <= rest <= 136) and Set.of(rests).size > 1
+}
+
+test "a lone moth keeps its own time, and everybody holds still between its rushes" {
+  var viewer = Viewer { world: World(1, 1.6) }
+  viewer.drop(:moth, vec2(0, 0))
+  viewer.watch(25)
+  for kicks in 1..=5 {
+    var said = Set<Text>()
+    while viewer.kicks[0].size == kicks {
+      viewer.watch_tick()
+      said.add(Census.of(viewer.world).phase().words)
+    }
+
+    expect said.has("Rush!") and said.has("Everybody holds still")
+  }
+
+  rests = gaps(viewer.kicks[0])
+  expect rests.all(rest => 74 <= rest <= 90) and Set.of(rests).size > 1
+}
