@@ -181,3 +181,82 @@ test "a lone moth keeps its own time, and everybody holds still between its rush
   rests = gaps(viewer.kicks[0])
   expect rests.all(rest => 74 <= rest <= 90) and Set.of(rests).size > 1
 }
+
+// Brings in an insect of a kind, or else a finger.
+fn Viewer.add_source(edit self, kind: Kind?, at: Vec2) {
+  if kind is some(insect) { @drop(insect, at) } else { @put_finger_down(at) }
+}
+
+// The fewer spiders there are, the less their footsteps mask, and the longer a rush can last.
+fn tiny_world(seed: Int) -> World { World(seed, 1.6, area: 1500) }
+
+test "a newcomer spoils no pause and keeps nobody waiting, whenever it comes" {
+  set_time_limit(240s)
+  first: Kind? = each(some(Kind.moth), some(Kind.dragonfly), none)
+  second: Kind? = each(some(Kind.fly), some(Kind.dragonfly), none)
+  var settled = Viewer { world: tiny_world(1) }
+  settled.add_source(first, vec2(-16, 0))
+  settled.watch(24)
+  for _ in 0..70 {
+    var viewer = copy settled
+    viewer.add_source(second, vec2(16, 0))
+    viewer.watch(24 + 200)
+    settled.watch(2)
+  }
+
+  expect settled.world.sheet.gaps.is_empty()
+}
+
+test "a finger that keeps tapping neither silences the insects nor hurries them" {
+  var viewer = Viewer { world: tiny_world(1) }
+  viewer.drop(:dragonfly, vec2(-16, 0))
+  viewer.drop(:dragonfly, vec2(16, 0))
+  viewer.watch(25)
+  apart = each(1, 20, 45, 60)
+  for _ in 0..900 / apart {
+    viewer.put_finger_down(vec2(0, 8))
+    viewer.watch(apart)
+  }
+
+  for times in viewer.kicks {
+    expect times.size >= 6 and gaps(times).all(rest => rest >= 104)
+  }
+}
+
+test "a finger that's left alone goes back to its own time" {
+  var viewer = Viewer { world: tiny_world(1) }
+  viewer.put_finger_down(vec2(-16, 0))
+  viewer.drop(:dragonfly, vec2(16, 0))
+  viewer.watch(300)
+  spot = viewer.world.sheet.drape.spots[knot_of(viewer.world.insects[0])]
+  viewer.world.cut(spot, spot)
+  viewer.watch(340)
+  expect viewer.struggling() == 0 and gaps(viewer.plucks) == [152, 128, 80, 80, 80, 80]
+}
+
+type Move = drop(Kind, i8, i8) | press(i8, i8) | drag(i8, i8) | lift | cut(i8, i8, i8, i8)
+
+// Some of these places are off the silk.
+fn spot(x: i8, y: i8) -> Vec2 { vec2(F32(x) / 4, F32(y) / 6) }
+
+test "the colony pauses and each source kicks in time, whatever the viewer does" (
+  seed: u8,
+  moves: List<(Move, u8)>,
+) {
+  set_time_limit(240s)
+  var viewer = Viewer { world: tiny_world(seed) }
+  viewer.drop(:moth, vec2(0, 0))
+  for (move, ticks) in moves.first_items(12) {
+    match move {
+      :drop(kind, x, y) => viewer.drop(kind, spot(x, y))
+      :press(x, y) => viewer.put_finger_down(spot(x, y))
+      :drag(x, y) => if viewer.world.tickle is not none { viewer.world.tickle_at(spot(x, y)) }
+      :lift => viewer.world.stop_tickling()
+      :cut(x, y, to_x, to_y) => viewer.world.cut(spot(x, y), spot(to_x, to_y))
+    }
+
+    viewer.watch(ticks)
+  }
+
+  viewer.watch(400)
+}

@@ -1,0 +1,24 @@
+// The ticks until the sources kick together, if hunters run in the first `running` of them.
+fn beat_length(take sources: List<Source>, running: Int) -> Int {
+  var beat = Beat(), ticks = 1
+  while beat.cue(sources) == :hold_back {
+    beat.count_tick(:hold_back, ticks <= running)
+    for edit source in sources { source.rested += 1 }
+    ticks += 1
+  }
+
+  ticks
+}
+
+fn fresh(pace: Size) -> Source { Source { rested: 0, pace } }
+
+test "sources go at the pace of the slowest, unless the colony has yet to pause" {
+  expect beat_length([fresh(66), fresh(82)], 40) == 82
+  expect beat_length([fresh(66), fresh(82)], 80) == 93
+}
+
+test "a source that can't wait for a pause kicks while there's still time for one" {
+  expect beat_length([fresh(128), Source { rested: 52, pace: 128 }], 115) == 128
+  expect beat_length([fresh(128), Source { rested: 53, pace: 128 }], 115) == 52
+  expect beat_length([fresh(128), Source { rested: 100, pace: 128 }], 115) == 28
+}
