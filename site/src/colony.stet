@@ -111,6 +111,15 @@ pub fn Colony.step(edit self, edit sheet: Sheet, edit rng: Rng) {
 
   claim sheet.web.is_tied_like(old sheet.web) and if old @is_on(sheet.web) { @is_on(sheet.web) }
 
+  // With nothing to feel, nobody runs. Footsteps make no pulse last longer.
+  claim every ticks: Int {
+    if (old sheet).vibration.dies_within(ticks) { sheet.vibration.dies_within(ticks) }
+  }
+
+  claim if (old sheet).vibration.dies_within(0) {
+    every spider in @spiders { spider.mood != :rushing }
+  }
+
   // Nobody is fed by this, and nobody digests more than a portion.
   claim @larder.caught == old @larder.caught
   claim every id, belly in old @larder.bellies { belly - 1 <= @larder.bellies[id] <= belly }

@@ -4,7 +4,7 @@ import random { Rng }
 import shading { Vec2 }
 import ./colony { Colony }
 import ./grip { Grip }
-import ./rules/beat { Cue, Source }
+import ./rules/beat { Cue, Source, longest_pulse }
 import ./rules/silk { KnotId }
 import ./rules/vibration { Loudness }
 import ./sheet { Sheet }
@@ -47,6 +47,8 @@ pub type Insect {
   own_rest: Size = 0,
   twist: F32 = 0,
 }
+  claim @own_rest <= @kind.kick_ticks + 8
+  claim if @stage == :falling or (@stage == :struggling and @ticks == 0) { @rested == 0 }
 
 pub fn Insect.new(kind: Kind, at: Vec2, edit rng: Rng) -> Insect {
   portions = kind.portions * (85 + rng.below(31)) / 100
@@ -75,7 +77,11 @@ pub fn Insect.is_newcomer(self) -> Bool { @stage == :struggling and @ticks == 0 
 
 pub fn Insect.source(self) -> Source { Source { rested: @rested, pace: @kind.kick_ticks } }
 
-fn Insect.begin(edit self, stage: Stage) { (@stage, @ticks) = (stage, 0) }
+fn Insect.begin(edit self, stage: Stage) {
+  proved require stage is not :falling | :struggling or @stage == :falling
+
+  (@stage, @ticks) = (stage, 0)
+}
 
 // Whether its holders really are holding, and there are as many as its stage calls for.
 pub spec fn Insect.is_in_step_with(self, colony: Colony) -> Bool {
@@ -101,6 +107,10 @@ spec fn can_become(from: Stage, to: Stage) -> Bool {
   }
 }
 
+pub spec fn Insect.kicks_on(self, cue: Cue) -> Bool {
+  @is_newcomer() or cue.calls_on(@rested, @rested + 1 >= @own_rest)
+}
+
 pub fn Insect.step(edit self, cue: Cue, edit sheet: Sheet, edit colony: Colony, edit rng: Rng) {
   proved require @is_in_step_with(colony)
   claim @is_in_step_with(colony) and @grip.accounts_for(old @grip, colony, old colony)
@@ -112,6 +122,21 @@ pub fn Insect.step(edit self, cue: Cue, edit sheet: Sheet, edit colony: Colony, 
   claim old @stage == :falling or @knot == old @knot
   claim every knot, was in old sheet.vibration.knots {
     sheet.vibration.knots.get(knot) == was or (knot == @knot and old @stage == :struggling)
+  }
+
+  // It kicks as soon as it has stuck, and then on cue. A kick is at full strength, and is seen.
+  claim @is_newcomer() == (old @stage == :falling and @stage == :struggling)
+  claim if old @stage == :struggling and (old self).kicks_on(cue) {
+    @rested == 0
+      and @thrash == 1
+      and (sheet.vibration.knots.get(@knot)?.tremor.loudness() else 0) >= @kind.kick
+  } else {
+    sheet.vibration == old sheet.vibration
+      and @rested == old @rested + Int(old @stage == :struggling)
+  }
+
+  claim if (old sheet).vibration.dies_within(longest_pulse) {
+    sheet.vibration.dies_within(longest_pulse)
   }
 
   // Only those that whole silk joins to it count toward the catch, which nobody then joins or
@@ -139,12 +164,14 @@ pub fn Insect.step(edit self, cue: Cue, edit sheet: Sheet, edit colony: Colony, 
 }
 
 fn Insect.land(edit self, sheet: Sheet) {
+  proved require @stage == :falling
+
   @knot = sheet.knot_near(@at, sticking_reach) else return @begin(:fleeing)
   @begin(:struggling)
 }
 
 fn Insect.struggle(edit self, cue: Cue, edit sheet: Sheet, edit colony: Colony, edit rng: Rng) {
-  proved require @stage == :struggling and @grip.is_held_in(colony)
+  proved require @stage == :struggling and @ticks > 0 and @grip.is_held_in(colony)
 
   @at = @at.mix(sheet.drape.spots[@knot], 0.3)
   @angle += @twist * @thrash

@@ -3,7 +3,7 @@ import random { Rng }
 import shading { Vec2, sqrt, vec2 }
 import ./colony { Colony }
 import ./insect { Insect, Kind }
-import ./rules/beat { Beat, Cue, Source }
+import ./rules/beat { Beat, Cue, Source, longest_pulse }
 import ./rules/larder { Larder }
 import ./sheet { Sheet }
 import ./weaving { between }
@@ -28,6 +28,8 @@ const blade_radius: F32 = 0.7
 // A finger that's plucking the silk, and the ticks since it last did.
 pub data Tickle { at: Vec2, rested: Size = 0 }
 
+fn Tickle.source(self) -> Source { Source { rested: @rested, pace: tickle_ticks } }
+
 pub type World {
   pub readonly sheet: Sheet,
   pub readonly colony: Colony,
@@ -42,6 +44,30 @@ pub type World {
   claim is_every_hold_counted(@insects, @colony)
   claim @colony.is_on(@sheet.web)
   claim @insects.count(insect => insect.stage == :struggling) <= 8
+  // No source goes three seconds without a kick, and with several, nor does the colony without a
+  // pause.
+  claim every_source(@insects, @tickle, source => source.rested < 180)
+  claim if count_sources(@insects, @tickle) >= 2 { @beat.unpaused.ticks < 180 }
+  // That's because each beat's pulses die away in time, and nobody starts another meanwhile.
+  claim @sheet.vibration.dies_within(longest_pulse)
+  claim every insect in @insects {
+    if insect.is_newcomer() { @beat.ticks == 0 }
+  }
+  claim if count_sources(@insects, @tickle) >= 2 {
+    @beat.is_on_course()
+      and @sheet.vibration.dies_within(@beat.ringing())
+      and every_source(@insects, @tickle, source => @beat.has_time_for(source))
+  }
+
+spec fn count_sources(insects: [Insect], tickle: Tickle?) -> Int {
+  count_struggling(insects) + Int(tickle is not none)
+}
+
+spec fn every_source(insects: [Insect], tickle: Tickle?, holds: fn(Source) -> Bool) -> Bool {
+  (tickle is not some(finger) or holds(finger.source())) and every insect in insects {
+    if insect.stage == :struggling { holds(insect.source()) }
+  }
+}
 
 // A spider that's holding is in just one insect's grip, and any other spider is in none.
 spec fn is_every_hold_counted(insects: [Insect], colony: Colony) -> Bool {
@@ -70,29 +96,45 @@ pub fn World.mid_hunt(seed: Int, aspect: F32) -> World {
 pub fn World.drop(edit self, kind: Kind, at: Vec2) {
   // An insect that's still in the air disturbs nothing.
   claim identical(@sheet, old @sheet) and identical(@colony, old @colony)
+  claim identical(@beat, old @beat)
   claim @insects.size == old @insects.size + 1
   claim identical(@insects[..old @insects.size], old @insects[..])
 
   @insects.push(Insect(kind, at, edit @rng))
 }
 
-pub fn World.cut(edit self, from: Vec2, to: Vec2) { @sheet.cut(from, to, blade_radius) }
+pub fn World.cut(edit self, from: Vec2, to: Vec2) {
+  claim identical(self, World { ..old self, sheet: @sheet })
+
+  @sheet.cut(from, to, blade_radius)
+}
 
 // Starts to tickle the silk at a place, or moves the finger that's already doing so.
 pub fn World.tickle_at(edit self, at: Vec2) {
+  // A finger plucks as it's put down. Moving it doesn't start the three seconds afresh.
+  claim if old @tickle is some(finger) {
+    identical(self, World { ..old self, tickle: Tickle { ..finger, at } })
+  } else {
+    pluck called
+  }
+
   is_new = @tickle is none
   @tickle = Tickle { at, rested: @tickle?.rested else 0 }
   if is_new {
-    @pluck(at)
+    pluck(at, edit @sheet, edit @rng)
     @beat = Beat()
   }
 }
 
-pub fn World.stop_tickling(edit self) { @tickle = none }
+pub fn World.stop_tickling(edit self) {
+  claim identical(self, World { ..old self, tickle: none })
 
-fn World.pluck(edit self, at: Vec2) {
-  if @sheet.knot_near(at, finger_reach) is some(knot) {
-    @sheet.pluck(knot, tickle_strength, F32(@rng.below(7)))
+  @tickle = none
+}
+
+fn pluck(at: Vec2, edit sheet: Sheet, edit rng: Rng) {
+  if sheet.knot_near(at, finger_reach) is some(knot) {
+    sheet.pluck(knot, tickle_strength, F32(rng.below(7)))
   }
 }
 
@@ -114,24 +156,83 @@ pub fn World.step(edit self) {
 
   claim is_fed_only_by(old @insects, @colony.larder, old @colony.larder)
 
+  // The three seconds count afresh only if an insect has just stuck. Otherwise this tick counts.
+  claim any insect in @insects { insect.is_newcomer() }
+    or @beat.follows(old @beat, @colony.count(:rushing) > 0)
+
   @ticks += 1
-  cue = @beat.cue(sources_of(@insects, @tickle))
-  @keep_tickling(cue)
   @await_visitor()
+  spec (insects, tickle, last) = (@insects, @tickle, @beat)
+  cue = cue_for(@insects, @tickle, @beat)
+  keep_tickling(edit @tickle, cue, edit @sheet, edit @rng)
+  prove @sheet.vibration.dies_within(longest_pulse)
+  prove if cue == :hold_back { @sheet.vibration.dies_within(@beat.ringing()) }
   @sheet.step()
+  prove @sheet.vibration.dies_within(longest_pulse - 1)
+  prove if cue == :hold_back { @sheet.vibration.dies_within(@beat.ringing() - 1) }
   @colony.step(edit @sheet, edit @rng)
+  prove @sheet.vibration.dies_within(longest_pulse - 1)
+  prove if cue == :hold_back { @sheet.vibration.dies_within(@beat.ringing() - 1) }
+  prove if cue == :hold_back and @beat.ringing() <= 1 { @colony.count(:rushing) == 0 }
   @beat.count_tick(cue, @colony.count(:rushing) > 0)
-  @step_insects(cue)
+  prove if cue != :own_time { @beat.is_on_course() }
+  step_insects(edit @insects, cue, edit @sheet, edit @colony, edit @rng)
+  prove if cue == :hold_back { @sheet.vibration.dies_within(@beat.ringing()) }
+  proof nobody_waits_too_long(cue, last, @beat, insects, @insects, tickle, @tickle)
   if @insects.any(insect => insect.is_newcomer()) { @beat = Beat() }
 }
 
-fn sources_of(insects: [Insect], tickle: Tickle?) -> List<Source> {
-  var sources = insects.filter(insect => insect.stage == :struggling).map(insect => insect.source())
-  if tickle is some(finger) {
-    sources.push(Source { rested: finger.rested, pace: tickle_ticks })
-  }
+fn cue_for(insects: [Insect], tickle: Tickle?, beat: Beat) -> Cue {
+  proved require count_sources(insects, tickle) < 2
+    or (beat.is_on_course() and every_source(insects, tickle, source => beat.has_time_for(source)))
+  claim (result == :own_time) == (count_sources(insects, tickle) < 2)
+  claim result == :own_time
+    or (beat.can_give(result)
+      and every_source(insects, tickle, source => beat.can_give_to(source, result)))
 
-  sources
+  var sources = insects.filter(insect => insect.stage == :struggling).map(insect => insect.source())
+  if tickle is some(finger) { sources.push(finger.source()) }
+  prove every_source(insects, tickle, source => sources.has(source))
+  beat.cue(sources)
+}
+
+// If every source heeds a cue that the beat can give, there's still time for each of them.
+proof fn nobody_waits_too_long(
+  cue: Cue,
+  last: Beat,
+  beat: Beat,
+  were: [Insect],
+  insects: [Insect],
+  was_tickle: Tickle?,
+  tickle: Tickle?,
+) {
+  require have_followed(cue, insects, were) and has_finger_followed(cue, tickle, was_tickle)
+  require (cue == :own_time) == (count_sources(were, was_tickle) < 2)
+  require cue == :own_time
+    or every_source(
+      were,
+      was_tickle,
+      source => last.has_time_for(source) and last.can_give_to(source, cue),
+    )
+  require beat.ticks == if cue == :together { 0 } else { last.ticks + 1 }
+  require cue != :hold_back or last.unpaused.ticks > last.ticks or beat.unpaused.ticks <= beat.ticks
+  claim every_source(insects, tickle, source => source.rested < 180)
+  claim count_sources(insects, tickle) < 2
+    or (any insect in insects { insect.is_newcomer() })
+    or (cue != :own_time and every_source(insects, tickle, source => beat.has_time_for(source)))
+}
+
+spec fn has_finger_followed(cue: Cue, tickle: Tickle?, was: Tickle?) -> Bool {
+  rested = was?.rested else return tickle is none
+  tickle?.rested == if cue.calls_on(rested, rested + 1 >= 80) { 0 } else { rested + 1 }
+}
+
+spec fn have_followed(cue: Cue, insects: [Insect], before: [Insect]) -> Bool {
+  count_settled(insects) <= count_struggling(before) and every insect in insects {
+    if is_settled(insect) {
+      any was in before { has_followed(cue, insect, was) }
+    }
+  }
 }
 
 // Food comes only from insects whose wrapping is done, and goes only to those who hold them.
@@ -144,20 +245,58 @@ spec fn is_fed_only_by(insects: [Insect], larder: Larder, before: Larder) -> Boo
     }
 }
 
-fn World.step_insects(edit self, cue: Cue) {
-  claim is_fed_only_by(old @insects, @colony.larder, old @colony.larder)
-  claim every id, was in old @colony.spiders { @colony.spiders.get(id)?.place == was.place }
+fn step_insects(
+  edit insects: List<Insect>,
+  cue: Cue,
+  edit sheet: Sheet,
+  edit colony: Colony,
+  edit rng: Rng,
+) {
+  proved require is_every_hold_counted(insects, colony)
+  proved require every insect in insects { insect.is_in_step_with(colony) }
+  proved require sheet.vibration.dies_within(longest_pulse)
+  claim are_grips_sound(insects, colony) and count_struggling(insects) <= 8
+  claim is_fed_only_by(old insects, colony.larder, old colony.larder)
+  claim every id, was in old colony.spiders { colony.spiders.get(id)?.place == was.place }
+  claim if old colony.count(:rushing) == 0 { colony.count(:rushing) == 0 }
+  claim sheet.web.is_tied_like(old sheet.web) and sheet.vibration.dies_within(longest_pulse)
+  claim sheet.vibration == old sheet.vibration
+    or any was in old insects { was.stage == :struggling and was.kicks_on(cue) }
+  claim have_followed(cue, insects, old insects)
 
-  for done, edit insect in @insects {
-    invariant is_fed_only_by((old @insects)[..done], @colony.larder, old @colony.larder)
-    invariant is_every_hold_counted(@insects, @colony)
-    invariant every other in @insects { other.is_in_step_with(@colony) }
+  for done, edit insect in insects {
+    invariant is_fed_only_by((old insects)[..done], colony.larder, old colony.larder)
+    invariant is_every_hold_counted(insects, colony)
+    invariant every other in insects { other.is_in_step_with(colony) }
+    invariant sets_nobody_running(colony, old colony)
+    invariant count_settled(insects[..done]) <= count_struggling((old insects)[..done])
+    invariant every place in 0..done { has_followed(cue, insects[place], (old insects)[place]) }
 
-    insect.step(cue, edit @sheet, edit @colony, edit @rng)
+    insect.step(cue, edit sheet, edit colony, edit rng)
   }
 
-  make_room(edit @insects, edit @sheet, edit @colony)
-  @insects.retain(insect => not insect.is_gone())
+  make_room(edit insects, edit sheet, edit colony)
+  insects.retain(insect => not insect.is_gone())
+}
+
+spec fn sets_nobody_running(colony: Colony, before: Colony) -> Bool {
+  every id, spider in colony.spiders {
+    if spider.mood == :rushing { before.spiders.get(id)?.mood == :rushing }
+  }
+}
+
+// Whether it's struggling, and has been since before this tick.
+spec fn is_settled(insect: Insect) -> Bool {
+  insect.stage == :struggling and not insect.is_newcomer()
+}
+
+spec fn count_settled(insects: [Insect]) -> Int { insects.count(insect => is_settled(insect)) }
+
+spec fn has_followed(cue: Cue, insect: Insect, was: Insect) -> Bool {
+  rested = if was.kicks_on(cue) { 0 } else { was.source().rested + 1 }
+  if is_settled(insect) {
+    was.stage == :struggling and insect.source().rested == rested
+  }
 }
 
 // If more have landed than the sheet can hold, those that have been there longest tear free.
@@ -165,6 +304,12 @@ fn make_room(edit insects: [Insect], edit sheet: Sheet, edit colony: Colony) {
   proved require are_grips_sound(insects, colony)
   claim are_grips_sound(insects, colony)
   claim count_struggling(insects) == min(old count_struggling(insects), 8)
+  claim count_settled(insects) <= old count_settled(insects)
+  claim every place, was in old insects {
+    identical(insects[place], was) or insects[place].stage == :fleeing
+  }
+
+  claim sets_nobody_running(colony, old colony)
 
   var surplus = count_struggling(insects) - most_struggling
   for done, edit insect in insects {
@@ -190,13 +335,24 @@ fn count_struggling(insects: [Insect]) -> Int {
   insects.count(insect => insect.stage == :struggling)
 }
 
-fn World.keep_tickling(edit self, cue: Cue) {
-  claim identical(@colony, old @colony) and identical(@insects, old @insects)
+fn keep_tickling(edit tickle: Tickle?, cue: Cue, edit sheet: Sheet, edit rng: Rng) {
+  claim has_finger_followed(cue, tickle, old tickle)
+  claim if cue == :hold_back { identical(sheet, old sheet) }
+  claim sheet.web == old sheet.web
 
-  Tickle { at, rested } = @tickle else return
+  // Only a pluck ends a finger's rest.
+  claim if old tickle is some(finger) {
+    tickle?.rested == if pluck called { 0 } else { finger.rested + 1 }
+  }
+
+  claim if (old sheet).vibration.dies_within(longest_pulse) {
+    sheet.vibration.dies_within(longest_pulse)
+  }
+
+  Tickle { at, rested } = tickle else return
   is_time = cue.calls_on(rested, rested + 1 >= tickle_ticks)
-  @tickle = Tickle { at, rested: if is_time { 0 } else { rested + 1 } }
-  if is_time { @pluck(at) }
+  tickle = Tickle { at, rested: if is_time { 0 } else { rested + 1 } }
+  if is_time { pluck(at, edit sheet, edit rng) }
 }
 
 fn World.await_visitor(edit self) {

@@ -13,8 +13,11 @@ const longest_beat = 128
 // A source that has rested for no longer than this when a beat starts can wait for its end.
 const leeway = longest_wait - longest_beat
 
+// No pulse lasts for longer than this.
+pub const longest_pulse = 115
+
 // `rested` counts the ticks since its last kick, and `pace` is the usual time between them.
-pub data Source { rested: Size, pace: Size }
+pub data Source { rested: Size, pace: Size } where pace <= longest_beat
 
 // What the sources are to do in one tick.
 pub type Cue = own_time | hold_back | together
@@ -29,12 +32,58 @@ pub fn Cue.calls_on(self, rested: Size, is_due: Bool) -> Bool {
 }
 
 // A beat starts when the sources kick together, or when a new one arrives. `ticks` counts from
-// then, and no hunter has run in the last `still_ticks` of them.
-pub type Beat { ticks: Size = 0, still_ticks: Size = 0 }
+// then, and no hunter has run in the last `still_ticks` of them. `unpaused` is the longest stretch
+// up to now that has no whole pause in it, and no arrival.
+pub type Beat {
+  pub readonly ticks: Size = 0,
+  pub readonly still_ticks: Size = 0,
+  pub readonly unpaused: ProofOnly<Stretch> = proof_only(Stretch { ticks: 0 }),
+}
+
+pub spec data Stretch { ticks: Int }
+
+// Whether a tick has been counted truly, given whether any hunter ran in it.
+pub spec fn Beat.follows(self, before: Beat, is_anyone_running: Bool) -> Bool {
+  (@still_ticks == 0 or (@still_ticks == before.still_ticks + 1 and not is_anyone_running))
+    and @unpaused.ticks == if @still_ticks >= 12 { 11 } else { before.unpaused.ticks + 1 }
+}
+
+// The ticks that the pulses which started this beat may still take to die away. An insect's first
+// comes a tick after it sticks.
+pub spec fn Beat.ringing(self) -> Int { longest_pulse + 1 - @ticks }
+
+// Whether the beat will end in a pause, and soon enough.
+pub spec fn Beat.is_on_course(self) -> Bool {
+  @ticks < longest_beat
+    and -@ringing() < @still_ticks <= @ticks
+    and @unpaused.ticks <= if @still_ticks >= pause_ticks { 11 } else { @ticks + leeway }
+}
+
+// Whether a source can wait for the end of the beat, or else there's still time to start another.
+pub spec fn Beat.has_time_for(self, source: Source) -> Bool {
+  source.rested <= @ticks + leeway or (@ticks < leeway and @unpaused.ticks <= @ticks)
+}
+
+// Whether a beat that's on course would stay so with this cue.
+pub spec fn Beat.can_give(self, cue: Cue) -> Bool {
+  if cue == :together { @unpaused.ticks < leeway } else { @ticks + 1 < longest_beat }
+}
+
+// Whether there would still be time for a source after this cue.
+pub spec fn Beat.can_give_to(self, source: Source, cue: Cue) -> Bool {
+  cue == :together
+    or (source.rested + 1 < longest_wait
+      and (source.rested <= @ticks + leeway or @ticks + 1 < leeway))
+}
 
 pub fn Beat.new() -> Beat { Beat {} }
 
 pub fn Beat.cue(self, sources: [Source]) -> Cue {
+  claim (result == :own_time) == (sources.size < 2)
+  claim if sources.size >= 2 and @is_on_course() and every it in sources { @has_time_for(it) } {
+    @can_give(result) and every source in sources { @can_give_to(source, result) }
+  }
+
   if sources.size < 2 { return :own_time }
   pace = sources.map(source => source.pace).max() else panic("there are sources")
   rested = sources.map(source => source.rested).max() else panic("there are sources")
@@ -51,10 +100,17 @@ pub fn Beat.cue(self, sources: [Source]) -> Cue {
 }
 
 pub fn Beat.count_tick(edit self, cue: Cue, is_anyone_running: Bool) {
+  claim @follows(old self, is_anyone_running)
+  claim @ticks == if cue == :together { 0 } else { old @ticks + 1 }
+  claim cue == :together or is_anyone_running or @still_ticks == old @still_ticks + 1
+
   if cue == :together {
     (@ticks, @still_ticks) = (0, 0)
   } else {
     @ticks += 1
     @still_ticks = if is_anyone_running { 0 } else { @still_ticks + 1 }
   }
+
+  @unpaused =
+    proof_only(Stretch { ticks: if @still_ticks >= 12 { 11 } else { @unpaused.ticks + 1 } })
 }

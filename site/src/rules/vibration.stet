@@ -20,7 +20,7 @@ pub fn Tremor.loudness(self) -> Loudness {
 }
 
 fn Tremor.a_tick_later(self) -> Tremor {
-  claim result.loudness() < @loudness() or result == Tremor {}
+  claim result.loudness() <= @loudness() - 113 or result == Tremor {}
   claim if @loudness() > tremor_speed {
     result.strength == @strength and result.lead == @lead + tremor_speed
   }
@@ -56,6 +56,16 @@ pub fn Vibration.new(web: Web) -> Vibration {
   claim result.knots.size == web.knot_count() and every motion in result.knots { is_still(motion) }
 
   Vibration { knots: List.filled(web.knot_count(), Motion {}) }
+}
+
+// Whether no tremor will be left after this many ticks, unless another pulse is started.
+pub spec fn Vibration.dies_within(self, ticks: Int) -> Bool {
+  every motion in @knots { motion.tremor.dies_within(ticks) }
+}
+
+// It loses at least 113 in each tick, and is gone in the next once it's down to 170.
+pub spec fn Tremor.dies_within(self, ticks: Int) -> Bool {
+  @loudness() <= if ticks > 0 { 170 + 113 * (ticks - 1) } else { 0 }
 }
 
 // Starts a pulse, unless the knot is already shaking harder than that.
@@ -125,6 +135,11 @@ pub fn Vibration.spread(self, web: Web) -> Vibration {
     loudness == 0 or loudness < motion.tremor.loudness() or any link in web.links[knot] {
       web.is_whole(link) and loudness < @knots[link.to].tremor.loudness()
     }
+  }
+
+  // Every pulse dies away, on any web.
+  claim every ticks: Int {
+    if @dies_within(ticks) { result.dies_within(ticks - 1) }
   }
 
   // A still knot stays still, unless a whole strand joins it to one that's moving.
