@@ -199,6 +199,28 @@ test "the panel's phrase is true of the very tick that's on the screen" {
   expect said.size == 4
 }
 
+test "with a second moth and a held tickle, the panel still shows a pause in every three seconds" {
+  set_time_limit(480s)
+  tab = open_page()
+  tab.set_frame_rate(20)
+  press_with(tab, "Moth", 160.0, 150.0)
+  tab.pointer_up()
+  wait(700ms)
+  press_with(tab, "Tickle", 480.0, 260.0)
+
+  // A pause covers at least four frames in a row.
+  var is_rushing_now = List<Bool>()
+  for _ in 0..180 {
+    wait(50ms)
+    is_rushing_now.push(tab.is_visible("Rush!"))
+  }
+
+  for start in 0..=120 {
+    spells = is_rushing_now[start..start + 60].chunks_by(it => it)
+    expect spells.any(spell => spell[0]) and spells.any(spell => not spell[0] and spell.size >= 4)
+  }
+}
+
 test "on a phone, each of the panel's phrases takes the same one line" {
   set_time_limit(480s)
   tab = open_page()

@@ -165,6 +165,8 @@ pub fn World.step(edit self) {
   spec (insects, tickle, last) = (@insects, @tickle, @beat)
   cue = cue_for(@insects, @tickle, @beat)
   keep_tickling(edit @tickle, cue, edit @sheet, edit @rng)
+
+  // While the sources hold back, the pulses come a tick nearer to dying away. Then nobody runs.
   prove @sheet.vibration.dies_within(longest_pulse)
   prove if cue == :hold_back { @sheet.vibration.dies_within(@beat.ringing()) }
   @sheet.step()
@@ -174,6 +176,7 @@ pub fn World.step(edit self) {
   prove @sheet.vibration.dies_within(longest_pulse - 1)
   prove if cue == :hold_back { @sheet.vibration.dies_within(@beat.ringing() - 1) }
   prove if cue == :hold_back and @beat.ringing() <= 1 { @colony.count(:rushing) == 0 }
+
   @beat.count_tick(cue, @colony.count(:rushing) > 0)
   prove if cue != :own_time { @beat.is_on_course() }
   step_insects(edit @insects, cue, edit @sheet, edit @colony, edit @rng)
