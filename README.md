@@ -71,17 +71,23 @@ That a hunt ever ends in a catch, and when an insect gets away, are only tested.
 
 **The colony pauses together, however many insects there are.** A *pause* is a fifth of a second in
 which no hunter runs, anywhere on the sheet. A *source* is a struggling insect or a held tickle.
+Several sources keep time with each other, and the spiders don't. A hunter still stops only by what
+it feels: footsteps, or nothing at all. It's proved that:
 - While there are two or more sources, three seconds never go by without a pause. They count afresh
-  whenever an insect sticks or a finger is put down, each of which shakes the silk at once.
-- To that end several sources keep time with each other. Each still kicks or plucks at least once
-  in three seconds, as hard as ever. A lone source keeps its own time, as does one that's left alone.
-- The spiders keep no time. They stop for their own footsteps, or for having nothing left to feel.
-- Keeping time mustn't starve the colony of two or three moths, or four flies. Eight moths may split
-  it, and get away.
+  only when an insect sticks or a finger is put down.
+- Each source kicks or plucks as soon as it arrives, and then at least once in every three seconds.
+  An insect's kick is always at full strength, and sets it thrashing.
+
+It's only tested that a finger's pluck reaches the silk, and that a lone source keeps its own time,
+as does one that's left alone. That keeping time doesn't starve the colony is only tested too: two
+or three moths that are spread over the sheet are caught, and so are four flies. One of three moths
+can still get away, mostly from near the rim, though less often than when each kept its own time.
+Eight may split the colony, and all escape.
 
 **The panel says only what's true.** It says "Rush!" while any hunter runs. If none does and some
 listen, it says "Everybody holds still", or "The hunters hold still" if more than 20 spiders stroll.
-Otherwise it says "All is calm".
+Otherwise it says "All is calm". That choice is proved, and that the page keeps up with it from tick
+to tick is only tested.
 
 **Where the proofs stop.** They cover the world's state, for calls that return. About a hundred
 indexes, sums and preconditions are checked at run time instead, and would panic if they failed.
@@ -92,6 +98,7 @@ only tested.
 **Whole ticks are tested too.** site/src/referee.tests works the rules out again from the list of
 strands, and sets every knot, spider, grip and belly beside them on each tick. It watches scripted
 games with cuts and several insects, one of them on the full sheet, and generated ones.
+site/src/pauses.tests times the pauses and the kicks as a viewer would.
 
 **Also only tested:** that the whole colony falls still between one insect's kicks, that hunters
 close in and go round cuts, escapes, mending and zooming. site/src/app.tests opens the page on a
@@ -102,6 +109,11 @@ insects, portions and cuts. Nothing that's drawn is proved, and it hasn't been r
 
 ## Choices that the brief left open
 
+- Several sources kick together at the pace of the slowest, and hold back for longer only if the
+  colony has yet to pause. They tire as soon as ever, so a moth that shares the sheet with a
+  dragonfly gets fewer kicks in, and more often gets away.
+- When a newcomer kicks, a source that couldn't wait for the next pause may kick early, once.
+- A finger that's held off the silk still counts as a source.
 - A hunter goes round a crowd only by a clue that it can feel over the footsteps, or else waits.
 - A cut makes a holder let go only if it leaves no way round to the insect of about 19 cm or less.
 - A cut neither frees an insect that's being wrapped nor changes who shares it.
@@ -114,8 +126,9 @@ insects, portions and cuts. Nothing that's drawn is proved, and it hasn't been r
 
 ## The code
 
-Start with site/src/world.stet, which steps the sheet, the colony and the insects on the CPU. The
-shaders are in site/src/look, and scene.stet there draws them in order. There are no images.
+Start with site/src/world.stet, which steps the sheet, the colony and the insects on the CPU.
+site/src/rules/beat.stet tells several sources when to kick. The shaders are in site/src/look, and
+scene.stet there draws them in order. There are no images.
 
 The page uses Stet's look, icons, tooltips, shortcuts and extra/gestures. It leaves extra/zoomable,
 which enlarges an element where this has to move a camera and keep drags for its tools. It leaves
