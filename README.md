@@ -12,7 +12,13 @@ each other, but the spiders don't, and nobody keeps time for them.
 - **Tickle** the silk, by holding a finger on it, and lead the crowd about.
 - **Cut** strands, and the light and the hunters have to go round. Idle spiders begin to mend a cut
   after twenty seconds, and have to start over if you cut it again.
-- **Look closer** with the wheel, a pinch, or `+`, `-`, `0` and the arrows. `1` to `5` choose a
+- **Follow** the nearest spider within 5 cm of a tap, until Escape, "Let go" or a new web. The view
+  glides after it, unless a tool is pressed or you've panned away. The whole strands that it touches
+  are outlined, with an arrow on each that brings it a clue. A card says what it felt in its latest
+  turn, and why it runs or holds still.
+- **Slow, Freeze and Step** are on that card. They run the whole world at a tenth of its speed, stop
+  it, and move it on one tick. The view and the tools go on working.
+- **Look closer** with the wheel, a pinch, or `+`, `-`, `0` and the arrows. `1` to `6` choose a
   tool.
 - **With only a keyboard,** Tab to the picture. `W`, `A`, `S` and `D` then move a ring, and Space
   presses there as a pointer would.
@@ -89,6 +95,11 @@ listen, it says "Everybody holds still", or "The hunters hold still" if more tha
 Otherwise it says "All is calm". That choice is proved, and that the page keeps up with it from tick
 to tick is only tested.
 
+**Watching changes nothing.** The same drops, tickles and cuts at the same ticks give the same
+world, whoever is followed and at whatever speed.
+
+**The card and the arrows show what that spider really felt, and the real reason for what it did.**
+
 **Where the proofs stop.** They cover the world's state, for calls that return. About a hundred
 indexes, sums and preconditions are checked at run time instead, and would panic if they failed.
 It's proved that a gesture cuts only while Cut is held, and drops only while an insect is. That the
@@ -111,7 +122,7 @@ insects, portions and cuts. Nothing that's drawn is proved, and it hasn't been r
 
 - Several sources kick together at the pace of the slowest, and hold back for longer only if the
   colony has yet to pause. They tire as soon as ever, so a moth that shares the sheet with a
-  dragonfly gets fewer kicks in, and more often gets away.
+  dragonfly gets fewer kicks in, and more often gets away. The owner wants that left as it is.
 - When a newcomer kicks, a source that couldn't wait for the next pause may kick early, once.
 - A finger that's held off the silk still counts as a source.
 - A hunter goes round a crowd only by a clue that it can feel over the footsteps, or else waits.
