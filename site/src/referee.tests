@@ -147,11 +147,6 @@ fn Referee.check_spiders(
   for id, start in starts {
     (was, now) = (before.colony.spiders[id], after.colony.spiders[id])
     if start != was.place { @scrambles += 1 }
-    if was.mood == :holding {
-      expect now.place == start and now.mood is :holding | :resting
-      continue
-    }
-
     is_at_knot = start.along == start.link.length
     ways: List<Place> = if is_at_knot {
       links[start.link.to].map(link => Place { link, along: 0 })
@@ -160,6 +155,12 @@ fn Referee.check_spiders(
     }
 
     din = felt[nearer_end(start)].din
+    check_memory(was, now, ways, din, felt)
+    if was.mood == :holding {
+      expect now.place == start and now.mood is :holding | :resting and not now.memory.has_run
+      continue
+    }
+
     loudest = ways.map(way => signal(way.link, felt)).max() else 0
     is_hungry = before.colony.larder.bellies[id] == 0
     is_on_the_trail = is_hungry and loudest > 0
@@ -170,6 +171,7 @@ fn Referee.check_spiders(
     }
 
     if now.mood.is_hunting { expect (now.mood == :rushing) == has_moved }
+    expect now.memory.has_run == (is_on_the_trail and has_moved)
     if now.mood == :strolling or (is_on_the_trail and has_moved) {
       walkers[nearer_end(now.place)] += 1
     }
@@ -197,6 +199,13 @@ fn Referee.check_spiders(
   }
 
   walkers
+}
+
+// A spider remembers just what was on the silk where it stood, before anyone's footsteps landed.
+fn check_memory(was: Spider, now: Spider, ways: [Place], din: Int, felt: [Motion]) {
+  clues = ways.map(way => (way, signal(way.link, felt))).filter(clue => clue.1 > 0)
+  expect now.memory.feeling.clues.map(clue => (clue.way, Int(clue.loudness))) == clues
+  expect now.memory.feeling.din == din and now.memory.was_running == (was.mood == :rushing)
 }
 
 // Each insect that's there at both ends of a tick, as it was and as it is.

@@ -1,7 +1,7 @@
 // One spider, and what it does with each tick.
 import random { Rng }
 import ./conduct { Turn }
-import ./rules/hunting { Stride, Temper }
+import ./rules/hunting { Hindrance, Stride, Temper }
 import ./rules/senses { Feeling, Place }
 import ./rules/silk { KnotId, Web }
 import ./rules/vibration { Loudness }
@@ -22,10 +22,19 @@ pub table Mood | is_hunting: Bool {
   holding      | false
 }
 
+// A spider's latest turn: what it felt, whether it was already running, and whether it then ran.
+// It's kept for the viewer, who may choose any spider while the world is frozen.
+pub data Memory {
+  feeling: Feeling = Feeling { clues: [], din: 0 },
+  was_running: Bool = false,
+  has_run: Bool = false,
+}
+
 // `excitement` is how loud the signal was when it last broke into a run.
 pub type Spider {
   pub readonly place: Place,
   pub readonly mood: Mood = :resting,
+  pub readonly memory: Memory = Memory {},
   temper: Temper,
   home: KnotId,
   alert_ticks: Size = 0,
@@ -40,7 +49,7 @@ pub fn Spider.new(place: Place, edit rng: Rng) -> Spider {
 
 // A hungry spider hunts for as long as it believes that there's prey about. One that has eaten
 // keeps out of it, and only creeps home while the hunters' footsteps cover its own.
-pub fn Spider.act(edit self, feeling: Feeling, is_hungry: Bool, sheet: Sheet, edit rng: Rng) {
+pub fn Spider.act(edit self, take feeling: Feeling, is_hungry: Bool, sheet: Sheet, edit rng: Rng) {
   proved require feeling.is_true_at(@place, sheet.web, sheet.vibration)
   proved require @place.is_at_knot() or sheet.web.is_unbroken(@place.link)
   spec turn = Turn {
@@ -70,7 +79,12 @@ pub fn Spider.act(edit self, feeling: Feeling, is_hungry: Bool, sheet: Sheet, ed
     }
   }
 
-  if @mood == :holding { return }
+  was_running = @mood == :rushing
+  if @mood != :holding { @respond(feeling, is_hungry, sheet, edit rng) }
+  @memory = Memory { feeling, was_running, has_run: @mood == :rushing }
+}
+
+fn Spider.respond(edit self, feeling: Feeling, is_hungry: Bool, sheet: Sheet, edit rng: Rng) {
   @alert_ticks = if feeling.signal() > 0 { patience } else { max(@alert_ticks - 1, 0) }
   if @alert_ticks > 0 and is_hungry {
     @hunt(feeling)
@@ -79,6 +93,11 @@ pub fn Spider.act(edit self, feeling: Feeling, is_hungry: Bool, sheet: Sheet, ed
   } else {
     @potter(sheet, edit rng)
   }
+}
+
+// What kept a listening spider still in its latest turn.
+pub fn Spider.hindrance(self) -> Hindrance {
+  hunting.hindrance(@memory.feeling, @temper.caution, @memory.was_running)
 }
 
 // The din that the spider adds in each tick. A louder signal makes for a heavier tread, so a rush

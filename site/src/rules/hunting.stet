@@ -30,14 +30,27 @@ pub fn rush(feeling: Feeling, temper: Temper, is_running: Bool) -> Place? {
 
   // It does run when a clue is clear and there's room to follow it.
   claim every clue in feeling.clues {
-    is_clear = clue.loudness > feeling.din * if is_running { 1 } else { temper.caution }
-    if is_clear and clue.crowd < elbow_room { result is not none }
+    is_loud = clue.loudness > feeling.din * if is_running { 1 } else { temper.caution }
+    if is_loud and clue.crowd < elbow_room { result is not none }
   }
 
-  needed = if is_running { feeling.din } else { feeling.din * temper.caution }
-  if feeling.signal() <= needed { return none }
+  if not is_clear(feeling, temper.caution, is_running) { return none }
   clue = try best_clue(feeling)
   clue.way.advanced(temper.stride)
+}
+
+fn is_clear(feeling: Feeling, caution: Caution, is_running: Bool) -> Bool {
+  feeling.signal() > if is_running { feeling.din } else { feeling.din * caution }
+}
+
+// What keeps a hunter still. One that's `wary` waits for a signal so many times the footsteps.
+pub type Hindrance = silence | footsteps | crowd | wary(Caution)
+
+// Why `rush` gave none, if it did.
+pub fn hindrance(feeling: Feeling, caution: Caution, is_running: Bool) -> Hindrance {
+  if feeling.signal() == 0 { return :silence }
+  if feeling.signal() <= feeling.din { return :footsteps }
+  if is_clear(feeling, caution, is_running) { :crowd } else { :wary(caution) }
 }
 
 // Whether a clue can be followed, and no other that can be seems louder.

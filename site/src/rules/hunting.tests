@@ -39,3 +39,19 @@ test "a hunter doesn't go round a crowd by a clue that footsteps mask" {
 }
 
 test "silence is no reason to run" { expect heading([], 0, is_running: true) is none }
+
+fn why_still(clues: List<Clue>, is_running: Bool = false) -> Hindrance {
+  expect heading(clues, 300, is_running) is none
+  hindrance(Feeling { clues, din: 300 }, temper.caution, is_running)
+}
+
+test "a hunter is kept still by silence, by footsteps, by its own caution or by a crowd" {
+  expect why_still([]) == :silence
+  expect why_still([clue(1, 300)], is_running: each(false, true)) == :footsteps
+  expect why_still([clue(1, each(301, 900), crowd: each(0, elbow_room))]) == :wary(3)
+  expect why_still([clue(1, 901, crowd: elbow_room), clue(2, 300)]) == :crowd
+}
+
+test "a running hunter has no caution to overcome, so only a crowd stops it short" {
+  expect why_still([clue(1, 301, crowd: elbow_room)], is_running: true) == :crowd
+}
