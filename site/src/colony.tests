@@ -3,6 +3,12 @@ import ./rules/silk { KnotId }
 import ./sheet { sheet_of }
 import ./world { World, run, small_world }
 
+pub fn colony_of(spiders: List<Spider>, sheet: Sheet) -> Colony {
+  var rng = random.new(1)
+  poses = spiders.map(spider => Pose(spider, sheet, edit rng))
+  Colony { spiders, poses, larder: Larder(spiders.size) }
+}
+
 fn count_within(world: World, at: Vec2, radius: F32) -> Int {
   world.colony.spiders.count(spider => (world.sheet.spot_of(spider.place) - at).length() < radius)
 }
@@ -117,9 +123,7 @@ fn choice_behind(from: KnotId, to: KnotId, along: Size) -> KnotId {
   link = sheet.web.links[from].first_where(link => link.to == to) else panic("no such strand")
   last = sheet.web.links[3][0].reversed()
   places = List.filled(4, Place { link, along }) + [Place { link: last, along: last.length }]
-  spiders = places.map(place => Spider(place, edit rng))
-  poses = spiders.map(spider => Pose(spider, sheet, edit rng))
-  var colony = Colony { spiders, poses, larder: Larder(5) }
+  var colony = colony_of(places.map(place => Spider(place, edit rng)), sheet)
   colony.step(edit sheet, edit rng)
   expect colony.count(:rushing) == 5
   colony.spiders[4].place.link.to

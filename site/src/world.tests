@@ -1,6 +1,13 @@
 // A quarter of the usual sheet, 80 by 50 centimeters.
 pub fn small_world(seed: Int = 1) -> World { World(seed, 1.6, area: 4000) }
 
+// A world in which a colony has just taken one turn, with the silk shaking as it is now.
+pub fn after_one_turn(take sheet: Sheet, take colony: Colony) -> World {
+  var rng = random.new(1)
+  colony.step(edit sheet, edit rng)
+  World { sheet, colony, rng }
+}
+
 // No insect comes by itself meanwhile.
 pub fn run(edit world: World, ticks: Int) {
   for _ in 0..ticks {
