@@ -8,7 +8,7 @@ canvas { position: fixed; inset: 0; width: 100%; height: 100%; touch-action: non
 
 /* The ring shows that the canvas has the focus. */
 canvas:focus-visible { outline: none; }
-.ring { position: fixed; width: 2rem; height: 2rem; translate: -50% -50%; border: 2px solid #fff; border-radius: 50%; box-shadow: 0 0 0 2px #000a; pointer-events: none; }
+.ring { position: fixed; z-index: 1; width: 2rem; height: 2rem; translate: -50% -50%; border: 2px solid #fff; border-radius: 50%; box-shadow: 0 0 0 2px #000a; pointer-events: none; }
 
 /* Words float over the picture, and let presses through to it. */
 header, footer, .notice { position: fixed; pointer-events: none; text-shadow: 0 0 6px #000, 0 1px 2px #000; }
@@ -34,18 +34,29 @@ footer { inset: auto 0.5rem 0.75rem; display: grid; gap: 0.4rem; justify-items: 
 .hint { margin: 0; padding: 0.1rem 0.7rem; border-radius: 0.8rem; background: #050b1399; text-align: center; font-size: 0.8rem; }
 .notice { inset: 45% 1rem auto; text-align: center; }
 
-.tools {
-  display: flex;
-  gap: 2px;
-  padding: 4px;
+.tools, .followed {
   border: 1px solid #ffffff1c;
   border-radius: 14px;
   background: #050b13f0;
   pointer-events: auto;
   text-shadow: none;
 }
-.tools button { border-radius: 10px; color: #a9bdcc; }
-.tools button[aria-pressed="true"] { background: #4fd6e026; color: #8ff3fa; }
+.tools { display: flex; gap: 2px; padding: 4px; }
+footer button { border-radius: 10px; color: #a9bdcc; }
+footer button[aria-pressed="true"] { background: #4fd6e026; color: #8ff3fa; }
+
+/* Each part of the card has a size of its own, so that nothing moves as the words change. */
+.followed { box-sizing: border-box; display: grid; grid-template-columns: 100%; gap: 0.3rem; width: min(21rem, 100%); padding: 0.55rem 0.7rem 0.3rem; font-size: 0.8rem; line-height: 1.25; }
+.followed ul { display: grid; grid-template-columns: 33% 42% 25%; margin: 0; padding: 0; list-style: none; white-space: nowrap; font-variant-numeric: tabular-nums; }
+.followed li:last-child { text-align: right; }
+.followed p { display: grid; align-items: center; height: 2.4em; margin: 0; font: italic 0.9rem/1.2 Georgia, "Times New Roman", serif; }
+.followed .buttons { display: flex; gap: 2px; margin: 0 -0.4rem; }
+.followed button { flex: 1; padding-inline: 0; font-size: inherit; }
+
+/* The card sits on top of the tools in a tall window, and to the left in a wide one. */
+@media (orientation: landscape) {
+  .followed { position: fixed; top: 4.9rem; left: 0.6rem; width: min(21rem, 50%); }
+}
 
 @media (max-width: 640px) {
   header { inset: 0.5rem 0.75rem auto; }
@@ -53,5 +64,6 @@ footer { inset: auto 0.5rem 0.75rem; display: grid; gap: 0.4rem; justify-items: 
   header p, header ul { font-size: 0.68rem; }
   .census { flex: none; width: 12.5rem; }
   .census svg { height: 1rem; }
-  .tools button { flex-direction: column; gap: 2px; height: auto; padding: 6px 8px; font-size: 0.7rem; }
+  .tools button { flex-direction: column; gap: 2px; height: auto; padding: 6px min(8px, 1.6vw); font-size: 0.7rem; }
+  .followed { font-size: 0.75rem; }
 }

@@ -4,10 +4,12 @@ import gpu
 import graphics
 import shading { Vec2, vec2 }
 import widgets/tooltips
+import ./card
 import ./controls
 import ./hand { Hand }
 import ./look/scene
 import ./panel
+import ./watch
 import ./world { World, ticks_per_second }
 import ./rules/vibration
 import ./insect
@@ -55,11 +57,16 @@ task play {
   var last_frame = await Window.next_frame(), unspent = 0.25
   var world = spin_world(controls.web_number, measure(canvas)), hand = Hand()
   panel.clear()
+  card.let_go()
   controls.show_sheet(world.sheet.size)
   loop {
     now = await Window.next_frame()
     elapsed = (now - replace(edit last_frame, now)) / 1000.0
-    for gesture in controls.take_gestures() { hand.make(gesture, edit world) }
+    for gesture in controls.take_gestures() {
+      if hand.choice(gesture) is some(at) { choose(at, world) }
+      hand.make(gesture, edit world)
+    }
+
     if @has_gpu != true { continue }
 
     // Ticks are all the same length. A hidden tab gets no frames, so the gap is limited.
@@ -67,11 +74,17 @@ task play {
     while unspent >= 1.0 {
       world.step()
       panel.observe(world)
+      card.observe(world)
       unspent -= 1.0
     }
 
     scene.draw(world, controls.camera(measure(canvas)), canvas)
   }
+}
+
+fn choose(at: Vec2, world: World) {
+  chosen = watch.spider_near(at, world.colony.poses) else return
+  card.choose(chosen, world)
 }
 
 // The sheet is spun to the shape of the window. Only the first one comes with prey.

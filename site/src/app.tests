@@ -6,7 +6,7 @@ import ./world { run }
 with test_tabs
 
 // Drawing in software is slow, so the tab only draws when a test is about to look.
-fn open_page() -> BrowserTab {
+pub fn open_page() -> BrowserTab {
   tab = open_blank_tab()
   tab.add_gpu()
   tab.add_touch_screen()
@@ -17,27 +17,27 @@ fn open_page() -> BrowserTab {
   tab
 }
 
-fn open_quiet_web() -> BrowserTab {
+pub fn open_quiet_web() -> BrowserTab {
   tab = open_page()
   tab.click("New web")
   wait(100ms)
   tab
 }
 
-fn draw_frame(tab: BrowserTab) {
+pub fn draw_frame(tab: BrowserTab) {
   tab.set_gpu_drawing(true)
   wait(50ms)
   tab.set_gpu_drawing(false)
 }
 
-fn press_with(tab: BrowserTab, tool: Str, x: F64, y: F64) {
+pub fn press_with(tab: BrowserTab, tool: Str, x: F64, y: F64) {
   tab.click(tool)
   tab.point_at(css("canvas"), x, y)
   tab.pointer_down()
 }
 
 // How many pixels of a 15 by 15 sample pass a test. The samples are `gap` pixels apart.
-fn count_near(tab: BrowserTab, x: F64, y: F64, gap: F64, matches: fn(TestColor) -> Bool) -> Int {
+pub fn count_near(tab: BrowserTab, x: F64, y: F64, gap: F64, matches: fn(TestColor) -> Bool) -> Int {
   var count = 0
   for k in 0..225 {
     color = tab.color_at(css("canvas"), x + F64(k % 15 - 7) * gap, y + F64(k / 15 - 7) * gap)
@@ -87,7 +87,7 @@ test "spiders flare as they rush, their footsteps show on the silk, and then the
   expect count_near(tab, 200.0, 200.0, 5.0, is_spider) > 0
 }
 
-fn is_moth(color: TestColor) -> Bool {
+pub fn is_moth(color: TestColor) -> Bool {
   color.g > 140 and color.g > color.b + 20 and color.g > color.r
 }
 
@@ -151,7 +151,7 @@ test "a cut opens a dark gap, and the light stops at it" {
   expect count_near(tab, 275.0, 200.0, 2.0, is_signal) == 0
 }
 
-fn figures(tab: BrowserTab) -> List<Int> {
+pub fn figures(tab: BrowserTab) -> List<Int> {
   tab.texts(css(".census li"))
     .map(text => text.cut(' ').0.replace(",", "").to_int() else panic("{text}"))
 }
@@ -494,15 +494,18 @@ test "each tool does the same by the keyboard as by the pointer" {
     mouse.pointer_up()
     keyboard.key_up("space")
 
-    // A cut shows in how few of the spiders a tickle beside it can rouse.
+    // A cut shows in how few of the spiders a tickle beside it can rouse, and a choice in what
+    // that spider feels of one.
     for tab in [mouse, keyboard] {
-      if tool != :cut { continue }
+      if tool is not :cut | :follow { continue }
       press_with(tab, "Tickle", 200.0, 200.0)
       tab.pointer_up()
     }
 
     wait(1500ms)
     expect keyboard.texts(css(".census")) == mouse.texts(css(".census"))
+    expect keyboard.texts(css(".followed")) == mouse.texts(css(".followed"))
+    expect mouse.is_visible(css(".followed")) == (tool == :follow)
     expect 300 < figures(mouse)[0] + figures(mouse)[1] < if tool == :cut { 900 } else { 2001 }
   }
 }

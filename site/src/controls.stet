@@ -3,6 +3,7 @@ import icons { Icon }
 import shading { Camera2d, Vec2, saturate, vec2 }
 import extra/gestures
 import widgets/shortcuts
+import ./card
 import ./hand { Gesture, Tool }
 import ./look/lens
 import ./zoom { Zoom }
@@ -33,6 +34,7 @@ const commands = [
   shortcuts.Command { id: Tool.dragonfly, label: "Drop dragonflies", keys: "3" },
   shortcuts.Command { id: Tool.tickle, label: "Tickle the silk", keys: "4" },
   shortcuts.Command { id: Tool.cut, label: "Cut strands", keys: "5" },
+  shortcuts.Command { id: Tool.follow, label: "Follow a spider", keys: "6" },
 ]
 
 pub fn show_sheet(size: Vec2) { (@sheet_size, @zoom) = (size, Zoom()) }
@@ -79,6 +81,7 @@ pub fn turn_wheel(event: PointerEvent) {
 
 pub fn press_key(event: KeyEvent) {
   if @keys.press(event, commands) is some(chosen) { @tool = chosen }
+  if event.key == "Escape" { card.let_go() }
 
   // extra/gestures would leave these keys to whatever has the focus, but nothing here wants them.
   for_the_page = KeyEvent { ..event, target_is_self: true }
@@ -141,6 +144,7 @@ table hint(chosen: Tool) -> Str {
   :dragonfly => "Tap the silk to drop a dragonfly. It takes half the colony to hold one."
   :tickle    => "Hold a strand to imitate prey, and lead the hunters where you like."
   :cut       => "Drag across the silk to cut it. The clues will have to go round."
+  :follow    => "Tap a spider to follow it, and see why it runs or holds still."
 }
 
 view ToolIcon(of: Tool) {
@@ -150,6 +154,7 @@ view ToolIcon(of: Tool) {
     :dragonfly => <Icon name={icons.fan}/>
     :tickle => <Icon name={icons.feather}/>
     :cut => <Icon name={icons.scissors}/>
+    :follow => <Icon name={icons.locate_fixed}/>
   }
 }
 
@@ -166,6 +171,7 @@ pub view Toolbar() {
       <p class="hint">"W, A, S and D move the ring. Tap or hold Space to use the tool there."</p>
     }
     <p class="hint">{hint(@tool)}</p>
+    <card.Card/>
     <div class="tools" role="group" aria-label="Tools">
       for command in commands key command.id {
         <button

@@ -8,6 +8,7 @@ pub table Tool | label: Str {
   dragonfly    | "Dragonfly"
   tickle       | "Tickle"
   cut          | "Cut"
+  follow       | "Follow"
 }
 
 // Places are in the world's centimeters. A `tap` comes just before the `lift` of a press that
@@ -18,6 +19,11 @@ pub type Gesture = press(Tool, Vec2) | drag(Vec2) | tap(Vec2) | lift
 pub type Hand { held: Tool? = none, at: Vec2 = Vec2.zero() }
 
 pub fn Hand.new() -> Hand { Hand {} }
+
+// Where a gesture asks for a spider to be followed, if it does.
+pub fn Hand.choice(self, gesture: Gesture) -> Vec2? {
+  if @held == :follow and gesture is :tap(at) { at } else { none }
+}
 
 pub fn Hand.make(edit self, gesture: Gesture, edit world: World) {
   // A press does the work of the tool that it began with, and of no other.
@@ -47,7 +53,7 @@ fn tap(tool: Tool, at: Vec2, edit world: World) {
     :fly => world.drop(:fly, at)
     :moth => world.drop(:moth, at)
     :dragonfly => world.drop(:dragonfly, at)
-    :tickle => {}
+    :tickle | :follow => {}
     :cut => world.cut(at, at)
   }
 }

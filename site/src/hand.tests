@@ -1,5 +1,5 @@
 import shading { vec2 }
-import ./world { small_world }
+import ./world { is_same, small_world }
 
 fn stroke(edit world: World, tool: Tool, points: [Vec2]) {
   var hand = Hand()
@@ -31,6 +31,17 @@ test "the other tools cut nothing, and a tap drops one insect" {
   expect world.sheet.gaps.is_empty() and world.tickle is none
   expect world.insects.map(insect => insect.kind.name)
     == if tool == :tickle { [] } else { [tool.name] }
+}
+
+test "only a tap with Follow chooses a spider, and it leaves the world alone" {
+  var world = small_world(), hand = Hand()
+  tool = each(Tool.all)
+  hand.make(:press(tool, vec2(10, 0)), edit world)
+  expect hand.choice(:drag(vec2(10, 0))) is none
+  expect hand.choice(:tap(vec2(10, 0))) == if tool == :follow { vec2(10, 0) } else { none }
+
+  hand.make(:tap(vec2(10, 0)), edit world)
+  expect is_same(world, small_world()) == (tool == :follow)
 }
 
 // Each move is a tool, where it's pressed, where it's dragged to, and the ticks that then pass.

@@ -8,6 +8,15 @@ pub fn after_one_turn(take sheet: Sheet, take colony: Colony) -> World {
   World { sheet, colony, rng }
 }
 
+// Whether every spider, strand, insect and belly is the same, and so is the luck that's to come.
+pub fn is_same(take one: World, take other: World) -> Bool {
+  one.colony == other.colony
+    and one.sheet == other.sheet
+    and one.insects == other.insects
+    and one.ticks == other.ticks
+    and one.rng.float() == other.rng.float()
+}
+
 // No insect comes by itself meanwhile.
 pub fn run(edit world: World, ticks: Int) {
   for _ in 0..ticks {
