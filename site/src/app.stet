@@ -78,7 +78,7 @@ task play {
       unspent -= 1.0
     }
 
-    scene.draw(world, controls.camera(measure(canvas)), canvas)
+    scene.draw(world, card.watched?.spider, controls.camera(measure(canvas)), canvas)
   }
 }
 

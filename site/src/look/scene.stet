@@ -2,6 +2,8 @@
 import browser
 import graphics { Frame, Texture }
 import shading { Camera2d, Rgb, black, direction, exp, saturate, transparent, vec2 }
+import ../marks { marks_of }
+import ../rules/larder { SpiderId }
 import ../world { World, ticks_per_second }
 import ./dew
 import ./forest
@@ -9,13 +11,14 @@ import ./insects
 import ./lens { Lens }
 import ./portions
 import ./spiders
+import ./spotlight
 import ./threads
 import ./twigs
 
 // Shaders count time in F32s, which would grow coarse if it didn't start again now and then.
 const ticks_per_hour = ticks_per_second * 3600
 
-pub fn draw(world: World, camera: Camera2d, canvas: HTMLCanvasElement) {
+pub fn draw(world: World, followed: SpiderId?, camera: Camera2d, canvas: HTMLCanvasElement) {
   var frame = Frame(canvas)
   time = F32(world.ticks % ticks_per_hour) / ticks_per_second
   lens = Lens { camera, pixel: camera.size.y / F32(frame.height), time }
@@ -34,8 +37,12 @@ pub fn draw(world: World, camera: Camera2d, canvas: HTMLCanvasElement) {
     threads.draw(edit pass, world.sheet, lens)
     dew.draw(edit pass, world.sheet, lens)
     insects.draw(edit pass, world.insects, lens)
-    spiders.draw(edit pass, world.colony, lens)
+    spiders.draw(edit pass, world.colony.poses, lens)
     portions.draw(edit pass, world, lens)
+    if followed is some(id) {
+      marks = marks_of(world.colony.spiders[id], world.sheet.web)
+      spotlight.draw(edit pass, world.colony.poses[id], marks, world.sheet, lens)
+    }
   })
 
   near_glow = blur(edit frame, blur(edit frame, scene, 2, floor: 0.45), 4)

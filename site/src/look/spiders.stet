@@ -3,7 +3,6 @@
 import gpu
 import graphics { RenderPass }
 import shading { Quad, Rgb, Rgba, Vec2, direction, mix, rgb, saturate, sin, smoothstep, vec2 }
-import ../colony { Colony }
 import ../geometry { distance_to_line, seen_facing }
 import ../pose { Pose }
 import ./lens { Lens }
@@ -16,9 +15,9 @@ const rushing_color = rgb(4, 0.6, 0.04)
 // From here on, a spider faces along x, and 1 is about the length of its body.
 const reach: F32 = 1.35
 
-pub fn draw(edit pass: RenderPass, colony: Colony, lens: Lens) {
+pub fn draw(edit pass: RenderPass, poses: [Pose], lens: Lens) {
   pass.draw_quads(
-    gpu.Buffer.of(colony.poses),
+    gpu.Buffer.of(poses),
     :premultiplied,
     pose => Quad.square(pose.at, pose.size * reach + lens.pixel),
     (pixel, pose) => color_at(pixel.position_2d(), pose, lens),
