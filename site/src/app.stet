@@ -1,4 +1,4 @@
-// The page: it passes input to the world, steps it 60 times a second, and draws it on each frame.
+// The page: it passes input to the world, steps it when a tick is due, and draws it on each frame.
 import browser
 import gpu
 import graphics
@@ -8,9 +8,10 @@ import ./card
 import ./controls
 import ./hand { Hand }
 import ./look/scene
+import ./pacer { Pacer }
 import ./panel
 import ./watch
-import ./world { World, ticks_per_second }
+import ./world { World }
 import ./rules/vibration
 import ./insect
 import ./colony
@@ -54,7 +55,7 @@ task play {
   run while @screen is some(canvas)
   restart on controls.web_number
 
-  var last_frame = await Window.next_frame(), unspent = 0.25
+  var last_frame = await Window.next_frame(), pacer = Pacer()
   var world = spin_world(controls.web_number, measure(canvas)), hand = Hand()
   panel.clear()
   card.let_go()
@@ -69,15 +70,13 @@ task play {
 
     if @has_gpu != true { continue }
 
-    // Ticks are all the same length. A hidden tab gets no frames, so the gap is limited.
-    unspent = min(unspent + elapsed * ticks_per_second, 6.25)
-    while unspent >= 1.0 {
+    for _ in 0..card.take_steps() + pacer.ticks_due(elapsed, card.pace) {
       world.step()
       panel.observe(world)
       card.observe(world)
-      unspent -= 1.0
     }
 
+    if card.pace != :full { panel.catch_up(world) }
     scene.draw(world, card.watched?.spider, controls.camera(measure(canvas)), canvas)
   }
 }

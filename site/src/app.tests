@@ -1,7 +1,7 @@
 import test_tabs { BrowserTab, TestColor, becomes_true, css, open_blank_tab, open_tab, wait }
 import ./hand
 import ./look/lens
-import ./world { run }
+import ./world { run, ticks_per_second }
 
 with test_tabs
 

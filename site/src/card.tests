@@ -1,9 +1,9 @@
 import shading { Vec2, vec2 }
 import test_tabs { BrowserTab, becomes_true, css, wait }
-import ./app { open_page, open_quiet_web, press_with }
+import ./app { figures, open_page, open_quiet_web, press_with }
+import ./census { Census }
 import ./look/lens
 import ./reading { Reading }
-import ./watch { spider_near }
 import ./world { run }
 
 with test_tabs
@@ -108,4 +108,110 @@ test "a tap that's far from every spider changes nothing" {
   wait(200ms)
   run(edit twin, 12)
   expect is_card_of(tab, twin, id) and Reading.of(twin, id).signal > 0
+}
+
+fn switches(tab: BrowserTab) -> List<Text> { tab.texts(css(".followed [aria-pressed=true]")) }
+
+// Whether the card and the panel both show the twin's latest tick.
+fn is_showing(tab: BrowserTab, twin: World, id: SpiderId) -> Bool {
+  now = Census.of(twin)
+  is_card_of(tab, twin, id) and figures(tab) == [Int(now.rushing), now.listening, now.fed]
+}
+
+test "Slow, Freeze and Step give the world just the ticks that they should" {
+  set_time_limit(480s)
+  tab = open_page()
+  var twin = opening_twin()
+  id = loner_near(twin, vec2(22, 0))
+  follow(tab, twin, id)
+  wait(50ms)
+  run(edit twin, 3)
+  tab.click("Slow")
+  tab.set_frame_rate(20)
+  wait(9950ms)
+  run(edit twin, 60)
+  expect is_showing(tab, twin, id) and switches(tab) == ["Slow"]
+
+  // Freeze wins.
+  tab.click("Freeze")
+  tab.set_frame_rate(2)
+  wait(1m)
+  expect is_showing(tab, twin, id) and switches(tab) == ["Slow", "Freeze"]
+
+  // These all come within one frame.
+  for _ in 0..3 { tab.click("Step") }
+  wait(1s)
+  expect not is_showing(tab, twin, id)
+  run(edit twin, 3)
+  expect is_showing(tab, twin, id)
+
+  // The panel's figures are those of every fourth tick at full speed, so this ends on one.
+  tab.set_frame_rate(60)
+  wait(1s)
+  tab.press("escape")
+  wait(750ms)
+  run(edit twin, 45)
+  expect twin.ticks % 4 == 0 and not tab.is_visible(css(".followed"))
+  expect figures(tab)[0] == twin.colony.count(:rushing) > 0
+
+  press_with(tab, "Follow", 400.0, 200.0)
+  tab.pointer_up()
+  wait(50ms)
+  expect tab.is_visible("Let go") and switches(tab).is_empty()
+}
+
+test "while it's frozen, a new choice shows its latest turn, and an insect waits to fall" {
+  set_time_limit(240s)
+  tab = open_page()
+  var twin = opening_twin()
+  follow(tab, twin, loner_near(twin, vec2(-30, 0)))
+  wait(50ms)
+  tab.click("Step")
+  wait(50ms)
+  run(edit twin, 4)
+  expect switches(tab) == ["Freeze"]
+
+  other = loner_near(twin, vec2(22, 0))
+  follow(tab, twin, other)
+  wait(50ms)
+  expect is_showing(tab, twin, other) and Reading.of(twin, other).signal > 0
+  expect switches(tab) == ["Freeze"]
+
+  tab.click("New web")
+  wait(100ms)
+  press_with(tab, "Follow", 400.0, 200.0)
+  tab.pointer_up()
+  wait(50ms)
+  expect switches(tab).is_empty()
+  tab.click("Freeze")
+  press_with(tab, "Fly", 400.0, 200.0)
+  tab.pointer_up()
+  wait(2s)
+  expect tab.is_visible("A fly is falling.")
+
+  tab.click("Freeze")
+  wait(600ms)
+  expect tab.has_text(css(".news"), "hold of the fly")
+}
+
+test "a keyboard can choose a spider, slow it, freeze it, step it and let it go" {
+  set_time_limit(240s)
+  tab = open_page()
+  for key in ["6", "tab", "space"] { tab.press(key) }
+  wait(50ms)
+  for key in ["tab", "space", "tab", "enter"] { tab.press(key) }
+  wait(50ms)
+  expect switches(tab) == ["Slow", "Freeze"]
+
+  frozen = figures(tab)
+  for key in ["tab", "space"] { tab.press(key) }
+  wait(50ms)
+  expect figures(tab) != frozen
+
+  for key in ["tab", "enter"] { tab.press(key) }
+  expect not tab.is_visible(css(".followed"))
+
+  // The focus isn't lost with the card.
+  tab.press("1")
+  expect tab.texts(css("button[aria-pressed=true]")) == ["Fly"]
 }

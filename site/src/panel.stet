@@ -18,9 +18,19 @@ pub fn observe(world: World) {
   (now, is_point) = (Census.of(world), world.ticks % ticks_per_point == 0)
   if is_point or now.phase() != @latest.phase() { @latest = now }
   if not is_point { return }
-  if census.news(world.insects) is some(sentence) { @news = sentence }
+  tell_news(world)
   @trace.remove(0)
   @trace.push(@latest.rushing)
+}
+
+// While the world is slow or frozen, the next point is too long to wait for.
+pub fn catch_up(world: World) {
+  @latest = Census.of(world)
+  tell_news(world)
+}
+
+fn tell_news(world: World) {
+  if census.news(world.insects) is some(sentence) { @news = sentence }
 }
 
 pub fn clear() {

@@ -1,5 +1,6 @@
 // The spider that the viewer is following. Nothing here can change the world.
 import shading { Vec2 }
+import ./pacer { Pace }
 import ./pose { Pose }
 import ./reading { Reading }
 import ./rules/larder { SpiderId }
@@ -8,11 +9,32 @@ import ./world { World }
 // A tap chooses a spider that's within this many centimeters.
 const choosing_reach: F32 = 5
 
-pub type Watch { pub readonly spider: SpiderId, pub readonly latest: Reading }
+// The switches are part of the watch, so they go off when it ends. `steps` are the presses of Step
+// that the world has yet to take.
+pub type Watch {
+  pub readonly spider: SpiderId,
+  pub readonly latest: Reading,
+  pub is_slow: Bool = false,
+  pub is_frozen: Bool = false,
+  steps: Size = 0,
+}
 
 pub fn Watch.new(spider: SpiderId, world: World) -> Watch {
   Watch { spider, latest: Reading.of(world, spider) }
 }
+
+// Turns to another spider, and keeps the speed.
+pub fn Watch.turn_to(edit self, spider: SpiderId, world: World) {
+  (@spider, @latest) = (spider, Reading.of(world, spider))
+}
+
+pub fn Watch.pace(self) -> Pace {
+  if @is_frozen { :frozen } else if @is_slow { :slow } else { :full }
+}
+
+pub fn Watch.ask_for_step(edit self) { (@is_frozen, @steps) = (true, @steps + 1) }
+
+pub fn Watch.take_steps(edit self) -> Size { replace(edit @steps, 0) }
 
 // Call this after each tick.
 pub fn Watch.observe(edit self, world: World) { @latest = Reading.of(world, @spider) }
