@@ -10,6 +10,7 @@ import ./hand { Hand }
 import ./look/scene
 import ./pacer { Pacer }
 import ./panel
+import ./pose { Pose }
 import ./watch
 import ./world { World }
 import ./rules/vibration
@@ -64,25 +65,32 @@ task play {
     now = await Window.next_frame()
     elapsed = (now - replace(edit last_frame, now)) / 1000.0
     for gesture in controls.take_gestures() {
-      if hand.choice(gesture) is some(at) { choose(at, world) }
+      if hand.choice(gesture) is some(at) { choose(at, pacer.poses(world), world) }
       hand.make(gesture, edit world)
     }
 
     if @has_gpu != true { continue }
 
     for _ in 0..card.take_steps() + pacer.ticks_due(elapsed, card.pace) {
+      pacer.remember(world)
       world.step()
       panel.observe(world)
       card.observe(world)
     }
 
     if card.pace != :full { panel.catch_up(world) }
-    scene.draw(world, card.watched?.spider, controls.camera(measure(canvas)), canvas)
+    scene.draw(
+      world,
+      pacer.poses(world),
+      card.watched?.spider,
+      controls.camera(measure(canvas)),
+      canvas,
+    )
   }
 }
 
-fn choose(at: Vec2, world: World) {
-  chosen = watch.spider_near(at, world.colony.poses) else return
+fn choose(at: Vec2, poses: [Pose], world: World) {
+  chosen = watch.spider_near(at, poses) else return
   card.choose(chosen, world)
 }
 

@@ -37,7 +37,13 @@ pub fn press_with(tab: BrowserTab, tool: Str, x: F64, y: F64) {
 }
 
 // How many pixels of a 15 by 15 sample pass a test. The samples are `gap` pixels apart.
-pub fn count_near(tab: BrowserTab, x: F64, y: F64, gap: F64, matches: fn(TestColor) -> Bool) -> Int {
+pub fn count_near(
+  tab: BrowserTab,
+  x: F64,
+  y: F64,
+  gap: F64,
+  matches: fn(TestColor) -> Bool,
+) -> Int {
   var count = 0
   for k in 0..225 {
     color = tab.color_at(css("canvas"), x + F64(k % 15 - 7) * gap, y + F64(k / 15 - 7) * gap)

@@ -1,6 +1,7 @@
 // Turns the time on the clock into ticks. They're all the same length in the world, so its speed is
 // only a matter of how often it gets one.
-import ./world { ticks_per_second }
+import ./pose { Pose }
+import ./world { World, ticks_per_second }
 
 pub type Pace = full | slow | frozen
 
@@ -10,7 +11,8 @@ const slowdown = 10
 const longest_gap = 6.25
 
 // Slow motion takes a tick early, and then has `lag` of it left to play, from 1 down to 0.
-pub type Pacer { unspent: F64 = 0.25, pub readonly lag: F64 = 0.0 }
+// `earlier` has the poses from before that tick.
+pub type Pacer { unspent: F64 = 0.25, lag: F64 = 0.0, earlier: List<Pose> = [] }
 
 pub fn Pacer.new() -> Pacer { Pacer {} }
 
@@ -32,4 +34,16 @@ pub fn Pacer.ticks_due(edit self, seconds: F64, pace: Pace) -> Size {
   }
 
   ticks
+}
+
+// Call this before each tick.
+pub fn Pacer.remember(edit self, world: World) {
+  if @lag > 0.0 { @earlier = world.colony.poses }
+}
+
+// Where the spiders are seen to be, which in slow motion is between two ticks.
+pub fn Pacer.poses(self, world: World) -> List<Pose> {
+  poses = world.colony.poses
+  if @lag == 0.0 { return poses }
+  List.filled_by(poses.size, id => poses[id].back_toward(@earlier[id], F32(@lag)))
 }

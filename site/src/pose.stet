@@ -50,6 +50,18 @@ pub fn Pose.follow(edit self, spider: Spider, belly: Size, sheet: Sheet) {
   @fullness = mix(@fullness, (F32(belly) / 3).sqrt(), 0.02)
 }
 
+// The pose that's a share of the way back to that of a tick ago, for slow motion.
+pub fn Pose.back_toward(self, earlier: Pose, share: F32) -> Pose {
+  Pose {
+    ..self,
+    at: @at.mix(earlier.at, share),
+    heading: @heading.mix(earlier.heading, share).normalize_or_zero(),
+    gait: @gait - (@gait - earlier.gait).floor_mod(math.tau) * share,
+    haste: mix(@haste, earlier.haste, share),
+    poise: mix(@poise, earlier.poise, share),
+  }
+}
+
 table haste_of(mood: Mood) -> F32 {
   :rushing => 1
   :holding => 0.12

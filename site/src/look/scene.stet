@@ -3,6 +3,7 @@ import browser
 import graphics { Frame, Texture }
 import shading { Camera2d, Rgb, black, direction, exp, saturate, transparent, vec2 }
 import ../marks { marks_of }
+import ../pose { Pose }
 import ../rules/larder { SpiderId }
 import ../world { World, ticks_per_second }
 import ./dew
@@ -18,7 +19,13 @@ import ./twigs
 // Shaders count time in F32s, which would grow coarse if it didn't start again now and then.
 const ticks_per_hour = ticks_per_second * 3600
 
-pub fn draw(world: World, followed: SpiderId?, camera: Camera2d, canvas: HTMLCanvasElement) {
+pub fn draw(
+  world: World,
+  poses: [Pose],
+  followed: SpiderId?,
+  camera: Camera2d,
+  canvas: HTMLCanvasElement,
+) {
   var frame = Frame(canvas)
   time = F32(world.ticks % ticks_per_hour) / ticks_per_second
   lens = Lens { camera, pixel: camera.size.y / F32(frame.height), time }
@@ -37,11 +44,11 @@ pub fn draw(world: World, followed: SpiderId?, camera: Camera2d, canvas: HTMLCan
     threads.draw(edit pass, world.sheet, lens)
     dew.draw(edit pass, world.sheet, lens)
     insects.draw(edit pass, world.insects, lens)
-    spiders.draw(edit pass, world.colony.poses, lens)
+    spiders.draw(edit pass, poses, lens)
     portions.draw(edit pass, world, lens)
     if followed is some(id) {
       marks = marks_of(world.colony.spiders[id], world.sheet.web)
-      spotlight.draw(edit pass, world.colony.poses[id], marks, world.sheet, lens)
+      spotlight.draw(edit pass, poses[id], marks, world.sheet, lens)
     }
   })
 

@@ -20,11 +20,13 @@ data Head { at: Vec2, heading: Vec2, radius: F32 }
 
 // How far an outline stands off its strand, how heavy its line is, and the size of its arrow.
 table Style | radius: F32 | weight: F32 | head: F32 {
-  thin      | 0.17 | 0.03 | 0.5
-  thick     | 0.26 | 0.07 | 0.75
+  thin      | 0.17        | 0.03        | 0.5
+  thick     | 0.26        | 0.07        | 0.75
 }
 
-fn style_of(mark: Mark) -> Style { if mark.arrow == :bold { :thick } else { :thin } }
+fn style_of(mark: Mark) -> Style {
+  if mark.arrow == :bold { :thick } else { :thin }
+}
 
 pub fn draw(edit pass: RenderPass, pose: Pose, marks: [Mark], sheet: Sheet, lens: Lens) {
   pass.draw_quads(
@@ -87,5 +89,8 @@ fn Head.color_at(self, at: Vec2, lens: Lens) -> Rgba {
   side = (point.x - 1) * 0.4 + point.y.abs() * 0.92
   notch = (-0.35 - point.x) * 0.85 - point.y.abs() * 0.5
   distance = max(side, notch) * @radius
-  over((signal_light * 2).opaque() * lens.cover(distance), black.with_alpha(lens.cover(distance - 0.1)))
+  over(
+    (signal_light * 2).opaque() * lens.cover(distance),
+    black.with_alpha(lens.cover(distance - 0.1)),
+  )
 }
