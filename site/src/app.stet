@@ -79,19 +79,16 @@ task play {
     }
 
     if card.pace != :full { panel.catch_up(world) }
-    scene.draw(
-      world,
-      pacer.poses(world),
-      card.watched?.spider,
-      controls.camera(measure(canvas)),
-      canvas,
-    )
+    (poses, followed) = (pacer.poses(world), card.watched?.spider)
+    controls.glide(followed.map(id => poses[id].at), elapsed)
+    scene.draw(world, poses, followed, controls.camera(measure(canvas)), canvas)
   }
 }
 
 fn choose(at: Vec2, poses: [Pose], world: World) {
   chosen = watch.spider_near(at, poses) else return
   card.choose(chosen, world)
+  controls.start_glide(poses[chosen].at)
 }
 
 // The sheet is spun to the shape of the window. Only the first one comes with prey.

@@ -18,6 +18,11 @@ pub fn tap_place(tab: BrowserTab, tool: Str, twin: World, at: Vec2) {
   tab.pointer_up()
 }
 
+// Pans to stop the gliding, and then looks at the whole sheet.
+pub fn zoom_out(tab: BrowserTab) {
+  for key in ["left", "0"] { tab.press(key) }
+}
+
 // The world that `open_page` leaves on the screen.
 pub fn opening_twin() -> World {
   var twin = World.mid_hunt(1, 1.6)
@@ -113,7 +118,7 @@ test "a tap that's far from every spider changes nothing" {
 fn switches(tab: BrowserTab) -> List<Text> { tab.texts(css(".followed [aria-pressed=true]")) }
 
 // Whether the card and the panel both show the twin's latest tick.
-fn is_showing(tab: BrowserTab, twin: World, id: SpiderId) -> Bool {
+pub fn is_showing(tab: BrowserTab, twin: World, id: SpiderId) -> Bool {
   now = Census.of(twin)
   is_card_of(tab, twin, id) and figures(tab) == [Int(now.rushing), now.listening, now.fed]
 }
@@ -172,6 +177,7 @@ test "while it's frozen, a new choice shows its latest turn, and an insect waits
   expect switches(tab) == ["Freeze"]
 
   other = loner_near(twin, vec2(22, 0))
+  zoom_out(tab)
   follow(tab, twin, other)
   wait(50ms)
   expect is_showing(tab, twin, other) and Reading.of(twin, other).signal > 0

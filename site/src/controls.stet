@@ -1,7 +1,8 @@
 // The viewer's side of the page: the tool that's chosen, and what has been done with it.
 import icons { Icon }
+import page
 import shading { Camera2d, Vec2, saturate, vec2 }
-import extra/gestures
+import extra/gestures { Motion }
 import widgets/shortcuts
 import ./card
 import ./hand { Gesture, Tool }
@@ -18,6 +19,9 @@ var pointers = gestures.Pointers.new()
 
 // The tool that the pointer was pressed with. Choosing another doesn't change it.
 var held: Tool? = none
+
+// A pinch lasts until its last finger is lifted, since the two never leave together.
+var is_pinch = false
 var pending: List<Gesture> = []
 var keys = shortcuts.Listener()
 
@@ -41,6 +45,38 @@ pub fn show_sheet(size: Vec2) { (@sheet_size, @zoom) = (size, Zoom()) }
 
 pub fn camera(window: Vec2) -> Camera2d { @zoom.crop(lens.fit(@sheet_size, window)) }
 
+pub fn start_glide(after: Vec2) { @zoom.start_glide(point_of(after)) }
+
+// The page calls this on each frame, with the place of the spider that's being followed, if any.
+pub fn glide(after: Vec2?, seconds: F64) {
+  if is_tool_pressed() { return }
+  at = after else return @zoom.settle(seconds)
+  if middle_of_clearing() is some(middle) { @zoom.glide_after(point_of(at), middle, seconds) }
+}
+
+fn is_tool_pressed() -> Bool {
+  @is_ring_pressed or (@held is not none and @pointers.count() > 0)
+}
+
+// The middle of the space that the panel, the card and the tools leave, in windows. It's none until
+// the card has been drawn.
+fn middle_of_clearing() -> Vec2? {
+  (header, footer) = (try page.rect("header"), try page.rect("footer"))
+  followed = try page.rect(".followed")
+  is_beside = followed.y < footer.y
+  left = if is_beside { followed.x + followed.width } else { 0.0 }
+  (vec2(F32(left) + window_size().x, F32(header.y + header.height + footer.y)) / 2) / window_size()
+}
+
+// Panning stops a glide, and zooming keeps to its spider. But what's under a tool stays there.
+fn move_view(motion: Motion, width: F64, height: F64) {
+  is_pan = motion.scale == 1.0 and (motion.dx, motion.dy) != (0.0, 0.0)
+  if is_pan and not (@is_pinch and motion.pointer_count > 0) { @zoom.stop_glide() }
+  if is_tool_pressed() or not @zoom.scale_glide(motion.scale) {
+    @zoom.follow(motion, width, height)
+  }
+}
+
 // Returns what has been done since the last call.
 pub fn take_gestures() -> List<Gesture> {
   if @pending.is_empty() { [] } else { replace(edit @pending, []) }
@@ -50,6 +86,7 @@ pub fn take_gestures() -> List<Gesture> {
 pub fn press(event: PointerEvent) {
   put_ring_away()
   @pointers.press(event)
+  @is_pinch = @pointers.count() > 1
   @held = if @pointers.count() == 1 and event.button == 0 { @tool } else { none }
   @pending.push(if @held is some(pressed) { :press(pressed, place_of(event)) } else { :lift })
 }
@@ -60,7 +97,7 @@ pub fn move(event: PointerEvent) {
   if @held is some(:tickle | :cut) {
     @pending.push(:drag(place_of(event)))
   } else {
-    @zoom.follow(motion, event.width, event.height)
+    move_view(motion, event.width, event.height)
   }
 }
 
@@ -76,7 +113,7 @@ pub fn cancel(event: PointerEvent) {
 
 pub fn turn_wheel(event: PointerEvent) {
   event.prevent_default()
-  @zoom.follow(gestures.wheel(event, always_zooms: true), event.width, event.height)
+  move_view(gestures.wheel(event, always_zooms: true), event.width, event.height)
 }
 
 pub fn press_key(event: KeyEvent) {
@@ -85,7 +122,7 @@ pub fn press_key(event: KeyEvent) {
 
   // extra/gestures would leave these keys to whatever has the focus, but nothing here wants them.
   for_the_page = KeyEvent { ..event, target_is_self: true }
-  if gestures.key(for_the_page, 1.0, 1.0) is some(motion) { @zoom.follow(motion, 1.0, 1.0) }
+  if gestures.key(for_the_page, 1.0, 1.0) is some(motion) { move_view(motion, 1.0, 1.0) }
 }
 
 table ring_heading(pressed: Str) -> Vec2? {
@@ -127,9 +164,17 @@ fn place_of(event: PointerEvent) -> Vec2 {
   place_at(vec2(F32(event.x), F32(event.y)) / window, window)
 }
 
-fn place_of_ring() -> Vec2 {
+fn place_of_ring() -> Vec2 { place_at(@ring, window_size()) }
+
+fn window_size() -> Vec2 {
   (width, height) = Window.size()
-  place_at(@ring, vec2(F32(max(width, 1)), F32(max(height, 1))))
+  vec2(F32(max(width, 1)), F32(max(height, 1)))
+}
+
+// The point at which a place is seen when the view is all the way out, in windows.
+fn point_of(at: Vec2) -> Vec2 {
+  whole = lens.fit(@sheet_size, window_size())
+  (at - whole.top_left) / whole.size
 }
 
 // The place in the world that's seen at a point, which is measured in windows.

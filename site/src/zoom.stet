@@ -1,14 +1,27 @@
 // How closely the viewer is looking. It's measured in windows, so it survives a change of size.
-import shading { Camera2d, vec2 }
+import shading { Camera2d, Vec2, vec2 }
 import extra/gestures { Motion, Placement }
 
 const closest = 5.0
 
-pub type Zoom { placement: Placement = Placement {} }
+// A glide closes in to at least this many times.
+const close_up = 4.0
+const following_leeway = 0.75
+
+// How quickly a glide closes in, and how quickly it catches up, for each second.
+const closing_rate = 2.5
+const gliding_rate = 8.0
+
+// `after` is the point of the whole view that it's keeping in sight, and `scale` the one that it's
+// closing in to.
+data Glide { after: Vec2, scale: F64 }
+
+// `leeway` is how far the view may stray outside the one that it began with. It has some only for
+// following a spider, which may be on the rim or behind the card.
+pub type Zoom { placement: Placement = Placement {}, glide: Glide? = none, leeway: F64 = 0.0 }
 
 pub fn Zoom.new() -> Zoom { Zoom {} }
 
-// The view never strays outside the one that it began with.
 pub fn Zoom.follow(edit self, motion: Motion, width: F64, height: F64) {
   in_windows = Motion {
     ..motion,
@@ -19,9 +32,61 @@ pub fn Zoom.follow(edit self, motion: Motion, width: F64, height: F64) {
   }
 
   @placement.follow(in_windows, min_scale: 1.0, max_scale: closest)
-  @placement.x = @placement.x.clamp(1.0 - @placement.scale, 0.0)
-  @placement.y = @placement.y.clamp(1.0 - @placement.scale, 0.0)
+  if edit @glide is some(glide) {
+    glide.scale = (glide.scale * motion.scale).clamp(1.0, closest)
+  }
+
+  // Zooming all the way out, with `0`, shows the whole sheet.
+  @keep_within(if motion.scale == 0.0 { 0.0 } else { @leeway })
 }
+
+fn Zoom.keep_within(edit self, leeway: F64) {
+  @placement.x = @placement.x.clamp(1.0 - @placement.scale - leeway, leeway)
+  @placement.y = @placement.y.clamp(1.0 - @placement.scale - leeway, leeway)
+}
+
+// Zooms about whatever the view is gliding after. Returns false if it isn't gliding.
+pub fn Zoom.scale_glide(edit self, by: F64) -> Bool {
+  Glide { after, scale } = @glide else return false
+  @scale_about(after, (@placement.scale * by).clamp(1.0, closest))
+  @glide = Glide { after, scale: (scale * by).clamp(1.0, closest) }
+  true
+}
+
+fn Zoom.scale_about(edit self, point: Vec2, scale: F64) {
+  growth = scale - @placement.scale
+  @placement = Placement {
+    x: @placement.x - F64(point.x) * growth,
+    y: @placement.y - F64(point.y) * growth,
+    scale,
+  }
+}
+
+pub fn Zoom.start_glide(edit self, after: Vec2) {
+  @glide = Glide { after, scale: max(@placement.scale, close_up) }
+  @leeway = following_leeway
+}
+
+pub fn Zoom.stop_glide(edit self) { @glide = none }
+
+// Brings a point of the whole view nearer to a point of the window, unless the glide has been
+// stopped.
+pub fn Zoom.glide_after(edit self, after: Vec2, to: Vec2, seconds: F64) {
+  scale = @glide?.scale else return
+  @glide = Glide { after, scale }
+  @scale_about(after, min(@placement.scale * (seconds * closing_rate).exp(), scale))
+  @placement.x += (F64(to.x) - F64(after.x) * @placement.scale - @placement.x) * easing(seconds)
+  @placement.y += (F64(to.y) - F64(after.y) * @placement.scale - @placement.y) * easing(seconds)
+}
+
+// With nothing to glide after, it comes back from wherever it has strayed.
+pub fn Zoom.settle(edit self, seconds: F64) {
+  @stop_glide()
+  @leeway *= 1.0 - easing(seconds)
+  @keep_within(@leeway)
+}
+
+fn easing(seconds: F64) -> F64 { 1.0 - (seconds * -gliding_rate).exp() }
 
 // The part of the whole view that's being looked at.
 pub fn Zoom.crop(self, whole: Camera2d) -> Camera2d {

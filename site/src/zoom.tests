@@ -16,3 +16,56 @@ test "the sheet can't be lost" (moves: List<(i16, i16, u8)>) {
     expect seen.top_left.y > -50.01 and seen.top_left.y + seen.size.y < 50.01
   }
 }
+
+fn is_near(one: Vec2, other: Vec2) -> Bool { (one - other).length() < 0.001 }
+
+// Where a point of the whole view is seen in the window.
+fn seen_at(zoom: Zoom, point: Vec2) -> Vec2 {
+  seen = zoom.crop(whole)
+  (whole.top_left + point * whole.size - seen.top_left) / seen.size
+}
+
+fn after_gliding(point: Vec2) -> Zoom {
+  var zoom = Zoom()
+  zoom.start_glide(point)
+  for _ in 0..120 { zoom.glide_after(point, vec2(0.5, 0.4), 1.0 / 60.0) }
+  zoom
+}
+
+test "a glide closes in on any point, even a corner, and zooming keeps it there" (
+  scales: List<u8>,
+) {
+  point = vec2(each(0, 0.3, 1), each(0, 1))
+  var zoom = after_gliding(point)
+  expect zoom.crop(whole).size.x <= whole.size.x / 3
+  expect is_near(seen_at(zoom, point), vec2(0.5, 0.4))
+
+  for scale in scales {
+    expect zoom.scale_glide(F64(scale) / 64.0)
+    expect is_near(seen_at(zoom, point), vec2(0.5, 0.4))
+
+    // It doesn't close in again, once the viewer has chosen how close to be.
+    size = zoom.crop(whole).size
+    zoom.glide_after(point, vec2(0.5, 0.4), 1.0)
+    expect zoom.crop(whole).size == size
+  }
+}
+
+test "a new glide never draws back" {
+  var zoom = Zoom()
+  zoom.follow(Motion { x: 0.5, y: 0.5, scale: 5.0 }, 1.0, 1.0)
+  zoom.start_glide(vec2(0.5, 0.5))
+  zoom.glide_after(vec2(0.5, 0.5), vec2(0.5, 0.5), 1.0)
+  expect zoom.crop(whole).size == whole.size / 5
+}
+
+test "a view that has strayed to the rim pans without a jump, and comes back when it's let go" {
+  var zoom = after_gliding(vec2(0, 0))
+  zoom.stop_glide()
+  zoom.follow(Motion { x: 0.5, y: 0.5, dx: -0.1, dy: 0.1 }, 1.0, 1.0)
+  zoom.glide_after(vec2(0, 0), vec2(0.5, 0.4), 1.0)
+  expect is_near(seen_at(zoom, vec2(0, 0)), vec2(0.4, 0.5)) and not zoom.scale_glide(2.0)
+
+  zoom.settle(2.0)
+  expect is_near(seen_at(zoom, vec2(0, 0)), vec2(0, 0))
+}

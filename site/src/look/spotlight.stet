@@ -1,5 +1,5 @@
 // The spider that's being followed. Its neighbors are dimmed, and it's drawn again on top of them,
-// in a ring, with its strands and their arrows.
+// a little larger, in a ring, with its strands and their arrows.
 import gpu
 import graphics { RenderPass }
 import shading { Quad, Rgba, Vec2, black, gray, smoothstep }
@@ -13,7 +13,7 @@ import ./spiders
 import ./threads { signal_light }
 
 const ring_radius: F32 = 3.4
-const outline_light = gray(1.1)
+const outline_light = gray(0.8)
 
 data Outline { start: Vec2, end: Vec2, radius: F32, weight: F32 }
 data Head { at: Vec2, heading: Vec2, radius: F32 }
@@ -50,13 +50,13 @@ pub fn draw(edit pass: RenderPass, pose: Pose, marks: [Mark], sheet: Sheet, lens
     (pixel, head) => head.color_at(pixel.position_2d(), lens),
   )
 
-  spiders.draw(edit pass, [pose], lens)
+  spiders.draw(edit pass, [Pose { ..pose, size: pose.size * 1.25 }], lens)
 }
 
 fn ring_at(distance: F32, lens: Lens) -> Rgba {
   line = lens.cover((distance - ring_radius).abs() - max(0.06, lens.pixel * 0.8))
   shade = smoothstep(ring_radius * 1.3, ring_radius, distance) * 0.92
-  over(gray(1.6).opaque() * line, black.with_alpha(shade))
+  over(outline_light.opaque() * line, black.with_alpha(shade))
 }
 
 fn outline_of(mark: Mark, sheet: Sheet) -> Outline {

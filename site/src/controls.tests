@@ -1,0 +1,158 @@
+import test_tabs { BoundingBox, BrowserTab, TestColor, css, wait }
+import ./app { draw_frame, open_page, press_with }
+import ./card { follow, is_showing, loner_near, opening_twin, tap_place, zoom_out }
+import ./world { World, run }
+
+with test_tabs
+
+// The picture of a spider that the view has caught up with: where it is, and the pixels to a
+// centimeter.
+pub data Sight { middle: Vec2, scale: F32 }
+
+pub fn Sight.of(tab: BrowserTab, twin: World) -> Sight {
+  [canvas, header, followed, footer] = ["canvas", "header", ".followed", "footer"].map(
+    it => tab.bounding_box(css(it))
+  )[..] else panic("a part is missing")
+  left = if canvas.width > canvas.height { followed.x + followed.width } else { 0.0 }
+  Sight {
+    middle: vec2(F32(left + canvas.width), F32(header.y + header.height + footer.y)) / 2,
+    scale: 4 * F32(canvas.height)
+      / lens.fit(twin.sheet.size, vec2(F32(canvas.width), F32(canvas.height))).size.y,
+  }
+}
+
+// `offset` is in centimeters from the spider.
+pub fn Sight.color_at(self, tab: BrowserTab, offset: Vec2) -> TestColor {
+  pixel = @middle + offset * @scale
+  tab.color_at(css("canvas"), F64(pixel.x.floor()), F64(pixel.y.floor()))
+}
+
+pub fn is_white(color: TestColor) -> Bool { color.r > 150 and color.g > 150 and color.b > 150 }
+
+fn Sight.has_ring(self, tab: BrowserTab, offset: Vec2 = vec2(0, 0)) -> Bool {
+  draw_frame(tab)
+  List
+    .filled_by(12, k => shading.direction(F32(k) * 0.5236))
+    .all(way => is_white(@color_at(tab, offset + way * 3.4)))
+}
+
+// The opening hunt, frozen, with the view on one of its hunters.
+fn follow_a_hunter(tab: BrowserTab, edit twin: World) -> Int {
+  id = loner_near(twin, vec2(35, -10))
+  follow(tab, twin, id)
+  wait(50ms)
+  run(edit twin, 3)
+  tab.click("Freeze")
+  tab.set_frame_rate(20)
+  wait(1500ms)
+  id
+}
+
+test "the view holds still under a blade, and glides back to the spider when that's lifted" {
+  set_time_limit(480s)
+  tab = open_page()
+  var twin = opening_twin()
+  id = follow_a_hunter(tab, edit twin)
+  tab.click("Cut")
+  wait(1s)
+  (sight, start) = (Sight.of(tab, twin), twin.colony.poses[id].at)
+  expect sight.has_ring(tab)
+
+  tab.click("Freeze")
+  blade = sight.middle + vec2(-6, 4) * sight.scale
+  press_with(tab, "Cut", F64(blade.x), F64(blade.y))
+  wait(3s)
+  run(edit twin, 180)
+  tab.press_in("Freeze", "enter")
+  gone = twin.colony.poses[id].at - start
+  expect gone.length() > 3 and sight.has_ring(tab, offset: gone) and not sight.has_ring(tab)
+
+  tab.pointer_up()
+  twin.cut(start + vec2(-6, 4), start + vec2(-6, 4))
+  wait(1s)
+  expect sight.has_ring(tab) and not twin.sheet.gaps.is_empty()
+
+  // The hunt goes on as it does in a twin that has just that one cut.
+  tab.click("Freeze")
+  wait(2s)
+  run(edit twin, 120)
+  tab.click("Freeze")
+  wait(50ms)
+  expect is_showing(tab, twin, id)
+}
+
+test "the wheel and a pinch keep to the spider, but a pan stops the gliding until the next choice" {
+  set_time_limit(480s)
+  tab = open_page()
+  var twin = opening_twin()
+  _ = follow_a_hunter(tab, edit twin)
+  sight = Sight.of(tab, twin)
+
+  // One finger moves a little after the other has left.
+  tab.finger_down(css("canvas"), 400.0, 260.0)
+  tab.finger_down(css("canvas"), 600.0, 260.0, finger: 2)
+  tab.finger_move(css("canvas"), 550.0, 260.0, finger: 2)
+  tab.finger_up(finger: 2)
+  tab.finger_move(css("canvas"), 380.0, 250.0)
+  tab.finger_up()
+  expect Sight { ..sight, scale: sight.scale * 0.75 }.has_ring(tab)
+
+  tab.point_at(css("canvas"), 600.0, 140.0)
+  for _ in 0..3 { tab.scroll_by(css("canvas"), 0.0, -500.0) }
+  closest = Sight { ..sight, scale: sight.scale * 1.25 }
+  expect closest.has_ring(tab)
+
+  tab.pointer_down()
+  tab.point_at(css("canvas"), 560.0, 140.0)
+  tab.pointer_up()
+  wait(1s)
+  expect Sight { ..closest, middle: sight.middle - vec2(40, 0) }.has_ring(tab)
+
+  press_with(tab, "Follow", F64(sight.middle.x - 40), F64(sight.middle.y))
+  tab.pointer_up()
+  wait(1s)
+  expect closest.has_ring(tab)
+}
+
+test "on a phone, the topmost spider and the lowest are in plain sight, and so is every button" {
+  set_time_limit(480s)
+  tab = open_page()
+  (width, height) = each((390, 780), (780, 390))
+  tab.resize(width, height)
+  tab.click("New web")
+  wait(100ms)
+  var twin = World(2, F32(width) / F32(height))
+  run(edit twin, 6)
+  tab.set_frame_rate(20)
+  for (way, pans) in [(vec2(0, -1), 0), (vec2(0, 1), 4)] {
+    ids = List.filled_by(2000, id => id)
+    id = ids.max_by(id => twin.colony.poses[id].at.dot(way)) else panic("nobody")
+
+    // The lowest is behind the card or the tools, until the view is panned down to it.
+    zoom_out(tab)
+    for _ in 0..pans { tab.press("down") }
+    whole = lens.fit(twin.sheet.size, vec2(F32(width), F32(height)))
+    panned = vec2(0, whole.size.y * F32(pans) / 10)
+    tap_place(tab, "Follow", twin, twin.colony.poses[id].at - panned)
+    wait(50ms)
+    run(edit twin, if pans == 0 { 3 } else { 0 })
+    tab.click("Step")
+    run(edit twin, 1)
+    wait(1500ms)
+    sight = Sight.of(tab, twin)
+    expect sight.has_ring(tab) and is_showing(tab, twin, id)
+
+    (corner, side) = (sight.middle - vec2(3.4, 3.4) * sight.scale, F64(sight.scale * 6.8))
+    marked = BoundingBox { x: F64(corner.x), y: F64(corner.y), width: side, height: side }
+    parts = tab.bounding_boxes(css("hgroup, .census, .hint, .followed, .tools"))
+    for k, part in parts {
+      expect not part.overlaps(marked) and parts[..k].all(other => not other.overlaps(part))
+    }
+
+    buttons = tab.bounding_boxes(css("button"))
+    expect buttons.size == 11
+    for box in buttons {
+      expect 0.0 <= box.x <= F64(width) - box.width and 0.0 <= box.y <= F64(height) - box.height
+    }
+  }
+}
