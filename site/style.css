@@ -49,6 +49,9 @@ footer button[aria-pressed="true"] { background: #4fd6e026; color: #8ff3fa; }
 .followed { box-sizing: border-box; display: grid; grid-template-columns: 100%; gap: 0.3rem; width: min(21rem, 100%); padding: 0.55rem 0.7rem 0.3rem; font-size: 0.8rem; line-height: 1.25; }
 .followed ul { display: grid; grid-template-columns: 33% 42% 25%; margin: 0; padding: 0; list-style: none; white-space: nowrap; font-variant-numeric: tabular-nums; }
 .followed li:last-child { text-align: right; }
+.followed svg { width: 100%; height: 3.2rem; overflow: visible; background: #ffffff0a; fill: none; }
+.followed polyline { stroke: currentColor; stroke-width: 1.5; stroke-linejoin: round; vector-effect: non-scaling-stroke; }
+.followed path { stroke: currentColor; opacity: 0.35; }
 .followed p { display: grid; align-items: center; height: 2.4em; margin: 0; font: italic 0.9rem/1.2 Georgia, "Times New Roman", serif; }
 .followed .buttons { display: flex; gap: 2px; margin: 0 -0.4rem; }
 .followed button { flex: 1; padding-inline: 0; font-size: inherit; }
@@ -56,6 +59,10 @@ footer button[aria-pressed="true"] { background: #4fd6e026; color: #8ff3fa; }
 /* The card sits on top of the tools in a tall window, and to the left in a wide one. */
 @media (orientation: landscape) {
   .followed { position: fixed; top: 4.9rem; left: 0.6rem; width: min(21rem, 50%); }
+}
+
+@media (max-height: 420px) {
+  .followed svg { height: 2rem; }
 }
 
 @media (max-width: 640px) {

@@ -1,8 +1,12 @@
 // The card of the spider that's being followed.
 import ./pacer { Pace }
+import ./reading { Reading }
 import ./rules/larder { SpiderId }
-import ./watch { Watch }
+import ./watch { Watch, trace_ticks }
 import ./world { World }
+
+// The top of the trace is at least this loud, so that a stroller's own footsteps don't fill it.
+const least_scale = 1000
 
 pub var watched: Watch? = none
 
@@ -28,16 +32,53 @@ pub fn observe(world: World) {
   if edit @watched is some(watch) { watch.observe(world) }
 }
 
+// A line through some heights, from 0 to 100, which ends at the right edge of the trace.
+fn line_through(heights: [Int]) -> Text {
+  first = trace_ticks - heights.size
+  List.filled_by(heights.size, k => "{first + k},{100 - heights[k]}").join(" ")
+}
+
+// A band down the trace for each tick in which the spider ran.
+fn bands_of(readings: [Reading]) -> Text {
+  first = trace_ticks - readings.size
+  var path: Text = ""
+  for k, reading in readings {
+    if reading.has_run { path.add("M{first + k} 0v100") }
+  }
+
+  path
+}
+
+view Trace(readings: [Reading]) {
+  top = max(readings.map(it => max(it.signal, it.footsteps)).max() else 0, least_scale)
+
+  <svg
+    viewBox="0 0 {trace_ticks} 100"
+    preserveAspectRatio="none"
+    role="img"
+    aria-label="The signal and the footsteps over the last four seconds, and when it ran"
+  >
+    <path class="running" d={bands_of(readings)}/>
+    <polyline
+      class="footsteps"
+      points={line_through(readings.map(it => it.footsteps * 100 / top))}
+    />
+    <polyline class="signal" points={line_through(readings.map(it => it.signal * 100 / top))}/>
+  </svg>
+}
+
 pub view Card() {
   watch = @watched else return
+  latest = watch.latest()
 
   <section class="followed" aria-label="The spider that you're following">
     <ul>
-      <li class="signal">"Signal {watch.latest.signal.with_commas()}"</li>
-      <li class="footsteps">"Footsteps {watch.latest.footsteps.with_commas()}"</li>
-      <li class.fed={watch.latest.belly > 0}>{watch.latest.belly_words()}</li>
+      <li class="signal">"Signal {latest.signal.with_commas()}"</li>
+      <li class="footsteps">"Footsteps {latest.footsteps.with_commas()}"</li>
+      <li class.fed={latest.belly > 0}>{latest.belly_words()}</li>
     </ul>
-    <p>{watch.latest.sentence()}</p>
+    <Trace readings={watch.trace}/>
+    <p>{latest.sentence()}</p>
     <div class="buttons">
       <button
         class="ghost"

@@ -115,6 +115,43 @@ test "a tap that's far from every spider changes nothing" {
   expect is_card_of(tab, twin, id) and Reading.of(twin, id).signal > 0
 }
 
+// The points of one of the card's lines.
+fn points_of(tab: BrowserTab, name: Str) -> List<Text> {
+  (tab.attribute(css(".followed polyline.{name}"), "points") else "").words()
+    .list()
+    .map(it => Text(it))
+}
+
+test "the trace has both loudnesses on one scale, and the runs, for the last four seconds" {
+  set_time_limit(240s)
+  tab = open_page()
+  var twin = opening_twin()
+  id = loner_near(twin, vec2(35, -10))
+  follow(tab, twin, id)
+  tab.set_frame_rate(20)
+  var felt: List<Reading> = [Reading.of(twin, id)]
+  for seconds in [1, 4] {
+    wait(1s * seconds)
+    for _ in 0..seconds * 60 {
+      twin.step()
+      felt.push(Reading.of(twin, id))
+    }
+
+    shown = felt[max(felt.size - 240, 0)..]
+    top = shown.map(it => max(it.signal, it.footsteps)).max() else 0
+    (signal, footsteps) = (points_of(tab, "signal"), points_of(tab, "footsteps"))
+    bands = tab.attribute(css(".followed path"), "d") else ""
+    expect signal.size == footsteps.size == if seconds == 1 { 61 } else { 240 }
+    expect shown.count(it => it.has_run) > 5
+    for k, reading in shown {
+      x = 240 - shown.size + k
+      expect signal[k] == "{x},{100 - reading.signal * 100 / top}"
+      expect footsteps[k] == "{x},{100 - reading.footsteps * 100 / top}"
+      expect bands.contains("M{x} ") == reading.has_run
+    }
+  }
+}
+
 fn switches(tab: BrowserTab) -> List<Text> { tab.texts(css(".followed [aria-pressed=true]")) }
 
 // Whether the card and the panel both show the twin's latest tick.
@@ -148,7 +185,7 @@ test "Slow, Freeze and Step give the world just the ticks that they should" {
   wait(1s)
   expect not is_showing(tab, twin, id)
   run(edit twin, 3)
-  expect is_showing(tab, twin, id)
+  expect is_showing(tab, twin, id) and points_of(tab, "signal").size == 1 + 3 + 60 + 3
 
   // The panel's figures are those of every fourth tick at full speed, so this ends on one.
   tab.set_frame_rate(60)
@@ -181,7 +218,7 @@ test "while it's frozen, a new choice shows its latest turn, and an insect waits
   follow(tab, twin, other)
   wait(50ms)
   expect is_showing(tab, twin, other) and Reading.of(twin, other).signal > 0
-  expect switches(tab) == ["Freeze"]
+  expect switches(tab) == ["Freeze"] and points_of(tab, "signal").size == 1
 
   tab.click("New web")
   wait(100ms)
