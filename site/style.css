@@ -13,17 +13,19 @@ canvas:focus-visible { outline: none; }
 /* Words float over the picture, and let presses through to it. */
 header, footer, .notice { position: fixed; pointer-events: none; text-shadow: 0 0 6px #000, 0 1px 2px #000; }
 
-header { inset: 0.9rem 1.2rem auto; display: flex; justify-content: space-between; align-items: start; gap: 1rem; }
+header { inset: 0.5rem 0.6rem auto; display: flex; justify-content: space-between; align-items: start; gap: 0.4rem; }
 header p, header ul { margin: 0; font-size: 0.8rem; color: #b3c5d3; }
-header::before { content: ""; position: fixed; inset: 0 0 auto; z-index: -1; height: 8rem; background: linear-gradient(#02060caa, transparent); }
+
+/* This is dark enough for the faintest words to be read over pure white, as a moth's wing can be. */
+header > *, .hint { background: #050b13d9; }
+header > * { padding: 0.4rem 0.6rem; border-radius: 14px; }
 h1 { margin: 0; font: italic 400 1.6rem/1.2 Georgia, "Times New Roman", serif; letter-spacing: 0; }
 .signal { color: #7df3fa; }
 .footsteps { color: #f58ad0; }
 
-.census { display: grid; grid-template-columns: 100%; gap: 0.15rem; width: 17rem; font-variant-numeric: tabular-nums; text-align: right; }
+.census { display: grid; grid-template-columns: 100%; gap: 0.15rem; width: 19rem; font-variant-numeric: tabular-nums; text-align: right; }
 .census ul { display: grid; grid-template-columns: 1fr 1.15fr 0.8fr; padding: 0; list-style: none; white-space: nowrap; }
 .census svg { width: 100%; height: 1.6rem; fill: #ff7a3355; stroke: #ff9a55; mask-image: linear-gradient(to right, transparent, #000 40%); }
-.census .news { justify-self: end; width: max-content; max-width: 52vw; }
 .census polygon { vector-effect: non-scaling-stroke; }
 .census .phase { font: italic 1rem/1.2 Georgia, "Times New Roman", serif; }
 .census .phase-rush, .running { color: #ff9a66; }
@@ -31,7 +33,7 @@ h1 { margin: 0; font: italic 400 1.6rem/1.2 Georgia, "Times New Roman", serif; l
 .fed { color: #cfe86a; }
 
 footer { inset: auto 0.5rem 0.75rem; display: grid; gap: 0.4rem; justify-items: center; }
-.hint { margin: 0; padding: 0.1rem 0.7rem; border-radius: 0.8rem; background: #050b1399; text-align: center; font-size: 0.8rem; }
+.hint { margin: 0; padding: 0.1rem 0.7rem; border-radius: 0.8rem; text-align: center; font-size: 0.8rem; }
 .notice { inset: 45% 1rem auto; text-align: center; }
 
 .tools, .followed {
@@ -58,7 +60,7 @@ footer button[aria-pressed="true"] { background: #4fd6e026; color: #8ff3fa; }
 
 /* The card sits on top of the tools in a tall window, and to the left in a wide one. */
 @media (orientation: landscape) {
-  .followed { position: fixed; top: 4.9rem; left: 0.6rem; width: min(21rem, 50%); }
+  .followed { position: fixed; top: 5rem; left: 0.6rem; width: min(21rem, 50%); }
 }
 
 @media (max-height: 420px) {
@@ -66,10 +68,11 @@ footer button[aria-pressed="true"] { background: #4fd6e026; color: #8ff3fa; }
 }
 
 @media (max-width: 640px) {
-  header { inset: 0.5rem 0.75rem auto; }
-  h1 { font-size: 1.1rem; }
+  header { inset: 0.25rem 0.25rem auto; gap: 0.25rem; }
+  header > * { padding: 0.25rem 0.5rem; }
+  h1 { font-size: 1rem; }
   header p, header ul { font-size: 0.68rem; }
-  .census { flex: none; width: 12.5rem; }
+  .census { flex: none; width: 13.5rem; }
   .census svg { height: 1rem; }
   .tools button { flex-direction: column; gap: 2px; height: auto; padding: 6px min(8px, 1.6vw); font-size: 0.7rem; }
   .followed { font-size: 0.75rem; }
