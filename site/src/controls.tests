@@ -1,15 +1,17 @@
 import test_tabs { BoundingBox, BrowserTab, TestColor, css, wait }
-import ./app { draw_frame, open_page, press_with }
+import ./app { count_near, draw_frame, is_moth, open_page, press_with }
 import ./card { follow, is_showing, loner_near, opening_twin, tap_place, zoom_out }
+import ./geometry
+import ./rules/silk { Link }
 import ./world { World, run }
 
 with test_tabs
 
 // The picture of a spider that the view has caught up with: where it is, and the pixels to a
 // centimeter.
-pub data Sight { middle: Vec2, scale: F32 }
+data Sight { middle: Vec2, scale: F32 }
 
-pub fn Sight.of(tab: BrowserTab, twin: World) -> Sight {
+fn Sight.of(tab: BrowserTab, twin: World) -> Sight {
   [canvas, header, followed, footer] = ["canvas", "header", ".followed", "footer"].map(
     it => tab.bounding_box(css(it))
   )[..] else panic("a part is missing")
@@ -22,12 +24,12 @@ pub fn Sight.of(tab: BrowserTab, twin: World) -> Sight {
 }
 
 // `offset` is in centimeters from the spider.
-pub fn Sight.color_at(self, tab: BrowserTab, offset: Vec2) -> TestColor {
+fn Sight.color_at(self, tab: BrowserTab, offset: Vec2) -> TestColor {
   pixel = @middle + offset * @scale
   tab.color_at(css("canvas"), F64(pixel.x.floor()), F64(pixel.y.floor()))
 }
 
-pub fn is_white(color: TestColor) -> Bool { color.r > 150 and color.g > 150 and color.b > 150 }
+fn is_white(color: TestColor) -> Bool { color.r > 150 and color.g > 150 and color.b > 150 }
 
 fn Sight.has_ring(self, tab: BrowserTab, offset: Vec2 = vec2(0, 0)) -> Bool {
   draw_frame(tab)
@@ -155,4 +157,87 @@ test "on a phone, the topmost spider and the lowest are in plain sight, and so i
       expect 0.0 <= box.x <= F64(width) - box.width and 0.0 <= box.y <= F64(height) - box.height
     }
   }
+}
+
+// A place on a strand, `share` of the way along it and `aside` centimeters off it, from a spider.
+fn beside(twin: World, id: Int, link: Link, share: F32, aside: F32) -> Vec2 {
+  (start, end) = (twin.sheet.drape.spots[link.from], twin.sheet.drape.spots[link.to])
+  start.mix(end, share)
+    + (end - start).normalize_or_zero().perpendicular() * aside
+    - twin.colony.poses[id].at
+}
+
+// Whether some strands are far enough apart for a blade to cut just one.
+fn are_spread(twin: World, links: [Link]) -> Bool {
+  spots = twin.sheet.drape.spots
+  links.all(link => links.all(other => {
+    blade = spots[link.from].mix(spots[link.to], 0.6)
+    other == link or geometry.distance_to_line(blade, spots[other.from], spots[other.to]) > 0.8
+  }))
+}
+
+fn is_outline(color: TestColor) -> Bool { is_white(color) and (color.r - color.b).abs() < 25 }
+
+fn is_arrow(color: TestColor) -> Bool { color.g > 220 and color.b > 220 and color.r < 215 }
+
+// For each of a knot's strands, whether the picture has an outline round it, and an arrow on it.
+fn marks_seen(tab: BrowserTab, twin: World, id: Int) -> List<(Bool, Bool)> {
+  draw_frame(tab)
+  sight = Sight.of(tab, twin)
+  twin.sheet.web.links[twin.colony.spiders[id].place.link.to].map(link => {
+    has_outline = [vec2(0.9, 0.17), vec2(0.9, -0.17)].all(
+      it => is_outline(sight.color_at(tab, beside(twin, id, link, it.x, it.y)))
+    )
+
+    (
+      has_outline,
+      is_arrow(sight.color_at(tab, beside(twin, id, link, min(0.7, 400 / F32(link.length)), 0))),
+    )
+  })
+}
+
+test "while it's frozen, a cut shows at once and loses its marks, and a moth is seen waiting" {
+  set_time_limit(480s)
+  tab = open_page()
+  tab.resize(1280, 800)
+  var twin = opening_twin()
+  _ = follow_a_hunter(tab, edit twin)
+  for _ in 0..50 { tab.click("Step") }
+  run(edit twin, 50)
+  wait(50ms)
+
+  id = twin.colony.spiders.find_where(spider => {
+    tied = twin.sheet.web.links[spider.place.link.to]
+    spider.place.is_at_knot()
+      and spider.mood == :listening
+      and spider.memory.feeling.clues.size == 2
+      and tied.size == 5
+      and are_spread(twin, tied)
+      and 10 < twin.sheet.spot_of(spider.place).x < 70
+      and twin.sheet.spot_of(spider.place).y.abs() < 27
+  }) else panic("nobody")
+
+  spider = twin.colony.spiders[id]
+  (tied, clues) = (twin.sheet.web.links[spider.place.link.to], spider.memory.feeling.clues)
+  zoom_out(tab)
+  follow(tab, twin, id)
+  tab.click("Cut")
+  wait(1500ms)
+  marks = tied.map(link => (true, clues.any(clue => clue.way.link == link)))
+  expect is_showing(tab, twin, id) and marks_seen(tab, twin, id) == marks
+
+  (sight, cut) = (Sight.of(tab, twin), clues[0].way.link)
+  blade = sight.middle + beside(twin, id, cut, 0.6, 0) * sight.scale
+  press_with(tab, "Cut", F64(blade.x), F64(blade.y))
+  tab.pointer_up()
+  left = tied.map(link => (link != cut, link == clues[1].way.link))
+  expect marks_seen(tab, twin, id) == left and is_showing(tab, twin, id)
+  expect sight.color_at(tab, beside(twin, id, cut, 0.5, 0)).g + 30
+    < sight.color_at(tab, beside(twin, id, cut, 0.8, 0)).g
+
+  expect count_near(tab, 500.0, 500.0, 10.0, is_moth) == 0
+  press_with(tab, "Moth", 500.0, 500.0)
+  tab.pointer_up()
+  draw_frame(tab)
+  expect count_near(tab, 500.0, 500.0, 10.0, is_moth) > 0
 }

@@ -42,13 +42,15 @@ fn figure_of(insect: Insect, lens: Lens) -> Figure {
     else => (0, 0)
   }
 
+  // One that's dropped while the world is frozen has to be seen as it waits to fall.
+  least_opacity: F32 = if insect.stage == :falling { 0.25 } else { 0 }
   Figure {
     kind: insect.kind,
     at: insect.at,
     heading: direction(insect.angle + sin(lens.time * 31) * insect.thrash * 0.09),
     radius: insect.kind.radius * (1 + height * 1.2 - eaten * 0.8),
     flap: (0.5 + 0.5 * sin(lens.time * 52)) * insect.thrash + wrapping * 1.1,
-    opacity: 1 - height.powi(2) - eaten.powi(6),
+    opacity: max(1 - height.powi(2) - eaten.powi(6), least_opacity),
     wrapping,
   }
 }

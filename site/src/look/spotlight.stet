@@ -74,12 +74,13 @@ fn Outline.color_at(self, at: Vec2, lens: Lens) -> Rgba {
   outline_light.opaque() * lens.cover_line((distance - @radius).abs(), @weight)
 }
 
-// An arrow goes just clear of the spider, on whichever side of it there's more of the strand.
+// An arrow goes on whichever side of the spider there's more of the strand. It's well along that,
+// so that those on two strands which lie side by side can be told apart.
 fn head_of(mark: Mark, pose: Pose, sheet: Sheet) -> Head {
   (start, end) = (sheet.drape.spots[mark.link.from], sheet.drape.spots[mark.link.to])
   (heading, length) = ((end - start).normalize_or_zero(), (end - start).length())
   come = (pose.at - pose.lean - start).dot(heading)
-  along = if length - come >= come { min(come + 1.6, length) } else { max(come - 1.6, 0) }
+  along = if length - come >= come { come + min((length - come) * 0.7, 4) } else { come - min(come * 0.7, 4) }
   Head { at: start + heading * along, heading, radius: style_of(mark).head }
 }
 

@@ -49,7 +49,8 @@ pub fn draw(edit pass: RenderPass, sheet: Sheet, lens: Lens) {
   )
 }
 
-// The two halves of a cut strand spring back, curl up and wave in the air.
+// The two halves of a cut strand spring back, curl up and wave in the air. They're apart from the
+// start, so that a cut shows while the world is frozen.
 fn add_loose_ends(edit threads: List<Thread>, sheet: Sheet, gap: Gap, time: F32) {
   strand = sheet.web.strands[gap.strand]
   taut = exp(F32(gap.ticks) / -14)
@@ -57,7 +58,7 @@ fn add_loose_ends(edit threads: List<Thread>, sheet: Sheet, gap: Gap, time: F32)
     curl =
       direction((random(from + gap.strand) * 2 - 1 + sin(time * 2 + F32(to)) * 0.2) * (1 - taut))
     var start = end_at(sheet, from)
-    var piece = (sheet.drape.rest[to] - sheet.drape.rest[from]) * mix(0.1, 0.17, taut)
+    var piece = (sheet.drape.rest[to] - sheet.drape.rest[from]) * mix(0.1, 0.12, taut)
     for _ in 0..3 {
       piece = piece.rotate(curl)
       end = End { ..start, at: start.at + piece }
