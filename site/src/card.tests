@@ -10,12 +10,17 @@ with test_tabs
 
 // Taps the pixel that shows a place in the world, while the view is all the way out.
 pub fn tap_place(tab: BrowserTab, tool: Str, twin: World, at: Vec2) {
+  (x, y) = pixel_of(tab, twin, at)
+  press_with(tab, tool, x, y)
+  tab.pointer_up()
+}
+
+fn pixel_of(tab: BrowserTab, twin: World, at: Vec2) -> (F64, F64) {
   box = tab.bounding_box(css("canvas"))
   window = vec2(F32(box.width), F32(box.height))
   camera = lens.fit(twin.sheet.size, window)
   pixel = (at - camera.top_left) / camera.size * window
-  press_with(tab, tool, F64(pixel.x), F64(pixel.y))
-  tab.pointer_up()
+  (F64(pixel.x), F64(pixel.y))
 }
 
 // Pans to stop the gliding, and then looks at the whole sheet.
@@ -176,6 +181,10 @@ test "Slow, Freeze and Step give the world just the ticks that they should" {
 
   // Freeze wins.
   tab.click("Freeze")
+  zoom_out(tab)
+  for tool in ["Cut", "Fly"] { tap_place(tab, tool, twin, vec2(40, 20)) }
+  twin.cut(vec2(40, 20), vec2(40, 20))
+  twin.drop(:fly, vec2(40, 20))
   tab.set_frame_rate(2)
   wait(1m)
   expect is_showing(tab, twin, id) and switches(tab) == ["Slow", "Freeze"]
@@ -257,4 +266,44 @@ test "a keyboard can choose a spider, slow it, freeze it, step it and let it go"
   // The focus isn't lost with the card.
   tab.press("1")
   expect tab.texts(css("button[aria-pressed=true]")) == ["Fly"]
+}
+
+test "a game that's watched at every speed ends as its unwatched twin does" {
+  set_time_limit(480s)
+  tab = open_quiet_web()
+  tab.resize(1280, 800)
+  tab.set_frame_rate(20)
+  var twin = World(2, 1.6)
+  run(edit twin, 6)
+  tap_place(tab, "Moth", twin, vec2(0, 0))
+  twin.drop(:moth, vec2(0, 0))
+  follow(tab, twin, loner_near(twin, vec2(10, 10)))
+  wait(1500ms)
+  tab.click("Slow")
+  wait(3950ms)
+  run(edit twin, 114)
+
+  tab.click("Freeze")
+  zoom_out(tab)
+  (from, to) = (pixel_of(tab, twin, vec2(-20, -30)), pixel_of(tab, twin, vec2(-20, 30)))
+  press_with(tab, "Cut", from.0, from.1)
+  tab.point_at(css("canvas"), to.0, to.1)
+  tab.pointer_up()
+  twin.cut(vec2(-20, -30), vec2(-20, 30))
+  follow(tab, twin, loner_near(twin, vec2(-25, 10)))
+  wait(50ms)
+  for button in ["Step", "Step", "Step", "Slow", "Freeze"] { tab.click(button) }
+  wait(2950ms)
+  run(edit twin, 180)
+
+  zoom_out(tab)
+  tap_place(tab, "Fly", twin, vec2(40, 10))
+  twin.drop(:fly, vec2(40, 10))
+  id = loner_near(twin, vec2(30, 10))
+  follow(tab, twin, id)
+  wait(20s)
+  run(edit twin, 1200)
+  tab.click("Freeze")
+  wait(50ms)
+  expect twin.ticks == 1500 and is_showing(tab, twin, id) and Census.of(twin).fed > 0
 }
