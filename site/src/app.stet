@@ -35,6 +35,12 @@ claim never uses spider.Spider.take_hold except [grip.Grip.gather]
 claim never uses larder.Larder.share except [insect.Insect.be_shared]
 claim never uses insect.Insect.be_shared except [insect.Insect.step]
 
+// Only the viewer's hand and the ticks change the world, so watching it can't.
+claim never uses World.drop except [Hand.make, World.step, World.mid_hunt]
+claim never uses World.cut except [Hand.make]
+claim never uses World.tickle_at except [Hand.make]
+claim never uses World.stop_tickling except [Hand.make]
+
 var screen: HTMLCanvasElement? = none
 var has_gpu: Bool? = none
 

@@ -78,7 +78,11 @@ spec fn Colony.had_its_turn(self, moved: [Spider], after: Spider, sheet: Sheet) 
 
   taken = after.place.link
   crowd_taken = crowd_along(taken, moved, @spiders[id..], sheet.web)
-  turn.is_fair(after) and every link: Link {
+  are_crowds_real = not turn.place.is_at_knot() or every clue in after.memory.feeling.clues {
+    clue.crowd == crowd_along(clue.way.link, moved, @spiders[id..], sheet.web)
+  }
+
+  turn.is_fair(after) and are_crowds_real and every link: Link {
     crowd = crowd_along(link, moved, @spiders[id..], sheet.web)
     if after.mood == :rushing {
       turn.is_open(taken, crowd_taken)

@@ -14,6 +14,13 @@ pub spec fn Turn.is_fair(self, after: Spider) -> Bool {
     and @hunts_what_it_feels(after)
     and @stops_when_masked(after)
     and @follows_a_clue(after)
+    and @is_remembered(after)
+}
+
+spec fn Turn.is_remembered(self, after: Spider) -> Bool {
+  after.memory.feeling.is_true_at(@place, @web, @vibration)
+    and after.memory.was_running == (@mood == :rushing)
+    and after.memory.has_run == (after.mood == :rushing)
 }
 
 // It stays put, or walks on from where it stood, along one whole strand that it was touching.

@@ -24,6 +24,7 @@ pub spec fn Grip.accounts_for(self, before: Grip, colony: Colony, was: Colony) -
     and every id, spider in colony.spiders {
       earlier = was.spiders[id]
       spider.place == earlier.place
+        and spider.memory == earlier.memory
         and if before.holders.has(id) {
           @holders.has(id) or spider.mood == :resting
         } else if @holders.has(id) {
@@ -96,7 +97,9 @@ pub fn Grip.gather(
     invariant every other, spider in colony.spiders {
       was = (old colony.spiders)[other]
       has_left = earlier[..done].has(other) and not @holders.has(other)
-      spider.place == was.place and spider.mood == if has_left { :resting } else { was.mood }
+      spider.place == was.place
+        and spider.memory == was.memory
+        and spider.mood == if has_left { :resting } else { was.mood }
     }
 
     if distance_to(colony.spiders[id].place, web, distances) is none {

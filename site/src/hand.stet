@@ -30,6 +30,12 @@ pub fn Hand.make(edit self, gesture: Gesture, edit world: World) {
   claim if old @held != :cut { world.sheet.web == old world.sheet.web }
   claim old @held is some(:fly | :moth | :dragonfly) or identical(world.insects, old world.insects)
 
+  // Choosing a spider doesn't disturb it, or anything else.
+  claim if gesture is :press(:follow, _)
+      or (old @held == :follow and gesture is :drag(_) | :tap(_)) {
+    identical(world, old world)
+  }
+
   match gesture {
     :press(tool, at) => {
       (@held, @at) = (tool, at)

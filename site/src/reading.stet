@@ -19,6 +19,29 @@ pub type Doing =
 pub data Reading { signal: Loudness, footsteps: Loudness, has_run: Bool, belly: Size, doing: Doing }
 
 pub fn Reading.of(world: World, id: SpiderId) -> Reading {
+  spec it = world.colony.spiders[id]
+  spec felt = it.memory.feeling
+  claim result.signal == felt.signal() and result.footsteps == felt.din
+  claim result.has_run == it.memory.has_run and result.belly == world.colony.larder.bellies[id]
+  claim match result.doing {
+    :holding(_) | :wrapping(_) | :eating(_, _, _) => it.mood == :holding
+      and any insect in world.insects { is_prey_of(id, insect, result.doing) }
+    :running => it.mood == :rushing
+    :listening(why) => it.mood == :listening and why == it.hindrance()
+    :sitting_out => it.mood is :strolling | :resting and result.belly > 0
+    :strolling => it.mood == :strolling and result.belly == 0
+    :resting => it.mood == :resting and result.belly == 0
+  }
+
+  // The sentence never contradicts the figures above it, nor blames a crowd that isn't in the way.
+  claim match result.doing {
+    :listening(:silence) => result.signal == 0
+    :listening(:footsteps) => 0 < result.signal <= result.footsteps
+    :listening(:wary(times)) => result.footsteps < result.signal <= result.footsteps * times
+    :listening(:crowd) => result.signal > result.footsteps and hunting.is_hemmed_in(felt)
+    else => true
+  }
+
   (spider, belly) = (world.colony.spiders[id], world.colony.larder.bellies[id])
   doing: Doing = match spider.mood {
     :holding => doing_with_prey(world.insects, id)
@@ -35,6 +58,19 @@ pub fn Reading.of(world: World, id: SpiderId) -> Reading {
     has_run: spider.memory.has_run,
     belly,
     doing,
+  }
+}
+
+spec fn is_prey_of(id: SpiderId, insect: Insect, doing: Doing) -> Bool {
+  place = insect.grip.holders.find(id) else return false
+  match doing {
+    :holding(kind) => kind == insect.kind and insect.stage == :struggling
+    :wrapping(kind) => kind == insect.kind and insect.stage == :wrapped
+    :eating(kind, share, portions) => kind == insect.kind
+      and insect.stage == :eaten
+      and portions == insect.portions
+      and insect.shares.get(place) == share
+    else => false
   }
 }
 

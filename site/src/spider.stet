@@ -40,6 +40,11 @@ pub type Spider {
   alert_ticks: Size = 0,
   excitement: Loudness = 0,
 }
+  // A listener's memory explains why it held still.
+  claim if @mood == :listening {
+    hunting.hindrance(@memory.feeling, @temper.caution, @memory.was_running) != :crowd
+      or hunting.is_hemmed_in(@memory.feeling)
+  }
 
 // A spider's home is the knot that it starts out toward.
 pub fn Spider.new(place: Place, edit rng: Rng) -> Spider {
@@ -60,7 +65,7 @@ pub fn Spider.act(edit self, take feeling: Feeling, is_hungry: Bool, sheet: Shee
     vibration: sheet.vibration,
   }
 
-  claim turn.is_fair(self)
+  claim turn.is_fair(self) and @memory.feeling == old feeling
   claim every clue in feeling.clues {
     if turn.has_to_run(clue.way.link, clue.crowd) { @mood == :rushing }
   }
@@ -80,23 +85,27 @@ pub fn Spider.act(edit self, take feeling: Feeling, is_hungry: Bool, sheet: Shee
   }
 
   was_running = @mood == :rushing
-  if @mood != :holding { @respond(feeling, is_hungry, sheet, edit rng) }
-  @memory = Memory { feeling, was_running, has_run: @mood == :rushing }
-}
-
-fn Spider.respond(edit self, feeling: Feeling, is_hungry: Bool, sheet: Sheet, edit rng: Rng) {
-  @alert_ticks = if feeling.signal() > 0 { patience } else { max(@alert_ticks - 1, 0) }
-  if @alert_ticks > 0 and is_hungry {
-    @hunt(feeling)
-  } else if @alert_ticks > 0 and feeling.din < covering_din {
-    @mood = :resting
-  } else {
-    @potter(sheet, edit rng)
+  if @mood != :holding {
+    @alert_ticks = if feeling.signal() > 0 { patience } else { max(@alert_ticks - 1, 0) }
+    if @alert_ticks > 0 and is_hungry {
+      match @hunt(feeling) {
+        some(place) => (@place, @mood) = (place, :rushing)
+        none => @mood = :listening
+      }
+    } else if @alert_ticks > 0 and feeling.din < covering_din {
+      @mood = :resting
+    } else {
+      @potter(sheet, edit rng)
+    }
   }
+
+  @memory = Memory { feeling, was_running, has_run: @mood == :rushing }
 }
 
 // What kept a listening spider still in its latest turn.
 pub fn Spider.hindrance(self) -> Hindrance {
+  claim if result is :wary(times) { times == @temper.caution }
+
   hunting.hindrance(@memory.feeling, @temper.caution, @memory.was_running)
 }
 
@@ -128,12 +137,10 @@ pub fn Spider.take_hold(edit self) { @mood = :holding }
 
 pub fn Spider.let_go(edit self) { (@mood, @alert_ticks) = (:resting, 0) }
 
-fn Spider.hunt(edit self, feeling: Feeling) {
+// Returns where it runs to, or none if it holds still.
+fn Spider.hunt(edit self, feeling: Feeling) -> Place? {
   if @mood != :rushing { @excitement = feeling.signal() }
-  match hunting.rush(feeling, Temper { ..@temper, stride: @stride() }, @mood == :rushing) {
-    some(place) => (@place, @mood) = (place, :rushing)
-    none => @mood = :listening
-  }
+  hunting.rush(feeling, Temper { ..@temper, stride: @stride() }, @mood == :rushing)
 }
 
 // It sprints after a faint signal, and comes up warily on a loud one.

@@ -154,6 +154,11 @@ pub fn World.step(edit self) {
     every id, spider in colony.spiders { @colony.spiders.get(id)?.place == spider.place }
   }
 
+  // Nothing changes what a spider remembers of that turn.
+  claim every Colony.step(colony, _, _) returned _ {
+    every id, spider in colony.spiders { @colony.spiders.get(id)?.memory == spider.memory }
+  }
+
   claim is_fed_only_by(old @insects, @colony.larder, old @colony.larder)
 
   // The three seconds count afresh only if an insect has just stuck. Otherwise this tick counts.
@@ -261,6 +266,7 @@ fn step_insects(
   claim are_grips_sound(insects, colony) and count_struggling(insects) <= 8
   claim is_fed_only_by(old insects, colony.larder, old colony.larder)
   claim every id, was in old colony.spiders { colony.spiders.get(id)?.place == was.place }
+  claim every id, was in old colony.spiders { colony.spiders.get(id)?.memory == was.memory }
   claim if old colony.count(:rushing) == 0 { colony.count(:rushing) == 0 }
   claim sheet.web.is_tied_like(old sheet.web) and sheet.vibration.dies_within(longest_pulse)
   claim sheet.vibration == old sheet.vibration

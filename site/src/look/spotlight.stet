@@ -80,7 +80,12 @@ fn head_of(mark: Mark, pose: Pose, sheet: Sheet) -> Head {
   (start, end) = (sheet.drape.spots[mark.link.from], sheet.drape.spots[mark.link.to])
   (heading, length) = ((end - start).normalize_or_zero(), (end - start).length())
   come = (pose.at - pose.lean - start).dot(heading)
-  along = if length - come >= come { come + min((length - come) * 0.7, 4) } else { come - min(come * 0.7, 4) }
+  along = if length - come >= come {
+    come + min((length - come) * 0.7, 4)
+  } else {
+    come - min(come * 0.7, 4)
+  }
+
   Head { at: start + heading * along, heading, radius: style_of(mark).head }
 }
 

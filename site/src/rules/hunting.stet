@@ -48,9 +48,38 @@ pub type Hindrance = silence | footsteps | crowd | wary(Caution)
 
 // Why `rush` gave none, if it did.
 pub fn hindrance(feeling: Feeling, caution: Caution, is_running: Bool) -> Hindrance {
+  spec signal = feeling.signal()
+  spec din = feeling.din
+  claim (result == :silence) == (signal == 0)
+  claim (result == :footsteps) == (0 < signal <= din)
+  claim (result == :wary(caution)) == (not is_running and din < signal <= din * caution)
+  claim result is :silence | :footsteps | :crowd or result == :wary(caution)
+
   if feeling.signal() == 0 { return :silence }
   if feeling.signal() <= feeling.din { return :footsteps }
   if is_clear(feeling, caution, is_running) { :crowd } else { :wary(caution) }
+}
+
+// Whether every clue that can be felt over the footsteps has too many hunters along it.
+pub spec fn is_hemmed_in(feeling: Feeling) -> Bool {
+  every clue in feeling.clues { clue.loudness <= feeling.din or clue.crowd >= elbow_room }
+}
+
+// The reason that's given is the real one. A crowd is blamed only if it's in the way, and the
+// hunter would have run without it. With any other reason, it would have held still even alone.
+pub proof fn only_a_crowd_is_blamed(
+  crowded: Feeling,
+  alone: Feeling,
+  temper: Temper,
+  is_running: Bool,
+) {
+  require rush(crowded, temper, is_running) is none
+  require alone.din == crowded.din and alone.clues.size == crowded.clues.size
+  require every k, clue in crowded.clues { alone.clues[k] == Clue { ..clue, crowd: 0 } }
+
+  spec is_blamed = hindrance(crowded, temper.caution, is_running) == :crowd
+  claim is_blamed == (rush(alone, temper, is_running) is not none)
+  claim if is_blamed { is_hemmed_in(crowded) }
 }
 
 // Whether a clue can be followed, and no other that can be seems louder.
