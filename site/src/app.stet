@@ -110,7 +110,8 @@ fn measure(canvas: HTMLCanvasElement) -> Vec2 {
 }
 
 view Page() {
-  <main class="dark" on.keydown={controls.press_key(event)}>
+  // A tooltip takes Escape as it goes down, so this listens for it to come up.
+  <main class="dark" on.keydown={controls.press_key(event)} on.keyup.escape={card.let_go()}>
     <canvas
       role="application"
       tabindex="0"

@@ -1,5 +1,5 @@
 import shading { Vec2, vec2 }
-import test_tabs { BrowserTab, becomes_true, css, wait }
+import test_tabs { BrowserTab, css, role, wait }
 import ./app { figures, open_page, open_quiet_web, press_with }
 import ./census { Census }
 import ./look/lens
@@ -101,6 +101,19 @@ test "a spider stays chosen while other tools are used, until it's let go" {
     wait(50ms)
     expect not tab.is_visible(css(".followed"))
   }
+}
+
+test "one Escape lets go, even while a tooltip is showing" {
+  set_time_limit(240s)
+  tab = open_page()
+  for key in ["6", "tab", "space"] { tab.press(key) }
+  wait(50ms)
+  for _ in 0..5 { tab.press("tab") }
+  wait(500ms)
+  expect tab.is_visible(role(:tooltip)) and tab.is_visible(css(".followed"))
+
+  tab.press("escape")
+  expect not tab.is_visible(css(".followed"))
 }
 
 test "a tap that's far from every spider changes nothing" {

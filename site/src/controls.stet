@@ -118,7 +118,6 @@ pub fn turn_wheel(event: PointerEvent) {
 
 pub fn press_key(event: KeyEvent) {
   if @keys.press(event, commands) is some(chosen) { @tool = chosen }
-  if event.key == "Escape" { card.let_go() }
 
   // extra/gestures would leave these keys to whatever has the focus, but nothing here wants them.
   for_the_page = KeyEvent { ..event, target_is_self: true }
