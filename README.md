@@ -96,9 +96,24 @@ Otherwise it says "All is calm". That choice is proved, and that the page keeps 
 to tick is only tested.
 
 **Watching changes nothing.** The same drops, tickles and cuts at the same ticks give the same
-world, whoever is followed and at whatever speed.
+world, whoever is followed and at whatever speed. The world doesn't know who's followed or how long
+a tick takes, and the code that watches it can only read it. It's proved that pressing and tapping
+with Follow leave it just as it was. That Slow, Freeze and Step give it the right number of ticks,
+and that a watched game ends as its unwatched twin does, are only tested.
 
 **The card and the arrows show what that spider really felt, and the real reason for what it did.**
+Every spider remembers its latest turn. It's proved that:
+- What it remembers is just the clues, the crowds and the footsteps that were there when it took
+  that turn, and whether it ran. Nothing later in the tick changes that.
+- The card's figures are those, and its belly. The reason that it gives fits the figures and the
+  spider's mood. It blames a crowd only if that blocks every clue that's louder than the footsteps,
+  and the spider would have run without it.
+- A holder's card names the insect that it holds, and the share that's set down for it.
+- Just the whole strands that it touches are marked. Each has an arrow if it brought a clue, which
+  points the way that the clue leads, and is bold if the spider is running along it.
+
+The wording of the sentences, the trace, which spider a tap chooses, the view's gliding, and that
+the page shows all this for the right spider and the latest tick, are only tested.
 
 **Where the proofs stop.** They cover the world's state, for calls that return. About a hundred
 indexes, sums and preconditions are checked at run time instead, and would panic if they failed.
@@ -114,7 +129,9 @@ site/src/pauses.tests times the pauses and the kicks as a viewer would.
 **Also only tested:** that the whole colony falls still between one insect's kicks, that hunters
 close in and go round cuts, escapes, mending and zooming. site/src/app.tests opens the page on a
 software GPU, reads the panel, and looks in the picture for silk, dew, pulses, footsteps, spiders,
-insects, portions and cuts. Nothing that's drawn is proved, and it hasn't been run on a real GPU.
+insects, portions and cuts. site/src/card.tests and controls.tests do the same for the card, the
+ring, the outlines and the arrows. That the words can be read over a moth was only checked by eye.
+Nothing that's drawn is proved, and it hasn't been run on a real GPU.
 
     stet prove && stet test
 
@@ -134,12 +151,25 @@ insects, portions and cuts. Nothing that's drawn is proved, and it hasn't been r
 - A finger or an insect shakes the nearer end of the nearest whole strand.
 - A signal is a pulse that's coming along a strand, so a spider on the very knot that's plucked
   feels none.
+- The outlines are of the strands that a spider touches now, and the arrows are from its latest
+  turn. So one that has just left a knot shows one arrow, though it chose among several, and one
+  that has just reached a knot shows only the arrow that it came by.
+- A spider that's fed or holding still shows its clues, though it doesn't act on them.
+- Choosing closes in to four times, and the viewer may then zoom in or out. Tapping the same spider
+  again starts the gliding again, and keeps its trace.
+- Two fingers only zoom while the view is gliding. While a tool is pressed, the wheel zooms about
+  the pointer and not the spider, so that the tool stays where it's put.
+- While a spider is chosen, the view can go past the edge of the scene. It comes back afterward.
+- The trace's scale is the loudest that's on it, or 1,000 if that's more. Orange bands are the runs.
+- A dropped insect is faintly seen from the start, and a cut's ends are apart from the start, so
+  that both show while the world is frozen.
 
 ## The code
 
 Start with site/src/world.stet, which steps the sheet, the colony and the insects on the CPU.
-site/src/rules/beat.stet tells several sources when to kick. The shaders are in site/src/look, and
-scene.stet there draws them in order. There are no images.
+site/src/rules/beat.stet tells several sources when to kick. reading.stet and marks.stet say what's
+shown of a followed spider, and pacer.stet says when a tick is due. The shaders are in
+site/src/look, and scene.stet there draws them in order. There are no images.
 
 The page uses Stet's look, icons, tooltips, shortcuts and extra/gestures. It leaves extra/zoomable,
 which enlarges an element where this has to move a camera and keep drags for its tools. It leaves
