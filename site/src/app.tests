@@ -479,7 +479,9 @@ test "each tool does the same by the keyboard as by the pointer" {
   var row = 20
   keyboard.press_in(css("canvas"), "d")
   for _ in 0..6 { keyboard.press("a") }
-  for tool in hand.Tool.all {
+
+  // Cut goes last, since it leaves the pointer on the far side of the tools.
+  for tool in hand.Tool.all.sorted_by(it => it == :cut) {
     for tab in [mouse, keyboard] {
       tab.set_frame_rate(20)
       tab.click(tool.label)
@@ -504,7 +506,7 @@ test "each tool does the same by the keyboard as by the pointer" {
     // that spider feels of one.
     for tab in [mouse, keyboard] {
       if tool is not :cut | :follow { continue }
-      press_with(tab, "Tickle", 200.0, 200.0)
+      press_with(tab, "Tickle", if tool == :cut { 200.0 } else { 340.0 }, 200.0)
       tab.pointer_up()
     }
 

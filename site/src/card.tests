@@ -202,7 +202,7 @@ test "Slow, Freeze and Step give the world just the ticks that they should" {
   wait(1m)
   expect is_showing(tab, twin, id) and switches(tab) == ["Slow", "Freeze"]
 
-  // These all come within one frame.
+  // No time passes between these.
   for _ in 0..3 { tab.click("Step") }
   wait(1s)
   expect not is_showing(tab, twin, id)
