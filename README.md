@@ -9,7 +9,8 @@ each other, but the spiders don't, and nobody keeps time for them.
 
 - **Drop** a fly, a moth or a dragonfly. It's caught if enough spiders get hold of it in time, and
   otherwise it tears free. Its sharers glow green, and sit out the hunts until they're hungry again.
-- **Tickle** the silk, by holding a finger on it, and lead the crowd about.
+- **Tickle** the silk, by holding a finger on it, and lead the crowd about. Stroke it, and the finger
+  leaves a trail of light that stirs the spiders along it. A blue ring shows where the finger is.
 - **Cut** strands, and the light and the hunters have to go round. Idle spiders begin to mend a cut
   after twenty seconds, and have to start over if you cut it again.
 - **Follow** the nearest spider within 5 cm of a tap, until Escape, "Let go" or a new web. The view
@@ -89,6 +90,14 @@ as does one that's left alone. That keeping time doesn't starve the colony is on
 or three moths that are spread over the sheet are caught, and so are four flies. One of three moths
 can still get away, mostly from near the rim, though less often than when each kept its own time.
 Eight may split the colony, and all escape.
+
+**A moving finger brushes the silk.** In a tick that has no pluck, a held finger brushes once, where
+it is then, if that's 8 cm or more from where it last plucked or brushed. A brush is a pulse of 3,000
+from the one knot that a pluck would find, and doesn't count as a pluck. A finger that keeps still
+never brushes.
+
+The colony's pauses come first. While an insect struggles too, a brush is left out if it might leave
+no time for a pause, and for the kicks that follow one, before the three seconds are up.
 
 **The panel says only what's true.** It says "Rush!" while any hunter runs. If none does and some
 listen, it says "Everybody holds still", or "The hunters hold still" if more than 20 spiders stroll.
