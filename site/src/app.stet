@@ -23,9 +23,10 @@ import ./rules/silk
 import ./sheet
 
 // Each rule's claims are on the way in that's listed here, and nothing on the page goes round it.
-claim never uses vibration.Vibration.pluck except [world.pluck, insect.Insect.kick]
+claim never uses vibration.Vibration.pluck except [world.pluck, world.brush, insect.Insect.kick]
 claim never uses vibration.Vibration.tread except [colony.Colony.step]
 claim never uses world.pluck except [World.tickle_at, world.keep_tickling]
+claim never uses world.brush except [world.keep_tickling]
 claim never uses silk.Web.set_whole except [sheet.Sheet.cut, sheet.Sheet.mend]
 claim never uses sheet.Sheet.cut except [World.cut, insect.Insect.tear_free]
 claim never uses sheet.Sheet.step except [World.step]

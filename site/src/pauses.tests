@@ -1,6 +1,6 @@
 // Times the colony's pauses and the sources' kicks as a viewer would, by the spiders and the silk.
 // It knows nothing of how the sources keep time.
-import shading { Vec2, vec2 }
+import shading { Vec2, direction, vec2 }
 import ./census { Census }
 import ./insect { Kind, is_leaving, knot_of }
 import ./rules/vibration { Tremor }
@@ -17,6 +17,7 @@ data Viewer {
   ids: List<Int> = [],
   kicks: List<List<Int>> = [],
   plucks: List<Int> = [],
+  brushes: List<Int> = [],
   dropped_portions: Int = 0,
 }
 
@@ -50,10 +51,13 @@ fn Viewer.watch_tick(edit self) {
   before = copy @world.insects
   has_several = @struggling() + Int(@world.tickle is not none) >= 2
   finger_knot = @world.tickle.map(tickle => @world.sheet.knot_near(tickle.at, 5)) else none
+  (finger, waited) = (copy @world.tickle, @longest_wait())
   run(edit @world, 1)
   now = @world.ticks
 
-  @still_ticks = if @world.colony.count(:rushing) == 0 { @still_ticks + 1 } else { 0 }
+  // A hunter that took hold in this tick is no longer rushing, but it may have run.
+  has_anyone_run = @world.colony.spiders.any(spider => spider.memory.has_run)
+  @still_ticks = if has_anyone_run { 0 } else { @still_ticks + 1 }
   if @still_ticks >= 12 { @unpaused_from = now - 11 }
   if has_several and @still_ticks == 12 { @pauses += 1 }
   if has_several { expect now - @unpaused_from < 180 }
@@ -62,6 +66,12 @@ fn Viewer.watch_tick(edit self) {
     if tickle.rested == 0 {
       @plucks.push(now)
       if finger_knot is some(knot) { expect @tremor_at(knot).loudness() >= 9000 - 113 }
+    } else if finger is some(was) {
+      // A brush that's due is left out only if three seconds are nearly up.
+      has_brushed = tickle.shook_at != was.shook_at
+      is_due = (was.at - was.shook_at).length() >= 8
+      expect has_brushed == (is_due and not (has_several and waited > 141))
+      if has_brushed { @brushes.push(now) }
     }
 
     expect now - (@plucks.last() else panic("it wasn't put down")) < 180
@@ -82,6 +92,18 @@ fn Viewer.watch_tick(edit self) {
 
     expect now - (@kicks[@ids[place]].last() else panic("it didn't kick as it stuck")) < 180
   }
+}
+
+// The ticks that have gone by without a pause, or without a kick from one of the sources.
+fn Viewer.longest_wait(self) -> Int {
+  var since = min(@unpaused_from, @plucks.last() else @world.ticks)
+  for place, insect in @world.insects {
+    if insect.stage == :struggling and @kicks[@ids[place]].last() is some(kick) {
+      since = min(since, kick)
+    }
+  }
+
+  @world.ticks - since
 }
 
 fn Viewer.tremor_at(self, knot: Size) -> Tremor { @world.sheet.vibration.knots[knot].tremor }
@@ -234,7 +256,67 @@ test "a finger that's left alone goes back to its own time" {
   expect viewer.struggling() == 0 and gaps(viewer.plucks) == [152, 128, 80, 80, 80, 80]
 }
 
-type Move = drop(Kind, i8, i8) | press(i8, i8) | drag(i8, i8) | lift | cut(i8, i8, i8, i8)
+// Takes the finger round a circle about the middle, at so many centimeters a tick.
+fn Viewer.stroke(edit self, radius: F32, speed: F32, ticks: Int) {
+  for _ in 0..ticks {
+    @world.tickle_at(direction(F32(@world.ticks) * speed / radius) * radius)
+    @watch_tick()
+  }
+}
+
+test "a finger that never stops stroking leaves the colony its pauses, and an insect its kicks" {
+  set_time_limit(240s)
+  var viewer = Viewer { world: World(1, 1.6) }
+  viewer.put_finger_down(vec2(35, 0))
+  viewer.drop(each(Kind.moth, Kind.dragonfly), vec2(-60, -25))
+  viewer.stroke(35, each(0.5, 1.5, 9), 24 + 900)
+  expect viewer.struggling() == 1 and viewer.pauses >= 5
+  expect viewer.plucks.size >= 6 and viewer.plucks[1..] == viewer.kicks[0][1..]
+  expect viewer.brushes.size > 40
+}
+
+test "a lone finger's stroke has no breaks, and its plucks keep their own time" {
+  var viewer = Viewer { world: tiny_world(1) }
+  viewer.put_finger_down(vec2(-12, 0))
+  viewer.stroke(12, 9, 400)
+  expect gaps(viewer.plucks) == [80, 80, 80, 80, 80] and viewer.brushes.size == 395
+}
+
+test "one brush is never left out, whenever it comes in a beat" {
+  set_time_limit(240s)
+  var settled = Viewer { world: tiny_world(1) }
+  settled.put_finger_down(vec2(-16, 0))
+  settled.drop(each(Kind.moth, Kind.dragonfly), vec2(16, 0))
+  settled.watch(160)
+  for _ in 0..130 {
+    var viewer = copy settled
+    viewer.world.tickle_at(vec2(-4, 0))
+    viewer.watch(200)
+    settled.watch(1)
+    expect viewer.brushes.has(settled.world.ticks) != viewer.plucks.has(settled.world.ticks)
+  }
+}
+
+test "a newcomer spoils no pause while a finger strokes, whenever it comes" {
+  set_time_limit(240s)
+  var settled = Viewer { world: tiny_world(1) }
+  settled.put_finger_down(vec2(12, 0))
+  if each(false, true) { settled.drop(:moth, vec2(-16, 0)) }
+  for _ in 0..100 {
+    var viewer = copy settled
+    viewer.drop(:dragonfly, vec2(16, 0))
+    viewer.stroke(12, 9, 24 + 360)
+    settled.stroke(12, 9, 2)
+  }
+}
+
+type Move =
+  | drop(Kind, i8, i8)
+  | press(i8, i8)
+  | drag(i8, i8)
+  | stroke(u8)
+  | lift
+  | cut(i8, i8, i8, i8)
 
 // Some of these places are off the silk.
 fn spot(x: i8, y: i8) -> Vec2 { vec2(F32(x) / 4, F32(y) / 6) }
@@ -251,6 +333,7 @@ test "the colony pauses and each source kicks in time, whatever the viewer does"
       :drop(kind, x, y) => viewer.drop(kind, spot(x, y))
       :press(x, y) => viewer.put_finger_down(spot(x, y))
       :drag(x, y) => if viewer.world.tickle is not none { viewer.world.tickle_at(spot(x, y)) }
+      :stroke(length) => if viewer.world.tickle is not none { viewer.stroke(12, 3, length) }
       :lift => viewer.world.stop_tickling()
       :cut(x, y, to_x, to_y) => viewer.world.cut(spot(x, y), spot(to_x, to_y))
     }

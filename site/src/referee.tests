@@ -18,6 +18,7 @@ data Referee {
   partings: Int = 0,
   catches: Int = 0,
   escapes: Int = 0,
+  brushes: Int = 0,
 }
 
 fn Referee.watch(edit self, edit world: World, ticks: Int) {
@@ -25,7 +26,7 @@ fn Referee.watch(edit self, edit world: World, ticks: Int) {
     before = copy world
     world.step()
     links = whole_links(before.sheet.web.strands, before.sheet.web.links.size)
-    felt = spread(tickled(before, world), links)
+    felt = spread(@tickled(before, world), links)
     walkers = @check_spiders(before, world, links, felt)
     check_knots(before, world, felt, walkers)
     @check_grips(before, world)
@@ -34,7 +35,7 @@ fn Referee.watch(edit self, edit world: World, ticks: Int) {
 }
 
 // For each knot, the whole strands that lead away from it.
-fn whole_links(strands: [Strand], knot_count: Size) -> List<List<Link>> {
+pub fn whole_links(strands: [Strand], knot_count: Size) -> List<List<Link>> {
   var links = List.filled(knot_count, List<Link>())
   for strand, Strand { start, end, length, is_whole } in strands {
     if not is_whole { continue }
@@ -56,8 +57,9 @@ fn across(tremor: Tremor, length: Int) -> Tremor {
   Tremor { strength: tremor.strength - length, lead: tremor.lead - length }
 }
 
-// A lone finger plucks again on every eightieth tick. One that has company does so within 180.
-fn tickled(before: World, after: World) -> List<Motion> {
+// A lone finger plucks again on every eightieth tick. One that has company does so within 180. In
+// any other tick, it brushes if it has gone 8 cm. pauses.tests checks when company prevents that.
+fn Referee.tickled(edit self, before: World, after: World) -> List<Motion> {
   var knots = copy before.sheet.vibration.knots
   tickle = before.tickle else return knots
   has_plucked = after.tickle?.rested == 0
@@ -65,13 +67,18 @@ fn tickled(before: World, after: World) -> List<Motion> {
     expect after.tickle?.rested == tickle.rested + 1 and tickle.rested < 179
   }
 
-  if before.insects.all(insect => insect.stage != :struggling) {
-    expect has_plucked == (tickle.rested >= 79)
-  }
+  is_alone = before.insects.all(insect => insect.stage != :struggling)
+  if is_alone { expect has_plucked == (tickle.rested >= 79) }
 
-  if has_plucked {
+  is_due = not has_plucked and (tickle.at - tickle.shook_at).length() >= 8
+  has_brushed = is_due and (is_alone or after.tickle?.shook_at == tickle.at)
+  expect after.tickle?.shook_at
+    == if has_plucked or has_brushed { tickle.at } else { tickle.shook_at }
+  if has_brushed { @brushes += 1 }
+  if has_plucked or has_brushed {
     knot = before.sheet.knot_near(tickle.at, 5) else return knots
-    knots[knot].tremor = louder(knots[knot].tremor, Tremor { strength: 9000 })
+    pulse = Tremor { strength: if has_plucked { 9000 } else { 3000 } }
+    knots[knot].tremor = louder(knots[knot].tremor, pulse)
   }
 
   knots
@@ -230,7 +237,7 @@ fn check_knots(before: World, after: World, felt: [Motion], walkers: [Int]) {
 }
 
 // The knots that can be reached from one, by a way that's shorter than `limit`.
-fn joined_to(start: KnotId, links: [List<Link>], limit: Int) -> Map<KnotId, Int> {
+pub fn joined_to(start: KnotId, links: [List<Link>], limit: Int) -> Map<KnotId, Int> {
   var found = Map<KnotId, Int>(), waiting = Heap<(Int, KnotId)>()
   waiting.push((0, start), (a, b) => a < b)
   while waiting.pop((a, b) => a < b) is some((distance, knot)) {
@@ -375,6 +382,19 @@ test "each tick keeps the rules on the full sheet, with three insects to hunt" {
   cut_round(edit world, world.insects[0].at, 5, 5)
   referee.watch(edit world, 1100)
   expect referee.partings > 0 and referee.catches >= 2
+}
+
+test "each tick keeps the rules while a finger circles, over a cut and off the silk" {
+  set_time_limit(240s)
+  var world = small_world(), referee = Referee {}
+  world.cut(vec2(-12, -40), vec2(-12, 8))
+  for tick in 0..600 {
+    if tick == 200 { world.drop(:moth, vec2(0, 0)) }
+    world.tickle_at(direction(F32(tick) / 20) * 34)
+    referee.watch(edit world, 1)
+  }
+
+  expect referee.brushes > 80 and referee.rushes > 5000
 }
 
 type Move =

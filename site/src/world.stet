@@ -22,11 +22,14 @@ const most_struggling = 8
 
 const tickle_strength = 9000
 const tickle_ticks = 80
+const brush_strength = 3000
+const brush_spacing: F32 = 8
 const finger_reach: F32 = 5
 const blade_radius: F32 = 0.7
 
-// A finger that's plucking the silk, and the ticks since it last did.
-pub data Tickle { at: Vec2, rested: Size = 0 }
+// A finger that's held. It last plucked or brushed at `shook_at`, and last plucked `rested` ticks
+// ago.
+pub data Tickle { at: Vec2, shook_at: Vec2, rested: Size = 0 }
 
 fn Tickle.source(self) -> Source { Source { rested: @rested, pace: tickle_ticks } }
 
@@ -47,7 +50,7 @@ pub type World {
   // No source goes three seconds without a kick, and with several, nor does the colony without a
   // pause.
   claim every_source(@insects, @tickle, source => source.rested < 180)
-  claim if count_sources(@insects, @tickle) >= 2 { @beat.unpaused.ticks < 180 }
+  claim if count_sources(@insects, @tickle) >= 2 { @beat.unpaused < 180 }
   // That's because each beat's pulses die away in time, and nobody starts another meanwhile.
   claim @sheet.vibration.dies_within(longest_pulse)
   claim every insect in @insects {
@@ -115,12 +118,13 @@ pub fn World.tickle_at(edit self, at: Vec2) {
   claim if old @tickle is some(finger) {
     identical(self, World { ..old self, tickle: Tickle { ..finger, at } })
   } else {
-    pluck called
+    pluck called and identical(@tickle, some(Tickle { at, shook_at: at }))
   }
 
-  is_new = @tickle is none
-  @tickle = Tickle { at, rested: @tickle?.rested else 0 }
-  if is_new {
+  if edit @tickle is some(finger) {
+    finger.at = at
+  } else {
+    @tickle = Tickle { at, shook_at: at }
     pluck(at, edit @sheet, edit @rng)
     @beat = Beat()
   }
@@ -135,6 +139,12 @@ pub fn World.stop_tickling(edit self) {
 fn pluck(at: Vec2, edit sheet: Sheet, edit rng: Rng) {
   if sheet.knot_near(at, finger_reach) is some(knot) {
     sheet.pluck(knot, tickle_strength, F32(rng.below(7)))
+  }
+}
+
+fn brush(at: Vec2, edit sheet: Sheet, edit rng: Rng) {
+  if sheet.knot_near(at, finger_reach) is some(knot) {
+    sheet.pluck(knot, brush_strength, F32(rng.below(7)))
   }
 }
 
@@ -169,7 +179,8 @@ pub fn World.step(edit self) {
   @await_visitor()
   spec (insects, tickle, last) = (@insects, @tickle, @beat)
   cue = cue_for(@insects, @tickle, @beat)
-  keep_tickling(edit @tickle, cue, edit @sheet, edit @rng)
+  may_brush = @beat.allows_brush(cue, sources_of(@insects, @tickle))
+  keep_tickling(edit @tickle, cue, may_brush, edit @sheet, edit @rng)
 
   // While the sources hold back, the pulses come a tick nearer to dying away. Then nobody runs.
   prove @sheet.vibration.dies_within(longest_pulse)
@@ -198,10 +209,16 @@ fn cue_for(insects: [Insect], tickle: Tickle?, beat: Beat) -> Cue {
     or (beat.can_give(result)
       and every_source(insects, tickle, source => beat.can_give_to(source, result)))
 
+  beat.cue(sources_of(insects, tickle))
+}
+
+fn sources_of(insects: [Insect], tickle: Tickle?) -> List<Source> {
+  claim result.size == count_sources(insects, tickle)
+  claim every_source(insects, tickle, source => result.has(source))
+
   var sources = insects.filter(insect => insect.stage == :struggling).map(insect => insect.source())
   if tickle is some(finger) { sources.push(finger.source()) }
-  prove every_source(insects, tickle, source => sources.has(source))
-  beat.cue(sources)
+  sources
 }
 
 // If every source heeds a cue that the beat can give, there's still time for each of them.
@@ -223,7 +240,7 @@ proof fn nobody_waits_too_long(
       source => last.has_time_for(source) and last.can_give_to(source, cue),
     )
   require beat.ticks == if cue == :together { 0 } else { last.ticks + 1 }
-  require cue != :hold_back or last.unpaused.ticks > last.ticks or beat.unpaused.ticks <= beat.ticks
+  require cue != :hold_back or last.unpaused > last.ticks or beat.unpaused <= beat.ticks
   claim every_source(insects, tickle, source => source.rested < 180)
   claim count_sources(insects, tickle) < 2
     or (any insect in insects { insect.is_newcomer() })
@@ -344,7 +361,13 @@ fn count_struggling(insects: [Insect]) -> Int {
   insects.count(insect => insect.stage == :struggling)
 }
 
-fn keep_tickling(edit tickle: Tickle?, cue: Cue, edit sheet: Sheet, edit rng: Rng) {
+fn keep_tickling(
+  edit tickle: Tickle?,
+  cue: Cue,
+  may_brush: Bool,
+  edit sheet: Sheet,
+  edit rng: Rng,
+) {
   claim has_finger_followed(cue, tickle, old tickle)
   claim if cue == :hold_back { identical(sheet, old sheet) }
   claim sheet.web == old sheet.web
@@ -358,10 +381,16 @@ fn keep_tickling(edit tickle: Tickle?, cue: Cue, edit sheet: Sheet, edit rng: Rn
     sheet.vibration.dies_within(longest_pulse)
   }
 
-  Tickle { at, rested } = tickle else return
-  is_time = cue.calls_on(rested, rested + 1 >= tickle_ticks)
-  tickle = Tickle { at, rested: if is_time { 0 } else { rested + 1 } }
-  if is_time { pluck(at, edit sheet, edit rng) }
+  Tickle { at, shook_at, rested } = tickle else return
+  if cue.calls_on(rested, rested + 1 >= tickle_ticks) {
+    tickle = Tickle { at, shook_at: at }
+    pluck(at, edit sheet, edit rng)
+  } else if may_brush and (at - shook_at).length() >= brush_spacing {
+    tickle = Tickle { at, shook_at: at, rested: rested + 1 }
+    brush(at, edit sheet, edit rng)
+  } else {
+    tickle = Tickle { at, shook_at, rested: rested + 1 }
+  }
 }
 
 fn World.await_visitor(edit self) {

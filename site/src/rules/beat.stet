@@ -16,6 +16,9 @@ const leeway = longest_wait - longest_beat
 // No pulse lasts for longer than this.
 pub const longest_pulse = 115
 
+// Nor does a brush's for longer than this.
+pub const longest_brush = 27
+
 // `rested` counts the ticks since its last kick, and `pace` is the usual time between them.
 pub data Source { rested: Size, pace: Size } where pace <= longest_beat
 
@@ -32,20 +35,18 @@ pub fn Cue.calls_on(self, rested: Size, is_due: Bool) -> Bool {
 }
 
 // A beat starts when the sources kick together, or when a new one arrives. `ticks` counts from
-// then, and no hunter has run in the last `still_ticks` of them. `unpaused` is the longest stretch
-// up to now that has no whole pause in it, and no arrival.
+// then. No hunter has run, and nobody has arrived, for `still_ticks`. `unpaused` is the longest
+// stretch up to now that has no whole pause in it, and no arrival.
 pub type Beat {
   pub readonly ticks: Size = 0,
   pub readonly still_ticks: Size = 0,
-  pub readonly unpaused: ProofOnly<Stretch> = proof_only(Stretch { ticks: 0 }),
+  pub readonly unpaused: Size = 0,
 }
-
-pub spec data Stretch { ticks: Int }
 
 // Whether a tick has been counted truly, given whether any hunter ran in it.
 pub spec fn Beat.follows(self, before: Beat, is_anyone_running: Bool) -> Bool {
-  (@still_ticks == 0 or (@still_ticks == before.still_ticks + 1 and not is_anyone_running))
-    and @unpaused.ticks == if @still_ticks >= 12 { 11 } else { before.unpaused.ticks + 1 }
+  @still_ticks == (if is_anyone_running { 0 } else { before.still_ticks + 1 })
+    and @unpaused == if @still_ticks >= 12 { 11 } else { before.unpaused + 1 }
 }
 
 // The ticks that the pulses which started this beat may still take to die away. An insect's first
@@ -56,17 +57,17 @@ pub spec fn Beat.ringing(self) -> Int { longest_pulse + 1 - @ticks }
 pub spec fn Beat.is_on_course(self) -> Bool {
   @ticks < longest_beat
     and -@ringing() < @still_ticks <= @ticks
-    and @unpaused.ticks <= if @still_ticks >= pause_ticks { 11 } else { @ticks + leeway }
+    and @unpaused <= if @still_ticks >= pause_ticks { 11 } else { @ticks + leeway }
 }
 
 // Whether a source can wait for the end of the beat, or else there's still time to start another.
 pub spec fn Beat.has_time_for(self, source: Source) -> Bool {
-  source.rested <= @ticks + leeway or (@ticks < leeway and @unpaused.ticks <= @ticks)
+  source.rested <= @ticks + leeway or (@ticks < leeway and @unpaused <= @ticks)
 }
 
 // Whether a beat that's on course would stay so with this cue.
 pub spec fn Beat.can_give(self, cue: Cue) -> Bool {
-  if cue == :together { @unpaused.ticks < leeway } else { @ticks + 1 < longest_beat }
+  if cue == :together { @unpaused < leeway } else { @ticks + 1 < longest_beat }
 }
 
 // Whether there would still be time for a source after this cue.
@@ -99,18 +100,18 @@ pub fn Beat.cue(self, sources: [Source]) -> Cue {
   if is_time { :together } else { :hold_back }
 }
 
+// While the sources hold back, a brush has to leave time to die away, and for a pause after it,
+// before the colony or any source has waited three seconds.
+pub fn Beat.allows_brush(self, cue: Cue, sources: [Source]) -> Bool {
+  latest = longest_wait - longest_brush - pause_ticks
+  cue != :hold_back or (@unpaused <= latest and sources.all(source => source.rested <= latest))
+}
+
 pub fn Beat.count_tick(edit self, cue: Cue, is_anyone_running: Bool) {
   claim @follows(old self, is_anyone_running)
   claim @ticks == if cue == :together { 0 } else { old @ticks + 1 }
-  claim cue == :together or is_anyone_running or @still_ticks == old @still_ticks + 1
 
-  if cue == :together {
-    (@ticks, @still_ticks) = (0, 0)
-  } else {
-    @ticks += 1
-    @still_ticks = if is_anyone_running { 0 } else { @still_ticks + 1 }
-  }
-
-  @unpaused =
-    proof_only(Stretch { ticks: if @still_ticks >= 12 { 11 } else { @unpaused.ticks + 1 } })
+  @ticks = if cue == :together { 0 } else { @ticks + 1 }
+  @still_ticks = if is_anyone_running { 0 } else { @still_ticks + 1 }
+  @unpaused = if @still_ticks >= pause_ticks { pause_ticks - 1 } else { @unpaused + 1 }
 }

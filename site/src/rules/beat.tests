@@ -22,3 +22,13 @@ test "a source that can't wait for a pause kicks while there's still time for on
   expect beat_length([fresh(128), Source { rested: 53, pace: 128 }], 115) == 52
   expect beat_length([fresh(128), Source { rested: 100, pace: 128 }], 115) == 28
 }
+
+test "a brush is refused only in the last 38 ticks of anyone's three seconds" {
+  expect Beat { unpaused: 141 }.allows_brush(:hold_back, [
+    fresh(80),
+    Source { rested: 141, pace: 82 },
+  ])
+  expect not Beat { unpaused: 142 }.allows_brush(:hold_back, [fresh(80), fresh(82)])
+  expect not Beat().allows_brush(:hold_back, [fresh(80), Source { rested: 142, pace: 82 }])
+  expect Beat { unpaused: 1000 }.allows_brush(:own_time, [fresh(80)])
+}
