@@ -72,6 +72,77 @@ test "a tickle lights up the silk around the finger, and not yet across the shee
   expect count_near(tab, 440.0, 200.0, 3.0, is_signal) == 0
 }
 
+fn is_finger(color: TestColor) -> Bool { color.b > 220 and color.b > color.g + 30 }
+
+fn is_lit_silk(color: TestColor) -> Bool { is_signal(color) and not is_finger(color) }
+
+// Whether the finger's blue ring is drawn round a pixel.
+pub fn has_finger(tab: BrowserTab, x: F64, y: F64) -> Bool {
+  List.filled_by(12, k => F64(k) * 0.5236).all(angle => {
+    is_finger(
+      tab.color_at(css("canvas"), (x + angle.cos() * 9.0).floor(), (y + angle.sin() * 9.0).floor())
+    )
+  })
+}
+
+// It's put down in the air and lifted within 80 ticks, so no pluck reaches the silk.
+test "a stroke leaves a trail of light and a rush, and its ring shows on and off the silk" {
+  set_time_limit(480s)
+  tab = open_quiet_web()
+  press_with(tab, "Tickle", 12.0, 385.0)
+  draw_frame(tab)
+  expect has_finger(tab, 12.0, 385.0) and tab.is_visible("All is calm")
+
+  for step in 0..=8 {
+    tab.point_at(css("canvas"), F64(80 + step * 30), 200.0)
+    wait(50ms)
+  }
+
+  draw_frame(tab)
+  expect has_finger(tab, 320.0, 200.0) and not has_finger(tab, 12.0, 385.0)
+  expect count_near(tab, 270.0, 200.0, 4.0, is_signal) > 5 and tab.is_visible("Rush!")
+  expect count_near(tab, 500.0, 200.0, 3.0, is_signal) == 0
+
+  tab.pointer_up()
+  draw_frame(tab)
+  expect not has_finger(tab, 320.0, 200.0)
+}
+
+test "the keyboard's ring brushes on its way, and has the blue ring inside it" {
+  set_time_limit(480s)
+  tab = open_quiet_web()
+  var twin = World(2, 1.6), brushed = List<Int>()
+  run(edit twin, 6)
+  camera = lens.fit(twin.sheet.size, vec2(640, 400))
+  tab.press_in(css("canvas"), "4")
+  tab.key_down("space")
+  for presses in 0..=6 {
+    if presses > 0 { tab.press("d") }
+    at = camera.top_left + camera.size * vec2(0.5 + F32(presses) * 0.025, 0.5)
+    twin.tickle_at(at)
+    wait(if presses % 2 == 0 { 50ms } else { 100ms })
+    run(edit twin, if presses % 2 == 0 { 3 } else { 6 })
+    if presses > 0 and twin.tickle?.shook_at == at { brushed.push(presses) }
+  }
+
+  expect brushed == [2, 4, 6]
+
+  wait(450ms)
+  draw_frame(tab)
+  expect has_finger(tab, 416.0, 200.0) and not has_finger(tab, 320.0, 200.0)
+  expect count_near(tab, 448.0, 200.0, 4.0, is_lit_silk) == 0
+
+  // The pluck was louder than those brushes. Now that it has faded, the next one shows.
+  for _ in 0..2 { tab.press("d") }
+  wait(50ms)
+  draw_frame(tab)
+  expect count_near(tab, 448.0, 200.0, 4.0, is_lit_silk) > 5 and has_finger(tab, 448.0, 200.0)
+
+  tab.key_up("space")
+  draw_frame(tab)
+  expect not has_finger(tab, 448.0, 200.0)
+}
+
 fn is_spider(color: TestColor) -> Bool { color.r > 60 and color.r > color.b * 3 / 2 }
 
 fn is_rushing(color: TestColor) -> Bool { color.r > 220 and color.r > color.b + 60 }
@@ -451,7 +522,7 @@ test "a tool is chosen by its button or its key, and says how it's used" {
 
   tab.press("4")
   expect tab.texts(css("button[aria-pressed=true]")) == ["Tickle"]
-  expect tab.has_text(css(".hint"), "Hold a strand")
+  expect tab.is_visible("Hold a strand to imitate prey, or stroke the silk to stir the spiders.")
 }
 
 test "an insect can be dropped with only a keyboard" {

@@ -152,3 +152,12 @@ test "a brush by itself sets the spiders near it running" {
   finger.stay_until(6)
   expect finger.plucks.is_empty() and finger.world.colony.count(:rushing) > 10
 }
+
+test "a brush neither adds to a louder pulse nor hushes it" {
+  var moved = put_down(vec2(0, 0)), still = put_down(vec2(0, 0))
+  moved.move(vec2(27, 0), 30)
+  still.stay_until(30)
+  expect moved.brushes.size == 1
+  expect moved.world.sheet.vibration.knots.map(motion => motion.tremor)
+    == still.world.sheet.vibration.knots.map(motion => motion.tremor)
+}

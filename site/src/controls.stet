@@ -186,7 +186,7 @@ table hint(chosen: Tool) -> Str {
   :fly       => "Tap the silk to drop a fly. Only its neighbors will feel it."
   :moth      => "Tap the silk to drop a moth. Scroll or pinch to look closer."
   :dragonfly => "Tap the silk to drop a dragonfly. It takes half the colony to hold one."
-  :tickle    => "Hold a strand to imitate prey, and lead the hunters where you like."
+  :tickle    => "Hold a strand to imitate prey, or stroke the silk to stir the spiders."
   :cut       => "Drag across the silk to cut it. The clues will have to go round."
   :follow    => "Tap a spider to follow it, and see why it runs or holds still."
 }

@@ -1,5 +1,5 @@
 import test_tabs { BoundingBox, BrowserTab, TestColor, css, wait }
-import ./app { count_near, draw_frame, is_moth, open_page, press_with }
+import ./app { count_near, draw_frame, has_finger, is_moth, open_page, press_with }
 import ./card { follow, is_showing, loner_near, opening_twin, tap_place, zoom_out }
 import ./geometry
 import ./rules/silk { Link }
@@ -240,4 +240,36 @@ test "while it's frozen, a cut shows at once and loses its marks, and a moth is 
   tab.pointer_up()
   draw_frame(tab)
   expect count_near(tab, 500.0, 500.0, 10.0, is_moth) > 0
+}
+
+test "while it's frozen, the blue ring goes with the finger, which brushes nothing" {
+  set_time_limit(480s)
+  tab = open_page()
+  var twin = opening_twin()
+  id = follow_a_hunter(tab, edit twin)
+  tab.click("Tickle")
+  wait(1s)
+  sight = Sight.of(tab, twin)
+  (from, to) = (sight.middle + vec2(9, 5) * sight.scale, sight.middle + vec2(-11, 5) * sight.scale)
+  press_with(tab, "Tickle", F64(from.x), F64(from.y))
+  draw_frame(tab)
+  expect has_finger(tab, F64(from.x), F64(from.y))
+
+  tab.point_at(css("canvas"), F64(to.x), F64(to.y))
+  draw_frame(tab)
+  expect has_finger(tab, F64(to.x), F64(to.y)) and not has_finger(tab, F64(from.x), F64(from.y))
+
+  tab.pointer_up()
+  draw_frame(tab)
+  expect not has_finger(tab, F64(to.x), F64(to.y))
+
+  // The hunt goes on as it does in a twin whose finger never moved.
+  twin.tickle_at(twin.colony.poses[id].at + vec2(9, 5))
+  twin.stop_tickling()
+  for _ in 0..12 {
+    tab.click("Step")
+    wait(50ms)
+    run(edit twin, 1)
+    expect is_showing(tab, twin, id)
+  }
 }

@@ -66,3 +66,12 @@ test "whatever the viewer does, every holder has an insect and every portion is 
     expect world.sheet.gaps.size == world.sheet.web.strands.count(strand => not strand.is_whole)
   }
 }
+
+test "a stroke that's over before the next tick does no more than a tap" {
+  var stroked = small_world(), tapped = small_world()
+  stroke(edit stroked, :tickle, [vec2(-10, 0), vec2(0, 0), vec2(10, 0)])
+  stroke(edit tapped, :tickle, [vec2(-10, 0)])
+  stroked.step()
+  tapped.step()
+  expect is_same(stroked, tapped)
+}

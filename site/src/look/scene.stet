@@ -7,6 +7,7 @@ import ../pose { Pose }
 import ../rules/larder { SpiderId }
 import ../world { World, ticks_per_second }
 import ./dew
+import ./finger
 import ./forest
 import ./insects
 import ./lens { Lens }
@@ -29,6 +30,7 @@ pub fn draw(
   var frame = Frame(canvas)
   time = F32(world.ticks % ticks_per_hour) / ticks_per_second
   lens = Lens { camera, pixel: camera.size.y / F32(frame.height), time }
+  page_pixel = camera.size.y / F32(max(Window.size().1, 1))
 
   backdrop = frame.render_to_texture(
     max(frame.width / 4, 1),
@@ -50,6 +52,8 @@ pub fn draw(
       marks = marks_of(world.colony.spiders[id], world.sheet.web)
       spotlight.draw(edit pass, poses[id], marks, world.sheet, lens)
     }
+
+    if world.tickle is some(tickle) { finger.draw(edit pass, tickle.at, page_pixel, lens) }
   })
 
   near_glow = blur(edit frame, blur(edit frame, scene, 2, floor: 0.45), 4)
