@@ -3,8 +3,9 @@ import random { Rng }
 import shading { Vec2, sqrt, vec2 }
 import ./colony { Colony }
 import ./insect { Insect, Kind }
-import ./rules/beat { Beat, Cue, Source, longest_pulse }
+import ./rules/beat { Beat, Cue, Source, longest_brush, longest_pulse, time_to_ring }
 import ./rules/larder { Larder }
+import ./rules/vibration { Vibration }
 import ./sheet { Sheet }
 import ./weaving { between }
 
@@ -51,14 +52,14 @@ pub type World {
   // pause.
   claim every_source(@insects, @tickle, source => source.rested < 180)
   claim if count_sources(@insects, @tickle) >= 2 { @beat.unpaused < 180 }
-  // That's because each beat's pulses die away in time, and nobody starts another meanwhile.
+  // That's because each beat's pulses die away in time, and so does any brush that comes meanwhile.
   claim @sheet.vibration.dies_within(longest_pulse)
   claim every insect in @insects {
-    if insect.is_newcomer() { @beat.ticks == 0 }
+    if insect.is_newcomer() { @beat.ticks == @beat.unpaused == 0 }
   }
   claim if count_sources(@insects, @tickle) >= 2 {
     @beat.is_on_course()
-      and @sheet.vibration.dies_within(@beat.ringing())
+      and dies_in_time(@sheet.vibration, @beat, @insects, @tickle)
       and every_source(@insects, @tickle, source => @beat.has_time_for(source))
   }
 
@@ -70,6 +71,12 @@ spec fn every_source(insects: [Insect], tickle: Tickle?, holds: fn(Source) -> Bo
   (tickle is not some(finger) or holds(finger.source())) and every insect in insects {
     if insect.stage == :struggling { holds(insect.source()) }
   }
+}
+
+spec fn dies_in_time(vibration: Vibration, beat: Beat, insects: [Insect], tickle: Tickle?) -> Bool {
+  vibration.dies_within(time_to_ring(beat.unpaused)) and every_source(insects, tickle, source => {
+    not beat.is_awaited_by(source) or vibration.dies_within(time_to_ring(source.rested))
+  })
 }
 
 // A spider that's holding is in just one insect's grip, and any other spider is in none.
@@ -143,6 +150,23 @@ fn pluck(at: Vec2, edit sheet: Sheet, edit rng: Rng) {
 }
 
 fn brush(at: Vec2, edit sheet: Sheet, edit rng: Rng) {
+  // It starts a pulse of 3,000 at the knot that a pluck would find, and moves no other.
+  spec found = (old sheet).knot_near(at, 5)
+  claim sheet.web == old sheet.web and sheet.vibration.knots.size == old sheet.vibration.knots.size
+  claim every knot, was in old sheet.vibration.knots {
+    now = sheet.vibration.knots[knot]
+    if found == knot {
+      now.tremor.loudness() == max(was.tremor.loudness(), 3000) and now.din == was.din
+    } else {
+      now == was
+    }
+  }
+
+  // Nothing that it starts is louder than that, however the silk was shaking.
+  claim every knot, now in sheet.vibration.knots {
+    now == (old sheet).vibration.knots[knot] or now.tremor.strength <= 3000
+  }
+
   if sheet.knot_near(at, finger_reach) is some(knot) {
     sheet.pluck(knot, brush_strength, F32(rng.below(7)))
   }
@@ -175,29 +199,38 @@ pub fn World.step(edit self) {
   claim any insect in @insects { insect.is_newcomer() }
     or @beat.follows(old @beat, @colony.count(:rushing) > 0)
 
+  // A brush is ruled out only by company, once the colony or a source has waited over 141 ticks.
+  claim keep_tickling.calls.size == 1
+  claim before keep_tickling(finger, _, may_brush, _, _) {
+    has_company = count_sources(old @insects, old @tickle) >= 2
+    identical(finger, old @tickle)
+      and (may_brush or (has_company and is_time_short(old @insects, old @tickle, old @beat)))
+  }
+
   @ticks += 1
   @await_visitor()
   spec (insects, tickle, last) = (@insects, @tickle, @beat)
   cue = cue_for(@insects, @tickle, @beat)
-  may_brush = @beat.allows_brush(cue, sources_of(@insects, @tickle))
+  may_brush = is_brush_allowed(@insects, @tickle, @beat, cue)
   keep_tickling(edit @tickle, cue, may_brush, edit @sheet, edit @rng)
 
   // While the sources hold back, the pulses come a tick nearer to dying away. Then nobody runs.
+  spec shaken = @sheet.vibration
   prove @sheet.vibration.dies_within(longest_pulse)
-  prove if cue == :hold_back { @sheet.vibration.dies_within(@beat.ringing()) }
+  prove if cue == :hold_back { dies_in_time(shaken, last, insects, tickle) }
   @sheet.step()
   prove @sheet.vibration.dies_within(longest_pulse - 1)
-  prove if cue == :hold_back { @sheet.vibration.dies_within(@beat.ringing() - 1) }
+  prove has_faded(@sheet.vibration, shaken)
   @colony.step(edit @sheet, edit @rng)
   prove @sheet.vibration.dies_within(longest_pulse - 1)
-  prove if cue == :hold_back { @sheet.vibration.dies_within(@beat.ringing() - 1) }
-  prove if cue == :hold_back and @beat.ringing() <= 1 { @colony.count(:rushing) == 0 }
+  prove has_faded(@sheet.vibration, shaken)
+  prove if shaken.dies_within(1) { @colony.count(:rushing) == 0 }
 
   @beat.count_tick(cue, @colony.count(:rushing) > 0)
-  prove if cue != :own_time { @beat.is_on_course() }
   step_insects(edit @insects, cue, edit @sheet, edit @colony, edit @rng)
-  prove if cue == :hold_back { @sheet.vibration.dies_within(@beat.ringing()) }
-  proof nobody_waits_too_long(cue, last, @beat, insects, @insects, tickle, @tickle)
+  proof nobody_waits_too_long(
+    cue, last, @beat, insects, @insects, tickle, @tickle, shaken, @sheet.vibration,
+  )
   if @insects.any(insect => insect.is_newcomer()) { @beat = Beat() }
 }
 
@@ -212,9 +245,22 @@ fn cue_for(insects: [Insect], tickle: Tickle?, beat: Beat) -> Cue {
   beat.cue(sources_of(insects, tickle))
 }
 
+fn is_brush_allowed(insects: [Insect], tickle: Tickle?, beat: Beat, cue: Cue) -> Bool {
+  claim result == (cue != :hold_back or not is_time_short(insects, tickle, beat))
+
+  beat.allows_brush(cue, sources_of(insects, tickle))
+}
+
+spec fn is_time_short(insects: [Insect], tickle: Tickle?, beat: Beat) -> Bool {
+  beat.unpaused > 141 or not every_source(insects, tickle, source => source.rested <= 141)
+}
+
 fn sources_of(insects: [Insect], tickle: Tickle?) -> List<Source> {
   claim result.size == count_sources(insects, tickle)
   claim every_source(insects, tickle, source => result.has(source))
+  claim every listed in result {
+    not every_source(insects, tickle, source => source != listed)
+  }
 
   var sources = insects.filter(insect => insect.stage == :struggling).map(insect => insect.source())
   if tickle is some(finger) { sources.push(finger.source()) }
@@ -230,9 +276,12 @@ proof fn nobody_waits_too_long(
   insects: [Insect],
   was_tickle: Tickle?,
   tickle: Tickle?,
+  shaken: Vibration,
+  vibration: Vibration,
 ) {
   require have_followed(cue, insects, were) and has_finger_followed(cue, tickle, was_tickle)
   require (cue == :own_time) == (count_sources(were, was_tickle) < 2)
+  require cue == :own_time or (last.is_on_course() and last.can_give(cue))
   require cue == :own_time
     or every_source(
       were,
@@ -240,11 +289,22 @@ proof fn nobody_waits_too_long(
       source => last.has_time_for(source) and last.can_give_to(source, cue),
     )
   require beat.ticks == if cue == :together { 0 } else { last.ticks + 1 }
-  require cue != :hold_back or last.unpaused > last.ticks or beat.unpaused <= beat.ticks
+  require beat.follows(last, false) and (beat.still_ticks > 0 or not shaken.dies_within(1))
+  require vibration.dies_within(longest_pulse)
+  require cue != :hold_back or dies_in_time(shaken, last, were, was_tickle)
+  require cue != :hold_back or has_faded(vibration, shaken) or last.ticks == last.unpaused == 0
   claim every_source(insects, tickle, source => source.rested < 180)
+  claim cue == :own_time or beat.is_on_course()
   claim count_sources(insects, tickle) < 2
     or (any insect in insects { insect.is_newcomer() })
     or (cue != :own_time and every_source(insects, tickle, source => beat.has_time_for(source)))
+  claim cue == :own_time or dies_in_time(vibration, beat, insects, tickle)
+}
+
+spec fn has_faded(vibration: Vibration, before: Vibration) -> Bool {
+  every ticks: Int {
+    if before.dies_within(ticks) { vibration.dies_within(ticks - 1) }
+  }
 }
 
 spec fn has_finger_followed(cue: Cue, tickle: Tickle?, was: Tickle?) -> Bool {
@@ -369,7 +429,7 @@ fn keep_tickling(
   edit rng: Rng,
 ) {
   claim has_finger_followed(cue, tickle, old tickle)
-  claim if cue == :hold_back { identical(sheet, old sheet) }
+  claim if cue == :hold_back and brush never called { identical(sheet, old sheet) }
   claim sheet.web == old sheet.web
 
   // Only a pluck ends a finger's rest.
@@ -377,8 +437,33 @@ fn keep_tickling(
     tickle?.rested == if pluck called { 0 } else { finger.rested + 1 }
   }
 
+  // It plucks or brushes at most once, where it is now, and the next 8 cm count from there.
+  claim pluck.calls.size + brush.calls.size <= 1
+  claim before brush(at, _, _) { identical(some(at), old tickle?.at) }
+  claim if old tickle is some(finger) {
+    is_far = (finger.at - finger.shook_at).length() >= 8
+    shook_at = if pluck called or brush called { finger.at } else { finger.shook_at }
+    (brush called) == (is_far and may_brush and pluck never called)
+      and identical(tickle?.at, some(finger.at))
+      and identical(tickle?.shook_at, some(shook_at))
+  }
+
+  // Otherwise it does nothing at all.
+  claim pluck called or brush called or (identical(sheet, old sheet) and identical(rng, old rng))
+
+  // A finger that keeps still never brushes.
+  claim if identical(old tickle?.at, old tickle?.shook_at) { brush never called }
+
   claim if (old sheet).vibration.dies_within(longest_pulse) {
     sheet.vibration.dies_within(longest_pulse)
+  }
+
+  claim every ticks: Int {
+    if cue == :hold_back
+        and (ticks >= longest_brush or not may_brush)
+        and (old sheet).vibration.dies_within(ticks) {
+      sheet.vibration.dies_within(ticks)
+    }
   }
 
   Tickle { at, shook_at, rested } = tickle else return

@@ -7,7 +7,8 @@ const pause_ticks = 12
 // Three seconds are the most that may go by without a pause, or without a kick from each source.
 const longest_wait = 180
 
-// This is time enough for the loudest pulse to die away, and for a pause after it.
+// This is time enough for the loudest pulse to die away, and for a pause after it. Only brushes
+// make a beat any longer.
 const longest_beat = 128
 
 // A source that has rested for no longer than this when a beat starts can wait for its end.
@@ -45,36 +46,44 @@ pub type Beat {
 
 // Whether a tick has been counted truly, given whether any hunter ran in it.
 pub spec fn Beat.follows(self, before: Beat, is_anyone_running: Bool) -> Bool {
-  @still_ticks == (if is_anyone_running { 0 } else { before.still_ticks + 1 })
+  (@still_ticks == 0 or (@still_ticks == before.still_ticks + 1 and not is_anyone_running))
     and @unpaused == if @still_ticks >= 12 { 11 } else { before.unpaused + 1 }
 }
 
-// The ticks that the pulses which started this beat may still take to die away. An insect's first
-// comes a tick after it sticks.
-pub spec fn Beat.ringing(self) -> Int { longest_pulse + 1 - @ticks }
+// The ticks that pulses may still take to die away, if there's to be a pause after them before
+// someone who has waited this long has waited three seconds.
+pub spec fn time_to_ring(waited: Int) -> Int { longest_wait - pause_ticks - waited }
 
-// Whether the beat will end in a pause, and soon enough.
-pub spec fn Beat.is_on_course(self) -> Bool {
-  @ticks < longest_beat
-    and -@ringing() < @still_ticks <= @ticks
-    and @unpaused <= if @still_ticks >= pause_ticks { 11 } else { @ticks + leeway }
+// Whether the colony has been still ever since that time ran out, if it has.
+pub spec fn Beat.is_still_in_time(self, waited: Int) -> Bool {
+  -time_to_ring(waited) < @still_ticks
 }
+
+// Whether the next pause will come soon enough, so long as the pulses die away in time.
+pub spec fn Beat.is_on_course(self) -> Bool {
+  @is_still_in_time(@unpaused)
+    and if @still_ticks >= pause_ticks { @unpaused == 11 } else { @still_ticks <= @unpaused }
+}
+
+// Whether a source is waiting for the end of the beat.
+pub spec fn Beat.is_awaited_by(self, source: Source) -> Bool { source.rested <= @ticks + leeway }
 
 // Whether a source can wait for the end of the beat, or else there's still time to start another.
 pub spec fn Beat.has_time_for(self, source: Source) -> Bool {
-  source.rested <= @ticks + leeway or (@ticks < leeway and @unpaused <= @ticks)
+  if @is_awaited_by(source) {
+    @is_still_in_time(source.rested)
+  } else {
+    @ticks < leeway and @unpaused <= @ticks
+  }
 }
 
 // Whether a beat that's on course would stay so with this cue.
-pub spec fn Beat.can_give(self, cue: Cue) -> Bool {
-  if cue == :together { @unpaused < leeway } else { @ticks + 1 < longest_beat }
-}
+pub spec fn Beat.can_give(self, cue: Cue) -> Bool { cue != :together or @unpaused < leeway }
 
 // Whether there would still be time for a source after this cue.
 pub spec fn Beat.can_give_to(self, source: Source, cue: Cue) -> Bool {
   cue == :together
-    or (source.rested + 1 < longest_wait
-      and (source.rested <= @ticks + leeway or @ticks + 1 < leeway))
+    or (source.rested + 1 < longest_wait and (@is_awaited_by(source) or @ticks + 1 < leeway))
 }
 
 pub fn Beat.new() -> Beat { Beat {} }
@@ -110,6 +119,7 @@ pub fn Beat.allows_brush(self, cue: Cue, sources: [Source]) -> Bool {
 pub fn Beat.count_tick(edit self, cue: Cue, is_anyone_running: Bool) {
   claim @follows(old self, is_anyone_running)
   claim @ticks == if cue == :together { 0 } else { old @ticks + 1 }
+  claim is_anyone_running or @still_ticks == old @still_ticks + 1
 
   @ticks = if cue == :together { 0 } else { @ticks + 1 }
   @still_ticks = if is_anyone_running { 0 } else { @still_ticks + 1 }
