@@ -9,8 +9,8 @@ each other, but the spiders don't, and nobody keeps time for them.
 
 - **Drop** a fly, a moth or a dragonfly. It's caught if enough spiders get hold of it in time, and
   otherwise it tears free. Its sharers glow green, and sit out the hunts until they're hungry again.
-- **Tickle** the silk, by holding a finger on it, and lead the crowd about. Stroke it, and the finger
-  leaves a trail of light that stirs the spiders along it. A blue ring shows where the finger is.
+- **Tickle** the silk, by holding a finger on it, and lead the crowd about. Stroke it to leave a
+  trail of light that stirs the spiders along it. A blue ring shows where the finger is.
 - **Cut** strands, and the light and the hunters have to go round. Idle spiders begin to mend a cut
   after twenty seconds, and have to start over if you cut it again.
 - **Follow** the nearest spider within 5 cm of a tap, until Escape, "Let go" or a new web. The view
@@ -91,13 +91,18 @@ or three moths that are spread over the sheet are caught, and so are four flies.
 can still get away, mostly from near the rim, though less often than when each kept its own time.
 Eight may split the colony, and all escape.
 
-**A moving finger brushes the silk.** In a tick that has no pluck, a held finger brushes once, where
-it is then, if that's 8 cm or more from where it last plucked or brushed. A brush is a pulse of 3,000
-from the one knot that a pluck would find, and doesn't count as a pluck. A finger that keeps still
-never brushes.
+**A moving finger brushes the silk.** It's proved that:
+- In a tick that has no pluck, a held finger brushes once, where it is then, if that's 8 cm or more
+  from where it last plucked or brushed. A brush doesn't count as a pluck.
+- The one exception is that the pauses come first. While an insect struggles too, a brush may be
+  left out, but only once the colony has gone over 2.35 seconds without a pause, or a source without
+  a kick. So the three seconds above hold however the finger moves.
+- A brush starts a pulse of 3,000 from one knot, unless that's already shaking harder. It moves no
+  other knot, and starts nothing louder.
+- A finger that keeps still never brushes, and does nothing to the silk between its plucks.
 
-The colony's pauses come first. While an insect struggles too, a brush is left out if it might leave
-no time for a pause, and for the kicks that follow one, before the three seconds are up.
+Which knot a brush finds, that it finds none beyond 5 cm, that those 2.35 seconds never run out
+early, and that the keyboard's ring brushes as a pointer does, are only tested.
 
 **The panel says only what's true.** It says "Rush!" while any hunter runs. If none does and some
 listen, it says "Everybody holds still", or "The hunters hold still" if more than 20 spiders stroll.
@@ -138,9 +143,10 @@ site/src/pauses.tests times the pauses and the kicks as a viewer would.
 **Also only tested:** that the whole colony falls still between one insect's kicks, that hunters
 close in and go round cuts, escapes, mending and zooming. site/src/app.tests opens the page on a
 software GPU, reads the panel, and looks in the picture for silk, dew, pulses, footsteps, spiders,
-insects, portions and cuts. site/src/card.tests and controls.tests do the same for the card, the
-ring, the outlines and the arrows. That the words can be read over a moth was only checked by eye.
-Nothing that's drawn is proved, and it hasn't been run on a real GPU.
+insects, portions, cuts, a stroke's trail and the finger's blue ring. site/src/card.tests and
+controls.tests do the same for the card, the ring, the outlines and the arrows. That the words can
+be read over a moth was only checked by eye. Nothing that's drawn is proved, and it hasn't been run
+on a real GPU.
 
     stet prove && stet test
 
@@ -151,6 +157,13 @@ Nothing that's drawn is proved, and it hasn't been run on a real GPU.
   dragonfly gets fewer kicks in, and more often gets away. The owner wants that left as it is.
 - When a newcomer kicks, a source that couldn't wait for the next pause may kick early, once.
 - A finger that's held off the silk still counts as a source.
+- While an insect struggles, a stroke that never stops goes quiet for about half a second in every
+  three, so that the colony can pause. A brush that's left out doesn't start the 8 cm afresh.
+- Sources still wait for a pause before they kick. So during such a stroke, a moth kicks and the
+  finger plucks about every 2.7 seconds and not every 1.5, and the hunt takes about twice as long.
+- A brush is lost under a louder pulse, as any other is. So for about two thirds of a second after a
+  pluck, a stroke lights nothing more unless it outruns that pluck.
+- The blue ring is the same size on the screen at any zoom, and fits inside the keyboard's ring.
 - A hunter goes round a crowd only by a clue that it can feel over the footsteps, or else waits.
 - A cut makes a holder let go only if it leaves no way round to the insect of about 19 cm or less.
 - A cut neither frees an insect that's being wrapped nor changes who shares it.
