@@ -32,28 +32,28 @@ They're kept in whole numbers, in site/src/rules, where nothing knows where on t
 site/src/conduct.stet says what one turn may do to a spider. The proofs hold for any web.
 
 **Vibration travels only along unbroken silk.** It's proved that:
-- A knot's tremor is the loudest of its own, as that fades, and those that whole strands bring. It
-  never grows as it travels.
+- A knot keeps the loudest pulse that it has: its own, as that fades, or one that a whole strand
+  brings. A pulse never grows as it travels.
 - Footsteps even out along whole strands and no others, and fade. They never start a signal.
-- A still part of the web stays still if no whole strand leads out of it.
-- A pluck shakes one knot, and an insect shakes only the knot that it first stuck to.
+- Nothing spreads into a still part of the web that has been cut off from the rest.
+- An insect shakes only the knot that it first stuck to.
 - Only mending closes a cut, and the new strand carries nothing until it's finished.
 
-Which knot a finger or an insect finds, that they do pluck it, which strands a stroke or an escape
-cuts, and that cuts get mended, but no sooner than they should, are only tested.
+It's only tested that a finger's pluck does shake the silk, at just one knot, and that cuts get
+mended, but no sooner than they should.
 
 **A hunting spider stops to listen whenever footsteps mask the signal.** On each tick the vibration
-spreads once, and then the colony takes one turn. It's proved of every spider in that turn, by
-what's really on the silk where it stands, that:
+spreads once, and then the colony takes one turn. In that turn, it's proved of every spider that:
 - If it's hungry and feels a signal, it hunts, unless it's already holding prey.
 - If no signal that it feels is louder than the footsteps, a hunter doesn't move. It listens, or if
   it feels no signal at all, it may give up the hunt.
-- It runs if a signal is over six times as loud as the footsteps, or just louder when it's already
-  running. It may wait at a knot, though, if four hunters are on the strand ahead or at its end.
+- A hunter runs if a signal is over six times as loud as the footsteps, or just louder when it's
+  already running. It may wait at a knot, though, if there's a crowd on the strand ahead or at its
+  end.
 - If it's rushing or strolling, its footsteps land on the nearest knot. Otherwise it makes none.
 
-Just how clear a signal each spider waits for, how long it listens to silence, and how heavy a
-footstep is, are only tested.
+That it takes four hunters to make a crowd is only tested. So are just how clear a signal each
+spider waits for, how long it listens to silence, and how heavy a footstep is.
 
 **It takes its direction only from strands that it touches.** It's proved that a spider moves only
 along one whole strand that it's standing on or that's tied to its knot, starting from where it
@@ -63,7 +63,7 @@ The one exception is that a spider whose strand is cut first scrambles onto the 
 
 It's proved too that of several clues, a hunter takes the loudest that has room, counting a clue as
 a little fainter for each hunter that's on that strand or at its far end. Spiders on other strands
-have no say in that, except by their footsteps. The claims leave a tie open.
+have no say in that, except by their footsteps. In a tie, it may take either.
 
 That clues lead all the way back to a pulse's source is only tested.
 
@@ -85,29 +85,36 @@ it feels: footsteps, or nothing at all. It's proved that:
 - Each source kicks or plucks as soon as it arrives, and then at least once in every three seconds.
   An insect's kick is always at full strength, and sets it thrashing.
 
-It's only tested that a finger's pluck reaches the silk, and that a lone source keeps its own time,
-as does one that's left alone. That keeping time doesn't starve the colony is only tested too: two
-or three moths that are spread over the sheet are caught, and so are four flies. One of three moths
-can still get away, mostly from near the rim, though less often than when each kept its own time.
-Eight may split the colony, and all escape.
+With just one source, no pause is proved. It's tested that a lone source keeps its own time, and
+that the whole colony falls still between one insect's kicks. A lone finger that never stops
+stroking can keep hunters running with no pause at all.
+
+That keeping time doesn't starve the colony is only tested: two or three moths that are spread over
+the sheet are caught, and so are four flies. One of three moths can still get away, mostly from near
+the rim. Eight may split the colony, and all escape.
 
 **A moving finger brushes the silk.** It's proved that:
 - In a tick that has no pluck, a held finger brushes once, where it is then, if that's 8 cm or more
   from where it last plucked or brushed. A brush doesn't count as a pluck.
 - The one exception is that the pauses come first. While an insect struggles too, a brush may be
-  left out, but only once the colony has gone over 2.35 seconds without a pause, or a source without
-  a kick. So the three seconds above hold however the finger moves.
+  left out, but only once over 2.35 seconds have been counted since the last pause, or since a
+  source last kicked. So the three seconds above hold however the finger moves.
 - A brush starts a pulse of 3,000 from one knot, unless that's already shaking harder. It moves no
   other knot, and starts nothing louder.
 - A finger that keeps still never brushes, and does nothing to the silk between its plucks.
 
-Which knot a brush finds, that it finds none beyond 5 cm, that those 2.35 seconds never run out
-early, and that the keyboard's ring brushes as a pointer does, are only tested.
+It's only tested that every pause starts that count afresh, and that the keyboard's ring brushes as
+a pointer does.
 
 **The panel says only what's true.** It says "Rush!" while any hunter runs. If none does and some
 listen, it says "Everybody holds still", or "The hunters hold still" if more than 20 spiders stroll.
-Otherwise it says "All is calm". That choice is proved, and that the page keeps up with it from tick
-to tick is only tested.
+Otherwise it says "All is calm". It's proved that:
+- The phrase is the right one for the spiders that were counted.
+- It never says that anyone holds still while a hunter runs, nor that everybody does while more than
+  20 stroll.
+
+The counting is only tested, so it isn't proved that "Rush!" and "All is calm" are true. That the
+page keeps up from tick to tick is only tested too.
 
 **Watching changes nothing.** The same drops, tickles and cuts at the same ticks give the same
 world, whoever is followed and at whatever speed. The world doesn't know who's followed or how long
@@ -122,7 +129,7 @@ Every spider remembers its latest turn. It's proved that:
 - The card's figures are those, and its belly. The reason that it gives fits the figures and the
   spider's mood. It blames a crowd only if that blocks every clue that's louder than the footsteps,
   and the spider would have run without it.
-- A holder's card names the insect that it holds, and the share that's set down for it.
+- A holder's card names the insect that it holds, and the share that was recorded for it.
 - Just the whole strands that it touches are marked. Each has an arrow if it brought a clue, which
   points the way that the clue leads, and is bold if the spider is running along it.
 
@@ -135,18 +142,22 @@ It's proved that a gesture cuts only while Cut is held, and drops only while an 
 page steps the world, passes on what the pointer and the keys do, and shows the right figures is
 only tested.
 
+Nothing is proved about where the silk hangs as it sways. So it's only tested which knot a pluck, a
+brush or an insect finds, that a finger finds none beyond 5 cm, and which strands a stroke or an
+escape cuts. The sheet can even fly out of the picture while every proved rule holds, as REVIEWS.md
+shows.
+
 **Whole ticks are tested too.** site/src/referee.tests works the rules out again from the list of
 strands, and sets every knot, spider, grip and belly beside them on each tick. It watches scripted
 games with cuts and several insects, one of them on the full sheet, and generated ones.
 site/src/pauses.tests times the pauses and the kicks as a viewer would.
 
-**Also only tested:** that the whole colony falls still between one insect's kicks, that hunters
-close in and go round cuts, escapes, mending and zooming. site/src/app.tests opens the page on a
-software GPU, reads the panel, and looks in the picture for silk, dew, pulses, footsteps, spiders,
-insects, portions, cuts, a stroke's trail and the finger's blue ring. site/src/card.tests and
-controls.tests do the same for the card, the ring, the outlines and the arrows. That the words can
-be read over a moth was only checked by eye. Nothing that's drawn is proved, and it hasn't been run
-on a real GPU.
+**Also only tested:** zooming, and that hunters close in and go round cuts. site/src/app.tests opens
+the page on a software GPU, reads the panel, and looks in the picture for silk, dew, pulses,
+footsteps, spiders, insects, portions, cuts, a stroke's trail and the finger's blue ring.
+site/src/card.tests and controls.tests do the same for the card, the ring, the outlines and the
+arrows. That the words can be read over a moth was only checked by eye. Nothing that's drawn is
+proved, and it hasn't been run on a real GPU.
 
     stet prove && stet test
 
