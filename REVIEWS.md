@@ -73,3 +73,68 @@ README.md names or allows each of these, so none is counted as a bug.
   webs 3, 6 and 7, of webs 2 to 7. Seven other layouts lost none.
 - **A finger that's held off the silk slows an insect's kicks.** With one at (0, 70), a fly kicked
   every 80 ticks, and not about every 66.
+
+## 2027-01-09, second look, of 87b227e
+
+The code is as it was above, so those four bugs are still open. Places are measured as they are
+there.
+
+**What I tried.** On the world alone: insects and fast tapping on silk that's cut right out, 120
+cuts made beside kicking insects, 135 lone insects on tall and wide sheets, a fly dropped into a
+lured crowd, and 40 random games of over two minutes. On the page, with the software GPU: twenty
+window sizes, lifting over the tools, a pinch from one point, the focus after "Let go", and stepping
+through a spider's last portion. In Chromium on a real clock: two mouse buttons at once, and other
+keyboard layouts. Nothing panicked, no pulse crossed a cut, and every lone insect on a whole sheet
+was caught. Nothing ran on a real GPU.
+
+### Bugs, worst first
+
+**5. Four dragonflies marooned together can make the whole web vanish, with no Freeze.**
+
+This ends as bug 1 does, but in ordinary play, so try a cure for that on this too.
+
+- *Input.* Press "New web" twice, and wait 100 ms. With Cut, press at (286, 186), move to
+  (314, 186), (314, 214), (286, 214) and (286, 186), waiting 100 ms after each move, and lift. That
+  cuts out a square of 8 cm. Drop four dragonflies at (300, 200), waiting 500 ms after each.
+- *How often.* On the world alone, of 20 such squares, it broke none with three dragonflies, 1 with
+  four, 7 with six and 12 with eight. Eight moths broke none. Eight dragonflies beside one straight
+  cut across the sheet broke 1 of 20.
+- *Right answer.* They struggle there until they're caught or get away. README.md says "Silk that's
+  cut right out stays where it is, so you can maroon an insect on it", and that the sheet holds
+  eight.
+- *What it did.* After 10 s the square, its spiders and the dragonflies were gone from the picture,
+  while the panel said "5 spiders have hold of the dragonfly". After 20 s, when the cut had begun to
+  be mended, the rest of the web was gone too, and it didn't come back.
+- *In between,* at 10 s, the rest of the web looked well, but the tools went wrong:
+  - Follow chose nobody, at four places where it does after only three dragonflies.
+  - Tickle at (12, 385), over 20 cm from any silk, plucked the rim. The ticket says that it shakes
+    nothing beyond 5 cm.
+  - If a spider on the square was being followed, the view showed only the forest, even after
+    "Let go" and `0`.
+
+**6. For one tick, the card can give the wrong reason for holding still.**
+
+- *Input.* On the opening web, 100 ms after it loads, tap (278.9, 154.1) with Follow. Wait 37.5 s,
+  and press Step four times. That's the tick in which this spider digests its last portion.
+- *Right answer.* "It's fed, and sits out the hunt.", as in the tick before, since that's why it
+  didn't run. README.md says that the card gives "the real reason for what it did", and that a
+  hungry spider that feels a signal hunts.
+- *What it did.* It said "Signal 5,176", "Footsteps 552", "Hungry" and "It rests." After one more
+  Step the spider ran. This lasts long enough to read only with Step, Freeze or perhaps Slow.
+
+### For the owner to decide
+
+- **A tool stays held after its button is up.** Drag with Cut, press the right button too, and lift
+  the left: it goes on cutting until the right is lifted. If the page never hears a lift, Cut and
+  Tickle go on under a pointer that has no button down, and after a right press the view pans with
+  it. A browser's own menu may swallow a lift, as on a Mac's Control-click. I sent those events by
+  hand, and had no such menu to try.
+- **The arrows part the two rings, as `+` does in bug 3.** Choose Tickle, press `+`, hold Space, and
+  press the right arrow twice. The white ring stays at (320, 200), and the finger goes to
+  (192, 200).
+- **`0` doesn't show the whole sheet while the view is gliding.** It zooms out about the spider.
+  After following one at (400, 200), the sheet's right side was off the screen.
+- **W, A, S and D go by the letter, and not by the key.** With a Russian layout, the D key doesn't
+  move the ring, and no other key is offered.
+- **Some small windows are still tight.** The card overlaps the panel at 641 by 400 and at 420 by
+  400. At 280 by 653, the card and the tools run 14 pixels off the right edge.
