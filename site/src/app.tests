@@ -228,6 +228,32 @@ test "a cut opens a dark gap, and the light stops at it" {
   expect count_near(tab, 275.0, 200.0, 2.0, is_signal) == 0
 }
 
+test "with four dragonflies marooned on a small square, the picture still has the web" {
+  set_time_limit(480s)
+  tab = open_quiet_web()
+  tab.click("New web")
+  wait(100ms)
+  tab.set_frame_rate(20)
+  press_with(tab, "Cut", 286.0, 186.0)
+  for (x, y) in [(314.0, 186.0), (314.0, 214.0), (286.0, 214.0), (286.0, 186.0)] {
+    tab.point_at(css("canvas"), x, y)
+    wait(100ms)
+  }
+
+  tab.pointer_up()
+  for _ in 0..4 {
+    press_with(tab, "Dragonfly", 300.0, 200.0)
+    tab.pointer_up()
+    wait(500ms)
+  }
+
+  wait(22s)
+  draw_frame(tab)
+  expect count_near(tab, 150.0, 250.0, 3.0, is_silk) > 10
+  expect count_near(tab, 450.0, 200.0, 5.0, is_spider) > 0
+  expect count_near(tab, 300.0, 200.0, 4.0, is_blue_body) > 0
+}
+
 pub fn figures(tab: BrowserTab) -> List<Int> {
   tab.texts(css(".census li"))
     .map(text => text.cut(' ').0.replace(",", "").to_int() else panic("{text}"))

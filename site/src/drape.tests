@@ -1,4 +1,6 @@
+import ./look/lens
 import ./rules/silk
+import ./world { World, run }
 
 test "knots spring apart where a strand is cut, and the anchors stay put" {
   var web = silk.row(4)
@@ -18,4 +20,69 @@ test "a tug dies away" {
 
   for _ in 0..200 { drape.step(web) }
   expect drape.spots[1].y.abs() < 0.05
+}
+
+// Fails unless every knot is this near to where it was tied, which one that's nowhere isn't.
+fn expect_within(drape: Drape, reach: F32) {
+  for knot, spot in drape.spots { expect (spot - drape.rest[knot]).length() <= reach }
+}
+
+fn run_within_reach(edit world: World, ticks: Int) {
+  for _ in 0..ticks {
+    world.step()
+    expect_within(world.sheet.drape, 15)
+  }
+}
+
+// The place that's seen at a pixel of a window of 640 by 400, while the view is all the way out.
+pub fn place_of_pixel(world: World, pixel: Vec2) -> Vec2 {
+  camera = lens.fit(world.sheet.size, vec2(640, 400))
+  camera.top_left + pixel / vec2(640, 400) * camera.size
+}
+
+test "dragonflies that are marooned on a small square don't fling it away" {
+  set_time_limit(240s)
+  var world = World(each(2..=9), 1.6)
+  corners = [vec2(286, 186), vec2(314, 186), vec2(314, 214), vec2(286, 214), vec2(286, 186)]
+  run(edit world, 6)
+  for k in 0..4 {
+    world.cut(place_of_pixel(world, corners[k]), place_of_pixel(world, corners[k + 1]))
+    run(edit world, 6)
+  }
+
+  for _ in 0..each(4, 8) {
+    world.drop(:dragonfly, place_of_pixel(world, vec2(300, 200)))
+    run_within_reach(edit world, 30)
+  }
+
+  run_within_reach(edit world, 3600)
+}
+
+test "many taps in one tick pluck the silk, which shakes and settles" {
+  set_time_limit(120s)
+  var world = World(2, 1.6)
+  run(edit world, 12)
+  for _ in 0..each(22, 200) {
+    world.tickle_at(vec2(10, 0))
+    world.stop_tickling()
+  }
+
+  knot = world.sheet.knot_near(vec2(10, 0), 5) else panic("there's no silk there")
+  expect world.sheet.vibration.knots[knot].tremor.loudness() == 9000
+  run_within_reach(edit world, 1)
+  expect (world.sheet.drape.spots[knot] - world.sheet.drape.rest[knot]).length() > 2
+
+  run_within_reach(edit world, 299)
+  expect_within(world.sheet.drape, 2)
+}
+
+test "eight dragonflies that are dropped together all stick, and the web stays" {
+  set_time_limit(120s)
+  var world = World(3, 1.6)
+  run(edit world, 12)
+  for _ in 0..8 { world.drop(:dragonfly, vec2(-11.2, 2.24)) }
+  run_within_reach(edit world, 30)
+  expect world.insects.count(insect => insect.stage == :struggling) == 8
+
+  run_within_reach(edit world, 1470)
 }
