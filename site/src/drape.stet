@@ -16,8 +16,13 @@ pub type Drape {
   speeds: List<Vec2>,
   time: F64 = 0.0,
 }
+  // However the silk is shaken or cut, no knot is ever more than 15 cm from where it was tied.
+  claim @spots.size == @rest.size
+  claim every knot, spot in @spots { (spot - @rest[knot]).length() <= 15 }
 
 pub fn Drape.new(spots: List<Vec2>, anchors: List<KnotId>) -> Drape {
+  require spots.all(spot => spot.is_finite())
+
   Drape { spots, rest: spots, anchors, speeds: List.filled(spots.size, Vec2.zero()) }
 }
 

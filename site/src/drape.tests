@@ -1,5 +1,7 @@
+import random
 import ./look/lens
 import ./rules/silk
+import ./sheet { Sheet }
 import ./world { World, run }
 
 test "knots spring apart where a strand is cut, and the anchors stay put" {
@@ -85,4 +87,74 @@ test "eight dragonflies that are dropped together all stick, and the web stays" 
   expect world.insects.count(insect => insect.stage == :struggling) == 8
 
   run_within_reach(edit world, 1470)
+}
+
+// A jerk is so many of a dragonfly's kicks at once, all the same way.
+type Abuse =
+  | jerk(x: i8, y: i8, kicks: u16, angle: u8)
+  | cut(x: i8, y: i8, to_x: i8, to_y: i8)
+  | cut_out(x: i8, y: i8, side: u8)
+
+fn spot(x: i8, y: i8) -> Vec2 { vec2(F32(x) / 7, F32(y) / 11) }
+
+fn jerk(edit sheet: Sheet, at: Vec2, kicks: Int, angle: F32) {
+  knot = sheet.knot_near(at, 100) else return
+  for _ in 0..kicks { sheet.pluck(knot, 13_000, angle) }
+}
+
+test "however the silk is shaken or cut, it stays within 15 cm, and then it settles" (
+  seed: u8,
+  abuses: List<(Abuse, u8)>,
+) {
+  set_time_limit(120s)
+  var rng = random.new(seed)
+  var sheet = Sheet(vec2(40, 25), edit rng)
+  for (abuse, ticks) in abuses.first_items(12) {
+    match abuse {
+      :jerk(x, y, kicks, angle) => jerk(edit sheet, spot(x, y), kicks, F32(angle))
+      :cut(x, y, to_x, to_y) => sheet.cut(spot(x, y), spot(to_x, to_y), 0.7)
+      :cut_out(x, y, side) => {
+        half = F32(side % 8 + 2)
+        corners = [vec2(-1, -1), vec2(1, -1), vec2(1, 1), vec2(-1, 1), vec2(-1, -1)].map(
+          corner => spot(x, y) + corner * half
+        )
+        for k in 0..4 { sheet.cut(corners[k], corners[k + 1], 0.7) }
+        jerk(edit sheet, spot(x, y), side, F32(x))
+      }
+    }
+
+    for _ in 0..ticks % 40 {
+      sheet.step()
+      expect_within(sheet.drape, 15)
+    }
+  }
+
+  for _ in 0..300 {
+    sheet.step()
+    expect_within(sheet.drape, 15)
+  }
+
+  // Only the breeze is left.
+  expect sheet.drape.speeds.all(speed => speed.length() < 0.03)
+}
+
+// How far the knots have been from where they were tied, summed over ten seconds.
+fn sway_of(take world: World) -> Int {
+  var total = 0.0
+  for _ in 0..600 {
+    world.step()
+    for knot, spot in world.sheet.drape.spots {
+      total += F64((spot - world.sheet.drape.rest[knot]).length())
+    }
+  }
+
+  total.to_int_clamped()
+}
+
+test "one insect or one finger sways a whole sheet by just so much" {
+  set_time_limit(120s)
+  var kicked = World(2, 1.6), tickled = World(2, 1.6)
+  kicked.drop(:dragonfly, vec2(-70, 0))
+  tickled.tickle_at(vec2(10, 0))
+  expect sway_of(kicked) == 519_411 and sway_of(tickled) == 517_798
 }
