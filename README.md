@@ -106,6 +106,9 @@ the rim. Eight may split the colony, and all escape.
 It's only tested that every pause starts that count afresh, and that the keyboard's ring brushes as
 a pointer does.
 
+**No play can make the web vanish.** It's proved that however the silk is shaken or cut, no knot is
+ever more than 15 cm from where it was tied. That it does shake, and then settles, is only tested.
+
 **The panel says only what's true.** It says "Rush!" while any hunter runs. If none does and some
 listen, it says "Everybody holds still", or "The hunters hold still" if more than 20 spiders stroll.
 Otherwise it says "All is calm". It's proved that:
@@ -142,10 +145,9 @@ It's proved that a gesture cuts only while Cut is held, and drops only while an 
 page steps the world, passes on what the pointer and the keys do, and shows the right figures is
 only tested.
 
-Nothing is proved about where the silk hangs as it sways. So it's only tested which knot a pluck, a
-brush or an insect finds, that a finger finds none beyond 5 cm, and which strands a stroke or an
-escape cuts. The sheet can even fly out of the picture while every proved rule holds, as REVIEWS.md
-shows.
+Nothing but the 15 cm is proved about where the silk hangs as it sways. So it's only tested which
+knot a pluck, a brush or an insect finds, that a finger finds none beyond 5 cm, and which strands a
+stroke or an escape cuts.
 
 **Whole ticks are tested too.** site/src/referee.tests works the rules out again from the list of
 strands, and sets every knot, spider, grip and belly beside them on each tick. It watches scripted
@@ -178,6 +180,7 @@ proved, and it hasn't been run on a real GPU.
 - A hunter goes round a crowd only by a clue that it can feel over the footsteps, or else waits.
 - A cut makes a holder let go only if it leaves no way round to the insect of about 19 cm or less.
 - A cut neither frees an insect that's being wrapped nor changes who shares it.
+- Jerks that come in the same tick add up, but a knot that they'd fling over 14 cm is slowed.
 - Silk that's cut right out stays where it is, so you can maroon an insect on it.
 - An idle spider has a rough sense of where its home is, though it walks only on whole strands.
 - The sheet holds eight struggling insects. A ninth that sticks makes the oldest tear free.

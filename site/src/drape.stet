@@ -8,6 +8,11 @@ const tension: F32 = 0.035
 const settling: F32 = 0.004
 const damping: F32 = 0.91
 
+// These are in centimeters from where a knot was tied. One insect or one finger sways a whole sheet
+// only gently.
+const gentle_sway: F32 = 5
+const farthest_sway: F32 = 14
+
 // `spots` has the place of each knot now, and `rest` the place where it was tied.
 pub type Drape {
   pub readonly spots: List<Vec2>,
@@ -47,9 +52,19 @@ pub fn Drape.step(edit self, web: Web) {
   for anchor in @anchors { @speeds[anchor] = Vec2.zero() }
   breeze = vec2(F32((@time * 0.011).sin()), F32((@time * 0.017).sin())) * 0.0022
   for knot, rest in @rest {
-    offset = @spots[knot] - rest
+    before = @spots[knot] - rest
+
+    // Jerks add up without limit, so a knot that would fly too far is slowed until it doesn't.
+    while not is_in_reach(@spots[knot] + @speeds[knot], rest) { @speeds[knot] *= 0.5 }
     @spots[knot] += @speeds[knot]
+
+    // A pull back that's a tick late adds to a swing. The damping outweighs that while the sway is
+    // gentle, but the pull stiffens, so farther out it has to go by where the knot is now.
+    after = @spots[knot] - rest
+    offset = if max(before.length(), after.length()) < gentle_sway { before } else { after }
     @speeds[knot] =
       @speeds[knot] * damping + breeze - offset * (settling * (1 + offset.length_squared() * 0.25))
   }
 }
+
+fn is_in_reach(spot: Vec2, rest: Vec2) -> Bool { (spot - rest).length() <= farthest_sway }

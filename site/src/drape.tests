@@ -135,7 +135,9 @@ test "however the silk is shaken or cut, it stays within 15 cm, and then it sett
   }
 
   // Only the breeze is left.
-  expect sheet.drape.speeds.all(speed => speed.length() < 0.03)
+  before = copy sheet.drape.spots
+  sheet.step()
+  for knot, now in sheet.drape.spots { expect (now - before[knot]).length() < 0.03 }
 }
 
 // How far the knots have been from where they were tied, summed over ten seconds.
