@@ -2,6 +2,7 @@ import test_tabs { BoundingBox, BrowserTab, TestColor, css, wait }
 import ./app { count_near, draw_frame, has_finger, is_moth, open_page, press_with }
 import ./card { follow, is_showing, loner_near, opening_twin, tap_place, zoom_out }
 import ./geometry
+import ./look/lens
 import ./rules/silk { Link }
 import ./world { World, run }
 

@@ -1,0 +1,142 @@
+// Turns what the pointer and the keys do into moves of the view, and gestures for the hand.
+// A `window` is the window's size in pixels, and a point is measured in windows.
+import shading { Camera2d, Vec2, saturate, vec2 }
+import extra/gestures { Motion, Pointers }
+import ./hand { Gesture, Tool }
+import ./look/lens
+import ./zoom { Zoom }
+
+const ring_step: F32 = 0.025
+
+// `held` is the tool that the pointer was pressed with. Choosing another doesn't change it.
+// A pinch lasts until its last finger is lifted, since the two never leave together.
+// The ring is a point that stands in for the pointer, for someone with a keyboard.
+pub type Input {
+  sheet_size: Vec2 = vec2(1, 1),
+  zoom: Zoom = Zoom(),
+  pointers: Pointers = Pointers.new(),
+  held: Tool? = none,
+  is_pinch: Bool = false,
+  pending: List<Gesture> = [],
+  ring: Vec2 = vec2(0.5, 0.5),
+  is_ring_shown: Bool = false,
+  is_ring_pressed: Bool = false,
+}
+
+pub fn Input.new() -> Input { Input {} }
+
+pub fn Input.show_sheet(edit self, size: Vec2) { (@sheet_size, @zoom) = (size, Zoom()) }
+
+pub fn Input.camera(self, window: Vec2) -> Camera2d { @zoom.crop(lens.fit(@sheet_size, window)) }
+
+pub fn Input.shown_ring(self) -> Vec2? {
+  if @is_ring_shown { @ring } else { none }
+}
+
+// Returns what has been done since the last call.
+pub fn Input.take_gestures(edit self) -> List<Gesture> { replace(edit @pending, []) }
+
+pub fn Input.start_glide(edit self, after: Vec2, window: Vec2) {
+  @zoom.start_glide(@point_of(after, window))
+}
+
+// Brings a place in the world nearer to a point.
+pub fn Input.glide_after(edit self, after: Vec2, to: Vec2, seconds: F64, window: Vec2) {
+  if not @is_tool_pressed() { @zoom.glide_after(@point_of(after, window), to, seconds) }
+}
+
+pub fn Input.settle(edit self, seconds: F64) {
+  if not @is_tool_pressed() { @zoom.settle(seconds) }
+}
+
+fn Input.is_tool_pressed(self) -> Bool {
+  @is_ring_pressed or (@held is not none and @pointers.count() > 0)
+}
+
+// Panning stops a glide, and zooming keeps to its spider. But what's under a tool stays there.
+pub fn Input.move_view(edit self, motion: Motion, width: F64, height: F64) {
+  is_pan = motion.scale == 1.0 and (motion.dx, motion.dy) != (0.0, 0.0)
+  if is_pan and not (@is_pinch and motion.pointer_count > 0) { @zoom.stop_glide() }
+  if @is_tool_pressed() or not @zoom.scale_glide(motion.scale) {
+    @zoom.follow(motion, width, height)
+  }
+}
+
+// A second finger turns whatever the first was doing into a pinch.
+pub fn Input.press(edit self, event: PointerEvent, tool: Tool) {
+  @put_ring_away()
+  @pointers.press(event)
+  @is_pinch = @pointers.count() > 1
+  @held = if @pointers.count() == 1 and event.button == 0 { tool } else { none }
+  @pending.push(if @held is some(pressed) { :press(pressed, @place_of(event)) } else { :lift })
+}
+
+// A drag moves the view, unless the tool has a use for it.
+pub fn Input.move(edit self, event: PointerEvent) {
+  motion = @pointers.move(event) else return
+  if @held is some(:tickle | :cut) {
+    @pending.push(:drag(@place_of(event)))
+  } else {
+    @move_view(motion, event.width, event.height)
+  }
+}
+
+pub fn Input.lift(edit self, event: PointerEvent) {
+  if @pointers.lift(event) and @held is not none { @pending.push(:tap(@place_of(event))) }
+  @pending.push(:lift)
+}
+
+pub fn Input.cancel(edit self, event: PointerEvent) {
+  @pointers.cancel(event)
+  @pending.push(:lift)
+}
+
+table ring_heading(pressed: Str) -> Vec2? {
+  "w"  => vec2(0, -1)
+  "a"  => vec2(-1, 0)
+  "s"  => vec2(0, 1)
+  "d"  => vec2(1, 0)
+  else => none
+}
+
+pub fn Input.work_ring(edit self, event: KeyEvent, tool: Tool, window: Vec2) {
+  if event.ctrl or event.meta or event.alt or @pointers.count() > 0 { return }
+  if ring_heading(event.key.lower_ascii()) is some(heading) {
+    (@ring, @is_ring_shown) = ((@ring + heading * ring_step).map(saturate), true)
+    if @is_ring_pressed { @pending.push(:drag(@place_at(@ring, window))) }
+  } else if event.key == " " and not event.repeat {
+    (@is_ring_shown, @is_ring_pressed) = (true, true)
+    @pending.push(:press(tool, @place_at(@ring, window)))
+  }
+}
+
+pub fn Input.lift_key(edit self, event: KeyEvent, window: Vec2) {
+  // Only a Tab that has brought the focus to the canvas is let go there.
+  if event.key == "Tab" { @is_ring_shown = true }
+  if event.key == " " and @is_ring_pressed {
+    @is_ring_pressed = false
+    @pending.extend([Gesture.tap(@place_at(@ring, window)), :lift])
+  }
+}
+
+pub fn Input.put_ring_away(edit self) {
+  if @is_ring_pressed { @pending.push(:lift) }
+  (@is_ring_shown, @is_ring_pressed) = (false, false)
+}
+
+fn Input.place_of(self, event: PointerEvent) -> Vec2 {
+  window = vec2(F32(max(event.width, 1.0)), F32(max(event.height, 1.0)))
+  @place_at(vec2(F32(event.x), F32(event.y)) / window, window)
+}
+
+// The point at which a place is seen when the view is all the way out.
+fn Input.point_of(self, at: Vec2, window: Vec2) -> Vec2 {
+  whole = lens.fit(@sheet_size, window)
+  (at - whole.top_left) / whole.size
+}
+
+// The place in the world that's seen at a point.
+fn Input.place_at(self, point: Vec2, window: Vec2) -> Vec2 {
+  seen = @camera(window)
+  seen.top_left + point * seen.size
+}
