@@ -394,7 +394,7 @@ test "the wheel zooms in, and an insect still lands under the pointer" {
 }
 
 // The left edge of the window has no silk, unless the view is close and away from that side.
-fn is_silk_at_the_edge(tab: BrowserTab) -> Bool {
+pub fn is_silk_at_the_edge(tab: BrowserTab) -> Bool {
   press_with(tab, "Tickle", 2.0, 200.0)
   tab.pointer_up()
   wait(200ms)

@@ -1,5 +1,8 @@
-import test_tabs { BoundingBox, BrowserTab, TestColor, css, wait }
-import ./app { count_near, draw_frame, has_finger, is_moth, open_page, press_with }
+import test_tabs { BoundingBox, BrowserTab, TestColor, becomes_true, css, wait }
+import ./app {
+  count_near, draw_frame, has_finger, is_moth, is_silk_at_the_edge, open_page, open_quiet_web,
+  press_with,
+}
 import ./card { follow, is_showing, loner_near, opening_twin, tap_place, zoom_out }
 import ./geometry
 import ./look/lens
@@ -273,4 +276,35 @@ test "while it's frozen, the blue ring goes with the finger, which brushes nothi
     run(edit twin, 1)
     expect is_showing(tab, twin, id)
   }
+}
+
+test "the keys zoom about the ring while Space holds Tickle, so the two rings stay together" {
+  set_time_limit(480s)
+  tab = open_quiet_web()
+  tab.press_in(css("canvas"), "4")
+  for _ in 0..8 { tab.press("d") }
+  tab.key_down("space")
+  for key in ["+", "right", "0"] {
+    tab.press(key)
+    draw_frame(tab)
+    ring = tab.bounding_box(css(".ring"))
+    expect (ring.x + ring.width / 2.0).round() == 448.0 and ring.y + ring.height / 2.0 == 200.0
+    expect has_finger(tab, 448.0, 200.0)
+  }
+
+  // The view is closer.
+  tab.key_up("space")
+  tab.set_frame_rate(20)
+  expect becomes_true(6s, () => tab.is_visible("All is calm")) and is_silk_at_the_edge(tab)
+}
+
+test "the wheel leaves a held finger under the pointer, even where it can't zoom all the way out" {
+  set_time_limit(480s)
+  tab = open_quiet_web()
+  tab.point_at(css("canvas"), 120.0, 200.0)
+  for _ in 0..3 { tab.scroll_by(css("canvas"), 0.0, -500.0) }
+  press_with(tab, "Tickle", 520.0, 200.0)
+  for _ in 0..6 { tab.scroll_by(css("canvas"), 0.0, 500.0) }
+  draw_frame(tab)
+  expect has_finger(tab, 520.0, 200.0)
 }
