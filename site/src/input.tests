@@ -98,3 +98,103 @@ test "the arrows and 0 do nothing while Space holds Cut, and pan again afterward
   desk.key_down("ArrowRight")
   expect desk.input.camera(desk.window).top_left.x > seen.top_left.x + 5
 }
+
+type Key = plus | minus | zero | left | down | w | d
+
+table Key.text(self) -> Str {
+  :plus  => "+"
+  :minus => "-"
+  :zero  => "0"
+  :left  => "ArrowLeft"
+  :down  => "ArrowDown"
+  :w     => "w"
+  :d     => "d"
+}
+
+// A pointer that's down can leave the window. A `glide` is one frame of following a spider.
+type Act =
+  | choose(Tool)
+  | point_at(x: i8, y: i8)
+  | nudge
+  | click
+  | space
+  | scroll(is_in: Bool)
+  | key(Key)
+  | follow(x: i8, y: i8)
+  | glide(x: i8, y: i8)
+  | settle
+  | resize(is_wide: Bool)
+
+// A press of Cut or Tickle, which was last at a pixel of a window, and so at a place in the world.
+data Stroke { at: Vec2, pixel: Vec2, window: Vec2 }
+
+// Someone at the desk, who knows what they're really pressing.
+data Viewer {
+  desk: Desk,
+  is_mouse_down: Bool = false,
+  is_space_down: Bool = false,
+  stroke: Stroke? = none,
+}
+
+fn Viewer.act(edit self, act: Act) {
+  edit desk = @desk
+  match act {
+    :choose(tool) => desk.tool = tool
+    :point_at(x, y) => desk.point_at(320 + F32(x) * 3, 200 + F32(y) * 2)
+    :nudge => desk.point_at(desk.mouse.x + 2, desk.mouse.y)
+    :click => {
+      if @is_mouse_down { desk.lift() } else { desk.press() }
+      @is_mouse_down = not @is_mouse_down
+    }
+    :space => {
+      if @is_space_down { desk.key_up(" ") } else { desk.key_down(" ") }
+      @is_space_down = not @is_space_down
+    }
+    :scroll(is_in) => desk.scroll(if is_in { -500.0 } else { 500.0 })
+    :key(key) => desk.key_down(key.text())
+    :follow(x, y) => desk.input.start_glide(vec2(F32(x), F32(y)) / 8, desk.window)
+    :glide(x, y) =>
+      desk.input.glide_after(vec2(F32(x), F32(y)) / 8, vec2(0.7, 0.5), 0.2, desk.window)
+    :settle => desk.input.settle(0.05)
+    :resize(is_wide) => desk.window = if is_wide { vec2(640, 400) } else { vec2(400, 640) }
+  }
+
+  for gesture in @desk.catch_up() { @note(gesture) }
+}
+
+fn is_near(one: Vec2, other: Vec2) -> Bool { (one - other).length() < 0.01 }
+
+fn Viewer.note(edit self, gesture: Gesture) {
+  pixel = if @is_mouse_down { @desk.mouse } else { @desk.input.ring * @desk.window }
+  match gesture {
+    :press(tool, at) => {
+      expect is_near(at, @desk.place_at(pixel))
+      @stroke = if tool is :cut | :tickle {
+        Stroke { at, pixel, window: @desk.window }
+      } else {
+        none
+      }
+    }
+    :drag(at) => if @stroke is some(last) {
+      // The line that's stroked in the world is the one that was drawn on the screen.
+      expect is_near(last.at, @desk.place_at(last.pixel)) and is_near(at, @desk.place_at(pixel))
+      @stroke = Stroke { at, pixel, window: @desk.window }
+    }
+    :tap(_) => {}
+    :lift => @stroke = none
+  }
+}
+
+test "whatever moves the view, a pressed tool keeps its silk, and goes only where it's stroked" (
+  first: List<Act>,
+  then: List<Act>,
+) {
+  set_time_limit(120s)
+  var viewer = Viewer { desk: desk_for(World(1, 1.6, area: 600), :cut) }
+  for act in first + [Act.choose(each(:cut, :tickle)), each(Act.click, Act.space)] + then {
+    viewer.act(act)
+    if viewer.stroke is some(stroke) and stroke.window == viewer.desk.window {
+      expect is_near(viewer.desk.place_at(stroke.pixel), stroke.at)
+    }
+  }
+}
