@@ -119,6 +119,11 @@ Otherwise it says "All is calm". It's proved that:
 The counting is only tested, so it isn't proved that "Rush!" and "All is calm" are true. That the
 page keeps up from tick to tick is only tested too.
 
+**Cut cuts only where you stroke while you're pressing it.** While Cut or Tickle is pressed, by the
+pointer or by Space, the silk that's under it stays under it. The wheel, `+` and `-` zoom about the
+tool, and stop short where they couldn't keep it in place. The arrows and `0` do nothing until it's
+lifted. All that is only tested, on generated sequences of events in site/src/input.tests.
+
 **Watching changes nothing.** The same drops, tickles and cuts at the same ticks give the same
 world, whoever is followed and at whatever speed. The world doesn't know who's followed or how long
 a tick takes, and the code that watches it can only read it. It's proved that pressing and tapping
@@ -193,8 +198,10 @@ proved, and it hasn't been run on a real GPU.
 - A spider that's fed or holding still shows its clues, though it doesn't act on them.
 - Choosing closes in to four times, and the viewer may then zoom in or out. Tapping the same spider
   again starts the gliding again, and keeps its trace.
-- Two fingers only zoom while the view is gliding. While a tool is pressed, the wheel zooms about
-  the pointer and not the spider, so that the tool stays where it's put.
+- Two fingers only zoom while the view is gliding. While an insect or Follow is pressed, the wheel
+  zooms about the pointer and not the spider.
+- If the window changes its size during a stroke, the stroke starts afresh from its next move, and
+  nothing is cut in between.
 - While a spider is chosen, the view can go past the edge of the scene. It comes back afterward.
 - The trace's scale is the loudest that's on it, or 1,000 if that's more. Orange bands are the runs.
 - A dropped insect is faintly seen from the start, and a cut's ends are apart from the start, so
@@ -204,8 +211,9 @@ proved, and it hasn't been run on a real GPU.
 
 Start with site/src/world.stet, which steps the sheet, the colony and the insects on the CPU.
 site/src/rules/beat.stet tells several sources when to kick. reading.stet and marks.stet say what's
-shown of a followed spider, and pacer.stet says when a tick is due. The shaders are in
-site/src/look, and scene.stet there draws them in order. There are no images.
+shown of a followed spider, pacer.stet says when a tick is due, and input.stet what the pointer and
+the keys do. The shaders are in site/src/look, and scene.stet there draws them in order. There are
+no images.
 
 The page uses Stet's look, icons, tooltips, shortcuts and extra/gestures. It leaves extra/zoomable,
 which enlarges an element where this has to move a camera and keep drags for its tools. It leaves

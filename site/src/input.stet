@@ -8,6 +8,9 @@ import ./zoom { Zoom }
 
 const ring_step: F32 = 0.025
 
+// A press of Cut or Tickle, by the pointer or the ring, and where on the screen it was last.
+data Stroke { tool: Tool, point: Vec2, window: Vec2 }
+
 // `held` is the tool that the pointer was pressed with. Choosing another doesn't change it.
 // A pinch lasts until its last finger is lifted, since the two never leave together.
 // The ring is a point that stands in for the pointer, for someone with a keyboard.
@@ -16,6 +19,7 @@ pub type Input {
   zoom: Zoom = Zoom(),
   pointers: Pointers = Pointers.new(),
   held: Tool? = none,
+  stroke: Stroke? = none,
   is_pinch: Bool = false,
   pending: List<Gesture> = [],
   ring: Vec2 = vec2(0.5, 0.5),
@@ -55,6 +59,12 @@ fn Input.is_tool_pressed(self) -> Bool {
 
 // Panning stops a glide, and zooming keeps to its spider. But what's under a tool stays there.
 pub fn Input.move_view(edit self, motion: Motion, width: F64, height: F64) {
+  if @stroke is some(stroke) {
+    // `0` comes as a scale of 0, and an arrow as one of 1.
+    if motion.scale > 0.0 { @zoom.scale_in_place(stroke.point, motion.scale) }
+    return
+  }
+
   is_pan = motion.scale == 1.0 and (motion.dx, motion.dy) != (0.0, 0.0)
   if is_pan and not (@is_pinch and motion.pointer_count > 0) { @zoom.stop_glide() }
   if @is_tool_pressed() or not @zoom.scale_glide(motion.scale) {
@@ -68,26 +78,47 @@ pub fn Input.press(edit self, event: PointerEvent, tool: Tool) {
   @pointers.press(event)
   @is_pinch = @pointers.count() > 1
   @held = if @pointers.count() == 1 and event.button == 0 { tool } else { none }
-  @pending.push(if @held is some(pressed) { :press(pressed, @place_of(event)) } else { :lift })
+  if @held is none { @lift_tool() } else { @press_tool(tool, point_in(event), window_of(event)) }
 }
 
 // A drag moves the view, unless the tool has a use for it.
 pub fn Input.move(edit self, event: PointerEvent) {
   motion = @pointers.move(event) else return
-  if @held is some(:tickle | :cut) {
-    @pending.push(:drag(@place_of(event)))
-  } else {
+  if @stroke is none {
     @move_view(motion, event.width, event.height)
+  } else {
+    @stroke_to(point_in(event), window_of(event))
   }
 }
 
 pub fn Input.lift(edit self, event: PointerEvent) {
-  if @pointers.lift(event) and @held is not none { @pending.push(:tap(@place_of(event))) }
-  @pending.push(:lift)
+  if @pointers.lift(event) and @held is not none {
+    @pending.push(:tap(@place_at(point_in(event), window_of(event))))
+  }
+
+  @lift_tool()
 }
 
 pub fn Input.cancel(edit self, event: PointerEvent) {
   @pointers.cancel(event)
+  @lift_tool()
+}
+
+fn Input.press_tool(edit self, tool: Tool, point: Vec2, window: Vec2) {
+  @stroke = if tool is :tickle | :cut { Stroke { tool, point, window } } else { none }
+  @pending.push(:press(tool, @place_at(point, window)))
+}
+
+// A window that changes its size moves the silk, so the stroke has to start afresh.
+fn Input.stroke_to(edit self, point: Vec2, window: Vec2) {
+  last = @stroke else return
+  if window != last.window { return @press_tool(last.tool, point, window) }
+  @stroke = Stroke { ..last, point }
+  @pending.push(:drag(@place_at(point, window)))
+}
+
+fn Input.lift_tool(edit self) {
+  @stroke = none
   @pending.push(:lift)
 }
 
@@ -103,10 +134,10 @@ pub fn Input.work_ring(edit self, event: KeyEvent, tool: Tool, window: Vec2) {
   if event.ctrl or event.meta or event.alt or @pointers.count() > 0 { return }
   if ring_heading(event.key.lower_ascii()) is some(heading) {
     (@ring, @is_ring_shown) = ((@ring + heading * ring_step).map(saturate), true)
-    if @is_ring_pressed { @pending.push(:drag(@place_at(@ring, window))) }
+    @stroke_to(@ring, window)
   } else if event.key == " " and not event.repeat {
     (@is_ring_shown, @is_ring_pressed) = (true, true)
-    @pending.push(:press(tool, @place_at(@ring, window)))
+    @press_tool(tool, @ring, window)
   }
 }
 
@@ -115,19 +146,21 @@ pub fn Input.lift_key(edit self, event: KeyEvent, window: Vec2) {
   if event.key == "Tab" { @is_ring_shown = true }
   if event.key == " " and @is_ring_pressed {
     @is_ring_pressed = false
-    @pending.extend([Gesture.tap(@place_at(@ring, window)), :lift])
+    @pending.push(:tap(@place_at(@ring, window)))
+    @lift_tool()
   }
 }
 
 pub fn Input.put_ring_away(edit self) {
-  if @is_ring_pressed { @pending.push(:lift) }
+  if @is_ring_pressed { @lift_tool() }
   (@is_ring_shown, @is_ring_pressed) = (false, false)
 }
 
-fn Input.place_of(self, event: PointerEvent) -> Vec2 {
-  window = vec2(F32(max(event.width, 1.0)), F32(max(event.height, 1.0)))
-  @place_at(vec2(F32(event.x), F32(event.y)) / window, window)
+fn window_of(event: PointerEvent) -> Vec2 {
+  vec2(F32(max(event.width, 1.0)), F32(max(event.height, 1.0)))
 }
+
+fn point_in(event: PointerEvent) -> Vec2 { vec2(F32(event.x), F32(event.y)) / window_of(event) }
 
 // The point at which a place is seen when the view is all the way out.
 fn Input.point_of(self, at: Vec2, window: Vec2) -> Vec2 {

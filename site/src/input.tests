@@ -126,14 +126,14 @@ type Act =
   | resize(is_wide: Bool)
 
 // A press of Cut or Tickle, which was last at a pixel of a window, and so at a place in the world.
-data Stroke { at: Vec2, pixel: Vec2, window: Vec2 }
+data Touch { at: Vec2, pixel: Vec2, window: Vec2 }
 
 // Someone at the desk, who knows what they're really pressing.
 data Viewer {
   desk: Desk,
   is_mouse_down: Bool = false,
   is_space_down: Bool = false,
-  stroke: Stroke? = none,
+  stroke: Touch? = none,
 }
 
 fn Viewer.act(edit self, act: Act) {
@@ -170,7 +170,7 @@ fn Viewer.note(edit self, gesture: Gesture) {
     :press(tool, at) => {
       expect is_near(at, @desk.place_at(pixel))
       @stroke = if tool is :cut | :tickle {
-        Stroke { at, pixel, window: @desk.window }
+        Touch { at, pixel, window: @desk.window }
       } else {
         none
       }
@@ -178,7 +178,7 @@ fn Viewer.note(edit self, gesture: Gesture) {
     :drag(at) => if @stroke is some(last) {
       // The line that's stroked in the world is the one that was drawn on the screen.
       expect is_near(last.at, @desk.place_at(last.pixel)) and is_near(at, @desk.place_at(pixel))
-      @stroke = Stroke { at, pixel, window: @desk.window }
+      @stroke = Touch { at, pixel, window: @desk.window }
     }
     :tap(_) => {}
     :lift => @stroke = none

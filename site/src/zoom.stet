@@ -8,6 +8,9 @@ const closest = 5.0
 const close_up = 4.0
 const following_leeway = 0.75
 
+// Far less than a pixel.
+const rounding = 0.000001
+
 // How quickly a glide closes in, and how quickly it catches up, for each second.
 const closing_rate = 2.5
 const gliding_rate = 8.0
@@ -43,6 +46,26 @@ pub fn Zoom.follow(edit self, motion: Motion, width: F64, height: F64) {
 fn Zoom.keep_within(edit self, leeway: F64) {
   @placement.x = @placement.x.clamp(1.0 - @placement.scale - leeway, leeway)
   @placement.y = @placement.y.clamp(1.0 - @placement.scale - leeway, leeway)
+}
+
+// Zooms about a point of the window, and stops short where an edge of the scene would push the
+// view aside.
+pub fn Zoom.scale_in_place(edit self, point: Vec2, by: F64) {
+  Placement { x, y, scale } = @placement
+  (across, down) = @placement.point_under(F64(point.x), F64(point.y))
+  var growth = (scale * by).clamp(1.0, closest) - scale
+
+  // How far the view strays past each edge, and how much farther it would for a growth of 1.
+  edges = [(x, -across), (y, -down), (1.0 - scale - x, across - 1.0), (1.0 - scale - y, down - 1.0)]
+  for (stray, rate) in edges {
+    room = max(@leeway - stray, 0.0)
+    if rate * growth > room + rounding { growth = room / rate }
+  }
+
+  @placement = Placement { x: x - across * growth, y: y - down * growth, scale: scale + growth }
+  if edit @glide is some(glide) {
+    glide.scale = (glide.scale * @placement.scale / scale).clamp(1.0, closest)
+  }
 }
 
 // Zooms about whatever the view is gliding after. Returns false if it isn't gliding.

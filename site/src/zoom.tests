@@ -69,3 +69,30 @@ test "a view that has strayed to the rim pans without a jump, and comes back whe
   zoom.settle(2.0)
   expect is_near(seen_at(zoom, vec2(0, 0)), vec2(0, 0))
 }
+
+test "zooming in place goes as far as it's asked to, or else up to an edge, and no farther" (
+  moves: List<(u8, u8, u8)>,
+) {
+  var zoom = Zoom()
+  for (x, y, by) in moves {
+    (point, before) = (vec2(F32(x), F32(y)) / 255, zoom.crop(whole))
+    asked = (zoom.placement.scale * F64(by) / 64.0).clamp(1.0, 5.0)
+    zoom.scale_in_place(point, F64(by) / 64.0)
+    seen = zoom.crop(whole)
+    expect is_near(seen.top_left + point * seen.size, before.top_left + point * before.size)
+
+    (near, far) = (seen.top_left - whole.top_left, whole.size - seen.size)
+    room = min(min(near.x, near.y), min(far.x - near.x, far.y - near.y))
+    expect room > -0.01
+    expect (zoom.placement.scale - asked).abs() < 0.0001
+      or (room < 0.01 and zoom.placement.scale > asked)
+  }
+}
+
+test "a glide that has been zoomed in place goes on at that scale" {
+  var zoom = after_gliding(vec2(0.1, 0.1))
+  zoom.scale_in_place(vec2(0.9, 0.9), each(0.1, 0.9, 2.0))
+  size = zoom.crop(whole).size
+  zoom.glide_after(vec2(0.1, 0.1), vec2(0.5, 0.4), 1.0)
+  expect is_near(zoom.crop(whole).size, size) and size != whole.size / 4
+}
