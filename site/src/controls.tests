@@ -308,3 +308,37 @@ test "the wheel leaves a held finger under the pointer, even where it can't zoom
   draw_frame(tab)
   expect has_finger(tab, 520.0, 200.0)
 }
+
+// The mouse moves to the middle of an element, with no button down, though the page heard no lift.
+fn pass_over(tab: BrowserTab, target: Str) { tab.fire_event(css(target), "pointermove") }
+
+test "a finger whose lift the page missed goes at the mouse's next move, and plucks no more" {
+  set_time_limit(480s)
+  tab = open_quiet_web()
+  press_with(tab, "Tickle", 200.0, 200.0)
+  tab.point_at(css("canvas"), 225.0, 200.0)
+  draw_frame(tab)
+  expect has_finger(tab, 225.0, 200.0)
+
+  pass_over(tab, each("canvas", ".tools"))
+  draw_frame(tab)
+  expect not has_finger(tab, 225.0, 200.0) and not has_finger(tab, 320.0, 200.0)
+  tab.set_frame_rate(20)
+  wait(5s)
+  expect tab.is_visible("All is calm")
+}
+
+test "a press whose lift the page missed drops nothing, and the next one works as usual" {
+  set_time_limit(240s)
+  tab = open_quiet_web()
+  press_with(tab, "Moth", 320.0, 200.0)
+  pass_over(tab, "canvas")
+  tab.pointer_up()
+  wait(200ms)
+  expect not tab.is_visible("A moth is falling.")
+
+  tab.pointer_down()
+  tab.pointer_up()
+  wait(200ms)
+  expect tab.is_visible("A moth is falling.")
+}
