@@ -3,7 +3,8 @@ import ./geometry { distance_to_line }
 import ./hand { Hand }
 import ./world { World }
 
-// The page, without the browser. `mouse` is in pixels.
+// The page, without the browser. `mouse` is in pixels, and `buttons` are those that are really
+// down.
 data Desk {
   input: Input,
   world: World,
@@ -11,7 +12,15 @@ data Desk {
   tool: Tool = :cut,
   window: Vec2 = vec2(640, 400),
   mouse: Vec2 = vec2(0, 0),
+  buttons: Int = 0,
 }
+
+table Button | number: Int | bit: Int {
+  main       | 0           | 1
+  other      | 2           | 2
+}
+
+fn Desk.is_down(self, button: Button) -> Bool { (@buttons & button.bit) != 0 }
 
 fn desk_for(take world: World, tool: Tool) -> Desk {
   var input = Input()
@@ -29,9 +38,20 @@ fn Desk.point_at(edit self, x: F32, y: F32) {
   @input.move(@event())
 }
 
-fn Desk.press(edit self) { @input.press(@event(), @tool) }
+// A browser tells of the first button to go down and the last to come up. The rest come as moves.
+fn Desk.toggle(edit self, button: Button) {
+  (event, were) = (PointerEvent { ..@event(), button: button.number }, @buttons)
+  @buttons ^= button.bit
+  if were == 0 {
+    @input.press(event, @tool)
+  } else if @buttons == 0 {
+    @input.lift(event)
+  } else {
+    @input.move(event)
+  }
+}
 
-fn Desk.lift(edit self) { @input.lift(@event()) }
+fn Desk.lift_unheard(edit self, button: Button) { @buttons &= ~button.bit }
 
 fn Desk.scroll(edit self, dy: F64) {
   event = PointerEvent { ..@event(), dy }
@@ -75,10 +95,10 @@ test "zooming out with Cut held cuts only along the move that follows" {
   desk.point_at(120, 200)
   for _ in 0..3 { desk.scroll(-500.0) }
   desk.point_at(520, 200)
-  desk.press()
+  desk.toggle(:main)
   for _ in 0..6 { desk.scroll(500.0) }
   desk.point_at(520, 215)
-  desk.lift()
+  desk.toggle(:main)
   (from, to) = (desk.place_at(vec2(520, 200)), desk.place_at(vec2(520, 215)))
   expect desk.has_cut_only(from, to) and (to - from).length() < 5
 }
@@ -99,6 +119,63 @@ test "the arrows and 0 do nothing while Space holds Cut, and pan again afterward
   expect desk.input.camera(desk.window).top_left.x > seen.top_left.x + 5
 }
 
+test "a stroke ends where it last was when its button comes up, heard or not" {
+  var desk = desk_for(World(2, 1.6), :cut)
+  desk.point_at(200, 200)
+  desk.toggle(:main)
+  desk.point_at(225, 200)
+  is_other_down = each(false, true)
+  if is_other_down { desk.toggle(:other) }
+  if is_other_down and each(false, true) { desk.toggle(:main) } else { desk.lift_unheard(:main) }
+  desk.point_at(425, 200)
+  if is_other_down { desk.toggle(:other) }
+  expect desk.has_cut_only(desk.place_at(vec2(200, 200)), desk.place_at(vec2(225, 200)))
+
+  var twin = copy desk.world
+  desk.toggle(:main)
+  desk.point_at(425, 260)
+  desk.toggle(:main)
+  _ = desk.catch_up()
+  twin.cut(desk.place_at(vec2(425, 200)), desk.place_at(vec2(425, 260)))
+  expect desk.world.sheet == twin.sheet
+}
+
+test "a pan goes on while any button is down, and ends with the last" {
+  var desk = desk_for(World(1, 1.6, area: 600), :moth)
+  button = each(Button.all)
+  desk.key_down("+")
+  desk.point_at(200, 200)
+  before = desk.input.camera(desk.window)
+  desk.toggle(button)
+  desk.point_at(225, 200)
+  panned = desk.input.camera(desk.window)
+  desk.lift_unheard(button)
+  desk.point_at(425, 200)
+  _ = desk.catch_up()
+  expect before != panned and desk.input.camera(desk.window) == panned
+  expect desk.world.insects.is_empty()
+}
+
+test "a tap works as usual though the lift before it was missed" {
+  var desk = desk_for(World(1, 1.6, area: 600), each(Tool.all))
+  desk.point_at(320, 200)
+  desk.toggle(:main)
+  desk.lift_unheard(:main)
+  desk.tool = :fly
+  for _ in 0..2 { desk.toggle(:main) }
+  _ = desk.catch_up()
+  expect desk.world.insects.size == 1 and desk.world.sheet.gaps.is_empty()
+}
+
+test "a mouse that's passing over doesn't lift a finger on the screen, or Space" {
+  var desk = desk_for(World(1, 1.6, area: 600), :tickle)
+  finger = PointerEvent { ..desk.event(), x: 320.0, y: 200.0, touch: true, id: 2 }
+  if each(false, true) { desk.input.press(finger, :tickle) } else { desk.key_down(" ") }
+  desk.point_at(100, 100)
+  _ = desk.catch_up()
+  expect desk.world.tickle?.at == desk.place_at(vec2(320, 200))
+}
+
 type Key = plus | minus | zero | left | down | w | d
 
 table Key.text(self) -> Str {
@@ -116,7 +193,8 @@ type Act =
   | choose(Tool)
   | point_at(x: i8, y: i8)
   | nudge
-  | click
+  | toggle(Button)
+  | lift_unheard(Button)
   | space
   | scroll(is_in: Bool)
   | key(Key)
@@ -126,26 +204,20 @@ type Act =
   | resize(is_wide: Bool)
 
 // A press of Cut or Tickle, which was last at a pixel of a window, and so at a place in the world.
-data Touch { at: Vec2, pixel: Vec2, window: Vec2 }
+data Touch { tool: Tool, is_by_mouse: Bool, at: Vec2, pixel: Vec2, window: Vec2 }
 
 // Someone at the desk, who knows what they're really pressing.
-data Viewer {
-  desk: Desk,
-  is_mouse_down: Bool = false,
-  is_space_down: Bool = false,
-  stroke: Touch? = none,
-}
+data Viewer { desk: Desk, is_space_down: Bool = false, touch: Touch? = none }
 
 fn Viewer.act(edit self, act: Act) {
+  (was_pressing, seen) = (@desk.is_down(:main), @desk.input.camera(@desk.window))
   edit desk = @desk
   match act {
     :choose(tool) => desk.tool = tool
     :point_at(x, y) => desk.point_at(320 + F32(x) * 3, 200 + F32(y) * 2)
     :nudge => desk.point_at(desk.mouse.x + 2, desk.mouse.y)
-    :click => {
-      if @is_mouse_down { desk.lift() } else { desk.press() }
-      @is_mouse_down = not @is_mouse_down
-    }
+    :toggle(button) => desk.toggle(button)
+    :lift_unheard(button) => desk.lift_unheard(button)
     :space => {
       if @is_space_down { desk.key_up(" ") } else { desk.key_down(" ") }
       @is_space_down = not @is_space_down
@@ -159,42 +231,59 @@ fn Viewer.act(edit self, act: Act) {
     :resize(is_wide) => desk.window = if is_wide { vec2(640, 400) } else { vec2(400, 640) }
   }
 
-  for gesture in @desk.catch_up() { @note(gesture) }
+  is_by_mouse = act is :point_at(_, _) | :nudge | :toggle(_)
+  for gesture in @desk.catch_up() {
+    // The mouse does nothing without its main button, and taps only as that comes up.
+    if is_by_mouse and gesture is not :lift {
+      expect if gesture is :tap(_) {
+        was_pressing and act == :toggle(:main)
+      } else {
+        @desk.is_down(:main)
+      }
+    }
+
+    @note(gesture, is_by_mouse)
+  }
+
+  if is_by_mouse and not @desk.is_down(:main) { expect @touch?.is_by_mouse != true }
+  if is_by_mouse and @desk.buttons == 0 { expect @desk.input.camera(@desk.window) == seen }
+  expect (@desk.world.tickle is not none) == (@touch?.tool == :tickle)
+  if @touch is some(touch) and touch.window == @desk.window {
+    expect is_near(@desk.place_at(touch.pixel), touch.at)
+  }
 }
 
 fn is_near(one: Vec2, other: Vec2) -> Bool { (one - other).length() < 0.01 }
 
-fn Viewer.note(edit self, gesture: Gesture) {
-  pixel = if @is_mouse_down { @desk.mouse } else { @desk.input.ring * @desk.window }
+fn Viewer.note(edit self, gesture: Gesture, is_by_mouse: Bool) {
+  (pixel, window) =
+    (if is_by_mouse { @desk.mouse } else { @desk.input.ring * @desk.window }, @desk.window)
   match gesture {
     :press(tool, at) => {
       expect is_near(at, @desk.place_at(pixel))
-      @stroke = if tool is :cut | :tickle {
-        Touch { at, pixel, window: @desk.window }
+      @touch = if tool is :cut | :tickle {
+        Touch { tool, is_by_mouse, at, pixel, window }
       } else {
         none
       }
     }
-    :drag(at) => if @stroke is some(last) {
+    :drag(at) => if @touch is some(last) {
       // The line that's stroked in the world is the one that was drawn on the screen.
       expect is_near(last.at, @desk.place_at(last.pixel)) and is_near(at, @desk.place_at(pixel))
-      @stroke = Touch { at, pixel, window: @desk.window }
+      @touch = Touch { ..last, at, pixel, window }
     }
     :tap(_) => {}
-    :lift => @stroke = none
+    :lift => @touch = none
   }
 }
 
-test "whatever moves the view, a pressed tool keeps its silk, and goes only where it's stroked" (
+test "whatever happens, a tool works only while it's pressed, and only where it's stroked" (
   first: List<Act>,
   then: List<Act>,
 ) {
   set_time_limit(120s)
   var viewer = Viewer { desk: desk_for(World(1, 1.6, area: 600), :cut) }
-  for act in first + [Act.choose(each(:cut, :tickle)), each(Act.click, Act.space)] + then {
+  for act in first + [Act.choose(each(:cut, :tickle)), each(Act.toggle(:main), Act.space)] + then {
     viewer.act(act)
-    if viewer.stroke is some(stroke) and stroke.window == viewer.desk.window {
-      expect is_near(viewer.desk.place_at(stroke.pixel), stroke.at)
-    }
   }
 }
