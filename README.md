@@ -122,7 +122,13 @@ page keeps up from tick to tick is only tested too.
 **Cut cuts only where you stroke while you're pressing it.** While Cut or Tickle is pressed, by the
 pointer or by Space, the silk that's under it stays under it. The wheel, `+` and `-` zoom about the
 tool, and stop short where they couldn't keep it in place. The arrows and `0` do nothing until it's
-lifted. All that is only tested, on generated sequences of events in site/src/input.tests.
+lifted.
+
+A tool is held only while the main button is down, even if another still is. When a mouse moves with
+no button down, whatever it held or was panning ends where it last was, and it cuts, drops and
+chooses nothing more.
+
+All that is only tested, on generated sequences of events in site/src/input.tests.
 
 **Watching changes nothing.** The same drops, tickles and cuts at the same ticks give the same
 world, whoever is followed and at whatever speed. The world doesn't know who's followed or how long
@@ -200,6 +206,8 @@ proved, and it hasn't been run on a real GPU.
   again starts the gliding again, and keeps its trace.
 - Two fingers only zoom while the view is gliding. While an insect or Follow is pressed, the wheel
   zooms about the pointer and not the spider.
+- If the main button comes up while another is down, nothing is dropped or chosen. A pan goes on
+  until the last button is up, but a stroke doesn't turn into one. A pen counts as a mouse.
 - If the window changes its size during a stroke, the stroke starts afresh from its next move, and
   nothing is cut in between.
 - While a spider is chosen, the view can go past the edge of the scene. It comes back afterward.

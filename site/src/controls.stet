@@ -1,4 +1,5 @@
 // The viewer's side of the page: the tool that's chosen, and what has been done with it.
+import browser
 import icons { Icon }
 import page
 import shading { Camera2d, Vec2, vec2 }
@@ -54,7 +55,14 @@ pub fn take_gestures() -> List<Gesture> { @viewer.take_gestures() }
 
 pub fn press(event: PointerEvent) { @viewer.press(event, @tool) }
 
-pub fn move(event: PointerEvent) { @viewer.move(event) }
+pub fn move(event: PointerEvent) { @viewer.move(event, buttons_of(event)) }
+
+// A mouse whose lift was missed may next be seen over the tools or the card.
+pub fn check_buttons(event: PointerEvent) { @viewer.check_buttons(event, buttons_of(event)) }
+
+fn buttons_of(event: PointerEvent) -> Int {
+  browser.event_of(event.handle)?.as<MouseEvent>()?.buttons else panic("a move has buttons")
+}
 
 pub fn lift(event: PointerEvent) { @viewer.lift(event) }
 

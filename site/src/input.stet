@@ -8,10 +8,13 @@ import ./zoom { Zoom }
 
 const ring_step: F32 = 0.025
 
+// The main button's bit, in the browser's set of the buttons that are down.
+const main_button = 1
+
 // A press of Cut or Tickle, by the pointer or the ring, and where on the screen it was last.
 data Stroke { tool: Tool, point: Vec2, window: Vec2 }
 
-// `held` is the tool that the pointer was pressed with. Choosing another doesn't change it.
+// `held` is the tool that the pointer is pressing. Choosing another doesn't change it.
 // A pinch lasts until its last finger is lifted, since the two never leave together.
 // The ring is a point that stands in for the pointer, for someone with a keyboard.
 pub type Input {
@@ -53,9 +56,7 @@ pub fn Input.settle(edit self, seconds: F64) {
   if not @is_tool_pressed() { @zoom.settle(seconds) }
 }
 
-fn Input.is_tool_pressed(self) -> Bool {
-  @is_ring_pressed or (@held is not none and @pointers.count() > 0)
-}
+fn Input.is_tool_pressed(self) -> Bool { @is_ring_pressed or @held is not none }
 
 // Panning stops a glide, and zooming keeps to its spider. But what's under a tool stays there.
 pub fn Input.move_view(edit self, motion: Motion, width: F64, height: F64) {
@@ -75,14 +76,32 @@ pub fn Input.move_view(edit self, motion: Motion, width: F64, height: F64) {
 // A second finger turns whatever the first was doing into a pinch.
 pub fn Input.press(edit self, event: PointerEvent, tool: Tool) {
   @put_ring_away()
+  @lift_tool()
   @pointers.press(event)
   @is_pinch = @pointers.count() > 1
-  @held = if @pointers.count() == 1 and event.button == 0 { tool } else { none }
-  if @held is none { @lift_tool() } else { @press_tool(tool, point_in(event), window_of(event)) }
+  if @is_pinch or event.button != 0 { return }
+  @held = tool
+  @press_tool(tool, point_in(event), window_of(event))
+}
+
+// A browser only tells of the last button's lift, and may not even then. So each move of a mouse
+// has to say which buttons are still down.
+pub fn Input.check_buttons(edit self, event: PointerEvent, buttons: Int) {
+  if event.touch or (buttons & main_button) != 0 { return }
+  var others = copy @pointers
+  others.cancel(event)
+
+  // A mouse that's only passing over leaves a finger or Space alone.
+  if others.count() == @pointers.count() { return }
+
+  // Another button can carry on with a pan, but it doesn't turn a stroke into one.
+  if buttons == 0 or @stroke is not none { @pointers = others }
+  @lift_tool()
 }
 
 // A drag moves the view, unless the tool has a use for it.
-pub fn Input.move(edit self, event: PointerEvent) {
+pub fn Input.move(edit self, event: PointerEvent, buttons: Int) {
+  @check_buttons(event, buttons)
   motion = @pointers.move(event) else return
   if @stroke is none {
     @move_view(motion, event.width, event.height)
@@ -92,7 +111,7 @@ pub fn Input.move(edit self, event: PointerEvent) {
 }
 
 pub fn Input.lift(edit self, event: PointerEvent) {
-  if @pointers.lift(event) and @held is not none {
+  if @pointers.lift(event) and event.button == 0 and @held is not none {
     @pending.push(:tap(@place_at(point_in(event), window_of(event))))
   }
 
@@ -118,7 +137,7 @@ fn Input.stroke_to(edit self, point: Vec2, window: Vec2) {
 }
 
 fn Input.lift_tool(edit self) {
-  @stroke = none
+  (@held, @stroke) = (none, none)
   @pending.push(:lift)
 }
 

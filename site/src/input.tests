@@ -35,7 +35,7 @@ fn Desk.event(self) -> PointerEvent {
 
 fn Desk.point_at(edit self, x: F32, y: F32) {
   @mouse = vec2(x, y)
-  @input.move(@event())
+  @input.move(@event(), @buttons)
 }
 
 // A browser tells of the first button to go down and the last to come up. The rest come as moves.
@@ -47,7 +47,7 @@ fn Desk.toggle(edit self, button: Button) {
   } else if @buttons == 0 {
     @input.lift(event)
   } else {
-    @input.move(event)
+    @input.move(event, @buttons)
   }
 }
 
