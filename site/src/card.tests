@@ -320,3 +320,22 @@ test "a game that's watched at every speed ends as its unwatched twin does" {
   wait(50ms)
   expect twin.ticks == 1500 and is_showing(tab, twin, id) and Census.of(twin).fed > 0
 }
+
+test "Step shows a spider that's fed in the tick of its last portion, and hungry in the next" {
+  set_time_limit(480s)
+  tab = open_page()
+  press_with(tab, "Follow", 278.9, 154.1)
+  tab.pointer_up()
+  tab.set_frame_rate(20)
+  wait(37500ms)
+  for _ in 0..4 { tab.click("Step") }
+  wait(50ms)
+  expect tab.texts(css(".followed li, .followed p"))
+    == ["Signal 5,176", "Footsteps 552", "1 portion", "It's fed, and sits out the hunt."]
+
+  tab.click("Step")
+  wait(50ms)
+  for words in ["Signal 5,063", "Hungry", "It runs toward the signal."] {
+    expect tab.is_visible(words)
+  }
+}

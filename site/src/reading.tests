@@ -1,4 +1,7 @@
 import shading { vec2 }
+import ./card { opening_twin }
+import ./drape { place_of_pixel }
+import ./watch
 import ./colony { colony_of }
 import ./insect { run_until }
 import ./rules/senses { Place }
@@ -74,6 +77,39 @@ test "a holder names its own insect, and its own share" {
 
   while world.colony.larder.bellies[late] > 1 { world.step() }
   expect words(world, late) == ("It's fed, and sits out the hunt.", "1 portion")
+}
+
+test "in the tick when it digests its last portion, a spider is still fed" {
+  set_time_limit(120s)
+  var world = opening_twin()
+  id = watch.spider_near(place_of_pixel(world, vec2(278.9, 154.1)), world.colony.poses)
+    else panic("nobody")
+  for _ in 0..2254 { world.step() }
+  reading = Reading.of(world, id)
+  expect world.colony.larder.bellies[id] == 0
+    and reading.signal == 5176
+    and reading.footsteps == 552
+  expect words(world, id) == ("It's fed, and sits out the hunt.", "1 portion")
+
+  world.step()
+  expect Reading.of(world, id).signal == 5063
+  expect words(world, id) == ("It runs toward the signal.", "Hungry")
+}
+
+test "in the tick when a cut costs hungry spiders their hold, each has just let go" {
+  set_time_limit(120s)
+  var world = World(2, 1.6)
+  world.drop(:moth, vec2(-45, -15))
+  run(edit world, 400)
+  holders = copy world.insects[0].grip.holders
+  world.cut(vec2(-48, -70), vec2(-48, 70))
+  world.step()
+  parted = holders.filter(id => not world.insects[0].grip.holders.has(id))
+  expect holders.size == 229 and parted.size == 85
+  for id in parted { expect words(world, id) == ("It has just let go.", "Hungry") }
+
+  world.step()
+  for id in 0..2000 { expect words(world, id).0 != "It has just let go." }
 }
 
 test "beyond a cut, a spider feels nothing of a hunt, and rests or strolls" {
