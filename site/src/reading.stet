@@ -39,6 +39,7 @@ pub fn Reading.of(world: World, id: SpiderId) -> Reading {
     :listening(:footsteps) => 0 < result.signal <= result.footsteps
     :listening(:wary(times)) => result.footsteps < result.signal <= result.footsteps * times
     :listening(:crowd) => result.signal > result.footsteps and hunting.is_hemmed_in(felt)
+    :strolling | :resting => result.signal == 0
     else => true
   }
 
