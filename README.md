@@ -139,10 +139,14 @@ and that a watched game ends as its unwatched twin does, are only tested.
 **The card and the arrows show what that spider really felt, and the real reason for what it did.**
 Every spider remembers its latest turn. It's proved that:
 - What it remembers is just the clues, the crowds and the footsteps that were there when it took
-  that turn, and whether it ran. Nothing later in the tick changes that.
+  that turn, whether it was fed, and whether it ran, hunted or held. Nothing later in the tick
+  changes that.
 - The card's figures are those, and its belly. The reason that it gives fits the figures and the
   spider's mood. It blames a crowd only if that blocks every clue that's louder than the footsteps,
   and the spider would have run without it.
+- A card never says that a hungry spider rests or strolls while it shows a signal. In the tick when
+  a spider digests its last portion, the card still shows that portion. In the tick when a hungry
+  one loses its hold, the card says that it has just let go.
 - A holder's card names the insect that it holds, and the share that was recorded for it.
 - Just the whole strands that it touches are marked. Each has an arrow if it brought a clue, which
   points the way that the clue leads, and is bold if the spider is running along it.
@@ -201,6 +205,7 @@ proved, and it hasn't been run on a real GPU.
 - The outlines are of the strands that a spider touches now, and the arrows are from its latest
   turn. So one that has just left a knot shows one arrow, though it chose among several, and one
   that has just reached a knot shows only the arrow that it came by.
+- A hunter that takes hold of an insect in the very tick when it tears free has just let go too.
 - A spider that's fed or holding still shows its clues, though it doesn't act on them.
 - Choosing closes in to four times, and the viewer may then zoom in or out. Tapping the same spider
   again starts the gliding again, and keeps its trace.

@@ -13,6 +13,7 @@ pub type Doing =
   | running
   | listening(Hindrance)
   | sitting_out
+  | letting_go
   | strolling
   | resting
 
@@ -22,15 +23,21 @@ pub fn Reading.of(world: World, id: SpiderId) -> Reading {
   spec it = world.colony.spiders[id]
   spec felt = it.memory.feeling
   claim result.signal == felt.signal() and result.footsteps == felt.din
-  claim result.has_run == it.memory.has_run and result.belly == world.colony.larder.bellies[id]
+  spec left = world.colony.larder.bellies[id]
+  claim result.has_run == it.memory.has_run
+
+  // A last portion is shown until the end of the tick in which it's digested.
+  claim result.belly == if left == 0 and it.memory.was_fed { 1 } else { left }
   claim match result.doing {
     :holding(_) | :wrapping(_) | :eating(_, _, _) => it.mood == :holding
       and any insect in world.insects { is_prey_of(id, insect, result.doing) }
     :running => it.mood == :rushing
     :listening(why) => it.mood == :listening and why == it.hindrance()
     :sitting_out => it.mood is :strolling | :resting and result.belly > 0
-    :strolling => it.mood == :strolling and result.belly == 0
-    :resting => it.mood == :resting and result.belly == 0
+    :letting_go =>
+      it.mood is :strolling | :resting and result.belly == 0 and it.memory.was_after_prey
+    :strolling => it.mood == :strolling and result.belly == 0 and not it.memory.was_after_prey
+    :resting => it.mood == :resting and result.belly == 0 and not it.memory.was_after_prey
   }
 
   // The sentence never contradicts the figures above it, nor blames a crowd that isn't in the way.
@@ -43,12 +50,14 @@ pub fn Reading.of(world: World, id: SpiderId) -> Reading {
     else => true
   }
 
-  (spider, belly) = (world.colony.spiders[id], world.colony.larder.bellies[id])
+  spider = world.colony.spiders[id]
+  belly = max(world.colony.larder.bellies[id], if spider.memory.was_fed { 1 } else { 0 })
   doing: Doing = match spider.mood {
     :holding => doing_with_prey(world.insects, id)
     :rushing => :running
     :listening => :listening(spider.hindrance())
     :strolling | :resting if belly > 0 => :sitting_out
+    :strolling | :resting if spider.memory.was_after_prey => :letting_go
     :strolling => :strolling
     :resting => :resting
   }
@@ -100,6 +109,7 @@ pub fn Reading.sentence(self) -> Text {
     :listening(:crowd) => "It waits for room."
     :listening(:wary(caution)) => "It waits for a signal over {caution} times the footsteps."
     :sitting_out => "It's fed, and sits out the hunt."
+    :letting_go => "It has just let go."
     :strolling => "It strolls."
     :resting => "It rests."
   }

@@ -2,6 +2,7 @@
 // everything out again from the list of strands, and calls none of the rules' own helpers.
 import shading { Vec2, direction, vec2 }
 import ./insect { Insect, Kind, is_leaving, is_tiring, knot_of }
+import ./reading { Reading }
 import ./rules/senses { Perch, Place }
 import ./rules/silk { KnotId, Link, Strand }
 import ./rules/vibration { Motion, Tremor }
@@ -163,6 +164,10 @@ fn Referee.check_spiders(
 
     din = felt[nearer_end(start)].din
     check_memory(was, now, ways, din, felt)
+    if now.mood is :resting | :strolling {
+      check_idlers_card(id, before, after, is_anyone_shaken_off)
+    }
+
     if was.mood == :holding {
       expect now.place == start and now.mood is :holding | :resting and not now.memory.has_run
       continue
@@ -213,6 +218,17 @@ fn check_memory(was: Spider, now: Spider, ways: [Place], din: Int, felt: [Motion
   clues = ways.map(way => (way, signal(way.link, felt))).filter(clue => clue.1 > 0)
   expect now.memory.feeling.clues.map(clue => (clue.way, Int(clue.loudness))) == clues
   expect now.memory.feeling.din == din and now.memory.was_running == (was.mood == :rushing)
+}
+
+fn check_idlers_card(id: Int, before: World, after: World, is_anyone_shaken_off: Bool) {
+  card = Reading.of(after, id)
+  if before.colony.larder.bellies[id] > 0 {
+    expect card.doing == :sitting_out and card.belly == max(after.colony.larder.bellies[id], 1)
+  } else if before.colony.spiders[id].mood == :holding or card.signal > 0 {
+    expect card.doing == :letting_go and card.belly == 0
+  } else {
+    expect (card.doing is :resting | :strolling or is_anyone_shaken_off) and card.belly == 0
+  }
 }
 
 // Each insect that's there at both ends of a tick, as it was and as it is.

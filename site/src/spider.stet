@@ -23,11 +23,15 @@ pub table Mood | is_hunting: Bool {
 }
 
 // A spider's latest turn: what it felt, whether it was already running, and whether it then ran.
-// It's kept for the viewer, who may choose any spider while the world is frozen.
+// It's kept for the viewer, who may choose any spider while the world is frozen. Later in the tick
+// it may digest its last portion or lose its hold, so this also has whether it was fed, and whether
+// the turn left it hunting or holding.
 pub data Memory {
   feeling: Feeling = Feeling { clues: [], din: 0 },
   was_running: Bool = false,
   has_run: Bool = false,
+  was_fed: Bool = false,
+  was_after_prey: Bool = false,
 }
 
 // `excitement` is how loud the signal was when it last broke into a run.
@@ -45,6 +49,8 @@ pub type Spider {
     hunting.hindrance(@memory.feeling, @temper.caution, @memory.was_running) != :crowd
       or hunting.is_hemmed_in(@memory.feeling)
   }
+  // No hungry spider ignored a signal.
+  claim @memory.was_fed or @memory.was_after_prey or @memory.feeling.signal() == 0
 
 // A spider's home is the knot that it starts out toward.
 pub fn Spider.new(place: Place, edit rng: Rng) -> Spider {
@@ -99,7 +105,7 @@ pub fn Spider.act(edit self, take feeling: Feeling, is_hungry: Bool, sheet: Shee
     }
   }
 
-  @memory = Memory { feeling, was_running, has_run: @mood == :rushing }
+  @memory = Memory { feeling, was_running, has_run: @mood == :rushing, was_fed: not is_hungry, was_after_prey: @mood.is_hunting or @mood == :holding }
 }
 
 // What kept a listening spider still in its latest turn.
