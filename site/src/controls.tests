@@ -342,3 +342,36 @@ test "a press whose lift the page missed drops nothing, and the next one works a
   wait(200ms)
   expect tab.is_visible("A moth is falling.")
 }
+
+// Fails unless every part of the page that's showing is wholly on the screen, and clear of the
+// rest.
+fn expect_tidy(tab: BrowserTab, width: Int, height: Int) {
+  tab.resize(width, height)
+  parts = tab.bounding_boxes(css("hgroup, .census, .hint, .followed, .tools"))
+  for k, part in parts {
+    expect 0.0 <= part.x <= F64(width) - part.width and 0.0 <= part.y <= F64(height) - part.height
+    expect parts[..k].filter(other => other.overlaps(part)) == []
+  }
+}
+
+test "in a small window, nothing overlaps a followed spider's card, and a phone keeps its hint" {
+  set_time_limit(480s)
+  tab = open_page()
+  if each(false, true) {
+    for key in ["6", "tab", "space"] { tab.press(key) }
+  } else {
+    press_with(tab, "Follow", 400.0, 200.0)
+    tab.pointer_up()
+  }
+
+  wait(50ms)
+  for (width, height) in [(568, 300), (568, 320), (667, 300), (641, 400), (780, 390), (320, 568)] {
+    expect_tidy(tab, width, height)
+    expect tab.bounding_boxes(css("hgroup, .census, .followed, .tools")).size == 4
+    if width is 780 | 320 { expect tab.is_visible(hint(:follow)) }
+  }
+
+  tab.resize(568, 300)
+  tab.press("escape")
+  expect tab.is_visible(hint(:follow))
+}
