@@ -1,3 +1,4 @@
+import random
 import test_tabs { BoundingBox, BrowserTab, TestColor, becomes_true, css, wait }
 import ./app {
   count_near, draw_frame, has_finger, is_moth, is_silk_at_the_edge, open_page, open_quiet_web,
@@ -374,4 +375,33 @@ test "in a small window, nothing overlaps a followed spider's card, and a phone 
   tab.resize(568, 300)
   tab.press("escape")
   expect tab.is_visible(hint(:follow))
+}
+
+// Most of the sizes that are drawn are near a limit, since that's where room runs out.
+test "in any window of at least 568 by 300 or 320 by 568, everything fits and nothing overlaps" {
+  set_time_limit(480s)
+  tab = open_page()
+  tab.set_frame_rate(20)
+  for key in ["6", "tab", "space"] { tab.press(key) }
+
+  // The panel is at its tallest while it tells of a catch.
+  expect becomes_true(30s, () => tab.has_text(css(".news"), "portions"))
+  var rng = random.new(1)
+  for has_card in [true, false] {
+    if not has_card { tab.press("escape") }
+    expect tab.is_visible(css(".followed")) == has_card
+    for tool in 1..=6 {
+      tab.press("{tool}")
+      for (width, height) in [(568, 300), (320, 568)] {
+        expect_tidy(tab, width, height)
+        for _ in 0..if has_card { 10 } else { 2 } {
+          expect_tidy(
+            tab,
+            width + rng.below(rng.below(900) + 1),
+            height + rng.below(rng.below(300) + 1),
+          )
+        }
+      }
+    }
+  }
 }
