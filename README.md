@@ -26,6 +26,10 @@ each other, but the spiders don't, and nobody keeps time for them.
 
 If you leave it alone, insects blunder in by themselves.
 
+It fits any window of at least 568 by 300, or 320 by 568. There the title, the panel, the card, the
+hints and the tools are all on the screen, and none overlaps another. A hint may be left out while
+the card leaves it no room. That's only tested, in Chromium.
+
 ## The rules
 
 They're kept in whole numbers, in site/src/rules, where nothing knows where on the screen a knot is.
@@ -216,6 +220,8 @@ proved, and it hasn't been run on a real GPU.
 - If the window changes its size during a stroke, the stroke starts afresh from its next move, and
   nothing is cut in between.
 - While a spider is chosen, the view can go past the edge of the scene. It comes back afterward.
+- While the card shows in a window under 840 wide, the keyboard's hint is left out below a height of
+  364, and the tool's below 336.
 - The trace's scale is the loudest that's on it, or 1,000 if that's more. Orange bands are the runs.
 - A dropped insect is faintly seen from the start, and a cut's ends are apart from the start, so
   that both show while the world is frozen.

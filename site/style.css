@@ -63,8 +63,31 @@ footer button[aria-pressed="true"] { background: #4fd6e026; color: #8ff3fa; }
   .followed { position: fixed; top: 5rem; left: 0.6rem; width: min(21rem, 50%); }
 }
 
+/* There it leaves room for the panel, which is wider from this size up. */
+@media (orientation: landscape) and (width > 640px) {
+  .followed { max-width: calc(100% - 20.6rem); }
+}
+
 @media (max-height: 420px) {
   .followed svg { height: 2rem; }
+}
+
+@media (max-height: 310px) {
+  .followed svg { height: 1.25rem; }
+}
+
+/* In a low window the hints can't go under the card. They go beside it if there's room, and
+   otherwise they're left out, the keyboard's first. */
+@media (height < 364px) and (width >= 840px) {
+  .hint:has(~ .followed) { margin-left: 21.5rem; }
+}
+
+@media (height < 364px) and (width < 840px) {
+  .hint:has(~ .hint ~ .followed) { display: none; }
+}
+
+@media (height < 336px) and (width < 840px) {
+  .hint:has(~ .followed) { display: none; }
 }
 
 @media (max-width: 640px) {

@@ -386,6 +386,16 @@ test "in any window of at least 568 by 300 or 320 by 568, everything fits and no
 
   // The panel is at its tallest while it tells of a catch.
   expect becomes_true(30s, () => tab.has_text(css(".news"), "portions"))
+
+  // These are the tightest that style.css's rules leave, here with the longest hint.
+  tab.press("3")
+  for width in [568, 641, 839, 840] {
+    for height in [300, 311, 336, 364, 421] {
+      expect_tidy(tab, width, height)
+      expect tab.is_visible(hint(:dragonfly)) == (width >= 840 or height >= 336)
+    }
+  }
+
   var rng = random.new(1)
   for has_card in [true, false] {
     if not has_card { tab.press("escape") }
