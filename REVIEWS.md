@@ -1,5 +1,8 @@
 # Reviews
 
+Bugs 1 to 6 below have since been fixed, and the owner has settled the questions. README.md says
+what holds today.
+
 ## 2027-01-09, of ac819af
 
 **What I tried.** On the page, with the software GPU: tools used over and over while frozen, zooming

@@ -112,7 +112,12 @@ fn measure(canvas: HTMLCanvasElement) -> Vec2 {
 
 view Page() {
   // A tooltip takes Escape as it goes down, so this listens for it to come up.
-  <main class="dark" on.keydown={controls.press_key(event)} on.keyup.escape={card.let_go()} on.pointermove={controls.check_buttons(event)}>
+  <main
+    class="dark"
+    on.keydown={controls.press_key(event)}
+    on.keyup.escape={card.let_go()}
+    on.pointermove={controls.check_buttons(event)}
+  >
     <canvas
       role="application"
       tabindex="0"

@@ -105,7 +105,13 @@ pub fn Spider.act(edit self, take feeling: Feeling, is_hungry: Bool, sheet: Shee
     }
   }
 
-  @memory = Memory { feeling, was_running, has_run: @mood == :rushing, was_fed: not is_hungry, was_after_prey: @mood.is_hunting or @mood == :holding }
+  @memory = Memory {
+    feeling,
+    was_running,
+    has_run: @mood == :rushing,
+    was_fed: not is_hungry,
+    was_after_prey: @mood.is_hunting or @mood == :holding,
+  }
 }
 
 // What kept a listening spider still in its latest turn.
