@@ -1,66 +1,14 @@
 import test_tabs { BrowserTab, TestColor, becomes_true, css, open_blank_tab, open_tab, wait }
 import ./hand
 import ./look/lens
+import ./testing/picture {
+  count_down, count_near, draw_frame, has_finger, is_blue_body, is_bundle, is_food, is_footsteps,
+  is_glint, is_leaf, is_lit_silk, is_moth, is_rushing, is_signal, is_silk, is_spark, is_spider,
+}
+import ./testing/tabs { figures, is_silk_at_the_edge, open_page, open_quiet_web, press_with }
 import ./world { run, ticks_per_second }
 
 with test_tabs
-
-// Drawing in software is slow, so the tab only draws when a test is about to look.
-pub fn open_page() -> BrowserTab {
-  tab = open_blank_tab()
-  tab.add_gpu()
-  tab.add_touch_screen()
-  tab.resize(640, 400)
-  tab.set_gpu_drawing(false)
-  tab.visit("/")
-  wait(100ms)
-  tab
-}
-
-pub fn open_quiet_web() -> BrowserTab {
-  tab = open_page()
-  tab.click("New web")
-  wait(100ms)
-  tab
-}
-
-pub fn draw_frame(tab: BrowserTab) {
-  tab.set_gpu_drawing(true)
-  wait(50ms)
-  tab.set_gpu_drawing(false)
-}
-
-pub fn press_with(tab: BrowserTab, tool: Str, x: F64, y: F64) {
-  tab.click(tool)
-  tab.point_at(css("canvas"), x, y)
-  tab.pointer_down()
-}
-
-// How many pixels of a 15 by 15 sample pass a test. The samples are `gap` pixels apart.
-pub fn count_near(
-  tab: BrowserTab,
-  x: F64,
-  y: F64,
-  gap: F64,
-  matches: fn(TestColor) -> Bool,
-) -> Int {
-  var count = 0
-  for k in 0..225 {
-    color = tab.color_at(css("canvas"), x + F64(k % 15 - 7) * gap, y + F64(k / 15 - 7) * gap)
-    if matches(color) { count += 1 }
-  }
-
-  count
-}
-
-// The same for a column of pixels, down the middle of the sheet.
-fn count_down(tab: BrowserTab, x: F64, matches: fn(TestColor) -> Bool) -> Int {
-  List.filled_by(200, k => tab.color_at(css("canvas"), x, F64(100 + k))).count(matches)
-}
-
-fn is_signal(color: TestColor) -> Bool {
-  color.g > 130 and color.b > 130 and color.g > color.r + 30
-}
 
 test "a tickle lights up the silk around the finger, and not yet across the sheet" {
   set_time_limit(480s)
@@ -70,19 +18,6 @@ test "a tickle lights up the silk around the finger, and not yet across the shee
   draw_frame(tab)
   expect count_near(tab, 200.0, 200.0, 3.0, is_signal) > 5
   expect count_near(tab, 440.0, 200.0, 3.0, is_signal) == 0
-}
-
-fn is_finger(color: TestColor) -> Bool { color.b > 220 and color.b > color.g + 30 }
-
-fn is_lit_silk(color: TestColor) -> Bool { is_signal(color) and not is_finger(color) }
-
-// Whether the finger's blue ring is drawn round a pixel.
-pub fn has_finger(tab: BrowserTab, x: F64, y: F64) -> Bool {
-  List.filled_by(12, k => F64(k) * 0.5236).all(angle => {
-    is_finger(
-      tab.color_at(css("canvas"), (x + angle.cos() * 9.0).floor(), (y + angle.sin() * 9.0).floor())
-    )
-  })
 }
 
 // It's put down in the air and lifted within 80 ticks, so no pluck reaches the silk.
@@ -143,12 +78,6 @@ test "the keyboard's ring brushes on its way, and has the blue ring inside it" {
   expect not has_finger(tab, 448.0, 200.0)
 }
 
-fn is_spider(color: TestColor) -> Bool { color.r > 60 and color.r > color.b * 3 / 2 }
-
-fn is_rushing(color: TestColor) -> Bool { color.r > 220 and color.r > color.b + 60 }
-
-fn is_footsteps(color: TestColor) -> Bool { color.r > color.g + 15 and color.b > color.g + 15 }
-
 test "spiders flare as they rush, their footsteps show on the silk, and then they hold still" {
   set_time_limit(480s)
   tab = open_quiet_web()
@@ -164,14 +93,6 @@ test "spiders flare as they rush, their footsteps show on the silk, and then the
   expect count_near(tab, 200.0, 200.0, 5.0, is_spider) > 0
 }
 
-pub fn is_moth(color: TestColor) -> Bool {
-  color.g > 140 and color.g > color.b + 20 and color.g > color.r
-}
-
-fn is_blue_body(color: TestColor) -> Bool {
-  color.b > 150 and color.b > color.g + 30 and color.g > color.r + 30
-}
-
 test "the page opens on a hunt, and a new web is empty" {
   set_time_limit(480s)
   tab = open_page()
@@ -183,10 +104,6 @@ test "the page opens on a hunt, and a new web is empty" {
   draw_frame(tab)
   expect count_near(tab, 380.0, 190.0, 3.0, is_moth) == 0
 }
-
-fn is_leaf(color: TestColor) -> Bool { color.g > 25 and color.g >= color.b - 6 and color.r < 25 }
-
-fn is_silk(color: TestColor) -> Bool { color.b > 70 and color.b > color.r + 15 }
 
 test "the sheet hangs between leaves, in front of a moonlit forest" {
   set_time_limit(480s)
@@ -252,11 +169,6 @@ test "with four dragonflies marooned on a small square, the picture still has th
   expect count_near(tab, 150.0, 250.0, 3.0, is_silk) > 10
   expect count_near(tab, 450.0, 200.0, 5.0, is_spider) > 0
   expect count_near(tab, 300.0, 200.0, 4.0, is_blue_body) > 0
-}
-
-pub fn figures(tab: BrowserTab) -> List<Int> {
-  tab.texts(css(".census li"))
-    .map(text => text.cut(' ').0.replace(",", "").to_int() else panic("{text}"))
 }
 
 test "the panel tells a calm web from a rush, and a rush from the stillness after it" {
@@ -339,14 +251,6 @@ test "on a phone, each of the panel's phrases takes the same one line" {
   }
 }
 
-fn is_bundle(color: TestColor) -> Bool { color.r > 150 and color.g > 150 and color.b > color.r }
-
-fn is_food(color: TestColor) -> Bool {
-  color.g > 150 and color.g > color.r and color.g > color.b + 50
-}
-
-fn is_spark(color: TestColor) -> Bool { color.g > 200 and color.g > color.b + 15 }
-
 test "a catch is wrapped, and flies as sparks to its sharers, who glow with it" {
   set_time_limit(480s)
   tab = open_page()
@@ -391,14 +295,6 @@ test "the wheel zooms in, and an insect still lands under the pointer" {
 
   // At its usual size, it would cover a sixth of these samples at most.
   expect count_near(tab, 200.0, 220.0, 7.0, is_moth) > 45
-}
-
-// The left edge of the window has no silk, unless the view is close and away from that side.
-pub fn is_silk_at_the_edge(tab: BrowserTab) -> Bool {
-  press_with(tab, "Tickle", 2.0, 200.0)
-  tab.pointer_up()
-  wait(200ms)
-  tab.is_visible("Rush!")
 }
 
 test "the keys still zoom after a tool's button has been clicked" {
@@ -479,8 +375,6 @@ test "spiders, strands and dew are drawn just where the world has them" {
   beads = List.filled_by(spots.size / 3, k => spots[k * 3]).filter(is_in_clear_view)
   expect beads[..60].count(at => color_of(tab, twin, at).b > 170) > 15
 }
-
-fn is_glint(color: TestColor) -> Bool { color.r > 120 and color.g > 120 and color.b > 120 }
 
 fn twin_after_cut(ticks: Int) -> World {
   var twin = World(2, 1.6)

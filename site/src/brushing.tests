@@ -1,7 +1,7 @@
 // Strokes the full sheet, and notes each pluck and brush.
 import shading { Vec2, vec2 }
-import ./referee { joined_to, whole_links }
 import ./rules/vibration { Loudness, Tremor, tremor_speed }
+import ./testing/paths { joined_to, whole_links }
 import ./world { World, run }
 
 // `plucks` and `brushes` have the ticks in which they came, and where the finger was then.

@@ -1,63 +1,15 @@
 import shading { Vec2, vec2 }
 import test_tabs { BrowserTab, css, role, wait }
-import ./app { figures, open_page, open_quiet_web, press_with }
 import ./census { Census }
-import ./look/lens
 import ./reading { Reading }
+import ./testing/tabs {
+  figures, follow, is_card_of, is_showing, open_page, open_quiet_web, pixel_of, press_with,
+  tap_place, zoom_out,
+}
+import ./testing/worlds { loner_near, opening_twin }
 import ./world { run }
 
 with test_tabs
-
-// Taps the pixel that shows a place in the world, while the view is all the way out.
-pub fn tap_place(tab: BrowserTab, tool: Str, twin: World, at: Vec2) {
-  (x, y) = pixel_of(tab, twin, at)
-  press_with(tab, tool, x, y)
-  tab.pointer_up()
-}
-
-fn pixel_of(tab: BrowserTab, twin: World, at: Vec2) -> (F64, F64) {
-  box = tab.bounding_box(css("canvas"))
-  window = vec2(F32(box.width), F32(box.height))
-  camera = lens.fit(twin.sheet.size, window)
-  pixel = (at - camera.top_left) / camera.size * window
-  (F64(pixel.x), F64(pixel.y))
-}
-
-// Pans to stop the gliding, and then looks at the whole sheet.
-pub fn zoom_out(tab: BrowserTab) {
-  for key in ["left", "0"] { tab.press(key) }
-}
-
-// The world that `open_page` leaves on the screen.
-pub fn opening_twin() -> World {
-  var twin = World.mid_hunt(1, 1.6)
-  run(edit twin, 6)
-  twin
-}
-
-// A spider near a place that has no other close by, so that a tap can't miss it.
-pub fn loner_near(twin: World, at: Vec2) -> SpiderId {
-  poses = twin.colony.poses
-  List
-      .filled_by(poses.size, id => id)
-      .sorted_by(id => (poses[id].at - at).length())
-      .first_where(id => poses.count(pose => (pose.at - poses[id].at).length() < 1.5) == 1)
-    else panic("they're all in a heap")
-}
-
-pub fn follow(tab: BrowserTab, twin: World, id: SpiderId) {
-  tap_place(tab, "Follow", twin, twin.colony.poses[id].at)
-}
-
-pub fn is_card_of(tab: BrowserTab, twin: World, id: SpiderId) -> Bool {
-  reading = Reading.of(twin, id)
-  tab.texts(css(".followed li, .followed p")) == [
-    "Signal {reading.signal.with_commas()}",
-    "Footsteps {reading.footsteps.with_commas()}",
-    reading.belly_words(),
-    reading.sentence(),
-  ]
-}
 
 test "the card keeps up with its spider through a hunt, and nothing on it moves" {
   set_time_limit(480s)
@@ -171,12 +123,6 @@ test "the trace has both loudnesses on one scale, and the runs, for the last fou
 }
 
 fn switches(tab: BrowserTab) -> List<Text> { tab.texts(css(".followed [aria-pressed=true]")) }
-
-// Whether the card and the panel both show the twin's latest tick.
-pub fn is_showing(tab: BrowserTab, twin: World, id: SpiderId) -> Bool {
-  now = Census.of(twin)
-  is_card_of(tab, twin, id) and figures(tab) == [Int(now.rushing), now.listening, now.fed]
-}
 
 test "Slow, Freeze and Step give the world just the ticks that they should" {
   set_time_limit(480s)

@@ -1,6 +1,7 @@
 import shading { vec2 }
-import ./insect { held_by, run_until }
-import ./world { run, small_world }
+import ./insect { held_by }
+import ./testing/worlds { run_until, small_world }
+import ./world { run }
 
 test "shares are written as a sum" {
   expect sum_of([3, 3, 3, 2]) == "3 spiders × 3 + 1 spider × 2"

@@ -1,7 +1,8 @@
 import shading { Vec2, vec2 }
 import ./rules/silk { KnotId }
 import ./sheet { sheet_of }
-import ./world { World, run, small_world }
+import ./testing/worlds { small_world }
+import ./world { World, run }
 
 pub fn colony_of(spiders: List<Spider>, sheet: Sheet) -> Colony {
   var rng = random.new(1)

@@ -1,13 +1,16 @@
 import random
 import test_tabs { BoundingBox, BrowserTab, TestColor, becomes_true, css, wait }
-import ./app {
-  count_near, draw_frame, has_finger, is_moth, is_silk_at_the_edge, open_page, open_quiet_web,
-  press_with,
-}
-import ./card { follow, is_showing, loner_near, opening_twin, tap_place, zoom_out }
 import ./geometry
 import ./look/lens
 import ./rules/silk { Link }
+import ./testing/picture {
+  count_near, draw_frame, has_finger, is_arrow, is_moth, is_outline, is_white,
+}
+import ./testing/tabs {
+  follow, is_showing, is_silk_at_the_edge, open_page, open_quiet_web, press_with, tap_place,
+  zoom_out,
+}
+import ./testing/worlds { loner_near, opening_twin }
 import ./world { World, run }
 
 with test_tabs
@@ -33,8 +36,6 @@ fn Sight.color_at(self, tab: BrowserTab, offset: Vec2) -> TestColor {
   pixel = @middle + offset * @scale
   tab.color_at(css("canvas"), F64(pixel.x.floor()), F64(pixel.y.floor()))
 }
-
-fn is_white(color: TestColor) -> Bool { color.r > 150 and color.g > 150 and color.b > 150 }
 
 fn Sight.has_ring(self, tab: BrowserTab, offset: Vec2 = vec2(0, 0)) -> Bool {
   draw_frame(tab)
@@ -180,10 +181,6 @@ fn are_spread(twin: World, links: [Link]) -> Bool {
     other == link or geometry.distance_to_line(blade, spots[other.from], spots[other.to]) > 0.8
   }))
 }
-
-fn is_outline(color: TestColor) -> Bool { is_white(color) and (color.r - color.b).abs() < 25 }
-
-fn is_arrow(color: TestColor) -> Bool { color.g > 220 and color.b > 220 and color.r < 215 }
 
 // For each of a knot's strands, whether the picture has an outline round it, and an arrow on it.
 fn marks_seen(tab: BrowserTab, twin: World, id: Int) -> List<(Bool, Bool)> {

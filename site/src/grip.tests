@@ -1,6 +1,7 @@
 import shading { vec2 }
 import ./rules/silk
-import ./world { World, run, small_world }
+import ./testing/worlds { small_world }
+import ./world { World, run }
 
 pub fn grip_of(count: Size) -> Grip { Grip { holders: List.filled_by(count, id => id) } }
 

@@ -1,5 +1,6 @@
 import shading { vec2 }
-import ./world { is_same, small_world }
+import ./testing/worlds { small_world }
+import ./world { is_same }
 
 fn stroke(edit world: World, tool: Tool, points: [Vec2]) {
   var hand = Hand()

@@ -1,6 +1,7 @@
 import shading { vec2 }
 import ./grip { grip_of }
-import ./world { World, run, small_world }
+import ./testing/worlds { run_until, small_world }
+import ./world { World, run }
 
 test "an insect sticks where it's dropped, and its kicks set off the hunt" {
   var world = small_world()
@@ -35,11 +36,6 @@ pub fn is_leaving(insect: Insect) -> Bool {
 
 // Whether it has only one more tick's fight in it.
 pub fn is_tiring(insect: Insect) -> Bool { insect.ticks + 1 >= insect.kind.stamina }
-
-// Runs until the first insect reaches a stage, and fails if it's gone before that.
-pub fn run_until(edit world: World, stage: Stage) {
-  while world.insects[0].stage != stage { world.step() }
-}
 
 test "a catch is shared among those who held it, and they get all of it" {
   var world = small_world(each(1..=3))

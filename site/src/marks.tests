@@ -1,6 +1,7 @@
 import shading { vec2 }
 import ./reading { Reading }
-import ./world { World, run, small_world }
+import ./testing/worlds { small_world }
+import ./world { World, run }
 
 fn marks_in(world: World, id: Int) -> List<Mark> {
   marks_of(world.colony.spiders[id], world.sheet.web)

@@ -1,5 +1,6 @@
 import shading { vec2 }
-import ./world { run, small_world }
+import ./testing/worlds { small_world }
+import ./world { run }
 
 fn ticks_in(edit pacer: Pacer, seconds: Int, pace: Pace, frame_rate: Int) -> Int {
   var ticks = 0

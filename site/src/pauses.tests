@@ -4,7 +4,8 @@ import shading { Vec2, direction, vec2 }
 import ./census { Census }
 import ./insect { Kind, is_leaving, knot_of }
 import ./rules/vibration { Tremor }
-import ./world { World, run, small_world }
+import ./testing/worlds { tiny_world }
+import ./world { World, run }
 
 // Times are in the world's ticks. Every whole pause since the latest arrival began before
 // `unpaused_from`. `kicks` has a list for each insect that was dropped, and `ids` says which of
@@ -208,9 +209,6 @@ test "a lone moth keeps its own time, and everybody holds still between its rush
 fn Viewer.add_source(edit self, kind: Kind?, at: Vec2) {
   if kind is some(insect) { @drop(insect, at) } else { @put_finger_down(at) }
 }
-
-// The fewer spiders there are, the less their footsteps mask, and the longer a rush can last.
-fn tiny_world(seed: Int) -> World { World(seed, 1.6, area: 1500) }
 
 test "a newcomer spoils no pause and keeps nobody waiting, whenever it comes" {
   set_time_limit(240s)

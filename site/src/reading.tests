@@ -1,13 +1,12 @@
 import shading { vec2 }
-import ./card { opening_twin }
-import ./drape { place_of_pixel }
-import ./watch
 import ./colony { colony_of }
-import ./insect { run_until }
+import ./drape { place_of_pixel }
 import ./rules/senses { Place }
 import ./rules/vibration { tremor_speed }
 import ./sheet { sheet_of }
 import ./spider { Mood, hunter }
+import ./testing/worlds { opening_twin, run_until }
+import ./watch
 import ./world { after_one_turn, run }
 
 // A spider on a knot feels footsteps of 400, and a signal along its one strand. `crowd` other

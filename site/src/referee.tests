@@ -7,7 +7,9 @@ import ./rules/senses { Perch, Place }
 import ./rules/silk { KnotId, Link, Strand }
 import ./rules/vibration { Motion, Tremor }
 import ./spider { Spider }
-import ./world { World, small_world }
+import ./testing/paths { joined_to, whole_links }
+import ./testing/worlds { small_world }
+import ./world { World }
 
 // What has been seen, so that a test can tell that its play reached each rule.
 data Referee {
@@ -33,18 +35,6 @@ fn Referee.watch(edit self, edit world: World, ticks: Int) {
     @check_grips(before, world)
     @check_bellies(before, world)
   }
-}
-
-// For each knot, the whole strands that lead away from it.
-pub fn whole_links(strands: [Strand], knot_count: Size) -> List<List<Link>> {
-  var links = List.filled(knot_count, List<Link>())
-  for strand, Strand { start, end, length, is_whole } in strands {
-    if not is_whole { continue }
-    links[start].push(Link { strand, from: start, to: end, length })
-    links[end].push(Link { strand, from: end, to: start, length })
-  }
-
-  links
 }
 
 fn loudness(tremor: Tremor) -> Int { max(tremor.strength - tremor.lead * 2 / 3, 0) }
@@ -250,21 +240,6 @@ fn check_knots(before: World, after: World, felt: [Motion], walkers: [Int]) {
     expect motion.tremor == tremors[knot]
     expect if walkers[knot] == 0 { added == 0 } else { added >= 20 * walkers[knot] }
   }
-}
-
-// The knots that can be reached from one, by a way that's shorter than `limit`.
-pub fn joined_to(start: KnotId, links: [List<Link>], limit: Int) -> Map<KnotId, Int> {
-  var found = Map<KnotId, Int>(), waiting = Heap<(Int, KnotId)>()
-  waiting.push((0, start), (a, b) => a < b)
-  while waiting.pop((a, b) => a < b) is some((distance, knot)) {
-    if found.has(knot) or distance >= limit { continue }
-    found[knot] = distance
-    for link in links[knot] {
-      waiting.push((distance + link.length, link.to), (a, b) => a < b)
-    }
-  }
-
-  found
 }
 
 fn is_among(place: Place, knots: Map<KnotId, Int>, strands: [Strand]) -> Bool {

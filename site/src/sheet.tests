@@ -1,5 +1,6 @@
 import shading { Vec2, vec2 }
-import ./world { run, ticks_per_second, small_world }
+import ./testing/worlds { small_world }
+import ./world { run, ticks_per_second }
 
 // A sheet that's tied by hand, whose strands are as long as the spots are apart.
 pub fn sheet_of(spots: List<Vec2>, pairs: [(KnotId, KnotId)]) -> Sheet {

@@ -1,5 +1,4 @@
-// A quarter of the usual sheet, 80 by 50 centimeters.
-pub fn small_world(seed: Int = 1) -> World { World(seed, 1.6, area: 4000) }
+import ./testing/worlds { small_world }
 
 // A world in which a colony has just taken one turn, with the silk shaking as it is now.
 pub fn after_one_turn(take sheet: Sheet, take colony: Colony) -> World {
