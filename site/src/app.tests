@@ -1,11 +1,16 @@
 import test_tabs { BrowserTab, TestColor, becomes_true, css, open_blank_tab, open_tab, wait }
 import ./hand
-import ./look/lens
 import ./testing/picture {
-  count_down, count_near, draw_frame, has_finger, is_blue_body, is_bundle, is_food, is_footsteps,
-  is_glint, is_leaf, is_lit_silk, is_moth, is_rushing, is_signal, is_silk, is_spark, is_spider,
+  color_at, count_down, count_near, draw_frame, has_finger, is_blue_body, is_bundle, is_food,
+  is_footsteps, is_glint, is_leaf, is_lit_silk, is_moth, is_rushing, is_signal, is_silk, is_spark,
+  is_spider,
 }
-import ./testing/tabs { figures, is_silk_at_the_edge, open_page, open_quiet_web, press_with }
+import ./testing/screen { Screen }
+import ./testing/tabs {
+  figures, is_silk_at_the_edge, open_page, open_quiet_web, point_at, press_with, screen_of,
+  stroke_with, tap_with,
+}
+import ./testing/worlds { quiet_twin }
 import ./world { run, ticks_per_second }
 
 with test_tabs
@@ -13,47 +18,45 @@ with test_tabs
 test "a tickle lights up the silk around the finger, and not yet across the sheet" {
   set_time_limit(480s)
   tab = open_quiet_web()
-  press_with(tab, "Tickle", 200.0, 200.0)
+  press_with(tab, "Tickle", vec2(200, 200))
   wait(50ms)
   draw_frame(tab)
-  expect count_near(tab, 200.0, 200.0, 3.0, is_signal) > 5
-  expect count_near(tab, 440.0, 200.0, 3.0, is_signal) == 0
+  expect count_near(tab, vec2(200, 200), 3, is_signal) > 5
+  expect count_near(tab, vec2(440, 200), 3, is_signal) == 0
 }
 
 // It's put down in the air and lifted within 80 ticks, so no pluck reaches the silk.
 test "a stroke leaves a trail of light and a rush, and its ring shows on and off the silk" {
   set_time_limit(480s)
   tab = open_quiet_web()
-  press_with(tab, "Tickle", 12.0, 385.0)
+  press_with(tab, "Tickle", vec2(12, 385))
   draw_frame(tab)
-  expect has_finger(tab, 12.0, 385.0) and tab.is_visible("All is calm")
+  expect has_finger(tab, vec2(12, 385)) and tab.is_visible("All is calm")
 
   for step in 0..=8 {
-    tab.point_at(css("canvas"), F64(80 + step * 30), 200.0)
+    point_at(tab, vec2(F32(80 + step * 30), 200))
     wait(50ms)
   }
 
   draw_frame(tab)
-  expect has_finger(tab, 320.0, 200.0) and not has_finger(tab, 12.0, 385.0)
-  expect count_near(tab, 270.0, 200.0, 4.0, is_signal) > 5 and tab.is_visible("Rush!")
-  expect count_near(tab, 500.0, 200.0, 3.0, is_signal) == 0
+  expect has_finger(tab, vec2(320, 200)) and not has_finger(tab, vec2(12, 385))
+  expect count_near(tab, vec2(270, 200), 4, is_signal) > 5 and tab.is_visible("Rush!")
+  expect count_near(tab, vec2(500, 200), 3, is_signal) == 0
 
   tab.pointer_up()
   draw_frame(tab)
-  expect not has_finger(tab, 320.0, 200.0)
+  expect not has_finger(tab, vec2(320, 200))
 }
 
 test "the keyboard's ring brushes on its way, and has the blue ring inside it" {
   set_time_limit(480s)
   tab = open_quiet_web()
-  var twin = World(2, 1.6), brushed = List<Int>()
-  run(edit twin, 6)
-  camera = lens.fit(twin.sheet.size, vec2(640, 400))
+  var twin = quiet_twin(), brushed = List<Int>()
   tab.press_in(css("canvas"), "4")
   tab.key_down("space")
   for presses in 0..=6 {
     if presses > 0 { tab.press("d") }
-    at = camera.top_left + camera.size * vec2(0.5 + F32(presses) * 0.025, 0.5)
+    at = Screen.of(twin).place_at(vec2(F32(320 + presses * 16), 200))
     twin.tickle_at(at)
     wait(if presses % 2 == 0 { 50ms } else { 100ms })
     run(edit twin, if presses % 2 == 0 { 3 } else { 6 })
@@ -64,85 +67,82 @@ test "the keyboard's ring brushes on its way, and has the blue ring inside it" {
 
   wait(450ms)
   draw_frame(tab)
-  expect has_finger(tab, 416.0, 200.0) and not has_finger(tab, 320.0, 200.0)
-  expect count_near(tab, 448.0, 200.0, 4.0, is_lit_silk) == 0
+  expect has_finger(tab, vec2(416, 200)) and not has_finger(tab, vec2(320, 200))
+  expect count_near(tab, vec2(448, 200), 4, is_lit_silk) == 0
 
   // The pluck was louder than those brushes. Now that it has faded, the next one shows.
   for _ in 0..2 { tab.press("d") }
   wait(50ms)
   draw_frame(tab)
-  expect count_near(tab, 448.0, 200.0, 4.0, is_lit_silk) > 5 and has_finger(tab, 448.0, 200.0)
+  expect count_near(tab, vec2(448, 200), 4, is_lit_silk) > 5 and has_finger(tab, vec2(448, 200))
 
   tab.key_up("space")
   draw_frame(tab)
-  expect not has_finger(tab, 448.0, 200.0)
+  expect not has_finger(tab, vec2(448, 200))
 }
 
 test "spiders flare as they rush, their footsteps show on the silk, and then they hold still" {
   set_time_limit(480s)
   tab = open_quiet_web()
-  press_with(tab, "Tickle", 200.0, 200.0)
+  press_with(tab, "Tickle", vec2(200, 200))
   wait(250ms)
   draw_frame(tab)
-  expect count_near(tab, 200.0, 200.0, 5.0, is_rushing) > 0
-  expect count_near(tab, 200.0, 200.0, 5.0, is_footsteps) > 3
+  expect count_near(tab, vec2(200, 200), 5, is_rushing) > 0
+  expect count_near(tab, vec2(200, 200), 5, is_footsteps) > 3
 
   wait(900ms)
   draw_frame(tab)
-  expect count_near(tab, 200.0, 200.0, 5.0, is_rushing) == 0
-  expect count_near(tab, 200.0, 200.0, 5.0, is_spider) > 0
+  expect count_near(tab, vec2(200, 200), 5, is_rushing) == 0
+  expect count_near(tab, vec2(200, 200), 5, is_spider) > 0
 }
 
 test "the page opens on a hunt, and a new web is empty" {
   set_time_limit(480s)
   tab = open_page()
   draw_frame(tab)
-  expect count_near(tab, 380.0, 190.0, 3.0, is_moth) > 20
+  expect count_near(tab, vec2(380, 190), 3, is_moth) > 20
 
   tab.click("New web")
   wait(100ms)
   draw_frame(tab)
-  expect count_near(tab, 380.0, 190.0, 3.0, is_moth) == 0
+  expect count_near(tab, vec2(380, 190), 3, is_moth) == 0
 }
 
 test "the sheet hangs between leaves, in front of a moonlit forest" {
   set_time_limit(480s)
   tab = open_page()
   draw_frame(tab)
-  expect count_near(tab, 150.0, 250.0, 3.0, is_silk) > 10
-  expect count_near(tab, 40.0, 320.0, 4.0, is_leaf) == 0
-  expect count_near(tab, 600.0, 330.0, 4.0, is_leaf) > 10
-  expect tab.color_at(css("canvas"), 140.0, 8.0).b > tab.color_at(css("canvas"), 20.0, 392.0).b + 20
+  expect count_near(tab, vec2(150, 250), 3, is_silk) > 10
+  expect count_near(tab, vec2(40, 320), 4, is_leaf) == 0
+  expect count_near(tab, vec2(600, 330), 4, is_leaf) > 10
+  expect color_at(tab, vec2(140, 8)).b > color_at(tab, vec2(20, 392)).b + 20
 }
 
 test "each insect is drawn where it's dropped" {
   set_time_limit(480s)
   tab = open_quiet_web()
-  for (tool, x) in [("Fly", 160.0), ("Moth", 320.0), ("Dragonfly", 480.0)] {
-    press_with(tab, tool, x, 150.0)
-    tab.pointer_up()
+  for (tool, x) in [("Fly", 160), ("Moth", 320), ("Dragonfly", 480)] {
+    tap_with(tab, tool, vec2(F32(x), 150))
   }
 
   wait(1300ms)
   draw_frame(tab)
-  expect count_near(tab, 160.0, 150.0, 2.0, is_blue_body) > 0
-  expect count_near(tab, 320.0, 150.0, 3.0, is_moth) > 25
-  expect count_near(tab, 480.0, 150.0, 3.0, is_blue_body) > 0
-  expect count_near(tab, 480.0, 150.0, 3.0, is_moth) < 10
+  expect count_near(tab, vec2(160, 150), 2, is_blue_body) > 0
+  expect count_near(tab, vec2(320, 150), 3, is_moth) > 25
+  expect count_near(tab, vec2(480, 150), 3, is_blue_body) > 0
+  expect count_near(tab, vec2(480, 150), 3, is_moth) < 10
 }
 
 test "a cut opens a dark gap, and the light stops at it" {
   set_time_limit(480s)
   tab = open_quiet_web()
-  press_with(tab, "Cut", 250.0, 2.0)
-  tab.point_at(css("canvas"), 250.0, 398.0)
-  tab.pointer_up()
+  stroke_with(tab, "Cut", vec2(250, 2), vec2(250, 398))
   wait(1s)
-  press_with(tab, "Tickle", 225.0, 200.0)
+  press_with(tab, "Tickle", vec2(225, 200))
   wait(130ms)
   draw_frame(tab)
-  expect count_near(tab, 175.0, 200.0, 2.0, is_signal) > 10
-  expect count_near(tab, 275.0, 200.0, 2.0, is_signal) == 0
+  expect count_near(tab, vec2(175, 200), 2, is_signal) > 10
+  expect count_near(tab, vec2(275, 200), 2, is_signal) == 0
 }
 
 test "with four dragonflies marooned on a small square, the picture still has the web" {
@@ -151,24 +151,23 @@ test "with four dragonflies marooned on a small square, the picture still has th
   tab.click("New web")
   wait(100ms)
   tab.set_frame_rate(20)
-  press_with(tab, "Cut", 286.0, 186.0)
-  for (x, y) in [(314.0, 186.0), (314.0, 214.0), (286.0, 214.0), (286.0, 186.0)] {
-    tab.point_at(css("canvas"), x, y)
+  press_with(tab, "Cut", vec2(286, 186))
+  for corner in [vec2(314, 186), vec2(314, 214), vec2(286, 214), vec2(286, 186)] {
+    point_at(tab, corner)
     wait(100ms)
   }
 
   tab.pointer_up()
   for _ in 0..4 {
-    press_with(tab, "Dragonfly", 300.0, 200.0)
-    tab.pointer_up()
+    tap_with(tab, "Dragonfly", vec2(300, 200))
     wait(500ms)
   }
 
   wait(22s)
   draw_frame(tab)
-  expect count_near(tab, 150.0, 250.0, 3.0, is_silk) > 10
-  expect count_near(tab, 450.0, 200.0, 5.0, is_spider) > 0
-  expect count_near(tab, 300.0, 200.0, 4.0, is_blue_body) > 0
+  expect count_near(tab, vec2(150, 250), 3, is_silk) > 10
+  expect count_near(tab, vec2(450, 200), 5, is_spider) > 0
+  expect count_near(tab, vec2(300, 200), 4, is_blue_body) > 0
 }
 
 test "the panel tells a calm web from a rush, and a rush from the stillness after it" {
@@ -178,7 +177,7 @@ test "the panel tells a calm web from a rush, and a rush from the stillness afte
   expect tab.texts(css(".census li")) == ["0 running", "0 listening", "0 fed"]
   flat_trace = tab.attribute(css("polygon"), "points")
 
-  press_with(tab, "Tickle", 320.0, 200.0)
+  press_with(tab, "Tickle", vec2(320, 200))
   wait(300ms)
   expect tab.is_visible("Rush!") and figures(tab)[0] > 200
   expect tab.attribute(css("polygon"), "points") != flat_trace
@@ -218,10 +217,9 @@ test "with a second moth and a held tickle, the panel still shows a pause in eve
   set_time_limit(480s)
   tab = open_page()
   tab.set_frame_rate(20)
-  press_with(tab, "Moth", 160.0, 150.0)
-  tab.pointer_up()
+  tap_with(tab, "Moth", vec2(160, 150))
   wait(700ms)
-  press_with(tab, "Tickle", 480.0, 260.0)
+  press_with(tab, "Tickle", vec2(480, 260))
 
   // A pause covers at least four frames in a row.
   var is_rushing_now = List<Bool>()
@@ -258,13 +256,13 @@ test "a catch is wrapped, and flies as sparks to its sharers, who glow with it" 
   expect becomes_true(30s, () => tab.has_text(css(".news"), "wrapping the moth"))
   wait(1600ms)
   draw_frame(tab)
-  expect count_near(tab, 376.0, 183.0, 1.0, is_bundle) > 20
-  expect count_near(tab, 376.0, 183.0, 6.0, is_food) == 0
+  expect count_near(tab, vec2(376, 183), 1, is_bundle) > 20
+  expect count_near(tab, vec2(376, 183), 6, is_food) == 0
 
   // No spider stands on the middle of the bundle, so only sparks can make that green.
   wait(800ms)
   draw_frame(tab)
-  expect count_near(tab, 376.0, 183.0, 1.0, is_spark) > 10
+  expect count_near(tab, vec2(376, 183), 1, is_spark) > 10
 
   // "The moth made 1,300 portions: 260 spiders × 3 + 260 spiders × 2."
   numbers = tab.texts(css(".news"))[0]
@@ -279,22 +277,21 @@ test "a catch is wrapped, and flies as sparks to its sharers, who glow with it" 
 
   wait(4s)
   draw_frame(tab)
-  expect count_near(tab, 376.0, 183.0, 1.0, is_bundle) < 10
-  expect count_near(tab, 376.0, 183.0, 6.0, is_food) > 10
+  expect count_near(tab, vec2(376, 183), 1, is_bundle) < 10
+  expect count_near(tab, vec2(376, 183), 6, is_food) > 10
 }
 
 test "the wheel zooms in, and an insect still lands under the pointer" {
   set_time_limit(480s)
   tab = open_quiet_web()
-  tab.point_at(css("canvas"), 320.0, 200.0)
+  point_at(tab, vec2(320, 200))
   for _ in 0..3 { tab.scroll_by(css("canvas"), 0.0, -500.0) }
-  press_with(tab, "Moth", 200.0, 220.0)
-  tab.pointer_up()
+  tap_with(tab, "Moth", vec2(200, 220))
   wait(1300ms)
   draw_frame(tab)
 
   // At its usual size, it would cover a sixth of these samples at most.
-  expect count_near(tab, 200.0, 220.0, 7.0, is_moth) > 45
+  expect count_near(tab, vec2(200, 220), 7, is_moth) > 45
 }
 
 test "the keys still zoom after a tool's button has been clicked" {
@@ -346,13 +343,6 @@ test "a pinch drops nothing" {
   expect tab.is_visible("A moth is falling.")
 }
 
-// Looks at the pixel that shows a place in the world, in a window of 1280 by 800.
-fn color_of(tab: BrowserTab, twin: World, at: Vec2) -> TestColor {
-  camera = lens.fit(twin.sheet.size, vec2(1280, 800))
-  pixel = (at - camera.top_left) / camera.size * vec2(1280, 800)
-  tab.color_at(css("canvas"), F64(pixel.x.floor()), F64(pixel.y.floor()))
-}
-
 fn is_in_clear_view(at: Vec2) -> Bool { at.x.abs() < 60 and at.y.abs() < 33 }
 
 // The second web is spun from the seed 2, so the test can spin its twin and ask where things are.
@@ -363,62 +353,57 @@ test "spiders, strands and dew are drawn just where the world has them" {
   draw_frame(tab)
   var twin = World(2, 1.6)
   for _ in 0..8 { twin.step() }
+  seen = screen_of(tab, twin)
 
   backs = twin.colony.poses.map(pose => pose.at - pose.heading * 0.3).filter(is_in_clear_view)
-  expect backs[..60].count(at => is_spider(color_of(tab, twin, at))) > 50
+  expect backs[..60].count(at => is_spider(color_at(tab, seen.pixel_of(at)))) > 50
 
   spots = twin.sheet.drape.spots
   middles = twin.sheet.web.strands.map(strand => spots[strand.start].mix(spots[strand.end], 0.5))
-  expect middles.filter(is_in_clear_view)[..60].count(at => is_silk(color_of(tab, twin, at))) > 30
+  expect middles.filter(is_in_clear_view)[..60]
+      .count(at => is_silk(color_at(tab, seen.pixel_of(at))))
+    > 30
 
   // Every third knot has a bead.
   beads = List.filled_by(spots.size / 3, k => spots[k * 3]).filter(is_in_clear_view)
-  expect beads[..60].count(at => color_of(tab, twin, at).b > 170) > 15
-}
-
-fn twin_after_cut(ticks: Int) -> World {
-  var twin = World(2, 1.6)
-  run(edit twin, 6)
-  camera = lens.fit(twin.sheet.size, vec2(640, 400))
-  top = camera.top_left + vec2(camera.size.x * 250 / 640, 0)
-  twin.cut(top, top + vec2(0, camera.size.y))
-  run(edit twin, ticks)
-  twin
+  expect beads[..60].count(at => color_at(tab, seen.pixel_of(at)).b > 170) > 15
 }
 
 test "a cut's loose ends flash, and later the threads that mend it do" {
   set_time_limit(480s)
   tab = open_quiet_web()
-  press_with(tab, "Cut", 250.0, 2.0)
-  tab.point_at(css("canvas"), 250.0, 398.0)
-  tab.pointer_up()
+  var twin = quiet_twin()
+  (top, bottom) = (vec2(250, 2), vec2(250, 398))
+  stroke_with(tab, "Cut", top, bottom)
+  twin.cut(Screen.of(twin).place_at(top), Screen.of(twin).place_at(bottom))
   draw_frame(tab)
-  expect count_near(tab, 250.0, 200.0, 1.0, is_glint) > 5
+  expect count_near(tab, vec2(250, 200), 1, is_glint) > 5
 
   // A finger in the air keeps visitors away, without disturbing anyone.
-  press_with(tab, "Tickle", 2.0, 398.0)
+  press_with(tab, "Tickle", vec2(2, 398))
   tab.set_frame_rate(20)
   wait(15s)
   draw_frame(tab)
-  expect count_down(tab, 250.0, is_silk) == 0
+  expect count_down(tab, 250, is_silk) == 0
 
   wait(12s)
   tab.resize(1280, 800)
   draw_frame(tab)
-  twin = twin_after_cut(27 * ticks_per_second)
+  run(edit twin, 27 * ticks_per_second)
+  seen = screen_of(tab, twin)
   spinning = twin.sheet.gaps.filter(gap => 0.45 < gap.progress() < 0.85).map(gap => {
     strand = twin.sheet.web.strands[gap.strand]
     twin.sheet.drape.spots[strand.start].mix(twin.sheet.drape.spots[strand.end], 0.4)
   })
 
-  expect spinning.count(at => is_glint(color_of(tab, twin, at))) * 2 > spinning.size
+  expect spinning.count(at => is_glint(color_at(tab, seen.pixel_of(at)))) * 2 > spinning.size
   tab.resize(640, 400)
 
   wait(15s)
   draw_frame(tab)
 
   // About two dozen strands cross the column, and the spiders that mended them hide some.
-  expect count_down(tab, 250.0, is_silk) > 8
+  expect count_down(tab, 250, is_silk) > 8
 }
 
 test "the hunt goes on after the GPU has been lost and found" {
@@ -430,7 +415,7 @@ test "the hunt goes on after the GPU has been lost and found" {
   tab.lose_gpu(missing_for: 1s)
   wait(5s)
   draw_frame(tab)
-  expect count_near(tab, 380.0, 190.0, 3.0, is_moth) > 10
+  expect count_near(tab, vec2(380, 190), 3, is_moth) > 10
   expect tab.has_text(css(".news"), "have hold of the moth") and not tab.is_visible(before)
 }
 
@@ -456,11 +441,11 @@ test "an insect can be dropped with only a keyboard" {
 // Brings the pointer and the ring to a row by the same moves, since a blade cuts a little way round
 // the end of each. A key moves the ring by ten pixels.
 fn go_to_row(mouse: BrowserTab, keyboard: BrowserTab, edit row: Int, goal: Int) {
-  mouse.point_at(css("canvas"), 240.0, F64(row * 10))
+  point_at(mouse, vec2(240, F32(row * 10)))
   while row != goal {
     keyboard.press(if goal < row { "w" } else { "s" })
     row += if goal < row { -1 } else { 1 }
-    mouse.point_at(css("canvas"), 240.0, F64(row * 10))
+    point_at(mouse, vec2(240, F32(row * 10)))
   }
 }
 
@@ -497,8 +482,7 @@ test "each tool does the same by the keyboard as by the pointer" {
     // that spider feels of one.
     for tab in [mouse, keyboard] {
       if tool is not :cut | :follow { continue }
-      press_with(tab, "Tickle", if tool == :cut { 200.0 } else { 340.0 }, 200.0)
-      tab.pointer_up()
+      tap_with(tab, "Tickle", vec2(if tool == :cut { 200 } else { 340 }, 200))
     }
 
     wait(1500ms)
@@ -512,8 +496,7 @@ test "each tool does the same by the keyboard as by the pointer" {
 test "the ring shows only for the keyboard, and lets go of the silk when it loses the focus" {
   set_time_limit(240s)
   tab = open_quiet_web()
-  press_with(tab, "Tickle", 2.0, 398.0)
-  tab.pointer_up()
+  tap_with(tab, "Tickle", vec2(2, 398))
   expect not tab.is_visible(css(".ring"))
 
   for key in ["tab", "shift+tab"] { tab.press(key) }
@@ -533,7 +516,7 @@ test "the ring shows only for the keyboard, and lets go of the silk when it lose
 test "a press keeps the tool that it began with, though another is chosen meanwhile" {
   set_time_limit(240s)
   tab = open_quiet_web()
-  press_with(tab, "Tickle", 320.0, 200.0)
+  press_with(tab, "Tickle", vec2(320, 200))
   tab.press("2")
   tab.pointer_up()
   wait(200ms)
@@ -542,9 +525,9 @@ test "a press keeps the tool that it began with, though another is chosen meanwh
   // This one begins in the air, so only its drag can bring it to the silk.
   tab.click("New web")
   wait(100ms)
-  press_with(tab, "Tickle", 2.0, 398.0)
+  press_with(tab, "Tickle", vec2(2, 398))
   tab.press("2")
-  tab.point_at(css("canvas"), 320.0, 200.0)
+  point_at(tab, vec2(320, 200))
   wait(1600ms)
   expect tab.is_visible("Rush!")
 

@@ -3,10 +3,10 @@ import test_tabs { BrowserTab, css, role, wait }
 import ./census { Census }
 import ./reading { Reading }
 import ./testing/tabs {
-  figures, follow, is_card_of, is_showing, open_page, open_quiet_web, pixel_of, press_with,
-  tap_place, zoom_out,
+  figures, follow, is_card_of, is_showing, open_page, open_quiet_web, point_at, screen_of,
+  stroke_with, tap_place, tap_with, zoom_out,
 }
-import ./testing/worlds { loner_near, opening_twin }
+import ./testing/worlds { loner_near, opening_twin, quiet_twin }
 import ./world { run }
 
 with test_tabs
@@ -41,11 +41,10 @@ test "a spider stays chosen while other tools are used, until it's let go" {
   for ending in ["escape", "Let go", "New web"] {
     tab.press("6")
     expect tab.texts(css("button[aria-pressed=true]")) == ["Follow"]
-    tab.point_at(css("canvas"), 400.0, 200.0)
+    point_at(tab, vec2(400, 200))
     tab.pointer_down()
     tab.pointer_up()
-    press_with(tab, "Fly", 400.0, 200.0)
-    tab.pointer_up()
+    tap_with(tab, "Fly", vec2(400, 200))
     wait(100ms)
     expect tab.is_visible("Hungry") and tab.is_visible("A fly is falling.")
 
@@ -164,8 +163,7 @@ test "Slow, Freeze and Step give the world just the ticks that they should" {
   expect twin.ticks % 4 == 0 and not tab.is_visible(css(".followed"))
   expect figures(tab)[0] == twin.colony.count(:rushing) > 0
 
-  press_with(tab, "Follow", 400.0, 200.0)
-  tab.pointer_up()
+  tap_with(tab, "Follow", vec2(400, 200))
   wait(50ms)
   expect tab.is_visible("Let go") and switches(tab).is_empty()
 }
@@ -190,13 +188,11 @@ test "while it's frozen, a new choice shows its latest turn, and an insect waits
 
   tab.click("New web")
   wait(100ms)
-  press_with(tab, "Follow", 400.0, 200.0)
-  tab.pointer_up()
+  tap_with(tab, "Follow", vec2(400, 200))
   wait(50ms)
   expect switches(tab).is_empty()
   tab.click("Freeze")
-  press_with(tab, "Fly", 400.0, 200.0)
-  tab.pointer_up()
+  tap_with(tab, "Fly", vec2(400, 200))
   wait(2s)
   expect tab.is_visible("A fly is falling.")
 
@@ -232,8 +228,7 @@ test "a game that's watched at every speed ends as its unwatched twin does" {
   tab = open_quiet_web()
   tab.resize(1280, 800)
   tab.set_frame_rate(20)
-  var twin = World(2, 1.6)
-  run(edit twin, 6)
+  var twin = quiet_twin()
   tap_place(tab, "Moth", twin, vec2(0, 0))
   twin.drop(:moth, vec2(0, 0))
   follow(tab, twin, loner_near(twin, vec2(10, 10)))
@@ -244,10 +239,8 @@ test "a game that's watched at every speed ends as its unwatched twin does" {
 
   tab.click("Freeze")
   zoom_out(tab)
-  (from, to) = (pixel_of(tab, twin, vec2(-20, -30)), pixel_of(tab, twin, vec2(-20, 30)))
-  press_with(tab, "Cut", from.0, from.1)
-  tab.point_at(css("canvas"), to.0, to.1)
-  tab.pointer_up()
+  screen = screen_of(tab, twin)
+  stroke_with(tab, "Cut", screen.pixel_of(vec2(-20, -30)), screen.pixel_of(vec2(-20, 30)))
   twin.cut(vec2(-20, -30), vec2(-20, 30))
   follow(tab, twin, loner_near(twin, vec2(-25, 10)))
   wait(50ms)
@@ -270,8 +263,7 @@ test "a game that's watched at every speed ends as its unwatched twin does" {
 test "Step shows a spider that's fed in the tick of its last portion, and hungry in the next" {
   set_time_limit(480s)
   tab = open_page()
-  press_with(tab, "Follow", 278.9, 154.1)
-  tab.pointer_up()
+  tap_with(tab, "Follow", vec2(278.9, 154.1))
   tab.set_frame_rate(20)
   wait(37500ms)
   for _ in 0..4 { tab.click("Step") }

@@ -1,14 +1,13 @@
 import random
 import test_tabs { BoundingBox, BrowserTab, TestColor, becomes_true, css, wait }
 import ./geometry
-import ./look/lens
 import ./rules/silk { Link }
 import ./testing/picture {
-  count_near, draw_frame, has_finger, is_arrow, is_moth, is_outline, is_white,
+  color_at, count_near, draw_frame, has_circle, has_finger, is_arrow, is_moth, is_outline, is_white,
 }
 import ./testing/tabs {
-  follow, is_showing, is_silk_at_the_edge, open_page, open_quiet_web, press_with, tap_place,
-  zoom_out,
+  follow, is_showing, is_silk_at_the_edge, open_page, open_quiet_web, point_at, press_with,
+  screen_of, tap_place, tap_with, zoom_out,
 }
 import ./testing/worlds { loner_near, opening_twin }
 import ./world { World, run }
@@ -26,22 +25,16 @@ fn Sight.of(tab: BrowserTab, twin: World) -> Sight {
   left = if canvas.width > canvas.height { followed.x + followed.width } else { 0.0 }
   Sight {
     middle: vec2(F32(left + canvas.width), F32(header.y + header.height + footer.y)) / 2,
-    scale: 4 * F32(canvas.height)
-      / lens.fit(twin.sheet.size, vec2(F32(canvas.width), F32(canvas.height))).size.y,
+    scale: 4 * screen_of(tab, twin).pixels_per_cm(),
   }
 }
 
 // `offset` is in centimeters from the spider.
-fn Sight.color_at(self, tab: BrowserTab, offset: Vec2) -> TestColor {
-  pixel = @middle + offset * @scale
-  tab.color_at(css("canvas"), F64(pixel.x.floor()), F64(pixel.y.floor()))
-}
+fn Sight.pixel_of(self, offset: Vec2) -> Vec2 { @middle + offset * @scale }
 
 fn Sight.has_ring(self, tab: BrowserTab, offset: Vec2 = vec2(0, 0)) -> Bool {
   draw_frame(tab)
-  List
-    .filled_by(12, k => shading.direction(F32(k) * 0.5236))
-    .all(way => is_white(@color_at(tab, offset + way * 3.4)))
+  has_circle(tab, @pixel_of(offset), 3.4 * @scale, is_white)
 }
 
 // The opening hunt, frozen, with the view on one of its hunters.
@@ -67,8 +60,7 @@ test "the view holds still under a blade, and glides back to the spider when tha
   expect sight.has_ring(tab)
 
   tab.click("Freeze")
-  blade = sight.middle + vec2(-6, 4) * sight.scale
-  press_with(tab, "Cut", F64(blade.x), F64(blade.y))
+  press_with(tab, "Cut", sight.pixel_of(vec2(-6, 4)))
   wait(3s)
   run(edit twin, 180)
   tab.press_in("Freeze", "enter")
@@ -105,19 +97,18 @@ test "the wheel and a pinch keep to the spider, but a pan stops the gliding unti
   tab.finger_up()
   expect Sight { ..sight, scale: sight.scale * 0.75 }.has_ring(tab)
 
-  tab.point_at(css("canvas"), 600.0, 140.0)
+  point_at(tab, vec2(600, 140))
   for _ in 0..3 { tab.scroll_by(css("canvas"), 0.0, -500.0) }
   closest = Sight { ..sight, scale: sight.scale * 1.25 }
   expect closest.has_ring(tab)
 
   tab.pointer_down()
-  tab.point_at(css("canvas"), 560.0, 140.0)
+  point_at(tab, vec2(560, 140))
   tab.pointer_up()
   wait(1s)
   expect Sight { ..closest, middle: sight.middle - vec2(40, 0) }.has_ring(tab)
 
-  press_with(tab, "Follow", F64(sight.middle.x - 40), F64(sight.middle.y))
-  tab.pointer_up()
+  tap_with(tab, "Follow", sight.middle - vec2(40, 0))
   wait(1s)
   expect closest.has_ring(tab)
 }
@@ -139,8 +130,7 @@ test "on a phone, the topmost spider and the lowest are in plain sight, and so i
     // The lowest is behind the card or the tools, until the view is panned down to it.
     zoom_out(tab)
     for _ in 0..pans { tab.press("down") }
-    whole = lens.fit(twin.sheet.size, vec2(F32(width), F32(height)))
-    panned = vec2(0, whole.size.y * F32(pans) / 10)
+    panned = vec2(0, screen_of(tab, twin).camera.size.y * F32(pans) / 10)
     tap_place(tab, "Follow", twin, twin.colony.poses[id].at - panned)
     wait(50ms)
     run(edit twin, if pans == 0 { 3 } else { 0 })
@@ -150,7 +140,7 @@ test "on a phone, the topmost spider and the lowest are in plain sight, and so i
     sight = Sight.of(tab, twin)
     expect sight.has_ring(tab) and is_showing(tab, twin, id)
 
-    (corner, side) = (sight.middle - vec2(3.4, 3.4) * sight.scale, F64(sight.scale * 6.8))
+    (corner, side) = (sight.pixel_of(vec2(-3.4, -3.4)), F64(sight.scale * 6.8))
     marked = BoundingBox { x: F64(corner.x), y: F64(corner.y), width: side, height: side }
     parts = tab.bounding_boxes(css("hgroup, .census, .hint, .followed, .tools"))
     for k, part in parts {
@@ -188,12 +178,14 @@ fn marks_seen(tab: BrowserTab, twin: World, id: Int) -> List<(Bool, Bool)> {
   sight = Sight.of(tab, twin)
   twin.sheet.web.links[twin.colony.spiders[id].place.link.to].map(link => {
     has_outline = [vec2(0.9, 0.17), vec2(0.9, -0.17)].all(
-      it => is_outline(sight.color_at(tab, beside(twin, id, link, it.x, it.y)))
+      it => is_outline(color_at(tab, sight.pixel_of(beside(twin, id, link, it.x, it.y))))
     )
 
     (
       has_outline,
-      is_arrow(sight.color_at(tab, beside(twin, id, link, min(0.7, 400 / F32(link.length)), 0))),
+      is_arrow(
+        color_at(tab, sight.pixel_of(beside(twin, id, link, min(0.7, 400 / F32(link.length)), 0)))
+      ),
     )
   })
 }
@@ -229,19 +221,16 @@ test "while it's frozen, a cut shows at once and loses its marks, and a moth is 
   expect is_showing(tab, twin, id) and marks_seen(tab, twin, id) == marks
 
   (sight, cut) = (Sight.of(tab, twin), clues[0].way.link)
-  blade = sight.middle + beside(twin, id, cut, 0.6, 0) * sight.scale
-  press_with(tab, "Cut", F64(blade.x), F64(blade.y))
-  tab.pointer_up()
+  tap_with(tab, "Cut", sight.pixel_of(beside(twin, id, cut, 0.6, 0)))
   left = tied.map(link => (link != cut, link == clues[1].way.link))
   expect marks_seen(tab, twin, id) == left and is_showing(tab, twin, id)
-  expect sight.color_at(tab, beside(twin, id, cut, 0.5, 0)).g + 30
-    < sight.color_at(tab, beside(twin, id, cut, 0.8, 0)).g
+  expect color_at(tab, sight.pixel_of(beside(twin, id, cut, 0.5, 0))).g + 30
+    < color_at(tab, sight.pixel_of(beside(twin, id, cut, 0.8, 0))).g
 
-  expect count_near(tab, 500.0, 500.0, 10.0, is_moth) == 0
-  press_with(tab, "Moth", 500.0, 500.0)
-  tab.pointer_up()
+  expect count_near(tab, vec2(500, 500), 10, is_moth) == 0
+  tap_with(tab, "Moth", vec2(500, 500))
   draw_frame(tab)
-  expect count_near(tab, 500.0, 500.0, 10.0, is_moth) > 0
+  expect count_near(tab, vec2(500, 500), 10, is_moth) > 0
 }
 
 test "while it's frozen, the blue ring goes with the finger, which brushes nothing" {
@@ -252,18 +241,18 @@ test "while it's frozen, the blue ring goes with the finger, which brushes nothi
   tab.click("Tickle")
   wait(1s)
   sight = Sight.of(tab, twin)
-  (from, to) = (sight.middle + vec2(9, 5) * sight.scale, sight.middle + vec2(-11, 5) * sight.scale)
-  press_with(tab, "Tickle", F64(from.x), F64(from.y))
+  (from, to) = (sight.pixel_of(vec2(9, 5)), sight.pixel_of(vec2(-11, 5)))
+  press_with(tab, "Tickle", from)
   draw_frame(tab)
-  expect has_finger(tab, F64(from.x), F64(from.y))
+  expect has_finger(tab, from)
 
-  tab.point_at(css("canvas"), F64(to.x), F64(to.y))
+  point_at(tab, to)
   draw_frame(tab)
-  expect has_finger(tab, F64(to.x), F64(to.y)) and not has_finger(tab, F64(from.x), F64(from.y))
+  expect has_finger(tab, to) and not has_finger(tab, from)
 
   tab.pointer_up()
   draw_frame(tab)
-  expect not has_finger(tab, F64(to.x), F64(to.y))
+  expect not has_finger(tab, to)
 
   // The hunt goes on as it does in a twin whose finger never moved.
   twin.tickle_at(twin.colony.poses[id].at + vec2(9, 5))
@@ -287,7 +276,7 @@ test "the keys zoom about the ring while Space holds Tickle, so the two rings st
     draw_frame(tab)
     ring = tab.bounding_box(css(".ring"))
     expect (ring.x + ring.width / 2.0).round() == 448.0 and ring.y + ring.height / 2.0 == 200.0
-    expect has_finger(tab, 448.0, 200.0)
+    expect has_finger(tab, vec2(448, 200))
   }
 
   // The view is closer.
@@ -299,12 +288,12 @@ test "the keys zoom about the ring while Space holds Tickle, so the two rings st
 test "the wheel leaves a held finger under the pointer, even where it can't zoom all the way out" {
   set_time_limit(480s)
   tab = open_quiet_web()
-  tab.point_at(css("canvas"), 120.0, 200.0)
+  point_at(tab, vec2(120, 200))
   for _ in 0..3 { tab.scroll_by(css("canvas"), 0.0, -500.0) }
-  press_with(tab, "Tickle", 520.0, 200.0)
+  press_with(tab, "Tickle", vec2(520, 200))
   for _ in 0..6 { tab.scroll_by(css("canvas"), 0.0, 500.0) }
   draw_frame(tab)
-  expect has_finger(tab, 520.0, 200.0)
+  expect has_finger(tab, vec2(520, 200))
 }
 
 // The mouse moves to the middle of an element, with no button down, though the page heard no lift.
@@ -313,14 +302,14 @@ fn pass_over(tab: BrowserTab, target: Str) { tab.fire_event(css(target), "pointe
 test "a finger whose lift the page missed goes at the mouse's next move, and plucks no more" {
   set_time_limit(480s)
   tab = open_quiet_web()
-  press_with(tab, "Tickle", 200.0, 200.0)
-  tab.point_at(css("canvas"), 225.0, 200.0)
+  press_with(tab, "Tickle", vec2(200, 200))
+  point_at(tab, vec2(225, 200))
   draw_frame(tab)
-  expect has_finger(tab, 225.0, 200.0)
+  expect has_finger(tab, vec2(225, 200))
 
   pass_over(tab, each("canvas", ".tools"))
   draw_frame(tab)
-  expect not has_finger(tab, 225.0, 200.0) and not has_finger(tab, 320.0, 200.0)
+  expect not has_finger(tab, vec2(225, 200)) and not has_finger(tab, vec2(320, 200))
   tab.set_frame_rate(20)
   wait(5s)
   expect tab.is_visible("All is calm")
@@ -329,7 +318,7 @@ test "a finger whose lift the page missed goes at the mouse's next move, and plu
 test "a press whose lift the page missed drops nothing, and the next one works as usual" {
   set_time_limit(240s)
   tab = open_quiet_web()
-  press_with(tab, "Moth", 320.0, 200.0)
+  press_with(tab, "Moth", vec2(320, 200))
   pass_over(tab, "canvas")
   tab.pointer_up()
   wait(200ms)
@@ -358,8 +347,7 @@ test "in a small window, nothing overlaps a followed spider's card, and a phone 
   if each(false, true) {
     for key in ["6", "tab", "space"] { tab.press(key) }
   } else {
-    press_with(tab, "Follow", 400.0, 200.0)
-    tab.pointer_up()
+    tap_with(tab, "Follow", vec2(400, 200))
   }
 
   wait(50ms)

@@ -1,7 +1,7 @@
 import random
-import ./look/lens
 import ./rules/silk
 import ./sheet { Sheet }
+import ./testing/screen { Screen }
 import ./world { World, run }
 
 test "knots spring apart where a strand is cut, and the anchors stay put" {
@@ -36,24 +36,19 @@ fn run_within_reach(edit world: World, ticks: Int) {
   }
 }
 
-// The place that's seen at a pixel of a window of 640 by 400, while the view is all the way out.
-pub fn place_of_pixel(world: World, pixel: Vec2) -> Vec2 {
-  camera = lens.fit(world.sheet.size, vec2(640, 400))
-  camera.top_left + pixel / vec2(640, 400) * camera.size
-}
-
 test "dragonflies that are marooned on a small square don't fling it away" {
   set_time_limit(240s)
   var world = World(each(2..=9), 1.6)
   corners = [vec2(286, 186), vec2(314, 186), vec2(314, 214), vec2(286, 214), vec2(286, 186)]
+  screen = Screen.of(world)
   run(edit world, 6)
   for k in 0..4 {
-    world.cut(place_of_pixel(world, corners[k]), place_of_pixel(world, corners[k + 1]))
+    world.cut(screen.place_at(corners[k]), screen.place_at(corners[k + 1]))
     run(edit world, 6)
   }
 
   for _ in 0..each(4, 8) {
-    world.drop(:dragonfly, place_of_pixel(world, vec2(300, 200)))
+    world.drop(:dragonfly, screen.place_at(vec2(300, 200)))
     run_within_reach(edit world, 30)
   }
 

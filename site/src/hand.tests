@@ -1,5 +1,5 @@
 import shading { vec2 }
-import ./testing/worlds { small_world }
+import ./testing/worlds { small_world, tiny_world }
 import ./world { is_same }
 
 fn stroke(edit world: World, tool: Tool, points: [Vec2]) {
@@ -50,7 +50,7 @@ test "whatever the viewer does, every holder has an insect and every portion is 
   moves: List<(Tool, i8, i8, i8, i8, u8)>,
 ) {
   set_time_limit(120s)
-  var world = World(1, 1.6, area: 1500), shared = 0
+  var world = tiny_world(1), shared = 0
   for (tool, x, y, to_x, to_y, ticks) in moves.first_items(12) {
     (from, to) = (vec2(F32(x), F32(y)) / 5, vec2(F32(to_x), F32(to_y)) / 5)
     stroke(edit world, tool, if tool == :cut { [from, to] } else { [from] })

@@ -1,6 +1,7 @@
 import shading { vec2 }
 import ./geometry { distance_to_line }
 import ./hand { Hand }
+import ./testing/screen { Screen, usual_window }
 import ./world { World }
 
 // The page, without the browser. `mouse` is in pixels, and `buttons` are those that are really
@@ -10,7 +11,7 @@ data Desk {
   world: World,
   hand: Hand = Hand(),
   tool: Tool = :cut,
-  window: Vec2 = vec2(640, 400),
+  window: Vec2 = usual_window,
   mouse: Vec2 = vec2(0, 0),
   buttons: Int = 0,
 }
@@ -67,8 +68,7 @@ fn Desk.key_down(edit self, key: Str) {
 fn Desk.key_up(edit self, key: Str) { @input.lift_key(KeyEvent { key }, @window) }
 
 fn Desk.place_at(self, pixel: Vec2) -> Vec2 {
-  seen = @input.camera(@window)
-  seen.top_left + pixel / @window * seen.size
+  Screen { camera: @input.camera(@window), window: @window }.place_at(pixel)
 }
 
 // Passes the gestures on to the world, and returns them.

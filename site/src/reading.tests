@@ -1,10 +1,10 @@
 import shading { vec2 }
 import ./colony { colony_of }
-import ./drape { place_of_pixel }
 import ./rules/senses { Place }
 import ./rules/vibration { tremor_speed }
 import ./sheet { sheet_of }
 import ./spider { Mood, hunter }
+import ./testing/screen { Screen }
 import ./testing/worlds { opening_twin, run_until }
 import ./watch
 import ./world { after_one_turn, run }
@@ -81,7 +81,7 @@ test "a holder names its own insect, and its own share" {
 test "in the tick when it digests its last portion, a spider is still fed" {
   set_time_limit(120s)
   var world = opening_twin()
-  id = watch.spider_near(place_of_pixel(world, vec2(278.9, 154.1)), world.colony.poses)
+  id = watch.spider_near(Screen.of(world).place_at(vec2(278.9, 154.1)), world.colony.poses)
     else panic("nobody")
   for _ in 0..2254 { world.step() }
   reading = Reading.of(world, id)

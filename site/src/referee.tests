@@ -8,7 +8,7 @@ import ./rules/silk { KnotId, Link, Strand }
 import ./rules/vibration { Motion, Tremor }
 import ./spider { Spider }
 import ./testing/paths { joined_to, whole_links }
-import ./testing/worlds { small_world }
+import ./testing/worlds { small_world, tiny_world }
 import ./world { World }
 
 // What has been seen, so that a test can tell that its play reached each rule.
@@ -399,7 +399,7 @@ fn spot(x: i8, y: i8) -> Vec2 { vec2(F32(x) / 5, F32(y) / 8) }
 
 test "each tick keeps the rules, whatever the viewer does" (seed: u8, moves: List<(Move, u8)>) {
   set_time_limit(240s)
-  var world = World(seed, 1.6, area: 1500), referee = Referee {}
+  var world = tiny_world(seed), referee = Referee {}
   world.drop(:fly, vec2(0, 0))
   referee.watch(edit world, 40)
   for (move, ticks) in moves.first_items(10) {

@@ -1,4 +1,5 @@
 // Looks for things in the picture, by their colors.
+import shading { Vec2, direction, vec2 }
 import test_tabs { BrowserTab, TestColor, css, wait }
 
 pub fn draw_frame(tab: BrowserTab) {
@@ -7,38 +8,36 @@ pub fn draw_frame(tab: BrowserTab) {
   tab.set_gpu_drawing(false)
 }
 
-// How many pixels of a 15 by 15 sample pass a test. The samples are `gap` pixels apart.
-pub fn count_near(
-  tab: BrowserTab,
-  x: F64,
-  y: F64,
-  gap: F64,
-  matches: fn(TestColor) -> Bool,
-) -> Int {
-  var count = 0
-  for k in 0..225 {
-    color = tab.color_at(css("canvas"), x + F64(k % 15 - 7) * gap, y + F64(k / 15 - 7) * gap)
-    if matches(color) { count += 1 }
-  }
+pub fn color_at(tab: BrowserTab, pixel: Vec2) -> TestColor {
+  tab.color_at(css("canvas"), F64(pixel.x.floor()), F64(pixel.y.floor()))
+}
 
-  count
+// How many pixels of a 15 by 15 sample pass a test. The samples are `gap` pixels apart.
+pub fn count_near(tab: BrowserTab, middle: Vec2, gap: F32, matches: fn(TestColor) -> Bool) -> Int {
+  offsets = List.filled_by(225, k => vec2(F32(k % 15 - 7), F32(k / 15 - 7)) * gap)
+  offsets.count(offset => matches(color_at(tab, middle + offset)))
 }
 
 // The same for a column of pixels, down the middle of the sheet.
-pub fn count_down(tab: BrowserTab, x: F64, matches: fn(TestColor) -> Bool) -> Int {
-  List.filled_by(200, k => tab.color_at(css("canvas"), x, F64(100 + k))).count(matches)
+pub fn count_down(tab: BrowserTab, x: F32, matches: fn(TestColor) -> Bool) -> Int {
+  List.filled_by(200, k => color_at(tab, vec2(x, F32(100 + k)))).count(matches)
+}
+
+// Whether twelve pixels that are spaced evenly round a circle all pass a test.
+pub fn has_circle(
+  tab: BrowserTab,
+  middle: Vec2,
+  radius: F32,
+  matches: fn(TestColor) -> Bool,
+) -> Bool {
+  ways = List.filled_by(12, k => direction(F32(k) * 0.5236))
+  ways.all(way => matches(color_at(tab, middle + way * radius)))
 }
 
 // Whether the finger's blue ring is drawn round a pixel.
-pub fn has_finger(tab: BrowserTab, x: F64, y: F64) -> Bool {
-  List.filled_by(12, k => F64(k) * 0.5236).all(angle => {
-    is_finger(
-      tab.color_at(css("canvas"), (x + angle.cos() * 9.0).floor(), (y + angle.sin() * 9.0).floor())
-    )
-  })
-}
+pub fn has_finger(tab: BrowserTab, middle: Vec2) -> Bool { has_circle(tab, middle, 9, is_finger) }
 
-pub fn is_finger(color: TestColor) -> Bool { color.b > 220 and color.b > color.g + 30 }
+fn is_finger(color: TestColor) -> Bool { color.b > 220 and color.b > color.g + 30 }
 
 pub fn is_silk(color: TestColor) -> Bool { color.b > 70 and color.b > color.r + 15 }
 

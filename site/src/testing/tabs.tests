@@ -3,10 +3,10 @@
 import shading { Vec2, vec2 }
 import test_tabs { BrowserTab, css, open_blank_tab, wait }
 import ../census { Census }
-import ../look/lens
 import ../reading { Reading }
 import ../rules/larder { SpiderId }
 import ../world { World }
+import ./screen { Screen }
 
 // Drawing in software is slow, so the tab only draws when a test is about to look.
 pub fn open_page() -> BrowserTab {
@@ -27,25 +27,36 @@ pub fn open_quiet_web() -> BrowserTab {
   tab
 }
 
-pub fn press_with(tab: BrowserTab, tool: Str, x: F64, y: F64) {
+// How the tab shows a twin's places, while the view is all the way out.
+pub fn screen_of(tab: BrowserTab, twin: World) -> Screen {
+  box = tab.bounding_box(css("canvas"))
+  Screen.of(twin, vec2(F32(box.width), F32(box.height)))
+}
+
+pub fn point_at(tab: BrowserTab, pixel: Vec2) {
+  tab.point_at(css("canvas"), F64(pixel.x), F64(pixel.y))
+}
+
+pub fn press_with(tab: BrowserTab, tool: Str, pixel: Vec2) {
   tab.click(tool)
-  tab.point_at(css("canvas"), x, y)
+  point_at(tab, pixel)
   tab.pointer_down()
 }
 
-// Taps the pixel that shows a place in the world, while the view is all the way out.
-pub fn tap_place(tab: BrowserTab, tool: Str, twin: World, at: Vec2) {
-  (x, y) = pixel_of(tab, twin, at)
-  press_with(tab, tool, x, y)
+pub fn tap_with(tab: BrowserTab, tool: Str, pixel: Vec2) {
+  press_with(tab, tool, pixel)
   tab.pointer_up()
 }
 
-pub fn pixel_of(tab: BrowserTab, twin: World, at: Vec2) -> (F64, F64) {
-  box = tab.bounding_box(css("canvas"))
-  window = vec2(F32(box.width), F32(box.height))
-  camera = lens.fit(twin.sheet.size, window)
-  pixel = (at - camera.top_left) / camera.size * window
-  (F64(pixel.x), F64(pixel.y))
+pub fn stroke_with(tab: BrowserTab, tool: Str, from: Vec2, to: Vec2) {
+  press_with(tab, tool, from)
+  point_at(tab, to)
+  tab.pointer_up()
+}
+
+// Taps the pixel that shows a place in the world, while the view is all the way out.
+pub fn tap_place(tab: BrowserTab, tool: Str, twin: World, place: Vec2) {
+  tap_with(tab, tool, screen_of(tab, twin).pixel_of(place))
 }
 
 pub fn follow(tab: BrowserTab, twin: World, id: SpiderId) {
@@ -59,12 +70,12 @@ pub fn zoom_out(tab: BrowserTab) {
 
 // The left edge of the window has no silk, unless the view is close and away from that side.
 pub fn is_silk_at_the_edge(tab: BrowserTab) -> Bool {
-  press_with(tab, "Tickle", 2.0, 200.0)
-  tab.pointer_up()
+  tap_with(tab, "Tickle", vec2(2, 200))
   wait(200ms)
   tab.is_visible("Rush!")
 }
 
+// The numbers of spiders that the panel says are running, listening and fed.
 pub fn figures(tab: BrowserTab) -> List<Int> {
   tab.texts(css(".census li"))
     .map(text => text.cut(' ').0.replace(",", "").to_int() else panic("{text}"))

@@ -17,6 +17,13 @@ pub fn opening_twin() -> World {
   twin
 }
 
+// The world that `open_quiet_web` leaves on the screen.
+pub fn quiet_twin() -> World {
+  var twin = World(2, 1.6)
+  run(edit twin, 6)
+  twin
+}
+
 // Runs until the first insect reaches a stage, and fails if it's gone before that.
 pub fn run_until(edit world: World, stage: Stage) {
   while world.insects[0].stage != stage { world.step() }
