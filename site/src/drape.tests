@@ -1,6 +1,7 @@
 import random
 import ./rules/silk
 import ./sheet { Sheet }
+import ./testing/moves { Spot }
 import ./testing/screen { Screen }
 import ./world { World, run }
 
@@ -85,12 +86,10 @@ test "eight dragonflies that are dropped together all stick, and the web stays" 
 }
 
 // A jerk is so many of a dragonfly's kicks at once, all the same way.
-type Abuse =
-  | jerk(x: i8, y: i8, kicks: u16, angle: u8)
-  | cut(x: i8, y: i8, to_x: i8, to_y: i8)
-  | cut_out(x: i8, y: i8, side: u8)
+type Abuse = jerk(Spot, kicks: u16, angle: u8) | cut(Spot, Spot) | cut_out(Spot, side: u8)
 
-fn spot(x: i8, y: i8) -> Vec2 { vec2(F32(x) / 7, F32(y) / 11) }
+// These spots keep to a sheet of 40 by 25 centimeters.
+const steps = vec2(7, 11)
 
 fn jerk(edit sheet: Sheet, at: Vec2, kicks: Int, angle: F32) {
   knot = sheet.knot_near(at, 100) else return
@@ -106,15 +105,15 @@ test "however the silk is shaken or cut, it stays within 15 cm, and then it sett
   var sheet = Sheet(vec2(40, 25), edit rng)
   for (abuse, ticks) in abuses.first_items(12) {
     match abuse {
-      :jerk(x, y, kicks, angle) => jerk(edit sheet, spot(x, y), kicks, F32(angle))
-      :cut(x, y, to_x, to_y) => sheet.cut(spot(x, y), spot(to_x, to_y), 0.7)
-      :cut_out(x, y, side) => {
+      :jerk(spot, kicks, angle) => jerk(edit sheet, spot.place(steps), kicks, F32(angle))
+      :cut(from, to) => sheet.cut(from.place(steps), to.place(steps), 0.7)
+      :cut_out(spot, side) => {
         half = F32(side % 8 + 2)
         corners = [vec2(-1, -1), vec2(1, -1), vec2(1, 1), vec2(-1, 1), vec2(-1, -1)].map(
-          corner => spot(x, y) + corner * half
+          corner => spot.place(steps) + corner * half
         )
         for k in 0..4 { sheet.cut(corners[k], corners[k + 1], 0.7) }
-        jerk(edit sheet, spot(x, y), side, F32(x))
+        jerk(edit sheet, spot.place(steps), side, F32(spot.x))
       }
     }
 

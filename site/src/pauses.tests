@@ -4,6 +4,7 @@ import shading { Vec2, direction, vec2 }
 import ./census { Census }
 import ./insect { Kind, is_leaving, knot_of }
 import ./rules/vibration { Tremor }
+import ./testing/moves { Move, cut_round_prey, stroke_round }
 import ./testing/worlds { tiny_world }
 import ./world { World, run }
 
@@ -254,10 +255,9 @@ test "a finger that's left alone goes back to its own time" {
   expect viewer.struggling() == 0 and gaps(viewer.plucks) == [152, 128, 80, 80, 80, 80]
 }
 
-// Takes the finger round a circle about the middle, at so many centimeters a tick.
 fn Viewer.stroke(edit self, radius: F32, speed: F32, ticks: Int) {
   for _ in 0..ticks {
-    @world.tickle_at(direction(F32(@world.ticks) * speed / radius) * radius)
+    stroke_round(edit @world, radius, speed)
     @watch_tick()
   }
 }
@@ -308,16 +308,8 @@ test "a newcomer spoils no pause while a finger strokes, whenever it comes" {
   }
 }
 
-type Move =
-  | drop(Kind, i8, i8)
-  | press(i8, i8)
-  | drag(i8, i8)
-  | stroke(u8)
-  | lift
-  | cut(i8, i8, i8, i8)
-
-// Some of these places are off the silk.
-fn spot(x: i8, y: i8) -> Vec2 { vec2(F32(x) / 4, F32(y) / 6) }
+// Some of these spots are off the silk.
+const steps = vec2(4, 6)
 
 test "the colony pauses and each source kicks in time, whatever the viewer does" (
   seed: u8,
@@ -327,13 +319,16 @@ test "the colony pauses and each source kicks in time, whatever the viewer does"
   var viewer = Viewer { world: tiny_world(seed) }
   viewer.drop(:moth, vec2(0, 0))
   for (move, ticks) in moves.first_items(12) {
+    is_down = viewer.world.tickle is not none
     match move {
-      :drop(kind, x, y) => viewer.drop(kind, spot(x, y))
-      :press(x, y) => viewer.put_finger_down(spot(x, y))
-      :drag(x, y) => if viewer.world.tickle is not none { viewer.world.tickle_at(spot(x, y)) }
-      :stroke(length) => if viewer.world.tickle is not none { viewer.stroke(12, 3, length) }
+      :drop(kind, spot) => viewer.drop(kind, spot.place(steps))
+      :press(spot) => viewer.put_finger_down(spot.place(steps))
+      :tickle(spot) if is_down => viewer.world.tickle_at(spot.place(steps))
+      :tickle(spot) => viewer.put_finger_down(spot.place(steps))
+      :stroke(length) => if is_down { viewer.stroke(12, 3, length) }
       :lift => viewer.world.stop_tickling()
-      :cut(x, y, to_x, to_y) => viewer.world.cut(spot(x, y), spot(to_x, to_y))
+      :cut(from, to) => viewer.world.cut(from.place(steps), to.place(steps))
+      :cut_round_prey(size, gaps) => cut_round_prey(edit viewer.world, size, gaps)
     }
 
     viewer.watch(ticks)

@@ -7,6 +7,7 @@ import ./rules/senses { Perch, Place }
 import ./rules/silk { KnotId, Link, Strand }
 import ./rules/vibration { Motion, Tremor }
 import ./spider { Spider }
+import ./testing/moves { Move, cut_round, cut_round_prey, stroke_round }
 import ./testing/paths { joined_to, whole_links }
 import ./testing/worlds { small_world, tiny_world }
 import ./world { World }
@@ -317,12 +318,6 @@ fn Referee.check_bellies(edit self, before: World, after: World) {
   }
 }
 
-// Cuts the sides of a hexagon, all six for an island and fewer for a headland.
-fn cut_round(edit world: World, middle: Vec2, radius: F32, sides: Int) {
-  corners = List.filled_by(7, k => middle + direction(F32(k) * 1.0472) * radius)
-  for k in 0..sides { world.cut(corners[k], corners[k + 1]) }
-}
-
 test "each tick keeps the rules, through a long game with cuts and several insects" {
   set_time_limit(240s)
   var world = small_world(each(1, 2)), referee = Referee {}
@@ -388,14 +383,8 @@ test "each tick keeps the rules while a finger circles, over a cut and off the s
   expect referee.brushes > 80 and referee.rushes > 5000
 }
 
-type Move =
-  | drop(Kind, i8, i8)
-  | tickle(i8, i8)
-  | lift
-  | cut(i8, i8, i8, i8)
-  | cut_round_prey(u8, u8)
-
-fn spot(x: i8, y: i8) -> Vec2 { vec2(F32(x) / 5, F32(y) / 8) }
+// These spots reach about as far as the tiny sheet does.
+const steps = vec2(5, 8)
 
 test "each tick keeps the rules, whatever the viewer does" (seed: u8, moves: List<(Move, u8)>) {
   set_time_limit(240s)
@@ -404,14 +393,19 @@ test "each tick keeps the rules, whatever the viewer does" (seed: u8, moves: Lis
   referee.watch(edit world, 40)
   for (move, ticks) in moves.first_items(10) {
     match move {
-      :drop(kind, x, y) => world.drop(kind, spot(x, y))
-      :tickle(x, y) => world.tickle_at(spot(x, y))
-      :lift => world.stop_tickling()
-      :cut(x, y, to_x, to_y) => world.cut(spot(x, y), spot(to_x, to_y))
-      :cut_round_prey(radius, gaps) => {
-        middle = world.insects.first()?.at else vec2(0, 0)
-        cut_round(edit world, middle, F32(radius % 8) + 2, 6 - Int(gaps % 3))
+      :drop(kind, spot) => world.drop(kind, spot.place(steps))
+      :press(spot) => {
+        world.stop_tickling()
+        world.tickle_at(spot.place(steps))
       }
+      :tickle(spot) => world.tickle_at(spot.place(steps))
+      :stroke(length) => for _ in 0..length / 2 {
+        stroke_round(edit world, 12, 3)
+        referee.watch(edit world, 1)
+      }
+      :lift => world.stop_tickling()
+      :cut(from, to) => world.cut(from.place(steps), to.place(steps))
+      :cut_round_prey(size, gaps) => cut_round_prey(edit world, size, gaps)
     }
 
     referee.watch(edit world, 1 + Int(ticks) / 2)
