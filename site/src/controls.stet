@@ -93,7 +93,7 @@ fn window_size() -> Vec2 {
   vec2(F32(max(width, 1)), F32(max(height, 1)))
 }
 
-table hint(chosen: Tool) -> Str {
+pub table hint(chosen: Tool) -> Str {
   :fly       => "Tap the silk to drop a fly. Only its neighbors will feel it."
   :moth      => "Tap the silk to drop a moth. Scroll or pinch to look closer."
   :dragonfly => "Tap the silk to drop a dragonfly. It takes half the colony to hold one."

@@ -96,3 +96,6 @@ pub fn is_showing(tab: BrowserTab, twin: World, id: SpiderId) -> Bool {
   now = Census.of(twin)
   is_card_of(tab, twin, id) and figures(tab) == [Int(now.rushing), now.listening, now.fed]
 }
+
+// Those of Slow and Freeze that are on.
+pub fn switches(tab: BrowserTab) -> List<Text> { tab.texts(css(".followed [aria-pressed=true]")) }

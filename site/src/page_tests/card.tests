@@ -1,13 +1,14 @@
-import shading { Vec2, vec2 }
+// Choosing a spider, what its card says, and Slow, Freeze and Step.
+import shading { vec2 }
 import test_tabs { BrowserTab, css, role, wait }
-import ./census { Census }
-import ./reading { Reading }
-import ./testing/tabs {
+import ../census { Census }
+import ../reading { Reading }
+import ../testing/tabs {
   figures, follow, is_card_of, is_showing, open_page, open_quiet_web, point_at, screen_of,
-  stroke_with, tap_place, tap_with, zoom_out,
+  stroke_with, switches, tap_place, tap_with, zoom_out,
 }
-import ./testing/worlds { loner_near, opening_twin, quiet_twin }
-import ./world { run }
+import ../testing/worlds { loner_near, opening_twin, quiet_twin }
+import ../world { run }
 
 with test_tabs
 
@@ -121,8 +122,6 @@ test "the trace has both loudnesses on one scale, and the runs, for the last fou
   }
 }
 
-fn switches(tab: BrowserTab) -> List<Text> { tab.texts(css(".followed [aria-pressed=true]")) }
-
 test "Slow, Freeze and Step give the world just the ticks that they should" {
   set_time_limit(480s)
   tab = open_page()
@@ -199,28 +198,6 @@ test "while it's frozen, a new choice shows its latest turn, and an insect waits
   tab.click("Freeze")
   wait(600ms)
   expect tab.has_text(css(".news"), "hold of the fly")
-}
-
-test "a keyboard can choose a spider, slow it, freeze it, step it and let it go" {
-  set_time_limit(240s)
-  tab = open_page()
-  for key in ["6", "tab", "space"] { tab.press(key) }
-  wait(50ms)
-  for key in ["tab", "space", "tab", "enter"] { tab.press(key) }
-  wait(50ms)
-  expect switches(tab) == ["Slow", "Freeze"]
-
-  frozen = figures(tab)
-  for key in ["tab", "space"] { tab.press(key) }
-  wait(50ms)
-  expect figures(tab) != frozen
-
-  for key in ["tab", "enter"] { tab.press(key) }
-  expect not tab.is_visible(css(".followed"))
-
-  // The focus isn't lost with the card.
-  tab.press("1")
-  expect tab.texts(css("button[aria-pressed=true]")) == ["Fly"]
 }
 
 test "a game that's watched at every speed ends as its unwatched twin does" {
