@@ -1,6 +1,6 @@
 import shading { vec2 }
 import ./insect { held_by }
-import ./testing/worlds { run_until, small_world }
+import ./testing/worlds { play_to, run_until, small_world }
 import ./world { run }
 
 test "shares are written as a sum" {
@@ -44,4 +44,24 @@ test "the news follows a fly from its fall to the feast" {
   (census, shares) = (Census.of(world), sum_of(world.insects[0].shares))
   expect news(world.insects) == "The fly made {census.portions} portions: {shares}."
   expect census.fed == world.colony.count(:holding)
+}
+
+test "the news keeps to the insect with the most holders, except to say that another got away" {
+  var world = World(2, 1.6)
+  world.drop(:moth, vec2(-45, -15))
+  play_to(edit world, 400)
+  world.drop(:fly, vec2(0, 70))
+  for tick in 400..=493 {
+    play_to(edit world, tick)
+    holders = world.insects[0].grip.holders.size
+    expect news(world.insects)
+      == if tick <= 423 {
+        "{holders} spiders have hold of the moth. It takes 520."
+      } else {
+        "The fly got away."
+      }
+  }
+
+  world.step()
+  expect news(world.insects) == "286 spiders have hold of the moth. It takes 520."
 }

@@ -169,11 +169,33 @@ test "a tap works as usual though the lift before it was missed" {
 
 test "a mouse that's passing over doesn't lift a finger on the screen, or Space" {
   var desk = desk_for(World(1, 1.6, area: 600), :tickle)
-  finger = PointerEvent { ..desk.event(), x: 320.0, y: 200.0, touch: true, id: 2 }
+  finger = finger_at(2, 320.0, 200.0)
   if each(false, true) { desk.input.press(finger, :tickle) } else { desk.key_down(" ") }
   desk.point_at(100, 100)
   _ = desk.catch_up()
   expect desk.world.tickle?.at == desk.place_at(vec2(320, 200))
+}
+
+fn finger_at(id: Int, x: F64, y: F64) -> PointerEvent {
+  PointerEvent { x, y, width: 640.0, height: 400.0, touch: true, id }
+}
+
+test "a second finger turns a cut into a pinch, and the one that's left cuts no more" {
+  var desk = desk_for(World(2, 1.6), :cut)
+  var twin = copy desk.world
+  (from, to) = (desk.place_at(vec2(200, 200)), desk.place_at(vec2(225, 200)))
+  whole = desk.input.camera(desk.window)
+  desk.input.press(finger_at(1, 200.0, 200.0), :cut)
+  desk.input.move(finger_at(1, 225.0, 200.0), 1)
+  desk.input.press(finger_at(2, 325.0, 200.0), :cut)
+  desk.input.move(finger_at(2, 425.0, 200.0), 1)
+  expect desk.input.camera(desk.window).size == whole.size / 2
+
+  desk.input.lift(finger_at(2, 425.0, 200.0))
+  desk.input.move(finger_at(1, 225.0, 260.0), 1)
+  desk.input.lift(finger_at(1, 225.0, 260.0))
+  twin.cut(from, to)
+  expect desk.has_cut_only(from, to) and desk.world.sheet == twin.sheet
 }
 
 type Key = plus | minus | zero | left | down | w | d

@@ -1,4 +1,6 @@
-import ./testing/worlds { small_world }
+import ./census { Census }
+import ./insect { Stage }
+import ./testing/worlds { play_to, small_world }
 
 // A world in which a colony has just taken one turn, with the silk shaking as it is now.
 pub fn after_one_turn(take sheet: Sheet, take colony: Colony) -> World {
@@ -112,4 +114,71 @@ test "a web of any shape has a place for every spider" {
   world = World(each(0..12), each(0.45, 1, 2.4))
   expect world.colony.spiders.size == 2000
   expect world.sheet.web.links.all(tied => not tied.is_empty())
+}
+
+test "a game of drops, a cut and a stroke goes just so" {
+  set_time_limit(120s)
+  var world = World(2, 1.6)
+  world.drop(:moth, vec2(20, 0))
+  play_to(edit world, 120)
+  world.cut(vec2(0, -60), vec2(0, 20))
+  world.drop(:fly, vec2(-40, 10))
+  play_to(edit world, 300)
+  world.tickle_at(vec2(-75, -20))
+  for tick in 1..=300 {
+    world.step()
+    world.tickle_at(vec2(F32(tick) * 0.5 - 75, -20))
+  }
+
+  world.stop_tickling()
+  expect Census.of(world) is Census { rushing: 6, listening: 1634, .. }
+  expect census.news(world.insects) == "238 spiders have hold of the moth. It takes 520."
+  expect world.sheet.gaps.size == 48
+
+  play_to(edit world, 1300)
+  expect Census.of(world) is Census { rushing: 0, listening: 1147, fed: 627, .. }
+  expect census.news(world.insects)
+    == "The moth made 1,495 portions: 455 spiders × 3 + 65 spiders × 2."
+
+  play_to(edit world, 1800)
+  expect Census.of(world).fed == 508 and world.sheet.gaps.size == 25
+}
+
+// Fails unless the web stays empty until this tick, in which an insect of this kind starts to fall.
+fn expect_visitor(edit world: World, tick: Int, kind: Kind) {
+  while world.ticks < tick {
+    expect world.insects.is_empty()
+    world.step()
+  }
+
+  expect world.insects.map(insect => (insect.kind, insect.stage)) == [(kind, Stage.falling)]
+}
+
+test "an insect blunders in once the web has been empty for seven seconds" {
+  var world = World(2, 1.6)
+  expect_visitor(edit world, 420, :dragonfly)
+}
+
+test "a finger keeps visitors away, even off the silk, and the seven seconds then start afresh" {
+  var world = World(2, 1.6)
+  play_to(edit world, 400)
+  world.tickle_at(vec2(0, 70))
+  play_to(edit world, 1000)
+  world.stop_tickling()
+  expect_visitor(edit world, 1420, :moth)
+}
+
+test "an insect reaches farther for the silk than a finger does" {
+  for (y, plucked) in [(52, 1), (53, 0)] {
+    var world = World(2, 1.6)
+    world.tickle_at(vec2(0, F32(y)))
+    expect world.sheet.vibration.knots.count(motion => motion.tremor.loudness() > 0) == plucked
+  }
+
+  for (y, stage) in [(53, Stage.struggling), (54, Stage.fleeing)] {
+    var world = World(2, 1.6)
+    world.drop(:fly, vec2(0, F32(y)))
+    play_to(edit world, 24)
+    expect world.insects[0].stage == stage
+  }
 }

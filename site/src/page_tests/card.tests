@@ -3,6 +3,7 @@ import shading { vec2 }
 import test_tabs { BrowserTab, css, role, wait }
 import ../census { Census }
 import ../reading { Reading }
+import ../testing/sight { Sight }
 import ../testing/tabs {
   figures, follow, is_card_of, is_showing, open_page, open_quiet_web, point_at, screen_of,
   stroke_with, switches, tap_place, tap_with, zoom_out,
@@ -198,6 +199,33 @@ test "while it's frozen, a new choice shows its latest turn, and an insect waits
   tab.click("Freeze")
   wait(600ms)
   expect tab.has_text(css(".news"), "hold of the fly")
+}
+
+fn trace_sizes(tab: BrowserTab) -> (Int, Int) {
+  (points_of(tab, "signal").size, points_of(tab, "footsteps").size)
+}
+
+test "choosing the same spider again glides back and keeps its trace, but another starts afresh" {
+  set_time_limit(480s)
+  tab = open_quiet_web()
+  tap_with(tab, "Follow", vec2(400, 200))
+  wait(1s)
+  tab.click("Freeze")
+  expect trace_sizes(tab) == (61, 61)
+
+  tab.set_frame_rate(20)
+  sight = Sight.of(tab, quiet_twin())
+  zoom_out(tab)
+  expect not sight.has_ring(tab)
+
+  tap_with(tab, "Follow", vec2(400, 200))
+  wait(1500ms)
+  expect sight.has_ring(tab) and trace_sizes(tab) == (61, 61)
+
+  zoom_out(tab)
+  tap_with(tab, "Follow", vec2(480, 200))
+  wait(50ms)
+  expect trace_sizes(tab) == (1, 1) and switches(tab) == ["Freeze"]
 }
 
 test "a game that's watched at every speed ends as its unwatched twin does" {

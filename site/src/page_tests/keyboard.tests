@@ -1,8 +1,8 @@
 // Playing with only a keyboard, by its ring.
-import shading { vec2 }
+import shading { Vec2, vec2 }
 import test_tabs { BrowserTab, becomes_true, css, wait }
 import ../hand
-import ../testing/tabs { figures, open_page, open_quiet_web, point_at, switches, tap_with }
+import ../testing/tabs { figures, open_page, open_quiet_web, point_at, ring_of, switches, tap_with }
 
 with test_tabs
 
@@ -13,8 +13,7 @@ test "the ring shows only for the keyboard, and lets go of the silk when it lose
   expect not tab.is_visible(css(".ring"))
 
   for key in ["tab", "shift+tab"] { tab.press(key) }
-  box = tab.bounding_box(css(".ring"))
-  expect (box.x + box.width / 2.0, box.y + box.height / 2.0) == (320.0, 200.0)
+  expect ring_of(tab) == vec2(320, 200)
 
   tab.key_down("space")
   wait(200ms)
@@ -24,6 +23,30 @@ test "the ring shows only for the keyboard, and lets go of the silk when it lose
   tab.set_frame_rate(20)
   wait(5s)
   expect tab.is_visible("All is calm") and not tab.is_visible(css(".ring"))
+}
+
+fn has_ring_at(tab: BrowserTab, pixel: Vec2) -> Bool { (ring_of(tab) - pixel).length() < 0.05 }
+
+test "the ring stops at the edge, and keeps still for Alt, for Ctrl and while the mouse is down" {
+  set_time_limit(240s)
+  tab = open_quiet_web()
+  tab.press_in(css("canvas"), "4")
+  for _ in 0..25 { tab.press("d") }
+  expect has_ring_at(tab, vec2(640, 200))
+
+  for (key, x) in [("a", 624), ("shift+a", 608), ("alt+a", 608), ("ctrl+a", 608)] {
+    tab.press(key)
+    expect has_ring_at(tab, vec2(F32(x), 200))
+  }
+
+  point_at(tab, vec2(320, 200))
+  tab.pointer_down()
+  expect not tab.is_visible(css(".ring"))
+
+  tab.press("a")
+  tab.pointer_up()
+  tab.press("w")
+  expect has_ring_at(tab, vec2(608, 190))
 }
 
 test "an insect can be dropped with only a keyboard" {

@@ -92,3 +92,29 @@ test "a press whose lift the page missed drops nothing, and the next one works a
   wait(200ms)
   expect tab.is_visible("A moth is falling.")
 }
+
+test "a finger that's held when a new web comes does nothing there, until it's pressed again" {
+  set_time_limit(480s)
+  tab = open_quiet_web()
+  press_with(tab, "Tickle", vec2(320, 200))
+  wait(300ms)
+  expect tab.is_visible("Rush!")
+
+  tab.press_in("New web", "enter")
+  wait(100ms)
+  point_at(tab, vec2(400, 200))
+  draw_frame(tab)
+  expect not has_finger(tab, vec2(400, 200)) and not has_finger(tab, vec2(320, 200))
+  for _ in 0..40 {
+    wait(50ms)
+    expect tab.is_visible("All is calm")
+  }
+
+  tab.pointer_up()
+  tab.pointer_down()
+  wait(200ms)
+  expect tab.is_visible("Rush!")
+
+  draw_frame(tab)
+  expect has_finger(tab, vec2(400, 200))
+}

@@ -4,7 +4,8 @@ import test_tabs { becomes_true, css, wait }
 import ../testing/picture { count_near, draw_frame, has_finger, is_moth, is_silk }
 import ../testing/sight { Sight, follow_a_hunter }
 import ../testing/tabs {
-  is_showing, is_silk_at_the_edge, open_page, open_quiet_web, point_at, press_with, tap_with,
+  is_showing, is_silk_at_the_edge, open_page, open_quiet_web, point_at, press_with, ring_of,
+  tap_with,
 }
 import ../testing/worlds { opening_twin }
 import ../world { run }
@@ -76,8 +77,7 @@ test "the keys zoom about the ring while Space holds Tickle, so the two rings st
   for key in ["+", "right", "0"] {
     tab.press(key)
     draw_frame(tab)
-    ring = tab.bounding_box(css(".ring"))
-    expect (ring.x + ring.width / 2.0).round() == 448.0 and ring.y + ring.height / 2.0 == 200.0
+    expect ring_of(tab).x.round() == 448 and ring_of(tab).y == 200
     expect has_finger(tab, vec2(448, 200))
   }
 

@@ -99,3 +99,9 @@ pub fn is_showing(tab: BrowserTab, twin: World, id: SpiderId) -> Bool {
 
 // Those of Slow and Freeze that are on.
 pub fn switches(tab: BrowserTab) -> List<Text> { tab.texts(css(".followed [aria-pressed=true]")) }
+
+// The pixel at the middle of the keyboard's ring.
+pub fn ring_of(tab: BrowserTab) -> Vec2 {
+  box = tab.bounding_box(css(".ring"))
+  vec2(F32(box.x + box.width / 2.0), F32(box.y + box.height / 2.0))
+}

@@ -24,6 +24,11 @@ pub fn quiet_twin() -> World {
   twin
 }
 
+// Runs to the end of a tick. Unlike `run`, it lets insects come by themselves.
+pub fn play_to(edit world: World, tick: Int) {
+  while world.ticks < tick { world.step() }
+}
+
 // Runs until the first insect reaches a stage, and fails if it's gone before that.
 pub fn run_until(edit world: World, stage: Stage) {
   while world.insects[0].stage != stage { world.step() }
