@@ -42,7 +42,7 @@ pub fn Colony.count(self, mood: Mood) -> Size { @spiders.count(spider => spider.
 
 // Whether each spider's place is on one of this web's strands.
 pub spec fn Colony.is_on(self, web: Web) -> Bool {
-  every spider in @spiders { silk.follows(spider.place.link, web.strands) }
+  every spider in @spiders { silk.lies_along(spider.place.link, web.strands) }
 }
 
 pub spec fn Colony.is_holding(self, id: SpiderId) -> Bool { @spiders.get(id)?.mood == :holding }
@@ -145,7 +145,7 @@ pub fn Colony.step(edit self, edit sheet: Sheet, edit rng: Rng) {
   if not sheet.gaps.is_empty() { sheet.mend(@spare_spiders(sheet)) }
   for id, spider in @spiders {
     sheet.tread(spider.place.nearest_knot(), spider.footfall())
-    @poses[id].follow(spider, @larder.bellies[id], sheet)
+    @poses[id].animate(spider, @larder.bellies[id], sheet)
     is_digesting = @larder.bellies[id] > 0 and spider.mood != :holding
     if is_digesting and rng.below(ticks_per_portion) == 0 { @larder.digest(id) }
   }

@@ -13,7 +13,7 @@ pub spec fn Turn.is_fair(self, after: Spider) -> Bool {
   @keeps_to_silk(after)
     and @hunts_what_it_feels(after)
     and @stops_when_masked(after)
-    and @follows_a_clue(after)
+    and @runs_up_a_clue(after)
     and @is_remembered(after)
 }
 
@@ -50,7 +50,7 @@ spec fn Turn.stops_when_masked(self, after: Spider) -> Bool {
 }
 
 // A rush is a real stride, into a pulse that can be felt over the footsteps.
-spec fn Turn.follows_a_clue(self, after: Spider) -> Bool {
+spec fn Turn.runs_up_a_clue(self, after: Spider) -> Bool {
   after.mood != :rushing
     or (@has_walked(after.place, 19, 54) and signal_along(@vibration, after.place.link) > @din())
 }

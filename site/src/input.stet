@@ -69,7 +69,7 @@ pub fn Input.move_view(edit self, motion: Motion, width: F64, height: F64) {
   is_pan = motion.scale == 1.0 and (motion.dx, motion.dy) != (0.0, 0.0)
   if is_pan and not (@is_pinch and motion.pointer_count > 0) { @zoom.stop_glide() }
   if @is_tool_pressed() or not @zoom.scale_glide(motion.scale) {
-    @zoom.follow(motion, width, height)
+    @zoom.apply(motion, width, height)
   }
 }
 

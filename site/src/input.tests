@@ -229,9 +229,9 @@ type Act =
 data Touch { tool: Tool, is_by_mouse: Bool, at: Vec2, pixel: Vec2, window: Vec2 }
 
 // Someone at the desk, who knows what they're really pressing.
-data Viewer { desk: Desk, is_space_down: Bool = false, touch: Touch? = none }
+data Player { desk: Desk, is_space_down: Bool = false, touch: Touch? = none }
 
-fn Viewer.act(edit self, act: Act) {
+fn Player.act(edit self, act: Act) {
   (was_pressing, seen) = (@desk.is_down(:main), @desk.input.camera(@desk.window))
   edit desk = @desk
   match act {
@@ -277,7 +277,7 @@ fn Viewer.act(edit self, act: Act) {
 
 fn is_near(one: Vec2, other: Vec2) -> Bool { (one - other).length() < 0.01 }
 
-fn Viewer.note(edit self, gesture: Gesture, is_by_mouse: Bool) {
+fn Player.note(edit self, gesture: Gesture, is_by_mouse: Bool) {
   (pixel, window) =
     (if is_by_mouse { @desk.mouse } else { @desk.input.ring * @desk.window }, @desk.window)
   match gesture {
@@ -304,8 +304,8 @@ test "whatever happens, a tool works only while it's pressed, and only where it'
   then: List<Act>,
 ) {
   set_time_limit(120s)
-  var viewer = Viewer { desk: desk_for(World(1, 1.6, area: 600), :cut) }
+  var player = Player { desk: desk_for(World(1, 1.6, area: 600), :cut) }
   for act in first + [Act.choose(each(:cut, :tickle)), each(Act.toggle(:main), Act.space)] + then {
-    viewer.act(act)
+    player.act(act)
   }
 }

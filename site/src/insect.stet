@@ -2,13 +2,14 @@
 import math { tau }
 import random { Rng }
 import shading { Vec2 }
+import ./chance { between }
 import ./colony { Colony }
 import ./grip { Grip }
 import ./rules/beat { Cue, Source, longest_pulse }
 import ./rules/silk { KnotId }
 import ./rules/vibration { Loudness }
 import ./sheet { Sheet }
-import ./weaving { between, lengths_per_cm }
+import ./weaving { lengths_per_cm }
 
 // A lone insect kicks about once in `kick_ticks`. It tears a hole and leaves after `stamina` ticks,
 // unless `holders` spiders have hold of it by then. `radius` is in centimeters.
@@ -75,7 +76,7 @@ pub fn Insect.is_gone(self) -> Bool { @stage is :eaten | :fleeing and @is_stage_
 // Whether it has stuck to the silk in this very tick, and so has yet to kick.
 pub fn Insect.is_newcomer(self) -> Bool { @stage == :struggling and @ticks == 0 }
 
-pub fn Insect.source(self) -> Source { Source { rested: @rested, pace: @kind.kick_ticks } }
+pub fn Insect.source(self) -> Source { Source { rested: @rested, period: @kind.kick_ticks } }
 
 fn Insect.begin(edit self, stage: Stage) {
   proved require stage is not :falling | :struggling or @stage == :falling

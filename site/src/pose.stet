@@ -1,10 +1,10 @@
-// How a spider holds itself. A pose follows what its spider does, and has no say in it.
+// How a spider holds itself. A pose shows what its spider does, and has no say in it.
 import math
 import random { Rng }
 import shading { Vec2, mix }
+import ./chance { between }
 import ./sheet { Sheet }
 import ./spider { Mood, Spider }
-import ./weaving { between }
 
 // `gait` is the angle that the legs have reached in their cycle. `haste` and `poise` run from 0 to
 // 1, as it breaks into a run or stretches out its legs to listen. `lean` is how far it hangs to one
@@ -33,7 +33,7 @@ pub fn Pose.new(spider: Spider, sheet: Sheet, edit rng: Rng) -> Pose {
   }
 }
 
-pub fn Pose.follow(edit self, spider: Spider, belly: Size, sheet: Sheet) {
+pub fn Pose.animate(edit self, spider: Spider, belly: Size, sheet: Sheet) {
   spread: F32 = if spider.mood == :holding { 1.35 } else { 1 }
   moved = (sheet.spot_of(spider.place) + @lean * spread - @at) * 0.6
   @at += moved

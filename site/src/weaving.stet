@@ -3,6 +3,7 @@
 import math { pi, tau }
 import random { Rng }
 import shading { Vec2, direction, mix, sin, sqrt, vec2 }
+import ./chance { between }
 import ./rules/silk { KnotId, Length, Web }
 
 // Places are in centimeters, and the rules measure silk in hundredths of one.
@@ -45,8 +46,6 @@ pub fn weave(size: Vec2, edit rng: Rng) -> Weave {
 
   Weave { web: loom.web(), spots: loom.spots, anchors }
 }
-
-pub fn between(edit rng: Rng, low: F32, high: F32) -> F32 { mix(low, high, F32(rng.float())) }
 
 // Sets of roughly parallel threads, which cover the circle more evenly than random ones would.
 fn crisscross(size: Vec2, edit rng: Rng) -> List<Chord> {

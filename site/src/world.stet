@@ -1,13 +1,13 @@
 // Everything that's on the web, and what the viewer can do to it. None of it needs a GPU.
 import random { Rng }
 import shading { Vec2, sqrt, vec2 }
+import ./chance { between }
 import ./colony { Colony }
 import ./insect { Insect, Kind }
 import ./rules/beat { Beat, Cue, Source, longest_brush, longest_pulse, time_to_ring }
 import ./rules/larder { Larder }
 import ./rules/vibration { Vibration }
 import ./sheet { Sheet }
-import ./weaving { between }
 
 pub const ticks_per_second = 60
 
@@ -32,7 +32,7 @@ const blade_radius: F32 = 0.7
 // ago.
 pub data Tickle { at: Vec2, shook_at: Vec2, rested: Size = 0 }
 
-fn Tickle.source(self) -> Source { Source { rested: @rested, pace: tickle_ticks } }
+fn Tickle.source(self) -> Source { Source { rested: @rested, period: tickle_ticks } }
 
 pub type World {
   pub readonly sheet: Sheet,
@@ -197,7 +197,7 @@ pub fn World.step(edit self) {
 
   // The three seconds count afresh only if an insect has just stuck. Otherwise this tick counts.
   claim any insect in @insects { insect.is_newcomer() }
-    or @beat.follows(old @beat, @colony.count(:rushing) > 0)
+    or @beat.is_a_tick_after(old @beat, @colony.count(:rushing) > 0)
 
   // A brush is ruled out only by company, once the colony or a source has waited over 141 ticks.
   claim keep_tickling.calls.size == 1
@@ -289,7 +289,7 @@ proof fn nobody_waits_too_long(
       source => last.has_time_for(source) and last.can_give_to(source, cue),
     )
   require beat.ticks == if cue == :together { 0 } else { last.ticks + 1 }
-  require beat.follows(last, false) and (beat.still_ticks > 0 or not shaken.dies_within(1))
+  require beat.is_a_tick_after(last, false) and (beat.still_ticks > 0 or not shaken.dies_within(1))
   require vibration.dies_within(longest_pulse)
   require cue != :hold_back or dies_in_time(shaken, last, were, was_tickle)
   require cue != :hold_back or has_faded(vibration, shaken) or last.ticks == last.unpaused == 0

@@ -6,7 +6,7 @@ const closest = 5.0
 
 // A glide closes in to at least this many times.
 const close_up = 4.0
-const following_leeway = 0.75
+const following_overhang = 0.75
 
 // Far less than a pixel.
 const rounding = 0.000001
@@ -19,13 +19,13 @@ const gliding_rate = 8.0
 // closing in to.
 data Glide { after: Vec2, scale: F64 }
 
-// `leeway` is how far the view may stray outside the one that it began with. It has some only for
+// `overhang` is how far the view may stray outside the one that it began with. It has some only for
 // following a spider, which may be on the rim or behind the card.
-pub type Zoom { placement: Placement = Placement {}, glide: Glide? = none, leeway: F64 = 0.0 }
+pub type Zoom { placement: Placement = Placement {}, glide: Glide? = none, overhang: F64 = 0.0 }
 
 pub fn Zoom.new() -> Zoom { Zoom {} }
 
-pub fn Zoom.follow(edit self, motion: Motion, width: F64, height: F64) {
+pub fn Zoom.apply(edit self, motion: Motion, width: F64, height: F64) {
   in_windows = Motion {
     ..motion,
     x: motion.x / width,
@@ -40,12 +40,12 @@ pub fn Zoom.follow(edit self, motion: Motion, width: F64, height: F64) {
   }
 
   // Zooming all the way out, with `0`, shows the whole sheet.
-  @keep_within(if motion.scale == 0.0 { 0.0 } else { @leeway })
+  @keep_within(if motion.scale == 0.0 { 0.0 } else { @overhang })
 }
 
-fn Zoom.keep_within(edit self, leeway: F64) {
-  @placement.x = @placement.x.clamp(1.0 - @placement.scale - leeway, leeway)
-  @placement.y = @placement.y.clamp(1.0 - @placement.scale - leeway, leeway)
+fn Zoom.keep_within(edit self, overhang: F64) {
+  @placement.x = @placement.x.clamp(1.0 - @placement.scale - overhang, overhang)
+  @placement.y = @placement.y.clamp(1.0 - @placement.scale - overhang, overhang)
 }
 
 // Zooms about a point of the window, and stops short where an edge of the scene would push the
@@ -58,7 +58,7 @@ pub fn Zoom.scale_in_place(edit self, point: Vec2, by: F64) {
   // How far the view strays past each edge, and how much farther it would for a growth of 1.
   edges = [(x, -across), (y, -down), (1.0 - scale - x, across - 1.0), (1.0 - scale - y, down - 1.0)]
   for (stray, rate) in edges {
-    room = max(@leeway - stray, 0.0)
+    room = max(@overhang - stray, 0.0)
     if rate * growth > room + rounding { growth = room / rate }
   }
 
@@ -87,7 +87,7 @@ fn Zoom.scale_about(edit self, point: Vec2, scale: F64) {
 
 pub fn Zoom.start_glide(edit self, after: Vec2) {
   @glide = Glide { after, scale: max(@placement.scale, close_up) }
-  @leeway = following_leeway
+  @overhang = following_overhang
 }
 
 pub fn Zoom.stop_glide(edit self) { @glide = none }
@@ -105,8 +105,8 @@ pub fn Zoom.glide_after(edit self, after: Vec2, to: Vec2, seconds: F64) {
 // With nothing to glide after, it comes back from wherever it has strayed.
 pub fn Zoom.settle(edit self, seconds: F64) {
   @stop_glide()
-  @leeway *= 1.0 - easing(seconds)
-  @keep_within(@leeway)
+  @overhang *= 1.0 - easing(seconds)
+  @keep_within(@overhang)
 }
 
 fn easing(seconds: F64) -> F64 { 1.0 - (seconds * -gliding_rate).exp() }

@@ -3,7 +3,7 @@
 import gpu
 import graphics { RenderPass }
 import shading { Quad, Rgba, Vec2, black, rgb }
-import ./anatomy { over }
+import ./blending { over }
 import ./lens { Lens }
 
 const ring_light = rgb(0.03, 0.3, 1.8)

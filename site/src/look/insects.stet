@@ -4,7 +4,8 @@ import graphics { RenderPass }
 import shading { Quad, Rgba, Vec2, direction, sin, smoothstep }
 import ../geometry { seen_facing }
 import ../insect { Insect, Kind }
-import ./anatomy { Brush }
+import ./anatomy { Dab }
+import ./blending { over }
 import ./lens { Lens }
 
 // `flap` runs from 0, with the wings spread flat, to 1 with them raised. `wrapping` runs
@@ -57,13 +58,13 @@ fn figure_of(insect: Insect, lens: Lens) -> Figure {
 
 fn Figure.color_at(self, at: Vec2, lens: Lens) -> Rgba {
   point = seen_facing(at - @at, @heading) / @radius
-  brush = Brush.at(point, lens.pixel / @radius, @flap)
+  dab = Dab.at(point, lens.pixel / @radius, @flap)
   color = match @kind {
-    :fly => anatomy.fly(brush)
-    :moth => anatomy.moth(brush)
-    :dragonfly => anatomy.dragonfly(brush)
+    :fly => anatomy.fly(dab)
+    :moth => anatomy.moth(dab)
+    :dragonfly => anatomy.dragonfly(dab)
   }
 
-  bundle = anatomy.bundle(Brush { ..brush, point }, @wrapping)
-  anatomy.over(bundle, color * smoothstep(1, 0.7, @wrapping)) * @opacity
+  bundle = anatomy.bundle(Dab { ..dab, point }, @wrapping)
+  over(bundle, color * smoothstep(1, 0.7, @wrapping)) * @opacity
 }

@@ -7,7 +7,7 @@ import ../geometry { distance_to_line, seen_facing }
 import ../marks { Mark }
 import ../pose { Pose }
 import ../sheet { Sheet }
-import ./anatomy { over }
+import ./blending { over }
 import ./lens { Lens }
 import ./spiders
 import ./threads { signal_light }

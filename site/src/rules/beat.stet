@@ -20,8 +20,8 @@ pub const longest_pulse = 115
 // Nor does a brush's for longer than this.
 pub const longest_brush = 27
 
-// `rested` counts the ticks since its last kick, and `pace` is the usual time between them.
-pub data Source { rested: Size, pace: Size } where pace <= longest_beat
+// `rested` counts the ticks since its last kick, and `period` is the usual time between them.
+pub data Source { rested: Size, period: Size } where period <= longest_beat
 
 // What the sources are to do in one tick.
 pub type Cue = own_time | hold_back | together
@@ -45,7 +45,7 @@ pub type Beat {
 }
 
 // Whether a tick has been counted truly, given whether any hunter ran in it.
-pub spec fn Beat.follows(self, before: Beat, is_anyone_running: Bool) -> Bool {
+pub spec fn Beat.is_a_tick_after(self, before: Beat, is_anyone_running: Bool) -> Bool {
   (@still_ticks == 0 or (@still_ticks == before.still_ticks + 1 and not is_anyone_running))
     and @unpaused == if @still_ticks >= 12 { 11 } else { before.unpaused + 1 }
 }
@@ -95,15 +95,15 @@ pub fn Beat.cue(self, sources: [Source]) -> Cue {
   }
 
   if sources.size < 2 { return :own_time }
-  pace = sources.map(source => source.pace).max() else panic("there are sources")
+  period = sources.map(source => source.period).max() else panic("there are sources")
   rested = sources.map(source => source.rested).max() else panic("there are sources")
 
   // A newcomer may find a source that has rested too long to wait for a pause. That one has to kick
   // soon, while there's still time for a pause after it.
   is_time = if rested > @ticks + leeway {
-    rested + 1 >= pace or @ticks + 1 >= leeway
+    rested + 1 >= period or @ticks + 1 >= leeway
   } else {
-    @ticks + 1 >= pace and @still_ticks >= pause_ticks
+    @ticks + 1 >= period and @still_ticks >= pause_ticks
   }
 
   if is_time { :together } else { :hold_back }
@@ -117,7 +117,7 @@ pub fn Beat.allows_brush(self, cue: Cue, sources: [Source]) -> Bool {
 }
 
 pub fn Beat.count_tick(edit self, cue: Cue, is_anyone_running: Bool) {
-  claim @follows(old self, is_anyone_running)
+  claim @is_a_tick_after(old self, is_anyone_running)
   claim @ticks == if cue == :together { 0 } else { old @ticks + 1 }
   claim is_anyone_running or @still_ticks == old @still_ticks + 1
 

@@ -20,7 +20,7 @@ pub fn Link.reversed(self) -> Link {
 pub type Web { pub readonly strands: List<Strand>, pub readonly links: List<List<Link>> }
   claim every knot, tied in @links {
     every link in tied {
-      link.from == knot and link.to < @links.size and follows(link, @strands)
+      link.from == knot and link.to < @links.size and lies_along(link, @strands)
     }
   }
   // No strand is left out at either end, so what's claimed of every link holds for all the silk.
@@ -34,7 +34,7 @@ pub spec fn is_listed(link: Link, links: [List<Link>]) -> Bool {
 }
 
 // Whether a link runs from one end of its strand to the other.
-pub spec fn follows(link: Link, strands: [Strand]) -> Bool {
+pub spec fn lies_along(link: Link, strands: [Strand]) -> Bool {
   strand = strands.get(link.strand) else return false
   if link.length != strand.length { return false }
   (link.from == strand.start and link.to == strand.end)
@@ -94,9 +94,9 @@ pub fn Web.set_whole(edit self, strand: StrandId, is_whole: Bool) {
   @strands[strand].is_whole = is_whole
 }
 
-// A link that follows a strand can be found at both of its ends.
+// A link that lies along a strand can be found at both of its ends.
 pub proof fn is_tied_at_both_ends(web: Web, link: Link) {
-  require follows(link, web.strands)
+  require lies_along(link, web.strands)
   claim is_listed(link, web.links) and is_listed(link.reversed(), web.links)
 }
 
