@@ -5,28 +5,29 @@ import graphics
 import shading { Vec2, vec2 }
 import widgets/tooltips
 import ./card
+import ./colony
 import ./controls
+import ./grip
 import ./hand { Hand }
+import ./insect
 import ./look/scene
 import ./pacer { Pacer }
 import ./panel
 import ./pose { Pose }
-import ./watch
-import ./world { World }
-import ./rules/vibration
-import ./insect
-import ./colony
-import ./spider
-import ./grip
 import ./rules/larder
 import ./rules/silk
+import ./rules/vibration
 import ./sheet
+import ./spider
+import ./tickle
+import ./watch
+import ./world { World }
 
 // Each rule's claims are on the way in that's listed here, and nothing on the page goes round it.
-claim never uses vibration.Vibration.pluck except [world.pluck, world.brush, insect.Insect.kick]
+claim never uses vibration.Vibration.pluck except [tickle.pluck, tickle.brush, insect.Insect.kick]
 claim never uses vibration.Vibration.tread except [colony.Colony.step]
-claim never uses world.pluck except [World.tickle_at, world.keep_tickling]
-claim never uses world.brush except [world.keep_tickling]
+claim never uses tickle.pluck except [World.tickle_at, tickle.keep_tickling]
+claim never uses tickle.brush except [tickle.keep_tickling]
 claim never uses silk.Web.set_whole except [sheet.Sheet.cut, sheet.Sheet.mend]
 claim never uses sheet.Sheet.cut except [World.cut, insect.Insect.tear_free]
 claim never uses sheet.Sheet.step except [World.step]

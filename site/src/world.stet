@@ -4,10 +4,13 @@ import shading { Vec2, sqrt, vec2 }
 import ./chance { between }
 import ./colony { Colony }
 import ./insect { Insect, Kind }
-import ./rules/beat { Beat, Cue, Source, longest_brush, longest_pulse, time_to_ring }
-import ./rules/larder { Larder }
+import ./prey {
+  count_struggling, is_every_hold_counted, is_every_kick_on_cue, is_fed_only_by, step_insects,
+}
+import ./rules/beat { Beat, Cue, Source, longest_pulse, time_to_ring }
 import ./rules/vibration { Vibration }
 import ./sheet { Sheet }
+import ./tickle { Tickle, has_plucked_on_cue, keep_tickling, pluck }
 
 pub const ticks_per_second = 60
 
@@ -19,20 +22,8 @@ const area_per_spider: F32 = 8
 // An insect blunders in by itself once the web has been empty for this long.
 const quiet_spell = 420
 const visitors: [Kind; _] = [:fly, :fly, :moth, :moth, :moth, :dragonfly]
-const most_struggling = 8
 
-const tickle_strength = 9000
-const tickle_ticks = 80
-const brush_strength = 3000
-const brush_spacing: F32 = 8
-const finger_reach: F32 = 5
 const blade_radius: F32 = 0.7
-
-// A finger that's held. It last plucked or brushed at `shook_at`, and last plucked `rested` ticks
-// ago.
-pub data Tickle { at: Vec2, shook_at: Vec2, rested: Size = 0 }
-
-fn Tickle.source(self) -> Source { Source { rested: @rested, period: tickle_ticks } }
 
 pub type World {
   pub readonly sheet: Sheet,
@@ -77,13 +68,6 @@ spec fn dies_in_time(vibration: Vibration, beat: Beat, insects: [Insect], tickle
   vibration.dies_within(time_to_ring(beat.unpaused)) and every_source(insects, tickle, source => {
     not beat.is_awaited_by(source) or vibration.dies_within(time_to_ring(source.rested))
   })
-}
-
-// A spider that's holding is in just one insect's grip, and any other spider is in none.
-spec fn is_every_hold_counted(insects: [Insect], colony: Colony) -> Bool {
-  every id, spider in colony.spiders {
-    insects.count(insect => insect.grip.holders.has(id)) == Int(spider.mood == :holding)
-  }
 }
 
 // `aspect` is the sheet's width over its height.
@@ -141,35 +125,6 @@ pub fn World.stop_tickling(edit self) {
   claim identical(self, World { ..old self, tickle: none })
 
   @tickle = none
-}
-
-fn pluck(at: Vec2, edit sheet: Sheet, edit rng: Rng) {
-  if sheet.knot_near(at, finger_reach) is some(knot) {
-    sheet.pluck(knot, tickle_strength, F32(rng.below(7)))
-  }
-}
-
-fn brush(at: Vec2, edit sheet: Sheet, edit rng: Rng) {
-  // It starts a pulse of 3,000 at the knot that a pluck would find, and moves no other.
-  spec found = (old sheet).knot_near(at, 5)
-  claim sheet.web == old sheet.web and sheet.vibration.knots.size == old sheet.vibration.knots.size
-  claim every knot, was in old sheet.vibration.knots {
-    now = sheet.vibration.knots[knot]
-    if found == knot {
-      now.tremor.loudness() == max(was.tremor.loudness(), 3000) and now.din == was.din
-    } else {
-      now == was
-    }
-  }
-
-  // Nothing that it starts is louder than that, however the silk was shaking.
-  claim every knot, now in sheet.vibration.knots {
-    now == (old sheet).vibration.knots[knot] or now.tremor.strength <= 3000
-  }
-
-  if sheet.knot_near(at, finger_reach) is some(knot) {
-    sheet.pluck(knot, brush_strength, F32(rng.below(7)))
-  }
 }
 
 pub fn World.step(edit self) {
@@ -279,7 +234,7 @@ proof fn nobody_waits_too_long(
   shaken: Vibration,
   vibration: Vibration,
 ) {
-  require have_followed(cue, insects, were) and has_finger_followed(cue, tickle, was_tickle)
+  require is_every_kick_on_cue(cue, insects, were) and has_plucked_on_cue(cue, tickle, was_tickle)
   require (cue == :own_time) == (count_sources(were, was_tickle) < 2)
   require cue == :own_time or (last.is_on_course() and last.can_give(cue))
   require cue == :own_time
@@ -304,177 +259,6 @@ proof fn nobody_waits_too_long(
 spec fn has_faded(vibration: Vibration, before: Vibration) -> Bool {
   every ticks: Int {
     if before.dies_within(ticks) { vibration.dies_within(ticks - 1) }
-  }
-}
-
-spec fn has_finger_followed(cue: Cue, tickle: Tickle?, was: Tickle?) -> Bool {
-  rested = was?.rested else return tickle is none
-  tickle?.rested == if cue.calls_on(rested, rested + 1 >= 80) { 0 } else { rested + 1 }
-}
-
-spec fn have_followed(cue: Cue, insects: [Insect], before: [Insect]) -> Bool {
-  count_settled(insects) <= count_struggling(before) and every insect in insects {
-    if is_settled(insect) {
-      any was in before { has_followed(cue, insect, was) }
-    }
-  }
-}
-
-// Food comes only from insects whose wrapping is done, and goes only to those who hold them.
-spec fn is_fed_only_by(insects: [Insect], larder: Larder, before: Larder) -> Bool {
-  catches = insects.filter(insect => insect.is_about_to_be_shared())
-  larder.caught == before.caught + catches.sum(insect => insect.portions)
-    and larder.bellies.size == before.bellies.size
-    and every id, belly in larder.bellies {
-      belly <= before.bellies[id] or any insect in catches { insect.grip.holders.has(id) }
-    }
-}
-
-fn step_insects(
-  edit insects: List<Insect>,
-  cue: Cue,
-  edit sheet: Sheet,
-  edit colony: Colony,
-  edit rng: Rng,
-) {
-  proved require is_every_hold_counted(insects, colony)
-  proved require every insect in insects { insect.is_in_step_with(colony) }
-  proved require sheet.vibration.dies_within(longest_pulse)
-  claim are_grips_sound(insects, colony) and count_struggling(insects) <= 8
-  claim is_fed_only_by(old insects, colony.larder, old colony.larder)
-  claim every id, was in old colony.spiders { colony.spiders.get(id)?.place == was.place }
-  claim every id, was in old colony.spiders { colony.spiders.get(id)?.memory == was.memory }
-  claim if old colony.count(:rushing) == 0 { colony.count(:rushing) == 0 }
-  claim sheet.web.is_tied_like(old sheet.web) and sheet.vibration.dies_within(longest_pulse)
-  claim sheet.vibration == old sheet.vibration
-    or any was in old insects { was.stage == :struggling and was.kicks_on(cue) }
-  claim have_followed(cue, insects, old insects)
-
-  for done, edit insect in insects {
-    invariant is_fed_only_by((old insects)[..done], colony.larder, old colony.larder)
-    invariant is_every_hold_counted(insects, colony)
-    invariant every other in insects { other.is_in_step_with(colony) }
-    invariant sets_nobody_running(colony, old colony)
-    invariant count_settled(insects[..done]) <= count_struggling((old insects)[..done])
-    invariant every place in 0..done { has_followed(cue, insects[place], (old insects)[place]) }
-
-    insect.step(cue, edit sheet, edit colony, edit rng)
-  }
-
-  make_room(edit insects, edit sheet, edit colony)
-  insects.retain(insect => not insect.is_gone())
-}
-
-spec fn sets_nobody_running(colony: Colony, before: Colony) -> Bool {
-  every id, spider in colony.spiders {
-    if spider.mood == :rushing { before.spiders.get(id)?.mood == :rushing }
-  }
-}
-
-// Whether it's struggling, and has been since before this tick.
-spec fn is_settled(insect: Insect) -> Bool {
-  insect.stage == :struggling and not insect.is_newcomer()
-}
-
-spec fn count_settled(insects: [Insect]) -> Int { insects.count(insect => is_settled(insect)) }
-
-spec fn has_followed(cue: Cue, insect: Insect, was: Insect) -> Bool {
-  rested = if was.kicks_on(cue) { 0 } else { was.source().rested + 1 }
-  if is_settled(insect) {
-    was.stage == :struggling and insect.source().rested == rested
-  }
-}
-
-// If more have landed than the sheet can hold, those that have been there longest tear free.
-fn make_room(edit insects: [Insect], edit sheet: Sheet, edit colony: Colony) {
-  proved require are_grips_sound(insects, colony)
-  claim are_grips_sound(insects, colony)
-  claim count_struggling(insects) == min(old count_struggling(insects), 8)
-  claim count_settled(insects) <= old count_settled(insects)
-  claim every place, was in old insects {
-    identical(insects[place], was) or insects[place].stage == :fleeing
-  }
-
-  claim sets_nobody_running(colony, old colony)
-
-  var surplus = count_struggling(insects) - most_struggling
-  for done, edit insect in insects {
-    invariant surplus == count_struggling(insects) - 8 >= min(old count_struggling(insects) - 8, 0)
-    invariant surplus <= old count_struggling(insects) - 8
-    invariant surplus <= 0 or count_struggling(insects[..done]) == 0
-
-    if surplus > 0 and insect.stage == :struggling {
-      insect.tear_free(edit sheet, edit colony)
-      surplus -= 1
-    }
-  }
-}
-
-// Whether the grips and the spiders agree, and would still do so without the insects that are gone.
-spec fn are_grips_sound(insects: [Insect], colony: Colony) -> Bool {
-  is_every_hold_counted(insects, colony) and every insect in insects {
-    insect.is_in_step_with(colony) and if insect.is_gone() { insect.grip.holders.is_empty() }
-  }
-}
-
-fn count_struggling(insects: [Insect]) -> Int {
-  insects.count(insect => insect.stage == :struggling)
-}
-
-fn keep_tickling(
-  edit tickle: Tickle?,
-  cue: Cue,
-  may_brush: Bool,
-  edit sheet: Sheet,
-  edit rng: Rng,
-) {
-  claim has_finger_followed(cue, tickle, old tickle)
-  claim if cue == :hold_back and brush never called { identical(sheet, old sheet) }
-  claim sheet.web == old sheet.web
-
-  // Only a pluck ends a finger's rest.
-  claim if old tickle is some(finger) {
-    tickle?.rested == if pluck called { 0 } else { finger.rested + 1 }
-  }
-
-  // It plucks or brushes at most once, where it is now, and the next 8 cm count from there.
-  claim pluck.calls.size + brush.calls.size <= 1
-  claim before brush(at, _, _) { identical(some(at), old tickle?.at) }
-  claim if old tickle is some(finger) {
-    is_far = (finger.at - finger.shook_at).length() >= 8
-    shook_at = if pluck called or brush called { finger.at } else { finger.shook_at }
-    (brush called) == (is_far and may_brush and pluck never called)
-      and identical(tickle?.at, some(finger.at))
-      and identical(tickle?.shook_at, some(shook_at))
-  }
-
-  // Otherwise it does nothing at all.
-  claim pluck called or brush called or (identical(sheet, old sheet) and identical(rng, old rng))
-
-  // A finger that keeps still never brushes.
-  claim if identical(old tickle?.at, old tickle?.shook_at) { brush never called }
-
-  claim if (old sheet).vibration.dies_within(longest_pulse) {
-    sheet.vibration.dies_within(longest_pulse)
-  }
-
-  claim every ticks: Int {
-    if cue == :hold_back
-        and (ticks >= longest_brush or not may_brush)
-        and (old sheet).vibration.dies_within(ticks) {
-      sheet.vibration.dies_within(ticks)
-    }
-  }
-
-  Tickle { at, shook_at, rested } = tickle else return
-  if cue.calls_on(rested, rested + 1 >= tickle_ticks) {
-    tickle = Tickle { at, shook_at: at }
-    pluck(at, edit sheet, edit rng)
-  } else if may_brush and (at - shook_at).length() >= brush_spacing {
-    tickle = Tickle { at, shook_at: at, rested: rested + 1 }
-    brush(at, edit sheet, edit rng)
-  } else {
-    tickle = Tickle { at, shook_at, rested: rested + 1 }
   }
 }
 

@@ -81,7 +81,7 @@ test "however many insects are dropped, only so many are held" {
   }
 
   run(edit world, 100)
-  expect world.insects.size == most_struggling
+  expect world.insects.size == 8
   expect world.colony.count(:holding) == world.insects.sum(insect => insect.grip.holders.size)
 }
 
