@@ -81,6 +81,11 @@ pub spec fn has_plucked_on_cue(cue: Cue, tickle: Tickle?, was: Tickle?) -> Bool 
 }
 
 pub fn pluck(at: Vec2, edit sheet: Sheet, edit rng: Rng) {
+  // This is a step toward keep_tickling's claim, which is otherwise slow to prove.
+  claim if (old sheet).vibration.dies_within(longest_pulse) {
+    sheet.vibration.dies_within(longest_pulse)
+  }
+
   if sheet.knot_near(at, finger_reach) is some(knot) {
     sheet.pluck(knot, tickle_strength, any_angle(edit rng))
   }

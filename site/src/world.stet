@@ -4,13 +4,12 @@ import shading { Vec2, sqrt, vec2 }
 import ./chance { between }
 import ./colony { Colony }
 import ./insect { Insect, Kind }
-import ./prey {
-  count_struggling, is_every_hold_counted, is_every_kick_on_cue, is_fed_only_by, step_insects,
-}
-import ./rules/beat { Beat, Cue, Source, longest_pulse, time_to_ring }
-import ./rules/vibration { Vibration }
+import ./prey { is_every_hold_counted, is_fed_only_by, step_insects }
+import ./rules/beat { Beat, longest_pulse }
 import ./sheet { Sheet }
-import ./tickle { Tickle, has_plucked_on_cue, keep_tickling, pluck }
+import ./sources { Sources }
+import ./tickle { Tickle, keep_tickling, pluck }
+import ./timing { Timing, has_faded, nobody_waits_too_long }
 
 pub const ticks_per_second = 60
 
@@ -41,34 +40,18 @@ pub type World {
   claim @insects.count(insect => insect.stage == :struggling) <= 8
   // No source goes three seconds without a kick, and with several, nor does the colony without a
   // pause.
-  claim every_source(@insects, @tickle, source => source.rested < 180)
-  claim if count_sources(@insects, @tickle) >= 2 { @beat.unpaused < 180 }
+  claim @sources().all(source => source.rested < 180)
+  claim if @sources().count() >= 2 { @beat.unpaused < 180 }
   // That's because each beat's pulses die away in time, and so does any brush that comes meanwhile.
   claim @sheet.vibration.dies_within(longest_pulse)
   claim every insect in @insects {
     if insect.is_newcomer() { @beat.ticks == @beat.unpaused == 0 }
   }
-  claim if count_sources(@insects, @tickle) >= 2 {
-    @beat.is_on_course()
-      and dies_in_time(@sheet.vibration, @beat, @insects, @tickle)
-      and every_source(@insects, @tickle, source => @beat.has_time_for(source))
+  claim if @sources().count() >= 2 {
+    Timing { sources: @sources(), beat: @beat, vibration: @sheet.vibration }.is_on_course()
   }
 
-spec fn count_sources(insects: [Insect], tickle: Tickle?) -> Int {
-  count_struggling(insects) + Int(tickle is not none)
-}
-
-spec fn every_source(insects: [Insect], tickle: Tickle?, holds: fn(Source) -> Bool) -> Bool {
-  (tickle is not some(finger) or holds(finger.source())) and every insect in insects {
-    if insect.stage == :struggling { holds(insect.source()) }
-  }
-}
-
-spec fn dies_in_time(vibration: Vibration, beat: Beat, insects: [Insect], tickle: Tickle?) -> Bool {
-  vibration.dies_within(time_to_ring(beat.unpaused)) and every_source(insects, tickle, source => {
-    not beat.is_awaited_by(source) or vibration.dies_within(time_to_ring(source.rested))
-  })
-}
+fn World.sources(self) -> Sources { Sources { insects: @insects, tickle: @tickle } }
 
 // `aspect` is the sheet's width over its height.
 pub fn World.new(seed: Int, aspect: F32, area: F32 = usual_area) -> World {
@@ -157,109 +140,39 @@ pub fn World.step(edit self) {
   // A brush is ruled out only by company, once the colony or a source has waited over 141 ticks.
   claim keep_tickling.calls.size == 1
   claim before keep_tickling(finger, _, may_brush, _, _) {
-    has_company = count_sources(old @insects, old @tickle) >= 2
+    sources = (old self).sources()
     identical(finger, old @tickle)
-      and (may_brush or (has_company and is_time_short(old @insects, old @tickle, old @beat)))
+      and (may_brush or (sources.count() >= 2 and sources.is_time_short(old @beat)))
   }
 
   @ticks += 1
   @await_visitor()
-  spec (insects, tickle, last) = (@insects, @tickle, @beat)
-  cue = cue_for(@insects, @tickle, @beat)
-  may_brush = is_brush_allowed(@insects, @tickle, @beat, cue)
+  spec sources = @sources()
+  cue = @sources().cue(@beat)
+  may_brush = @sources().may_brush(@beat, cue)
   keep_tickling(edit @tickle, cue, may_brush, edit @sheet, edit @rng)
 
   // While the sources hold back, the pulses come a tick nearer to dying away. Then nobody runs.
-  spec shaken = @sheet.vibration
+  spec start = Timing { sources, beat: @beat, vibration: @sheet.vibration }
   prove @sheet.vibration.dies_within(longest_pulse)
-  prove if cue == :hold_back { dies_in_time(shaken, last, insects, tickle) }
+  prove if cue == :hold_back { start.dies_in_time() }
   @sheet.step()
   prove @sheet.vibration.dies_within(longest_pulse - 1)
-  prove has_faded(@sheet.vibration, shaken)
+  prove has_faded(@sheet.vibration, start.vibration)
   @colony.step(edit @sheet, edit @rng)
   prove @sheet.vibration.dies_within(longest_pulse - 1)
-  prove has_faded(@sheet.vibration, shaken)
-  prove if shaken.dies_within(1) { @colony.count(:rushing) == 0 }
+  prove has_faded(@sheet.vibration, start.vibration)
+  prove if start.vibration.dies_within(1) { @colony.count(:rushing) == 0 }
 
   @beat.count_tick(cue, @colony.count(:rushing) > 0)
   step_insects(edit @insects, cue, edit @sheet, edit @colony, edit @rng)
-  proof nobody_waits_too_long(
-    cue, last, @beat, insects, @insects, tickle, @tickle, shaken, @sheet.vibration,
-  )
+  proof nobody_waits_too_long(cue, start, Timing {
+    sources: Sources { insects: @insects, tickle: @tickle },
+    beat: @beat,
+    vibration: @sheet.vibration,
+  })
+
   if @insects.any(insect => insect.is_newcomer()) { @beat = Beat() }
-}
-
-fn cue_for(insects: [Insect], tickle: Tickle?, beat: Beat) -> Cue {
-  proved require count_sources(insects, tickle) < 2
-    or (beat.is_on_course() and every_source(insects, tickle, source => beat.has_time_for(source)))
-  claim (result == :own_time) == (count_sources(insects, tickle) < 2)
-  claim result == :own_time
-    or (beat.can_give(result)
-      and every_source(insects, tickle, source => beat.can_give_to(source, result)))
-
-  beat.cue(sources_of(insects, tickle))
-}
-
-fn is_brush_allowed(insects: [Insect], tickle: Tickle?, beat: Beat, cue: Cue) -> Bool {
-  claim result == (cue != :hold_back or not is_time_short(insects, tickle, beat))
-
-  beat.allows_brush(cue, sources_of(insects, tickle))
-}
-
-spec fn is_time_short(insects: [Insect], tickle: Tickle?, beat: Beat) -> Bool {
-  beat.unpaused > 141 or not every_source(insects, tickle, source => source.rested <= 141)
-}
-
-fn sources_of(insects: [Insect], tickle: Tickle?) -> List<Source> {
-  claim result.size == count_sources(insects, tickle)
-  claim every_source(insects, tickle, source => result.has(source))
-  claim every listed in result {
-    not every_source(insects, tickle, source => source != listed)
-  }
-
-  var sources = insects.filter(insect => insect.stage == :struggling).map(insect => insect.source())
-  if tickle is some(finger) { sources.push(finger.source()) }
-  sources
-}
-
-// If every source heeds a cue that the beat can give, there's still time for each of them.
-proof fn nobody_waits_too_long(
-  cue: Cue,
-  last: Beat,
-  beat: Beat,
-  were: [Insect],
-  insects: [Insect],
-  was_tickle: Tickle?,
-  tickle: Tickle?,
-  shaken: Vibration,
-  vibration: Vibration,
-) {
-  require is_every_kick_on_cue(cue, insects, were) and has_plucked_on_cue(cue, tickle, was_tickle)
-  require (cue == :own_time) == (count_sources(were, was_tickle) < 2)
-  require cue == :own_time or (last.is_on_course() and last.can_give(cue))
-  require cue == :own_time
-    or every_source(
-      were,
-      was_tickle,
-      source => last.has_time_for(source) and last.can_give_to(source, cue),
-    )
-  require beat.ticks == if cue == :together { 0 } else { last.ticks + 1 }
-  require beat.is_a_tick_after(last, false) and (beat.still_ticks > 0 or not shaken.dies_within(1))
-  require vibration.dies_within(longest_pulse)
-  require cue != :hold_back or dies_in_time(shaken, last, were, was_tickle)
-  require cue != :hold_back or has_faded(vibration, shaken) or last.ticks == last.unpaused == 0
-  claim every_source(insects, tickle, source => source.rested < 180)
-  claim cue == :own_time or beat.is_on_course()
-  claim count_sources(insects, tickle) < 2
-    or (any insect in insects { insect.is_newcomer() })
-    or (cue != :own_time and every_source(insects, tickle, source => beat.has_time_for(source)))
-  claim cue == :own_time or dies_in_time(vibration, beat, insects, tickle)
-}
-
-spec fn has_faded(vibration: Vibration, before: Vibration) -> Bool {
-  every ticks: Int {
-    if before.dies_within(ticks) { vibration.dies_within(ticks - 1) }
-  }
 }
 
 fn World.await_visitor(edit self) {
