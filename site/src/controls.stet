@@ -3,7 +3,6 @@ import browser
 import icons { Icon }
 import page
 import shading { Camera2d, Vec2, vec2 }
-import extra/gestures
 import widgets/shortcuts
 import ./card
 import ./hand { Gesture, Tool }
@@ -70,15 +69,12 @@ pub fn cancel(event: PointerEvent) { @viewer.cancel(event) }
 
 pub fn turn_wheel(event: PointerEvent) {
   event.prevent_default()
-  @viewer.move_view(gestures.wheel(event, always_zooms: true), event.width, event.height)
+  @viewer.turn_wheel(event)
 }
 
 pub fn press_key(event: KeyEvent) {
   if @keys.press(event, commands) is some(chosen) { @tool = chosen }
-
-  // extra/gestures would leave these keys to whatever has the focus, but nothing here wants them.
-  for_the_page = KeyEvent { ..event, target_is_self: true }
-  if gestures.key(for_the_page, 1.0, 1.0) is some(motion) { @viewer.move_view(motion, 1.0, 1.0) }
+  @viewer.work_view(event)
 }
 
 // The canvas calls this, so Space is left to a button that has the focus.

@@ -1,15 +1,18 @@
 // Turns what the pointer and the keys do into moves of the view, and gestures for the hand.
-// A `window` is the window's size in pixels, and a point is measured in windows.
+// A `window` is the window's size in pixels, and points and motions are measured in windows.
 import shading { Camera2d, Vec2, saturate, vec2 }
 import extra/gestures { Motion, Pointers }
 import ./hand { Gesture, Tool }
 import ./look/lens
-import ./zoom { Zoom }
+import ./zoom { Zoom, all_the_way_out }
 
 const ring_step: F32 = 0.025
 
 // The main button's bit, in the browser's set of the buttons that are down.
 const main_button = 1
+
+// What the viewer asks of the view. A pinch is a zoom, even when it only shifts the picture.
+type ViewMove = pan(Motion) | zoom(Motion) | zoom_right_out
 
 // A press of Cut or Tickle, by the pointer or the ring, and where on the screen it was last.
 data Stroke { tool: Tool, point: Vec2, window: Vec2 }
@@ -58,19 +61,46 @@ pub fn Input.settle(edit self, seconds: F64) {
 
 fn Input.is_tool_pressed(self) -> Bool { @is_ring_pressed or @held is not none }
 
+pub fn Input.turn_wheel(edit self, event: PointerEvent) {
+  @move_view(:zoom(in_windows(gestures.wheel(event, always_zooms: true), event)))
+}
+
+// The arrows pan, `+` and `-` zoom, and `0` goes all the way out.
+pub fn Input.work_view(edit self, event: KeyEvent) {
+  // extra/gestures would leave these keys to whatever has the focus, but nothing here wants them.
+  // In a frame of 1 by 1, its motion comes out in windows.
+  motion = gestures.key(KeyEvent { ..event, target_is_self: true }, 1.0, 1.0) else return
+  @move_view(
+    if event.key == "0" {
+      :zoom_right_out
+    } else if has_shifted(motion) {
+      :pan(motion)
+    } else {
+      :zoom(motion)
+    }
+  )
+}
+
 // Panning stops a glide, and zooming keeps to its spider. But what's under a tool stays there.
-pub fn Input.move_view(edit self, motion: Motion, width: F64, height: F64) {
+fn Input.move_view(edit self, move: ViewMove) {
   if @stroke is some(stroke) {
-    // `0` comes as a scale of 0, and an arrow as one of 1.
-    if motion.scale > 0.0 { @zoom.scale_in_place(stroke.point, motion.scale) }
+    if move is :zoom(motion) { @zoom.scale_in_place(stroke.point, motion.scale) }
     return
   }
 
-  is_pan = motion.scale == 1.0 and (motion.dx, motion.dy) != (0.0, 0.0)
-  if is_pan and not (@is_pinch and motion.pointer_count > 0) { @zoom.stop_glide() }
-  if @is_tool_pressed() or not @zoom.scale_glide(motion.scale) {
-    @zoom.apply(motion, width, height)
+  match move {
+    :pan(motion) => {
+      @zoom.stop_glide()
+      @zoom.apply(motion)
+    }
+    :zoom(motion) => if not @zoom_about_spider(motion.scale) { @zoom.apply(motion) }
+    :zoom_right_out => if not @zoom_about_spider(all_the_way_out) { @zoom.show_whole() }
   }
+}
+
+// Returns false, and does nothing, unless the view is gliding and no tool is holding it still.
+fn Input.zoom_about_spider(edit self, by: F64) -> Bool {
+  not @is_tool_pressed() and @zoom.scale_about_glide(by)
 }
 
 // A second finger turns whatever the first was doing into a pinch.
@@ -103,10 +133,12 @@ pub fn Input.check_buttons(edit self, event: PointerEvent, buttons: Int) {
 pub fn Input.move(edit self, event: PointerEvent, buttons: Int) {
   @check_buttons(event, buttons)
   motion = @pointers.move(event) else return
-  if @stroke is none {
-    @move_view(motion, event.width, event.height)
-  } else {
+  if @stroke is not none {
     @stroke_to(point_in(event), window_of(event))
+  } else if has_shifted(motion) and not @is_pinch {
+    @move_view(:pan(in_windows(motion, event)))
+  } else {
+    @move_view(:zoom(in_windows(motion, event)))
   }
 }
 
@@ -180,6 +212,19 @@ fn window_of(event: PointerEvent) -> Vec2 {
 }
 
 fn point_in(event: PointerEvent) -> Vec2 { vec2(F32(event.x), F32(event.y)) / window_of(event) }
+
+// A pointer's motion comes in pixels.
+fn in_windows(motion: Motion, event: PointerEvent) -> Motion {
+  Motion {
+    ..motion,
+    x: motion.x / event.width,
+    y: motion.y / event.height,
+    dx: motion.dx / event.width,
+    dy: motion.dy / event.height,
+  }
+}
+
+fn has_shifted(motion: Motion) -> Bool { (motion.dx, motion.dy) != (0.0, 0.0) }
 
 // The point at which a place is seen when the view is all the way out.
 fn Input.point_of(self, at: Vec2, window: Vec2) -> Vec2 {

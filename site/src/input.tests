@@ -54,15 +54,12 @@ fn Desk.toggle(edit self, button: Button) {
 
 fn Desk.lift_unheard(edit self, button: Button) { @buttons &= ~button.bit }
 
-fn Desk.scroll(edit self, dy: F64) {
-  event = PointerEvent { ..@event(), dy }
-  @input.move_view(gestures.wheel(event, always_zooms: true), event.width, event.height)
-}
+fn Desk.scroll(edit self, dy: F64) { @input.turn_wheel(PointerEvent { ..@event(), dy }) }
 
 fn Desk.key_down(edit self, key: Str) {
-  event = KeyEvent { key, target_is_self: true }
+  event = KeyEvent { key }
   @input.work_ring(event, @tool, @window)
-  if gestures.key(event, 1.0, 1.0) is some(motion) { @input.move_view(motion, 1.0, 1.0) }
+  @input.work_view(event)
 }
 
 fn Desk.key_up(edit self, key: Str) { @input.lift_key(KeyEvent { key }, @window) }

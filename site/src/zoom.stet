@@ -4,6 +4,9 @@ import extra/gestures { Motion, Placement }
 
 const closest = 5.0
 
+// Scaling by this much takes any view as far out as it goes.
+pub const all_the_way_out = 0.0
+
 // A glide closes in to at least this many times.
 const close_up = 4.0
 const following_overhang = 0.75
@@ -25,23 +28,24 @@ pub type Zoom { placement: Placement = Placement {}, glide: Glide? = none, overh
 
 pub fn Zoom.new() -> Zoom { Zoom {} }
 
-pub fn Zoom.apply(edit self, motion: Motion, width: F64, height: F64) {
-  in_windows = Motion {
-    ..motion,
-    x: motion.x / width,
-    y: motion.y / height,
-    dx: motion.dx / width,
-    dy: motion.dy / height,
-  }
-
-  @placement.follow(in_windows, min_scale: 1.0, max_scale: closest)
-  if edit @glide is some(glide) {
-    glide.scale = (glide.scale * motion.scale).clamp(1.0, closest)
-  }
-
-  // Zooming all the way out, with `0`, shows the whole sheet.
-  @keep_within(if motion.scale == 0.0 { 0.0 } else { @overhang })
+// Moves and scales the view as a motion asks, which is measured in windows too.
+pub fn Zoom.apply(edit self, motion: Motion) {
+  @placement.follow(motion, min_scale: 1.0, max_scale: closest)
+  @rescale_glide(motion.scale)
+  @keep_within(@overhang)
 }
+
+pub fn Zoom.show_whole(edit self) {
+  @placement = Placement {}
+  @rescale_glide(all_the_way_out)
+}
+
+// However the viewer zooms, the scale that a glide is closing in to changes by as much.
+fn Zoom.rescale_glide(edit self, by: F64) {
+  if edit @glide is some(glide) { glide.scale = within_limits(glide.scale * by) }
+}
+
+fn within_limits(scale: F64) -> F64 { scale.clamp(1.0, closest) }
 
 fn Zoom.keep_within(edit self, overhang: F64) {
   @placement.x = @placement.x.clamp(1.0 - @placement.scale - overhang, overhang)
@@ -53,7 +57,7 @@ fn Zoom.keep_within(edit self, overhang: F64) {
 pub fn Zoom.scale_in_place(edit self, point: Vec2, by: F64) {
   Placement { x, y, scale } = @placement
   (across, down) = @placement.point_under(F64(point.x), F64(point.y))
-  var growth = (scale * by).clamp(1.0, closest) - scale
+  var growth = within_limits(scale * by) - scale
 
   // How far the view strays past each edge, and how much farther it would for a growth of 1.
   edges = [(x, -across), (y, -down), (1.0 - scale - x, across - 1.0), (1.0 - scale - y, down - 1.0)]
@@ -63,16 +67,14 @@ pub fn Zoom.scale_in_place(edit self, point: Vec2, by: F64) {
   }
 
   @placement = Placement { x: x - across * growth, y: y - down * growth, scale: scale + growth }
-  if edit @glide is some(glide) {
-    glide.scale = (glide.scale * @placement.scale / scale).clamp(1.0, closest)
-  }
+  @rescale_glide(@placement.scale / scale)
 }
 
 // Zooms about whatever the view is gliding after. Returns false if it isn't gliding.
-pub fn Zoom.scale_glide(edit self, by: F64) -> Bool {
-  Glide { after, scale } = @glide else return false
-  @scale_about(after, (@placement.scale * by).clamp(1.0, closest))
-  @glide = Glide { after, scale: (scale * by).clamp(1.0, closest) }
+pub fn Zoom.scale_about_glide(edit self, by: F64) -> Bool {
+  after = @glide?.after else return false
+  @scale_about(after, within_limits(@placement.scale * by))
+  @rescale_glide(by)
   true
 }
 

@@ -2,15 +2,15 @@ const whole = Camera2d { top_left: vec2(-80, -50), size: vec2(160, 100) }
 
 test "zooming keeps the same place under the pointer" {
   var zoom = Zoom()
-  zoom.apply(Motion { x: 200.0, y: 250.0, scale: 2.0 }, 800.0, 500.0)
+  zoom.apply(Motion { x: 0.25, y: 0.5, scale: 2.0 })
   expect zoom.crop(whole) == Camera2d { top_left: vec2(-60, -25), size: vec2(80, 50) }
 }
 
 test "the sheet can't be lost" (moves: List<(i16, i16, u8)>) {
   var zoom = Zoom()
   for (dx, dy, scale) in moves {
-    motion = Motion { x: 90.0, y: 400.0, dx: F64(dx), dy: F64(dy), scale: F64(scale) / 64.0 }
-    zoom.apply(motion, 800.0, 500.0)
+    (across, down) = (F64(dx) / 800.0, F64(dy) / 500.0)
+    zoom.apply(Motion { x: 0.1125, y: 0.8, dx: across, dy: down, scale: F64(scale) / 64.0 })
     seen = zoom.crop(whole)
     expect seen.top_left.x > -80.01 and seen.top_left.x + seen.size.x < 80.01
     expect seen.top_left.y > -50.01 and seen.top_left.y + seen.size.y < 50.01
@@ -41,7 +41,7 @@ test "a glide closes in on any point, even a corner, and zooming keeps it there"
   expect is_near(seen_at(zoom, point), vec2(0.5, 0.4))
 
   for scale in scales {
-    expect zoom.scale_glide(F64(scale) / 64.0)
+    expect zoom.scale_about_glide(F64(scale) / 64.0)
     expect is_near(seen_at(zoom, point), vec2(0.5, 0.4))
 
     // It doesn't close in again, once the viewer has chosen how close to be.
@@ -53,7 +53,7 @@ test "a glide closes in on any point, even a corner, and zooming keeps it there"
 
 test "a new glide never draws back" {
   var zoom = Zoom()
-  zoom.apply(Motion { x: 0.5, y: 0.5, scale: 5.0 }, 1.0, 1.0)
+  zoom.apply(Motion { x: 0.5, y: 0.5, scale: 5.0 })
   zoom.start_glide(vec2(0.5, 0.5))
   zoom.glide_after(vec2(0.5, 0.5), vec2(0.5, 0.5), 1.0)
   expect zoom.crop(whole).size == whole.size / 5
@@ -62,9 +62,9 @@ test "a new glide never draws back" {
 test "a view that has strayed to the rim pans without a jump, and comes back when it's let go" {
   var zoom = after_gliding(vec2(0, 0))
   zoom.stop_glide()
-  zoom.apply(Motion { x: 0.5, y: 0.5, dx: -0.1, dy: 0.1 }, 1.0, 1.0)
+  zoom.apply(Motion { x: 0.5, y: 0.5, dx: -0.1, dy: 0.1 })
   zoom.glide_after(vec2(0, 0), vec2(0.5, 0.4), 1.0)
-  expect is_near(seen_at(zoom, vec2(0, 0)), vec2(0.4, 0.5)) and not zoom.scale_glide(2.0)
+  expect is_near(seen_at(zoom, vec2(0, 0)), vec2(0.4, 0.5)) and not zoom.scale_about_glide(2.0)
 
   zoom.settle(2.0)
   expect is_near(seen_at(zoom, vec2(0, 0)), vec2(0, 0))
