@@ -14,23 +14,25 @@ const main_button = 1
 // What the viewer asks of the view. A pinch is a zoom, even when it only shifts the picture.
 type ViewMove = pan(Motion) | zoom(Motion) | zoom_right_out
 
-// A press of Cut or Tickle, by the pointer or the ring, and where on the screen it was last.
+// The ring is a point that stands in for the pointer, for someone with a keyboard.
+type Presser = pointer | ring
+
+// A press of Cut or Tickle, and where on the screen it was last.
 data Stroke { tool: Tool, point: Vec2, window: Vec2 }
 
-// `held` is the tool that the pointer is pressing. Choosing another doesn't change it.
+// Whatever is being pressed. Only Cut and Tickle have a stroke, since the rest wait for a tap.
+data Press { by: Presser, stroke: Stroke? }
+
 // A pinch lasts until its last finger is lifted, since the two never leave together.
-// The ring is a point that stands in for the pointer, for someone with a keyboard.
 pub type Input {
   sheet_size: Vec2 = vec2(1, 1),
   zoom: Zoom = Zoom(),
   pointers: Pointers = Pointers.new(),
-  held: Tool? = none,
-  stroke: Stroke? = none,
   is_pinch: Bool = false,
-  pending: List<Gesture> = [],
+  pressed: Press? = none,
   ring: Vec2 = vec2(0.5, 0.5),
   is_ring_shown: Bool = false,
-  is_ring_pressed: Bool = false,
+  pending: List<Gesture> = [],
 }
 
 pub fn Input.new() -> Input { Input {} }
@@ -52,14 +54,12 @@ pub fn Input.start_glide(edit self, after: Vec2, window: Vec2) {
 
 // Brings a place in the world nearer to a point.
 pub fn Input.glide_after(edit self, after: Vec2, to: Vec2, seconds: F64, window: Vec2) {
-  if not @is_tool_pressed() { @zoom.glide_after(@point_of(after, window), to, seconds) }
+  if @pressed is none { @zoom.glide_after(@point_of(after, window), to, seconds) }
 }
 
 pub fn Input.settle(edit self, seconds: F64) {
-  if not @is_tool_pressed() { @zoom.settle(seconds) }
+  if @pressed is none { @zoom.settle(seconds) }
 }
-
-fn Input.is_tool_pressed(self) -> Bool { @is_ring_pressed or @held is not none }
 
 pub fn Input.turn_wheel(edit self, event: PointerEvent) {
   @move_view(:zoom(in_windows(gestures.wheel(event, always_zooms: true), event)))
@@ -83,7 +83,7 @@ pub fn Input.work_view(edit self, event: KeyEvent) {
 
 // Panning stops a glide, and zooming keeps to its spider. But what's under a tool stays there.
 fn Input.move_view(edit self, move: ViewMove) {
-  if @stroke is some(stroke) {
+  if @pressed?.stroke is some(stroke) {
     if move is :zoom(motion) { @zoom.scale_in_place(stroke.point, motion.scale) }
     return
   }
@@ -100,7 +100,7 @@ fn Input.move_view(edit self, move: ViewMove) {
 
 // Returns false, and does nothing, unless the view is gliding and no tool is holding it still.
 fn Input.zoom_about_spider(edit self, by: F64) -> Bool {
-  not @is_tool_pressed() and @zoom.scale_about_glide(by)
+  @pressed is none and @zoom.scale_about_glide(by)
 }
 
 // A second finger turns whatever the first was doing into a pinch.
@@ -110,8 +110,7 @@ pub fn Input.press(edit self, event: PointerEvent, tool: Tool) {
   @pointers.press(event)
   @is_pinch = @pointers.count() > 1
   if @is_pinch or event.button != 0 { return }
-  @held = tool
-  @press_tool(tool, point_in(event), window_of(event))
+  @press_tool(:pointer, tool, point_in(event), window_of(event))
 }
 
 // A browser only tells of the last button's lift, and may not even then. So each move of a mouse
@@ -125,7 +124,7 @@ pub fn Input.check_buttons(edit self, event: PointerEvent, buttons: Int) {
   if others.count() == @pointers.count() { return }
 
   // Another button can carry on with a pan, but it doesn't turn a stroke into one.
-  if buttons == 0 or @stroke is not none { @pointers = others }
+  if buttons == 0 or @pressed?.stroke is not none { @pointers = others }
   @lift_tool()
 }
 
@@ -133,7 +132,7 @@ pub fn Input.check_buttons(edit self, event: PointerEvent, buttons: Int) {
 pub fn Input.move(edit self, event: PointerEvent, buttons: Int) {
   @check_buttons(event, buttons)
   motion = @pointers.move(event) else return
-  if @stroke is not none {
+  if @pressed?.stroke is not none {
     @stroke_to(point_in(event), window_of(event))
   } else if has_shifted(motion) and not @is_pinch {
     @move_view(:pan(in_windows(motion, event)))
@@ -143,33 +142,42 @@ pub fn Input.move(edit self, event: PointerEvent, buttons: Int) {
 }
 
 pub fn Input.lift(edit self, event: PointerEvent) {
-  if @pointers.lift(event) and event.button == 0 and @held is not none {
+  if @pointers.lift(event) and event.button == 0 and @pressed?.by == :pointer {
     @pending.push(:tap(@place_at(point_in(event), window_of(event))))
   }
 
-  @lift_tool()
+  @lift_pointer()
 }
 
 pub fn Input.cancel(edit self, event: PointerEvent) {
   @pointers.cancel(event)
-  @lift_tool()
+  @lift_pointer()
 }
 
-fn Input.press_tool(edit self, tool: Tool, point: Vec2, window: Vec2) {
-  @stroke = if tool is :tickle | :cut { Stroke { tool, point, window } } else { none }
+// A pointer that went down elsewhere can come up here while Space is down. That ends Space's
+// stroke, but its press lasts until the key comes up.
+fn Input.lift_pointer(edit self) {
+  is_space_down = @pressed?.by == :ring
+  @lift_tool()
+  if is_space_down { @pressed = Press { by: :ring, stroke: none } }
+}
+
+fn Input.press_tool(edit self, by: Presser, tool: Tool, point: Vec2, window: Vec2) {
+  stroke = if tool is :tickle | :cut { Stroke { tool, point, window } } else { none }
+  @pressed = Press { by, stroke }
   @pending.push(:press(tool, @place_at(point, window)))
 }
 
 // A window that changes its size moves the silk, so the stroke has to start afresh.
 fn Input.stroke_to(edit self, point: Vec2, window: Vec2) {
-  last = @stroke else return
-  if window != last.window { return @press_tool(last.tool, point, window) }
-  @stroke = Stroke { ..last, point }
+  Press { by, stroke: some(last) } = @pressed else return
+  if window != last.window { return @press_tool(by, last.tool, point, window) }
+  @pressed = Press { by, stroke: Stroke { ..last, point } }
   @pending.push(:drag(@place_at(point, window)))
 }
 
 fn Input.lift_tool(edit self) {
-  (@held, @stroke) = (none, none)
+  @pressed = none
   @pending.push(:lift)
 }
 
@@ -187,24 +195,23 @@ pub fn Input.work_ring(edit self, event: KeyEvent, tool: Tool, window: Vec2) {
     (@ring, @is_ring_shown) = ((@ring + heading * ring_step).map(saturate), true)
     @stroke_to(@ring, window)
   } else if event.key == " " and not event.repeat {
-    (@is_ring_shown, @is_ring_pressed) = (true, true)
-    @press_tool(tool, @ring, window)
+    @is_ring_shown = true
+    @press_tool(:ring, tool, @ring, window)
   }
 }
 
 pub fn Input.lift_key(edit self, event: KeyEvent, window: Vec2) {
   // Only a Tab that has brought the focus to the canvas is let go there.
   if event.key == "Tab" { @is_ring_shown = true }
-  if event.key == " " and @is_ring_pressed {
-    @is_ring_pressed = false
+  if event.key == " " and @pressed?.by == :ring {
     @pending.push(:tap(@place_at(@ring, window)))
     @lift_tool()
   }
 }
 
 pub fn Input.put_ring_away(edit self) {
-  if @is_ring_pressed { @lift_tool() }
-  (@is_ring_shown, @is_ring_pressed) = (false, false)
+  if @pressed?.by == :ring { @lift_tool() }
+  @is_ring_shown = false
 }
 
 fn window_of(event: PointerEvent) -> Vec2 {

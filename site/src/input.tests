@@ -173,6 +173,21 @@ test "a mouse that's passing over doesn't lift a finger on the screen, or Space"
   expect desk.world.tickle?.at == desk.place_at(vec2(320, 200))
 }
 
+test "a pointer's lift ends Space's stroke, but the view waits for Space before it glides" {
+  var desk = desk_for(World(1, 1.6, area: 600), :tickle)
+  desk.input.start_glide(vec2(5, 5), desk.window)
+  seen = desk.input.camera(desk.window)
+  desk.key_down(" ")
+  desk.input.lift(desk.event())
+  desk.input.glide_after(vec2(5, 5), vec2(0.5, 0.5), 0.2, desk.window)
+  _ = desk.catch_up()
+  expect desk.world.tickle is none and desk.input.camera(desk.window) == seen
+
+  desk.key_up(" ")
+  desk.input.glide_after(vec2(5, 5), vec2(0.5, 0.5), 0.2, desk.window)
+  expect desk.input.camera(desk.window) != seen
+}
+
 fn finger_at(id: Int, x: F64, y: F64) -> PointerEvent {
   PointerEvent { x, y, width: 640.0, height: 400.0, touch: true, id }
 }
