@@ -68,16 +68,24 @@ footer button[aria-pressed="true"] { background: #4fd6e026; color: #8ff3fa; }
   .followed { max-width: calc(100% - 20.6rem); }
 }
 
+/* The sizes below were measured in Chromium, in pixels, and page_tests/layout.tests tries the
+   tightest. In a wide window the card ends 256 from the top. The tools take 72 at the bottom, with
+   the gap over them, and each of the two hints takes 28 more.
+
+   All that needs 384. The trace is lowered from a round 420, which takes in a phone on its side,
+   and the card then ends at 236. */
 @media (max-height: 420px) {
   .followed svg { height: 2rem; }
 }
 
+/* That card and the tools need 236 + 72, or about 310. A lower trace still gets them into 300. */
 @media (max-height: 310px) {
   .followed svg { height: 1.25rem; }
 }
 
-/* In a low window the hints can't go under the card. They go beside it if there's room, and
-   otherwise they're left out, the keyboard's first. */
+/* One hint fits under the card from 236 + 72 + 28 = 336, and both from 364. Below that they go
+   beside it if there's room, and otherwise they're left out, the keyboard's first. The card and the
+   longest hint are about 775 wide with their margins, and 840 leaves some over for other fonts. */
 @media (height < 364px) and (width >= 840px) {
   .hint:has(~ .followed) { margin-left: 21.5rem; }
 }

@@ -8,9 +8,11 @@ const tension: F32 = 0.035
 const settling: F32 = 0.004
 const damping: F32 = 0.91
 
-// These are in centimeters from where a knot was tied. One insect or one finger sways a whole sheet
-// only gently.
+// One insect or one finger sways a whole sheet by less than this many centimeters.
 const gentle_sway: F32 = 5
+
+// A knot is stopped a centimeter short of the 15 that are promised. The proof would hold at 15 too,
+// but the margin keeps the promise from hanging on how a distance is rounded.
 const farthest_sway: F32 = 14
 
 // `spots` has the place of each knot now, and `rest` the place where it was tied.
@@ -35,6 +37,20 @@ pub fn Drape.tug(edit self, knot: KnotId, speed: Vec2) { @speeds[knot] += speed 
 
 pub fn Drape.step(edit self, web: Web) {
   @time += 1.0
+  @pull_along_strands(web)
+  for anchor in @anchors { @speeds[anchor] = Vec2.zero() }
+  breeze = breeze_at(@time)
+  for knot, rest in @rest {
+    before = @spots[knot] - rest
+
+    // Jerks add up without limit, so a knot that would fly too far is slowed until it doesn't.
+    while not is_in_reach(@spots[knot] + @speeds[knot], rest) { @speeds[knot] *= 0.5 }
+    @spots[knot] += @speeds[knot]
+    @speeds[knot] = @speeds[knot] * damping + breeze - pull_back(before, @spots[knot] - rest)
+  }
+}
+
+fn Drape.pull_along_strands(edit self, web: Web) {
   for strand in web.strands {
     span = @rest[strand.end] - @rest[strand.start]
 
@@ -48,23 +64,22 @@ pub fn Drape.step(edit self, web: Web) {
     @speeds[strand.start] += pull
     @speeds[strand.end] -= pull
   }
+}
 
-  for anchor in @anchors { @speeds[anchor] = Vec2.zero() }
-  breeze = vec2(F32((@time * 0.011).sin()), F32((@time * 0.017).sin())) * 0.0022
-  for knot, rest in @rest {
-    before = @spots[knot] - rest
+fn breeze_at(time: F64) -> Vec2 {
+  vec2(F32((time * 0.011).sin()), F32((time * 0.017).sin())) * 0.0022
+}
 
-    // Jerks add up without limit, so a knot that would fly too far is slowed until it doesn't.
-    while not is_in_reach(@spots[knot] + @speeds[knot], rest) { @speeds[knot] *= 0.5 }
-    @spots[knot] += @speeds[knot]
-
-    // A pull back that's a tick late adds to a swing. The damping outweighs that while the sway is
-    // gentle, but the pull stiffens, so farther out it has to go by where the knot is now.
-    after = @spots[knot] - rest
-    offset = if max(before.length(), after.length()) < gentle_sway { before } else { after }
-    @speeds[knot] =
-      @speeds[knot] * damping + breeze - offset * (settling * (1 + offset.length_squared() * 0.25))
-  }
+// The pull toward where a knot was tied, given its offset from there before and after it moved.
+//
+// Going by `before` is a tick late, which adds to a swing. The pull stiffens with distance, so past
+// about 8 cm that would outweigh the damping, and fling the silk away. Going by `after` is always
+// safe, but it sways a little differently, and where the silk hangs decides which knot an insect
+// finds and how a spider goes home. So a gentle sway keeps the late rule, or every game would
+// change.
+fn pull_back(before: Vec2, after: Vec2) -> Vec2 {
+  offset = if max(before.length(), after.length()) < gentle_sway { before } else { after }
+  offset * (settling * (1 + offset.length_squared() * 0.25))
 }
 
 fn is_in_reach(spot: Vec2, rest: Vec2) -> Bool { (spot - rest).length() <= farthest_sway }

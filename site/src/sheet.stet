@@ -12,6 +12,12 @@ import ./weaving
 const mending_delay = 1200
 const spinning_ticks = 100
 
+// Each strand waits up to fifteen seconds more, so that a long cut is stitched up bit by bit. The
+// step from one strand's id to the next has no factor in common with that span, so it scatters the
+// waits evenly over all of it.
+const stagger_span = 900
+const stagger_step = 131
+
 // A strand that parted `ticks` ago. `left_alone` counts the ticks since a stroke last went through
 // the gap, and `spun` the ticks of work on a new strand.
 pub data Gap { strand: StrandId, ticks: Size = 0, left_alone: Size = 0, spun: Size = 0 }
@@ -146,9 +152,8 @@ pub fn Sheet.mend(edit self, has_spare_spider: [Bool]) {
   for edit gap in @gaps {
     strand = @web.strands[gap.strand]
     is_tended = has_spare_spider[strand.start] or has_spare_spider[strand.end]
-
-    // The work is staggered, so that a long cut is stitched up a strand at a time.
-    if is_tended and gap.left_alone > mending_delay + gap.strand * 131 % 900 { gap.spun += 1 }
+    stagger = gap.strand * stagger_step % stagger_span
+    if is_tended and gap.left_alone > mending_delay + stagger { gap.spun += 1 }
     if gap.spun == spinning_ticks { @web.set_whole(gap.strand, true) }
   }
 
