@@ -19,10 +19,9 @@ pub spec fn Turn.is_fair(self, after: Spider) -> Bool {
 
 spec fn Turn.is_remembered(self, after: Spider) -> Bool {
   after.memory.feeling.is_true_at(@place, @web, @vibration)
-    and after.memory.was_running == (@mood == :rushing)
-    and after.memory.has_run == (after.mood == :rushing)
     and after.memory.was_fed != @is_hungry
-    and after.memory.was_after_prey == (after.mood is not :resting | :strolling)
+    and after.memory.mood_before == @mood
+    and after.memory.mood_after == after.mood
 }
 
 // It stays put, or walks on from where it stood, along one whole strand that it was touching.

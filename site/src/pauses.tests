@@ -58,7 +58,7 @@ fn Timer.watch_tick(edit self) {
   now = @world.ticks
 
   // A hunter that took hold in this tick is no longer rushing, but it may have run.
-  has_anyone_run = @world.colony.spiders.any(spider => spider.memory.has_run)
+  has_anyone_run = @world.colony.spiders.any(spider => spider.memory.mood_after == :rushing)
   @still_ticks = if has_anyone_run { 0 } else { @still_ticks + 1 }
   if @still_ticks >= 12 { @unpaused_from = now - 11 }
   if has_several and @still_ticks == 12 { @pauses += 1 }

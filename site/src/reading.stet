@@ -21,10 +21,11 @@ pub data Reading { signal: Loudness, footsteps: Loudness, has_run: Bool, belly: 
 
 pub fn Reading.of(world: World, id: SpiderId) -> Reading {
   spec it = world.colony.spiders[id]
+  spec was_after_prey = it.memory.mood_after is :listening | :rushing | :holding
   spec felt = it.memory.feeling
   claim result.signal == felt.signal() and result.footsteps == felt.din
   spec left = world.colony.larder.bellies[id]
-  claim result.has_run == it.memory.has_run
+  claim result.has_run == (it.memory.mood_after == :rushing)
 
   // A last portion is shown until the end of the tick in which it's digested.
   claim result.belly == if left == 0 and it.memory.was_fed { 1 } else { left }
@@ -34,10 +35,9 @@ pub fn Reading.of(world: World, id: SpiderId) -> Reading {
     :running => it.mood == :rushing
     :listening(why) => it.mood == :listening and why == it.hindrance()
     :sitting_out => it.mood is :strolling | :resting and result.belly > 0
-    :letting_go =>
-      it.mood is :strolling | :resting and result.belly == 0 and it.memory.was_after_prey
-    :strolling => it.mood == :strolling and result.belly == 0 and not it.memory.was_after_prey
-    :resting => it.mood == :resting and result.belly == 0 and not it.memory.was_after_prey
+    :letting_go => it.mood is :strolling | :resting and result.belly == 0 and was_after_prey
+    :strolling => it.mood == :strolling and result.belly == 0 and not was_after_prey
+    :resting => it.mood == :resting and result.belly == 0 and not was_after_prey
   }
 
   // The sentence never contradicts the figures above it, nor blames a crowd that isn't in the way.
@@ -57,7 +57,7 @@ pub fn Reading.of(world: World, id: SpiderId) -> Reading {
     :rushing => :running
     :listening => :listening(spider.hindrance())
     :strolling | :resting if belly > 0 => :sitting_out
-    :strolling | :resting if spider.memory.was_after_prey => :letting_go
+    :strolling | :resting if spider.memory.mood_after.is_after_prey => :letting_go
     :strolling => :strolling
     :resting => :resting
   }
@@ -65,7 +65,7 @@ pub fn Reading.of(world: World, id: SpiderId) -> Reading {
   Reading {
     signal: spider.memory.feeling.signal(),
     footsteps: spider.memory.feeling.din,
-    has_run: spider.memory.has_run,
+    has_run: spider.memory.mood_after == :rushing,
     belly,
     doing,
   }

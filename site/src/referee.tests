@@ -160,7 +160,9 @@ fn Referee.check_spiders(
     }
 
     if was.mood == :holding {
-      expect now.place == start and now.mood is :holding | :resting and not now.memory.has_run
+      expect now.place == start
+        and now.mood is :holding | :resting
+        and now.memory.mood_after == :holding
       continue
     }
 
@@ -174,7 +176,7 @@ fn Referee.check_spiders(
     }
 
     if now.mood.is_hunting { expect (now.mood == :rushing) == has_moved }
-    expect now.memory.has_run == (is_on_the_trail and has_moved)
+    expect (now.memory.mood_after == :rushing) == (is_on_the_trail and has_moved)
     if now.mood == :strolling or (is_on_the_trail and has_moved) {
       walkers[nearer_end(now.place)] += 1
     }
@@ -208,7 +210,7 @@ fn Referee.check_spiders(
 fn check_memory(was: Spider, now: Spider, ways: [Place], din: Int, felt: [Motion]) {
   clues = ways.map(way => (way, signal(way.link, felt))).filter(clue => clue.1 > 0)
   expect now.memory.feeling.clues.map(clue => (clue.way, Int(clue.loudness))) == clues
-  expect now.memory.feeling.din == din and now.memory.was_running == (was.mood == :rushing)
+  expect now.memory.feeling.din == din and now.memory.mood_before == was.mood
 }
 
 fn check_idlers_card(id: Int, before: World, after: World, is_anyone_shaken_off: Bool) {

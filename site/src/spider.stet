@@ -14,24 +14,22 @@ const strolling_stride = 12
 // Footsteps that are this loud will hide those of a spider that's strolling.
 const covering_din = 700
 
-pub table Mood | is_hunting: Bool {
-  resting      | false
-  strolling    | false
-  listening    | true
-  rushing      | true
-  holding      | false
+pub table Mood | is_hunting: Bool | is_after_prey: Bool {
+  resting      | false            | false
+  strolling    | false            | false
+  listening    | true             | true
+  rushing      | true             | true
+  holding      | false            | true
 }
 
-// A spider's latest turn: what it felt, whether it was already running, and whether it then ran.
-// It's kept for the viewer, who may choose any spider while the world is frozen. Later in the tick
-// it may digest its last portion or lose its hold, so this also has whether it was fed, and whether
-// the turn left it hunting or holding.
+// A spider's latest turn. It's kept for the viewer, who may choose any spider while the world is
+// frozen. Later in the tick the spider may take or lose a hold, or digest its last portion, so its
+// own mood and belly no longer tell of the turn.
 pub data Memory {
   feeling: Feeling = Feeling { clues: [], din: 0 },
-  was_running: Bool = false,
-  has_run: Bool = false,
   was_fed: Bool = false,
-  was_after_prey: Bool = false,
+  mood_before: Mood = :resting,
+  mood_after: Mood = :resting,
 }
 
 // `excitement` is how loud the signal was when it last broke into a run.
@@ -46,11 +44,11 @@ pub type Spider {
 }
   // A listener's memory explains why it held still.
   claim if @mood == :listening {
-    hunting.hindrance(@memory.feeling, @temper.caution, @memory.was_running) != :crowd
+    hunting.hindrance(@memory.feeling, @temper.caution, @memory.mood_before == :rushing) != :crowd
       or hunting.is_hemmed_in(@memory.feeling)
   }
   // No hungry spider ignored a signal.
-  claim @memory.was_fed or @memory.was_after_prey or @memory.feeling.signal() == 0
+  claim @memory.was_fed or @memory.mood_after.is_after_prey or @memory.feeling.signal() == 0
 
 // A spider's home is the knot that it starts out toward.
 pub fn Spider.new(place: Place, edit rng: Rng) -> Spider {
@@ -90,7 +88,7 @@ pub fn Spider.act(edit self, take feeling: Feeling, is_hungry: Bool, sheet: Shee
     }
   }
 
-  was_running = @mood == :rushing
+  mood_before = @mood
   if @mood != :holding {
     @alert_ticks = if feeling.signal() > 0 { patience } else { max(@alert_ticks - 1, 0) }
     if @alert_ticks > 0 and is_hungry {
@@ -105,20 +103,14 @@ pub fn Spider.act(edit self, take feeling: Feeling, is_hungry: Bool, sheet: Shee
     }
   }
 
-  @memory = Memory {
-    feeling,
-    was_running,
-    has_run: @mood == :rushing,
-    was_fed: not is_hungry,
-    was_after_prey: @mood.is_hunting or @mood == :holding,
-  }
+  @memory = Memory { feeling, was_fed: not is_hungry, mood_before, mood_after: @mood }
 }
 
 // What kept a listening spider still in its latest turn.
 pub fn Spider.hindrance(self) -> Hindrance {
   claim if result is :wary(times) { times == @temper.caution }
 
-  hunting.hindrance(@memory.feeling, @temper.caution, @memory.was_running)
+  hunting.hindrance(@memory.feeling, @temper.caution, @memory.mood_before == :rushing)
 }
 
 // The din that the spider adds in each tick. A louder signal makes for a heavier tread, so a rush
