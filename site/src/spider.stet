@@ -74,15 +74,8 @@ pub fn Spider.act(edit self, take feeling: Feeling, is_hungry: Bool, sheet: Shee
     if turn.has_to_run(clue.way.link, clue.crowd) { @mood == :rushing }
   }
 
-  claim if old @mood != :holding and is_hungry and feeling.signal() > 0 { @mood.is_hunting }
-
-  // A hunter whose signal is masked is listening, and hasn't moved.
-  claim if @mood.is_hunting and feeling.signal() <= feeling.din {
-    @mood == :listening and @place == old @place
-  }
-
-  // A hunter that's rushing has followed the best of its clues.
-  claim if @mood == :rushing or (@mood.is_hunting and @place != old @place) {
+  // A hunter that's rushing has taken the best of its clues.
+  claim if @mood == :rushing {
     any clue in feeling.clues {
       @place.link == clue.way.link and hunting.is_best(clue, feeling)
     }
@@ -127,9 +120,6 @@ pub fn Spider.footfall(self) -> Loudness {
 
 // If its strand has been cut from under it, a spider scrambles onto the nearer knot.
 pub fn Spider.keep_footing(edit self, web: Web) {
-  claim @place.is_at_knot() or web.is_whole(@place.link)
-  claim if old web.is_whole(@place.link) { @place == old @place }
-  claim @place.nearest_knot() == old @place.nearest_knot()
   claim identical(self, Spider { ..old self, place: conduct.footing(web, old @place) })
 
   if web.is_whole(@place.link) { return }

@@ -69,23 +69,17 @@ pub spec fn start_along(place: Place, link: Link) -> Int {
 
 // The ways in which a spider could set off from a place.
 pub fn ways_from(web: Web, place: Place) -> List<Place> {
-  claim every way in result { web.is_whole(way.link) and touches(web, place, way.link) }
-  claim if place.is_at_knot() {
-    every link in web.links[place.link.to] {
-      if web.is_whole(link) { result.has(Place { link, along: 0 }) }
+  // There's a way along each link that leads from the place, and along no other.
+  claim every way in result { leads_from(web, place, way.link) }
+  claim every link: Link {
+    if leads_from(web, place, link) {
+      any way in result { way.link == link }
     }
   }
 
   // A spider sets off from where it stands.
   claim every way in result {
     if place.is_at_knot() { way.along == 0 } else { way == place or way == place.turned() }
-  }
-
-  claim every way in result { leads_from(web, place, way.link) }
-  claim every link: Link {
-    if leads_from(web, place, link) {
-      any way in result { way.link == link }
-    }
   }
 
   if not place.is_at_knot() {
@@ -141,10 +135,9 @@ pub fn feel(web: Web, vibration: Vibration, crowds: Crowds, place: Place) -> Fee
     if place.is_at_knot() { crowds.is_crowd_along(clue.way.link, clue.crowd) }
   }
 
+  // Silence is no clue, and no clue is louder than the pulse that it leads to.
   claim every clue in result.clues {
-    web.is_whole(clue.way.link)
-      and touches(web, place, clue.way.link)
-      and 0 < clue.loudness <= vibration.knots[clue.way.link.to].tremor.loudness()
+    0 < clue.loudness <= vibration.knots[clue.way.link.to].tremor.loudness()
   }
 
   var clues = List<Clue>()

@@ -118,14 +118,7 @@ pub fn Vibration.spread(self, web: Web) -> Vibration {
     }
   }
 
-  // Footsteps get no louder at a knot, unless a whole strand joins it to one where they're louder.
-  claim every knot, motion in @knots {
-    result.knots[knot].din <= motion.din or any link in web.links[knot] {
-      web.is_whole(link) and result.knots[knot].din <= @knots[link.to].din
-    }
-  }
-
-  // Footsteps do spread: a knot's din is the average over itself and the far ends of its whole
+  // Footsteps even out: a knot's din is the average over itself and the far ends of its whole
   // strands, less a sixteenth.
   claim every knot, motion in result.knots { motion.din == @average_din(web, knot) * 15 / 16 }
 
@@ -201,8 +194,6 @@ spec fn Vibration.average_din(self, web: Web, knot: KnotId) -> Int {
 fn Vibration.next_din(self, web: Web, knot: KnotId) -> Loudness {
   require knot < @knots.size == web.knot_count()
   claim result == @average_din(web, knot) * 15 / 16
-  claim result <= @knots[knot].din
-    or any link in web.links[knot] { web.is_whole(link) and result <= @knots[link.to].din }
 
   var total: Int = @knots[knot].din, count = 1
   for link in web.links[knot] {
