@@ -110,6 +110,8 @@ pub fn World.stop_tickling(edit self) {
   @tickle = none
 }
 
+// One tick. The finger plucks or brushes, the vibration spreads, the spiders take their turns, and
+// then the insects take theirs. The proof steps between those lead up to timing.stet's lemma.
 pub fn World.step(edit self) {
   // The vibration spreads once, and then the colony takes one turn, which is all that moves a
   // spider.
@@ -147,6 +149,7 @@ pub fn World.step(edit self) {
 
   @ticks += 1
   @await_visitor()
+
   spec sources = @sources()
   cue = @sources().cue(@beat)
   may_brush = @sources().may_brush(@beat, cue)
@@ -172,6 +175,7 @@ pub fn World.step(edit self) {
     vibration: @sheet.vibration,
   })
 
+  // An insect that has just stuck starts a new beat.
   if @insects.any(insect => insect.is_newcomer()) { @beat = Beat() }
 }
 
