@@ -1,6 +1,6 @@
 // What the panel says of the colony.
 import shading { vec2 }
-import test_tabs { css, wait }
+import test_tabs { becomes_true, css, wait }
 import ../testing/tabs { figures, open_page, open_quiet_web, press_with, tap_with }
 import ../world { World, run }
 
@@ -21,6 +21,23 @@ test "the panel tells a calm web from a rush, and a rush from the stillness afte
   wait(950ms)
   expect tab.is_visible("Everybody holds still")
   expect figures(tab)[0] == 0 and figures(tab)[1] > 1500
+}
+
+// README.md walks a newcomer through this.
+test "a first hunt: a moth that's dropped on a new web is felt, held, wrapped and shared" {
+  set_time_limit(480s)
+  tab = open_quiet_web()
+  tab.set_frame_rate(20)
+  expect tab.is_visible("All is calm")
+
+  tap_with(tab, "Moth", vec2(320, 200))
+  for words in ["A moth is falling.", "Rush!", "Everybody holds still"] {
+    expect becomes_true(2s, () => tab.is_visible(words))
+  }
+
+  for words in ["hold of the moth. It takes 520.", "wrapping the moth", "The moth made"] {
+    expect becomes_true(20s, () => tab.has_text(css(".news"), words))
+  }
 }
 
 fn true_phrase(world: World) -> Str {
