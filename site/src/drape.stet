@@ -46,7 +46,10 @@ pub fn Drape.step(edit self, web: Web) {
     // Jerks add up without limit, so a knot that would fly too far is slowed until it doesn't.
     while not is_in_reach(@spots[knot] + @speeds[knot], rest) { @speeds[knot] *= 0.5 }
     @spots[knot] += @speeds[knot]
-    @speeds[knot] = @speeds[knot] * damping + breeze - pull_back(before, @spots[knot] - rest)
+
+    after = @spots[knot] - rest
+    offset = if is_pulled_late(before.length(), after.length()) { before } else { after }
+    @speeds[knot] = @speeds[knot] * damping + breeze - offset * pull_back(offset.length_squared())
   }
 }
 
@@ -70,16 +73,15 @@ fn breeze_at(time: F64) -> Vec2 {
   vec2(F32((time * 0.011).sin()), F32((time * 0.017).sin())) * 0.0022
 }
 
-// The pull toward where a knot was tied, given its offset from there before and after it moved.
+// How hard a knot is pulled toward where it was tied. It stiffens with the distance.
+fn pull_back(distance_squared: F32) -> F32 { settling * (1 + distance_squared * 0.25) }
+
+// Whether the pull back goes by where a knot was before it moved, given how far out it was and is.
 //
-// Going by `before` is a tick late, which adds to a swing. The pull stiffens with distance, so past
-// about 8 cm that would outweigh the damping, and fling the silk away. Going by `after` is always
-// safe, but it sways a little differently, and where the silk hangs decides which knot an insect
-// finds and how a spider goes home. So a gentle sway keeps the late rule, or every game would
-// change.
-fn pull_back(before: Vec2, after: Vec2) -> Vec2 {
-  offset = if max(before.length(), after.length()) < gentle_sway { before } else { after }
-  offset * (settling * (1 + offset.length_squared() * 0.25))
-}
+// That's a tick late, which adds to a swing. Past about 8 cm it would outweigh the damping, and
+// fling the silk away. Going by where the knot is now is always safe, but it sways a little
+// differently, and where the silk hangs decides which knot an insect finds and how a spider goes
+// home. So a gentle sway keeps the late rule, or every game would change.
+fn is_pulled_late(before: F32, after: F32) -> Bool { max(before, after) < gentle_sway }
 
 fn is_in_reach(spot: Vec2, rest: Vec2) -> Bool { (spot - rest).length() <= farthest_sway }
